@@ -1,0 +1,72 @@
+// The numbers that are printed on a magazine's cover.
+
+// Six digits are more than any magazine has needed, so a longer number is a typing mistake.
+pub const max_typed_number = 999_999
+
+// One number of a magazine. A magazine that has no volumes is all in volume 0.
+pub data Number { volume: Size, number: Size }
+
+pub Number is Ordered
+
+pub Number is Shown {
+  fn text(self) -> Text {
+    if @volume == 0 { "no.{@number}" } else { "v.{@volume}:no.{@number}" }
+  }
+}
+
+// What one physical issue is called. A combined issue runs from one number to a later one.
+pub data Label { first: Number, last: Number }
+
+pub fn Label.single(number: Number) -> Label { Label { first: number, last: number } }
+
+pub fn Label.is_combined(self) -> Bool { @first != @last }
+
+pub fn Label.covers(self, number: Number) -> Bool {
+  // Within a volume, it covers both of its ends, all that's between them and nothing else.
+  claim if @first.volume == @last.volume {
+    result == (number.volume == @first.volume and @first.number <= number.number <= @last.number)
+  }
+
+  // Across two, it covers the rest of the old volume and the start of the new one.
+  claim if @last.volume == @first.volume + 1 {
+    result
+      == ((number.volume == @first.volume and number.number >= @first.number)
+        or (number.volume == @last.volume and number.number <= @last.number))
+  }
+
+  @first <= number and number <= @last
+}
+
+pub Label is Shown {
+  fn text(self) -> Text {
+    if not @is_combined() { return "{@first}" }
+    if @first.volume == @last.volume { "{@first}/{@last.number}" } else { "{@first}/{@last}" }
+  }
+}
+
+pub Label is FromText {
+  misfit = "has to be an issue, such as 12:7, 12:7/8, 12:12/13:1 or 345"
+
+  fn read(text: Str) -> Label? {
+    (start, end) = text.cut('/')
+    first = try read_number(start, 0)
+    last = try read_number(end else start, first.volume)
+    is_next_volume = first.volume > 0 and last.volume == first.volume + 1
+    if last < first or not (last.volume == first.volume or is_next_volume) { return none }
+    Label { first, last }
+  }
+}
+
+// Reads "v.12:no.7" or "12:7". Without a volume, as in "no.7" or "7", it's in `default_volume`.
+fn read_number(text: Str, default_volume: Size) -> Number? {
+  (start, end) = text.cut(':')
+  number = try read_digits((end else start).trim_prefix("no."))
+  if end is none { return Number { volume: default_volume, number } }
+  volume = try read_digits(start.trim_prefix("v."))
+  if volume == 0 { none } else { Number { volume, number } }
+}
+
+pub fn read_digits(text: Str) -> Size? {
+  number = try text.parse_digits(10)
+  if number > max_typed_number { none } else { Size.of(number) }
+}
