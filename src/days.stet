@@ -1,0 +1,35 @@
+// Days are kept as day numbers, so that grace periods and deadlines are plain arithmetic.
+import time
+
+pub type Day = time.DayNumber
+
+// A date that someone typed. A year outside this range is a slip, such as 0026 for 2026.
+pub type TypedDate = time.Date where 1600 <= it.year <= 2999, "has to be in the years 1600 to 2999"
+
+pub fn date(day: Day) -> time.Date { time.Date.from_day_number(day) }
+
+pub type Month = jan | feb | mar | apr | may | jun | jul | aug | sep | oct | nov | dec
+
+pub fn month_of(when: time.Date) -> Month { Month.all[when.month - 1] }
+
+// Some months of the year, which are written as "jul,aug".
+pub data Months { listed: List<Month> = [] }
+
+pub fn Months.has(self, month: Month) -> Bool { @listed.has(month) }
+
+pub Months is Shown {
+  fn text(self) -> Text { @listed.map(month => month.name).join(",") }
+}
+
+pub Months is FromText {
+  misfit = "has to be months, such as jan or jul,aug"
+
+  fn read(text: Str) -> Months? {
+    var named = List<Month>()
+    for name in text.split(',') { named.push(try Month.from_name(name.lower_ascii())) }
+    Months { listed: Month.all.filter(month => named.has(month)) }
+  }
+}
+
+expect Months.read("Aug,jul,aug") == Months { listed: [:jul, :aug] }
+expect Months.read("jul,") is none

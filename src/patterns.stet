@@ -1,0 +1,173 @@
+// Numbering patterns, and the issues that they predict.
+import time
+import ./days { Day, Month, Months, TypedDate }
+import ./numbering { Label, Number }
+
+// `spacing` is the usual number of days from one issue to the next.
+pub table Frequency | spacing: Size {
+  weekly            | 7
+  fortnightly       | 14
+  semimonthly       | 15
+  monthly           | 30
+  bimonthly         | 61
+  quarterly         | 91
+  semiannual        | 182
+  annual            | 365
+}
+
+pub type VolumeSize = Int where 1 <= it <= numbering.max_typed_number
+
+// When a new volume begins.
+pub type Volumes =
+  | without_volumes
+  | after_count(VolumeSize)  // after each number that's a multiple of this
+  | in_months(Months)        // with the first issue in or after each of these months
+
+pub data Pattern {
+  first: Number,    // the number that the pattern starts with
+  date: TypedDate,  // that issue's date
+  frequency: Frequency,
+  volumes: Volumes = :without_volumes,
+  is_continuous: Bool = false,  // Numbers run on through a new volume, and don't restart at 1.
+  skips: Months = Months {},    // No issue comes in these, and no number is used up.
+  doubles: Months = Months {},  // Each of these has an issue that covers two numbers.
+}
+
+// An issue that a pattern predicts, and its date.
+pub data Issue { label: Label, dated: Day }
+
+pub table Flaw            | message: Str {
+  needs_volume_rule       | "the first issue has a volume, so give --per-volume or --new-volume"
+  needs_volume            | "the first issue has no volume, so give one, as in 12:1"
+  starts_past_volume_end  | "the first issue's number is above --per-volume. Is it --continuous?"
+  starts_in_skipped_month | "the first issue's date is in a month that's skipped"
+  doubles_skipped_month   | "a month can't be both skipped and double"
+}
+
+pub fn Pattern.flaw(self) -> Flaw? {
+  has_volume_rule = @volumes is not :without_volumes
+  if @first.volume > 0 and not has_volume_rule { return :needs_volume_rule }
+  if @first.volume == 0 and has_volume_rule { return :needs_volume }
+  if @volumes is :after_count(count) and not @is_continuous and @first.number > count {
+    return :starts_past_volume_end
+  }
+
+  if @skips.has(days.month_of(@date)) { return :starts_in_skipped_month }
+  if @doubles.listed.any(month => @skips.has(month)) { return :doubles_skipped_month }
+  none
+}
+
+// A slot is a date on which the frequency allows an issue. Slot 0 is the first issue's.
+fn Pattern.slot(self, index: Size) -> time.Date {
+  found = match @frequency {
+    :weekly => @date.plus_days(7 * index)
+    :fortnightly => @date.plus_days(14 * index)
+    :semimonthly => half_months_after(@date, index)
+    :monthly => @date.plus_months(index)
+    :bimonthly => @date.plus_months(2 * index)
+    :quarterly => @date.plus_months(3 * index)
+    :semiannual => @date.plus_months(6 * index)
+    :annual => @date.plus_months(12 * index)
+  }
+
+  found else panic("nothing is predicted as far as the year 9999")
+}
+
+// The two issues of a month are 14 days apart, such as on the 1st and the 15th.
+fn half_months_after(start: time.Date, count: Size) -> time.Date? {
+  is_second = start.day > 14
+  early_day = if is_second { start.day - 14 } else { start.day }
+  halves = if is_second { count + 1 } else { count }
+  month = try start.plus_months(halves / 2)
+  day = min(early_day + 14 * (halves % 2), time.days_in_month(month.year, month.month))
+  time.Date.of(month.year, month.month, day)
+}
+
+// A double issue takes up its own slot and the next. If a month has several slots, those are its
+// last two, as with a weekly's Christmas issue.
+fn Pattern.is_double(self, index: Size) -> Bool {
+  month = days.month_of(@slot(index))
+  if not @doubles.has(month) { return false }
+  if @frequency.spacing >= Frequency.monthly.spacing { return true }
+  days.month_of(@slot(index + 1)) == month and days.month_of(@slot(index + 2)) != month
+}
+
+// Returns the number that follows `number`, when the two are dated `before` and `after`.
+fn Pattern.successor(self, number: Number, before: time.Date, after: time.Date) -> Number {
+  claim number < result
+
+  is_new_volume = match @volumes {
+    :without_volumes => false
+    :after_count(count) => number.number > 0 and number.number % count == 0
+    :in_months(months) => any_begins_between(months, before, after)
+  }
+
+  Number {
+    volume: if is_new_volume { number.volume + 1 } else { number.volume },
+    number: if is_new_volume and not @is_continuous { 1 } else { number.number + 1 },
+  }
+}
+
+fn any_begins_between(months: Months, before: time.Date, after: time.Date) -> Bool {
+  for step in 1..=before.year_month().months_until(after.year_month()) {
+    if months.has(Month.all[(before.month - 1 + step) % 12]) { return true }
+  }
+
+  false
+}
+
+// Returns the issues that are dated up to and including `until`, in order.
+pub fn Pattern.issues(self, until: Day) -> List<Issue> {
+  var issues = List<Issue>(), index: Size = 0, number = @first, numbered_on: time.Date = @date
+  loop {
+    date = @slot(index)
+    if date.day_number() > until { return issues }
+    if @skips.has(days.month_of(date)) {
+      index += 1
+      continue
+    }
+
+    if index > 0 { number = @successor(number, numbered_on, date) }
+    first = number
+    numbered_on = date
+    if @is_double(index) {
+      index += 1
+      numbered_on = @slot(index)
+      number = @successor(first, date, numbered_on)
+    }
+
+    issues.push(Issue { label: Label { first, last: number }, dated: date.day_number() })
+    index += 1
+  }
+}
+
+// A title's patterns, oldest first. Each holds until the next one starts.
+pub data Schedule { patterns: List<Pattern> = [] }
+
+// Returns the schedule that follows `pattern` from its first issue on, whatever was set before.
+pub fn Schedule.changed_to(self, pattern: Pattern) -> Schedule {
+  var patterns = @patterns.filter(past => past.first < pattern.first and past.date < pattern.date)
+  patterns.push(pattern)
+  Schedule { patterns }
+}
+
+pub fn Schedule.issues(self, until: Day) -> List<Issue> {
+  var issues = List<Issue>()
+  for index, pattern in @patterns {
+    next = @patterns.get(index + 1) else return issues + pattern.issues(until)
+    for issue in pattern.issues(min(until, next.date.day_number() - 1)) {
+      if issue.label.first >= next.first { break }
+
+      // The next pattern may start with the second number of what was to be a double issue.
+      label = if issue.label.covers(next.first) {
+        Label.single(issue.label.first)
+      } else {
+        issue.label
+      }
+
+      issues.push(Issue { ..issue, label })
+    }
+  }
+
+  issues
+}
