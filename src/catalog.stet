@@ -1,7 +1,9 @@
 // The commands that set up branches, publishers and titles. Each returns what to print.
-import ./library { Library, Publisher }
+import ./library { Library, Publisher, Refusal }
 import ./names { Code, Contact }
-import ./options { PublisherOptions }
+import ./options { PublisherOptions, TitleOptions, pattern_command }
+import ./patterns { Pattern }
+import ./titles { Title }
 
 pub fn set_branch(edit library: Library, code: Code, contact: Contact) -> Text {
   previous = library.branches.put(code, contact)
@@ -9,9 +11,53 @@ pub fn set_branch(edit library: Library, code: Code, contact: Contact) -> Text {
 }
 
 pub fn set_publisher(edit library: Library, code: Code, given: PublisherOptions) -> Text {
+  for _, title in library.titles {
+    if title.publisher == code { check_time_to_claim(title, given.claim_days) }
+  }
+
   contact = Contact { name: given.name, address: given.address }
   previous = library.publishers.put(code, Publisher { contact, claim_days: given.claim_days })
   "{added_or_changed(previous is none)} publisher {code}.\n"
+}
+
+pub fn set_title(edit library: Library, code: Code, given: TitleOptions) -> Text {
+  publisher = library.publishers.get(given.publisher)
+    else fail Refusal { message: "there's no publisher {given.publisher}" }
+  is_new = not library.titles.has(code)
+  edit title =
+    library.titles.get_or_insert(code, Title { name: given.name, publisher: given.publisher })
+  title.name = given.name
+  title.publisher = given.publisher
+  if given.grace_days is some(grace_days) { title.grace_days = grace_days }
+  check_time_to_claim(title, publisher.claim_days)
+  "{added_or_changed(is_new)} title {code}.\n"
+}
+
+fn check_time_to_claim(title: Title, claim_days: Int) {
+  if title.grace_days < claim_days { return }
+  fail Refusal {
+    message: "{title.name} could never be claimed: its {title.grace_days} days of grace "
+      + "last until the publisher's deadline of {claim_days} days",
+  }
+}
+
+pub fn set_pattern(edit library: Library, code: Code, pattern: Pattern) -> Text {
+  edit title = library.title(code)
+  if pattern.flaw() is some(flaw) { fail Refusal { message: flaw.message } }
+  if title.schedule.is_new_series(pattern) {
+    fail Refusal { message: "the numbering can't start over. Add a new series as a new title" }
+  }
+
+  schedule = title.schedule.changed_to(pattern)
+  var output = "Set the pattern of {title.name}, from {pattern.first} on.\n"
+  for past in title.schedule.patterns {
+    if not schedule.patterns.has(past) {
+      output.add("It replaces: {pattern_command(code, past)}\n")
+    }
+  }
+
+  title.schedule = schedule
+  output
 }
 
 fn added_or_changed(is_new: Bool) -> Str {
@@ -24,6 +70,12 @@ pub fn list(library: Library) -> Text {
   for code, publisher in library.publishers {
     output.add("publisher {code}: {one_line(publisher.contact)}")
     output.add("; takes claims for {publisher.claim_days} days\n")
+  }
+
+  for code, title in library.titles {
+    output.add("title {code}: {title.name}, from {title.publisher}")
+    output.add("; {title.grace_days} days of grace\n")
+    for pattern in title.schedule.patterns { output.add("  {pattern_command(code, pattern)}\n") }
   }
 
   output

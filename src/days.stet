@@ -3,6 +3,9 @@ import time
 
 pub type Day = time.DayNumber
 
+// A length of time that staff set, of up to ten years.
+pub type Days = Int where 0 <= it <= 3650
+
 // A date that someone typed. A year outside this range is a slip, such as 0026 for 2026.
 pub type TypedDate = time.Date where 1600 <= it.year <= 2999, "has to be in the years 1600 to 2999"
 
@@ -14,6 +17,12 @@ pub fn month_of(when: time.Date) -> Month { Month.all[when.month - 1] }
 
 // Some months of the year, which are written as "jul,aug".
 pub data Months { listed: List<Month> = [] }
+
+// Without this it would be saved as its text, and an empty one wouldn't read back.
+pub Months is StandIn {
+  fn stand_in(self) -> List<Month> { @listed }
+  fn from_stand_in(take listed: List<Month>) -> Months? { Months { listed } }
+}
 
 pub fn Months.has(self, month: Month) -> Bool { @listed.has(month) }
 

@@ -1,9 +1,8 @@
 // All that the command remembers.
 import bytes { Bytes }
+import ./days { Days }
 import ./names { Code, Contact }
-
-// A length of time that staff set, of up to ten years.
-pub type Days = Int where 0 <= it <= 3650
+import ./titles { Title }
 
 pub data Publisher {
   contact: Contact,
@@ -14,9 +13,17 @@ pub data Library {
   contact: Contact,
   branches: Map<Code, Contact> = Map(),
   publishers: Map<Code, Publisher> = Map(),
+  titles: Map<Code, Title> = Map(),
 }
 
 pub Library is Bytes { is_saved = true }
 
+// What's saved reads back the same.
+claim every saved: Library { bytes.try_decode<Library>(bytes.encode(saved)) == saved }
+
 // Why a command can't be done, in words for the person who typed it.
 pub data Refusal { message: Text }
+
+pub fn Library.title(self, code: Str) -> edit Title fails Refusal {
+  @titles.get(code) else fail Refusal { message: "there's no title {code}" }
+}

@@ -20,6 +20,12 @@ fn run(command: Command, path: Path) -> Text {
     :publisher(code, given) => {
       storage.change(path, (edit saved) => catalog.set_publisher(edit saved, code, given))
     }
+    :title(code, given) => {
+      storage.change(path, (edit saved) => catalog.set_title(edit saved, code, given))
+    }
+    :pattern(code, given) => {
+      storage.change(path, (edit saved) => catalog.set_pattern(edit saved, code, given.pattern()))
+    }
     :list => catalog.list(storage.load(path))
   }
 }

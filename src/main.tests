@@ -20,6 +20,8 @@ fn with_library(scene: fn()) {
     _ = ok("branch central --name Central --address '1 Main St'")
     _ = ok("branch east --name 'East Branch' --address '9 Dock Rd' --address Eastside")
     _ = ok("publisher acme --name 'Acme Press' --address 'PO Box 4' --claim-days 90")
+    _ = ok("title birds --name 'Bird Life' --publisher acme")
+    _ = ok("pattern birds --first 12:1 --dated 2026-01-01 --frequency monthly --new-volume jan")
     scene()
   })
 }
@@ -32,6 +34,8 @@ test "what's set up is remembered, and can be changed" with scenarios {
       branch central: Central, 2 High St
       branch east: East Branch, 9 Dock Rd, Eastside
       publisher acme: Acme Press, PO Box 4; takes claims for 90 days
+      title birds: Bird Life, from acme; 14 days of grace
+        pattern birds --first v.12:no.1 --dated 2026-01-01 --frequency monthly --new-volume jan
 
       """
   })
@@ -54,6 +58,39 @@ test "a file that's missing, in use or damaged is never overwritten" with scenar
 test "a mistake on the command line exits with 2" with scenarios {
   arguments = each("", "branch West --name W --address Here", "branch west --name W")
   with_library(() => { expect run_command(arguments).exit_code == 2 })
+}
+
+test "a pattern is listed as the command that sets it" with scenarios {
+  command = "pattern birds --first v.13:no.145 --dated 2027-01-05 --frequency weekly"
+    + " --per-volume 48 --continuous --skip jul,aug --double dec"
+  with_library(() => {
+    expect ok(command) == "Set the pattern of Bird Life, from v.13:no.145 on.\n"
+    expect ok("list").ends_with("--new-volume jan\n  {command}\n")
+    expect ok("pattern birds --first 13:1 --dated 2027-01-01 --frequency annual --per-volume 1")
+      .ends_with("It replaces: {command}\n")
+  })
+}
+
+test "a pattern that can't be followed is refused" with scenarios {
+  with_library(() => {
+    later = "--dated 2027-01-01 --frequency monthly"
+    expect run_command("pattern cats --first 1 {later}") == refused("there's no title cats")
+    expect run_command("pattern birds --first 13:1 {later}")
+      == refused("the first issue has a volume, so give --per-volume or --new-volume")
+    expect run_command("pattern birds --first 1:1 {later} --per-volume 12")
+      == refused("the numbering can't start over. Add a new series as a new title")
+  })
+}
+
+test "a grace period has to end before the publisher's deadline" with scenarios {
+  with_library(() => {
+    expect run_command("title birds --name Birds --publisher acme --grace-days 90").exit_code == 1
+    _ = ok("title birds --name Birds --publisher acme --grace-days 30")
+    _ = ok("title birds --name Birds --publisher acme")
+    expect run_command("publisher acme --name Acme --address There --claim-days 30") == refused(
+      "Birds could never be claimed: its 30 days of grace last until the publisher's deadline of 30 days"
+    )
+  })
 }
 
 table Writer | arguments: Str {

@@ -1,4 +1,5 @@
 // The numbers that are printed on a magazine's cover.
+import bytes { Bytes }
 
 // Six digits are more than any magazine has needed, so a longer number is a typing mistake.
 pub const max_typed_number = 999_999
@@ -7,6 +8,7 @@ pub const max_typed_number = 999_999
 pub data Number { volume: Size, number: Size }
 
 pub Number is Ordered
+pub Number is Bytes
 
 pub Number is Shown {
   fn text(self) -> Text {
@@ -16,6 +18,20 @@ pub Number is Shown {
 
 // What one physical issue is called. A combined issue runs from one number to a later one.
 pub data Label { first: Number, last: Number }
+
+// There's a label in every saved arrival, and numbers are quicker to read back than its text.
+pub Label is StandIn {
+  fn stand_in(self) -> (Size, Size, Size, Size) {
+    (@first.volume, @first.number, @last.volume, @last.number)
+  }
+
+  fn from_stand_in(take parts: (Size, Size, Size, Size)) -> Label? {
+    Label {
+      first: Number { volume: parts.0, number: parts.1 },
+      last: Number { volume: parts.2, number: parts.3 },
+    }
+  }
+}
 
 pub fn Label.single(number: Number) -> Label { Label { first: number, last: number } }
 

@@ -1,7 +1,9 @@
 // The command line. The comments beside its fields and cases are the text of --help.
 import cli
-import ./library { Days }
+import ./days { Days, Months, TypedDate }
 import ./names { Code, Contact, Line }
+import ./numbering { Label }
+import ./patterns { Frequency, Pattern, VolumeSize, Volumes }
 
 // Predicts magazine issues, checks them in and claims the ones that never came.
 pub data Options {
@@ -13,6 +15,8 @@ pub type Command =
   | init(ContactOptions)                     // start the data, with the sender of claim letters
   | branch(code: Code, ContactOptions)       // add or change a branch
   | publisher(code: Code, PublisherOptions)  // add or change a publisher
+  | title(code: Code, TitleOptions)          // add or change a magazine
+  | pattern(title: Code, PatternOptions)     // set a title's numbering, from one issue on
   | list                                     // show what has been set up
 
 pub type Address = List<Line> where it.size > 0, "is needed"
@@ -28,6 +32,66 @@ pub data PublisherOptions {
   claim_days: Days,  // how long after an issue's date it may be claimed
 }
 
+pub data TitleOptions {
+  name: Line,
+  publisher: Code,
+  grace_days: Days?,  // how long to wait for an issue (14 for a new title)
+}
+
+pub data PatternOptions {
+  first: Label,      // the first issue that follows this pattern
+  dated: TypedDate,  // that issue's date
+  frequency: Frequency,
+  per_volume: VolumeSize?,  // a new volume begins after this many numbers
+  new_volume: Months?,      // a new volume begins in these months
+  continuous: Bool,         // numbers don't restart in a new volume
+  skip: Months?,            // months that have no issue, such as jul,aug
+  double: Months?,          // months whose issue covers two numbers
+} where per_volume is none or new_volume is none, "give --per-volume or --new-volume, but not both"
+
 pub Options is cli.Cli { command as "COMMAND" }
 
+pub PatternOptions is cli.Cli {
+  first as "--first ISSUE"
+  dated as "--dated DATE"
+  frequency as "--frequency"
+  new_volume as "--new-volume MONTHS"
+  skip as "--skip MONTHS"
+  double as "--double MONTHS"
+}
+
 pub fn ContactOptions.contact(self) -> Contact { Contact { name: @name, address: @address } }
+
+pub fn PatternOptions.pattern(self) -> Pattern {
+  volumes: Volumes = match (@per_volume, @new_volume) {
+    (some(count), _) => :after_count(count)
+    (none, some(months)) => :in_months(months)
+    (none, none) => :without_volumes
+  }
+
+  Pattern {
+    first: @first.first,
+    date: @dated,
+    frequency: @frequency,
+    volumes,
+    is_continuous: @continuous,
+    skips: @skip else Months {},
+    doubles: @double else Months {},
+  }
+}
+
+// Returns the command that sets this pattern.
+pub fn pattern_command(title: Str, pattern: Pattern) -> Text {
+  var command = "pattern {title} --first {pattern.first} --dated {pattern.date}"
+  command.add(" --frequency {pattern.frequency.name}")
+  match pattern.volumes {
+    :without_volumes => {}
+    :after_count(count) => command.add(" --per-volume {count}")
+    :in_months(months) => command.add(" --new-volume {months}")
+  }
+
+  if pattern.is_continuous { command.add(" --continuous") }
+  if not pattern.skips.listed.is_empty() { command.add(" --skip {pattern.skips}") }
+  if not pattern.doubles.listed.is_empty() { command.add(" --double {pattern.doubles}") }
+  command
+}

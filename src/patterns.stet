@@ -151,6 +151,12 @@ pub fn Schedule.changed_to(self, pattern: Pattern) -> Schedule {
   Schedule { patterns }
 }
 
+// Whether `pattern` would give later issues the numbers that earlier ones have.
+pub fn Schedule.is_new_series(self, pattern: Pattern) -> Bool {
+  oldest = @patterns.first() else return false
+  pattern.first < oldest.first and pattern.date > oldest.date
+}
+
 pub fn Schedule.issues(self, until: Day) -> List<Issue> {
   var issues = List<Issue>()
   for index, pattern in @patterns {
