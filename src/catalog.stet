@@ -3,6 +3,7 @@ import ./library { Library, Publisher, Refusal }
 import ./names { Code, Contact }
 import ./options { PublisherOptions, TitleOptions, pattern_command }
 import ./patterns { Pattern }
+import ./subscriptions { Period, Subscription }
 import ./titles { Title }
 
 pub fn set_branch(edit library: Library, code: Code, contact: Contact) -> Text {
@@ -60,6 +61,35 @@ pub fn set_pattern(edit library: Library, code: Code, pattern: Pattern) -> Text 
   output
 }
 
+pub fn subscribe(edit library: Library, code: Code, branches: [Code], period: Period) -> Text {
+  for branch in branches { _ = library.branch(branch) }
+  edit title = library.title(code)
+  if title.schedule.patterns.is_empty() {
+    fail Refusal { message: "set the pattern of {title.name} first" }
+  }
+
+  var output = ""
+  for branch in branches {
+    edit subscription = title.subscriptions.get_or_insert(branch, Subscription {})
+    subscription.pay(period)
+    output.add("{branch}: {subscription.paid_text()}\n")
+  }
+
+  output
+}
+
+pub fn unsubscribe(edit library: Library, code: Code, branches: [Code], period: Period) -> Text {
+  edit title = library.title(code)
+  var output = ""
+  for branch in branches {
+    edit subscription = title.subscription(branch)
+    subscription.cancel(period)
+    output.add("{branch}: {subscription.paid_text()}\n")
+  }
+
+  output
+}
+
 fn added_or_changed(is_new: Bool) -> Str {
   if is_new { "Added" } else { "Changed" }
 }
@@ -76,6 +106,9 @@ pub fn list(library: Library) -> Text {
     output.add("title {code}: {title.name}, from {title.publisher}")
     output.add("; {title.grace_days} days of grace\n")
     for pattern in title.schedule.patterns { output.add("  {pattern_command(code, pattern)}\n") }
+    for branch, subscription in title.subscriptions {
+      output.add("  {branch}: {subscription.paid_text()}\n")
+    }
   }
 
   output

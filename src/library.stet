@@ -27,3 +27,7 @@ pub data Refusal { message: Text }
 pub fn Library.title(self, code: Str) -> edit Title fails Refusal {
   @titles.get(code) else fail Refusal { message: "there's no title {code}" }
 }
+
+pub fn Library.branch(self, code: Str) -> read Contact fails Refusal {
+  @branches.get(code) else fail Refusal { message: "there's no branch {code}" }
+}

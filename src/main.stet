@@ -26,6 +26,18 @@ fn run(command: Command, path: Path) -> Text {
     :pattern(code, given) => {
       storage.change(path, (edit saved) => catalog.set_pattern(edit saved, code, given.pattern()))
     }
+    :subscribe(code, branches, given) => {
+      storage.change(
+        path,
+        (edit saved) => catalog.subscribe(edit saved, code, branches, given.period()),
+      )
+    }
+    :unsubscribe(code, branches, given) => {
+      storage.change(
+        path,
+        (edit saved) => catalog.unsubscribe(edit saved, code, branches, given.period()),
+      )
+    }
     :list => catalog.list(storage.load(path))
   }
 }

@@ -22,6 +22,7 @@ fn with_library(scene: fn()) {
     _ = ok("publisher acme --name 'Acme Press' --address 'PO Box 4' --claim-days 90")
     _ = ok("title birds --name 'Bird Life' --publisher acme")
     _ = ok("pattern birds --first 12:1 --dated 2026-01-01 --frequency monthly --new-volume jan")
+    _ = ok("subscribe birds central east --from 2026-01-01 --to 2026-12-31")
     scene()
   })
 }
@@ -36,6 +37,8 @@ test "what's set up is remembered, and can be changed" with scenarios {
       publisher acme: Acme Press, PO Box 4; takes claims for 90 days
       title birds: Bird Life, from acme; 14 days of grace
         pattern birds --first v.12:no.1 --dated 2026-01-01 --frequency monthly --new-volume jan
+        central: paid 2026-01-01 to 2026-12-31
+        east: paid 2026-01-01 to 2026-12-31
 
       """
   })
@@ -65,7 +68,7 @@ test "a pattern is listed as the command that sets it" with scenarios {
     + " --per-volume 48 --continuous --skip jul,aug --double dec"
   with_library(() => {
     expect ok(command) == "Set the pattern of Bird Life, from v.13:no.145 on.\n"
-    expect ok("list").ends_with("--new-volume jan\n  {command}\n")
+    expect ok("list").contains("--new-volume jan\n  {command}\n")
     expect ok("pattern birds --first 13:1 --dated 2027-01-01 --frequency annual --per-volume 1")
       .ends_with("It replaces: {command}\n")
   })
@@ -90,6 +93,27 @@ test "a grace period has to end before the publisher's deadline" with scenarios 
     expect run_command("publisher acme --name Acme --address There --claim-days 30") == refused(
       "Birds could never be claimed: its 30 days of grace last until the publisher's deadline of 30 days"
     )
+  })
+}
+
+test "a subscription is renewed, and part of it is taken away" with scenarios {
+  with_library(() => {
+    expect ok("subscribe birds east --from 2026-07-01 --to 2027-06-30")
+      == "east: paid 2026-01-01 to 2027-06-30\n"
+    expect ok("unsubscribe birds east --from 2026-03-01 --to 2026-08-31")
+      == "east: paid 2026-01-01 to 2026-02-28, 2026-09-01 to 2027-06-30\n"
+    expect ok("unsubscribe birds east --from 2020-01-01 --to 2030-01-01") == "east: nothing paid\n"
+  })
+}
+
+test "a subscription needs a branch, a pattern and dates in order" with scenarios {
+  with_library(() => {
+    year = "--from 2026-01-01 --to 2026-12-31"
+    expect run_command("subscribe birds east west {year}") == refused("there's no branch west")
+    _ = ok("title cats --name Cats --publisher acme")
+    expect run_command("subscribe cats east {year}") == refused("set the pattern of Cats first")
+    expect run_command("unsubscribe cats east {year}") == refused("east doesn't subscribe to Cats")
+    expect run_command("subscribe birds east --from 2026-02-01 --to 2026-01-01").exit_code == 2
   })
 }
 

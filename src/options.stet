@@ -4,6 +4,7 @@ import ./days { Days, Months, TypedDate }
 import ./names { Code, Contact, Line }
 import ./numbering { Label }
 import ./patterns { Frequency, Pattern, VolumeSize, Volumes }
+import ./subscriptions { Period }
 
 // Predicts magazine issues, checks them in and claims the ones that never came.
 pub data Options {
@@ -12,14 +13,17 @@ pub data Options {
 }
 
 pub type Command =
-  | init(ContactOptions)                     // start the data, with the sender of claim letters
-  | branch(code: Code, ContactOptions)       // add or change a branch
+  | init(ContactOptions)  // start the data, with the sender of claim letters
+  | branch(code: Code, ContactOptions)  // add or change a branch
   | publisher(code: Code, PublisherOptions)  // add or change a publisher
-  | title(code: Code, TitleOptions)          // add or change a magazine
-  | pattern(title: Code, PatternOptions)     // set a title's numbering, from one issue on
-  | list                                     // show what has been set up
+  | title(code: Code, TitleOptions)  // add or change a magazine
+  | pattern(title: Code, PatternOptions)  // set a title's numbering, from one issue on
+  | subscribe(title: Code, branches: Branches, PeriodOptions)  // record or renew a paid period
+  | unsubscribe(title: Code, branches: Branches, PeriodOptions)  // take a paid period away
+  | list  // show what has been set up
 
 pub type Address = List<Line> where it.size > 0, "is needed"
+pub type Branches = List<Code> where it.size > 0
 
 pub data ContactOptions {
   name: Line,
@@ -49,6 +53,11 @@ pub data PatternOptions {
   double: Months?,          // months whose issue covers two numbers
 } where per_volume is none or new_volume is none, "give --per-volume or --new-volume, but not both"
 
+pub data PeriodOptions {
+  from: TypedDate,  // the earliest issue date that it covers
+  to: TypedDate,    // the latest
+} where from <= to, "--from is after --to"
+
 pub Options is cli.Cli { command as "COMMAND" }
 
 pub PatternOptions is cli.Cli {
@@ -61,6 +70,10 @@ pub PatternOptions is cli.Cli {
 }
 
 pub fn ContactOptions.contact(self) -> Contact { Contact { name: @name, address: @address } }
+
+pub fn PeriodOptions.period(self) -> Period {
+  Period { from: @from.day_number(), to: @to.day_number() }
+}
 
 pub fn PatternOptions.pattern(self) -> Pattern {
   volumes: Volumes = match (@per_volume, @new_volume) {

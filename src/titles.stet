@@ -1,7 +1,9 @@
 // A magazine, and what each branch has of it.
 import ./days { Days }
+import ./library { Refusal }
 import ./names { Code, Line }
 import ./patterns { Schedule }
+import ./subscriptions { Subscription }
 
 pub const default_grace_days = 14
 
@@ -10,4 +12,9 @@ pub data Title {
   publisher: Code,
   grace_days: Days = default_grace_days,
   schedule: Schedule = Schedule {},
+  subscriptions: Map<Code, Subscription> = Map(),  // by branch
+}
+
+pub fn Title.subscription(self, branch: Str) -> edit Subscription fails Refusal {
+  @subscriptions.get(branch) else fail Refusal { message: "{branch} doesn't subscribe to {@name}" }
 }

@@ -1,0 +1,65 @@
+// One branch's subscription to one title.
+import ./days { Day }
+
+// Both ends are included.
+pub data Period { from: Day, to: Day }
+
+pub fn Period.includes(self, day: Day) -> Bool { @from <= day <= @to }
+
+fn Period.text(self) -> Text { "{days.date(@from)} to {days.date(@to)}" }
+
+pub data Subscription { paid: List<Period> = [] }
+
+// Whether the branch has paid for an issue of this date.
+pub fn Subscription.is_paid_for(self, dated: Day) -> Bool {
+  claim result == any period in @paid { period.from <= dated <= period.to }
+
+  @paid.any(period => period.includes(dated))
+}
+
+pub fn Subscription.pay(edit self, added: Period) {
+  // The days of `added` are now paid for, and no other day has changed.
+  claim every day: Day {
+    @is_paid_for(day) == ((old self).is_paid_for(day) or added.includes(day))
+  }
+
+  @paid = without(@paid, added)
+  @paid.push(added)
+}
+
+pub fn Subscription.cancel(edit self, removed: Period) {
+  // The days of `removed` are no longer paid for, and no other day has changed.
+  claim every day: Day {
+    @is_paid_for(day) == ((old self).is_paid_for(day) and not removed.includes(day))
+  }
+
+  @paid = without(@paid, removed)
+}
+
+fn without(periods: [Period], cut: Period) -> List<Period> {
+  before = periods
+    .filter(period => period.from < cut.from)
+    .map(period => Period { from: period.from, to: min(period.to, cut.from - 1) })
+  after = periods
+    .filter(period => period.to > cut.to)
+    .map(period => Period { from: max(period.from, cut.to + 1), to: period.to })
+  before + after
+}
+
+// Lists the paid periods in order, with a renewal joined to the period that it follows.
+pub fn Subscription.paid_text(self) -> Text {
+  var joined = List<Period>()
+  for period in @paid.sorted_by(each => each.from) {
+    if edit joined.last() is some(previous) and previous.to + 1 == period.from {
+      previous.to = period.to
+    } else {
+      joined.push(period)
+    }
+  }
+
+  if joined.is_empty() {
+    "nothing paid"
+  } else {
+    "paid " + joined.map(each => each.text()).join(", ")
+  }
+}
