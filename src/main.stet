@@ -2,13 +2,16 @@
 import cli
 import io
 import system
+import zone
 import ./catalog
+import ./checkin
+import ./days { Day }
 import ./library { Library, Refusal }
 import ./options { Command, Options }
 import ./storage
 
 // Does the command, and returns what to print.
-fn run(command: Command, path: Path) -> Text {
+fn run(command: Command, path: Path, today: Day) -> Text {
   match command {
     :init(given) => {
       storage.create(path, Library { contact: given.contact() })
@@ -38,8 +41,28 @@ fn run(command: Command, path: Path) -> Text {
         (edit saved) => catalog.unsubscribe(edit saved, code, branches, given.period()),
       )
     }
+    :receive(code, label, branches, given) => {
+      arrival = given.arrival(label, today)
+      storage.change(
+        path,
+        (edit saved) => checkin.receive(edit saved, code, branches, arrival, today),
+      )
+    }
+    :unreceive(code, label, branches) => {
+      storage.change(path, (edit saved) => checkin.unreceive(edit saved, code, branches, label))
+    }
     :list => catalog.list(storage.load(path))
   }
+}
+
+fn today_for(given: Options) -> Day {
+  real = zone.local(system.time_zone()).to_local(Clock.now()).date.day_number()
+  chosen = given.today?.day_number() else return real
+  if chosen > real and given.command.saves_today() {
+    fail Refusal { message: "nothing can be recorded with --today in the future" }
+  }
+
+  chosen
 }
 
 fn report(exit_code: u8, message: Str) -> u8 {
@@ -49,12 +72,13 @@ fn report(exit_code: u8, message: Str) -> u8 {
 fn main() -> u8 {
   given = cli.read<Options>("serials", reject_repeats: true) catch e { return cli.report(e) }
   path: Path = if given.file is some(file) { file.path() } else { "serials.dat" }
-  output = run(given.command, path) catch failure {
+  output = run(given.command, path, today_for(given)) catch failure {
     return match failure {
       Refusal(refusal) => report(1, refusal.message)
       storage.Unreadable(:not_started) =>
         report(3, "there's no data here. Run init, or give --file")
       storage.Unreadable(:damaged) => report(3, "the file is damaged, or isn't a library's data")
+      zone.UnknownZone(e) => report(2, "{e}")
       io.Error(e) => report(3, "{e}")
     }
   }

@@ -117,6 +117,44 @@ test "a subscription needs a branch, a pattern and dates in order" with scenario
   })
 }
 
+test "an issue is checked in once, and can be taken back" with scenarios {
+  with_library(() => {
+    expect ok("receive birds 12:1 east") == "east received Bird Life v.12:no.1.\n"
+    expect ok("receive birds 12:1 east central")
+      == "east already has Bird Life v.12:no.1.\ncentral received Bird Life v.12:no.1.\n"
+    expect ok("unreceive birds 12:1 east")
+      == "Took back the check-in of Bird Life v.12:no.1 at east.\n"
+    expect run_command("unreceive birds 12:1 east")
+      == refused("east has no check-in of exactly v.12:no.1")
+  })
+}
+
+test "an issue that wasn't predicted is accepted with a note" with scenarios {
+  with_library(() => {
+    expect ok("receive birds 12:7/8 east")
+      .ends_with("Note: Bird Life v.12:no.7/8 was predicted as v.12:no.7.\n")
+    expect ok("receive birds 12:8 east") == "east already has Bird Life v.12:no.8.\n"
+    expect ok("receive birds 12:13 east")
+      .ends_with("Note: Bird Life v.12:no.13 wasn't predicted.\n")
+  })
+}
+
+test "a check-in that can't be right is refused whole" with scenarios {
+  with_library(() => {
+    expect run_command("receive birds 7 east")
+      == refused("the pattern of Bird Life starts at v.12:no.1, after no.7")
+    expect run_command("receive birds 120:7 east")
+      == refused("the pattern of Bird Life doesn't reach v.120:no.7 in the next two years")
+    expect run_command("receive birds 12:7 east --on 2027-03-02")
+      == refused("2027-03-02 hasn't come yet")
+    expect run_command("--today 2027-03-02 receive birds 12:7 east")
+      == refused("nothing can be recorded with --today in the future")
+    expect run_command("receive birds 12:7 east west")
+      == refused("west doesn't subscribe to Bird Life")
+    expect ok("receive birds 12:7 east") == "east received Bird Life v.12:no.7.\n"
+  })
+}
+
 table Writer | arguments: Str {
   branch     | "branch west --name West --address Here"
   publisher  | "publisher acme --name Acme --address There --claim-days 60"

@@ -1,14 +1,15 @@
 // The command line. The comments beside its fields and cases are the text of --help.
 import cli
-import ./days { Days, Months, TypedDate }
+import ./days { Day, Days, Months, TypedDate }
 import ./names { Code, Contact, Line }
 import ./numbering { Label }
 import ./patterns { Frequency, Pattern, VolumeSize, Volumes }
-import ./subscriptions { Period }
+import ./subscriptions { Arrival, Period }
 
 // Predicts magazine issues, checks them in and claims the ones that never came.
 pub data Options {
-  file: cli.File?,  // the library's data (default: serials.dat)
+  file: cli.File?,    // the library's data (default: serials.dat)
+  today: TypedDate?,  // act as if this were the date
   command: Command,
 }
 
@@ -20,6 +21,8 @@ pub type Command =
   | pattern(title: Code, PatternOptions)  // set a title's numbering, from one issue on
   | subscribe(title: Code, branches: Branches, PeriodOptions)  // record or renew a paid period
   | unsubscribe(title: Code, branches: Branches, PeriodOptions)  // take a paid period away
+  | receive(title: Code, issue: Label, branches: Branches, ReceiveOptions)  // check an issue in
+  | unreceive(title: Code, issue: Label, branches: Branches)  // take a check-in back
   | list  // show what has been set up
 
 pub type Address = List<Line> where it.size > 0, "is needed"
@@ -58,7 +61,14 @@ pub data PeriodOptions {
   to: TypedDate,    // the latest
 } where from <= to, "--from is after --to"
 
-pub Options is cli.Cli { command as "COMMAND" }
+pub data ReceiveOptions {
+  on: TypedDate?,  // the day it arrived (default: today)
+  undated: Bool,   // it was already on the shelf
+} where on is none or not undated, "give --on or --undated, but not both"
+
+pub Options is cli.Cli { today as "--today DATE", command as "COMMAND" }
+pub ReceiveOptions is cli.Cli { on as "--on DATE" }
+pub PeriodOptions is cli.Cli { from as "--from DATE", to as "--to DATE" }
 
 pub PatternOptions is cli.Cli {
   first as "--first ISSUE"
@@ -73,6 +83,13 @@ pub fn ContactOptions.contact(self) -> Contact { Contact { name: @name, address:
 
 pub fn PeriodOptions.period(self) -> Period {
   Period { from: @from.day_number(), to: @to.day_number() }
+}
+
+// Whether the command may save today's date, which then mustn't be in the future.
+pub fn Command.saves_today(self) -> Bool { self is :receive(_, _, _, _) }
+
+pub fn ReceiveOptions.arrival(self, label: Label, today: Day) -> Arrival {
+  Arrival { label, on: if @undated { none } else { @on?.day_number() else today } }
 }
 
 pub fn PatternOptions.pattern(self) -> Pattern {

@@ -177,3 +177,9 @@ pub fn Schedule.issues(self, until: Day) -> List<Issue> {
 
   issues
 }
+
+// Finds the issue that covers a number, among issues that are in order.
+pub fn issue_with(issues: [Issue], number: Number) -> Issue? {
+  issue = try issues.get(issues.partition_point(each => each.label.last < number))
+  if issue.label.covers(number) { issue } else { none }
+}

@@ -1,5 +1,6 @@
 // One branch's subscription to one title.
 import ./days { Day }
+import ./numbering { Label, Number }
 
 // Both ends are included.
 pub data Period { from: Day, to: Day }
@@ -8,7 +9,10 @@ pub fn Period.includes(self, day: Day) -> Bool { @from <= day <= @to }
 
 fn Period.text(self) -> Text { "{days.date(@from)} to {days.date(@to)}" }
 
-pub data Subscription { paid: List<Period> = [] }
+// `on` is none for an issue that was already on the shelf, which says nothing about delays.
+pub data Arrival { label: Label, on: Day? }
+
+pub data Subscription { paid: List<Period> = [], arrivals: List<Arrival> = [] }
 
 // Whether the branch has paid for an issue of this date.
 pub fn Subscription.is_paid_for(self, dated: Day) -> Bool {
@@ -62,4 +66,31 @@ pub fn Subscription.paid_text(self) -> Text {
   } else {
     "paid " + joined.map(each => each.text()).join(", ")
   }
+}
+
+pub fn Subscription.has(self, number: Number) -> Bool {
+  @arrivals.any(arrival => arrival.label.covers(number))
+}
+
+// Returns false, and changes nothing, if an earlier arrival covers all of this one.
+pub fn Subscription.receive(edit self, arrival: Arrival) -> Bool {
+  // The branch gains every number that the issue covers, and no other.
+  claim every number: Number {
+    @has(number) == ((old self).has(number) or arrival.label.covers(number))
+  }
+
+  label = arrival.label
+  if @arrivals.any(past => past.label.covers(label.first) and past.label.covers(label.last)) {
+    return false
+  }
+
+  @arrivals.push(arrival)
+  true
+}
+
+// Returns false if nothing was checked in with this label.
+pub fn Subscription.take_back(edit self, label: Label) -> Bool {
+  index = @arrivals.find_where(arrival => arrival.label == label) else return false
+  _ = @arrivals.remove(index)
+  true
 }

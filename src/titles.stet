@@ -1,8 +1,8 @@
 // A magazine, and what each branch has of it.
-import ./days { Days }
+import ./days { Day, Days }
 import ./library { Refusal }
 import ./names { Code, Line }
-import ./patterns { Schedule }
+import ./patterns { Issue, Schedule }
 import ./subscriptions { Subscription }
 
 pub const default_grace_days = 14
@@ -18,3 +18,6 @@ pub data Title {
 pub fn Title.subscription(self, branch: Str) -> edit Subscription fails Refusal {
   @subscriptions.get(branch) else fail Refusal { message: "{branch} doesn't subscribe to {@name}" }
 }
+
+// Returns every predicted issue, from the first until two years from today.
+pub fn Title.calendar(self, today: Day) -> List<Issue> { @schedule.issues(today + 731) }
