@@ -31,3 +31,7 @@ pub fn Library.title(self, code: Str) -> edit Title fails Refusal {
 pub fn Library.branch(self, code: Str) -> read Contact fails Refusal {
   @branches.get(code) else fail Refusal { message: "there's no branch {code}" }
 }
+
+pub fn Library.publisher_of(self, title: Title) -> read Publisher {
+  @publishers.get(title.publisher) else panic("a title's publisher is never removed")
+}

@@ -8,6 +8,7 @@ import ./checkin
 import ./days { Day }
 import ./library { Library, Refusal }
 import ./options { Command, Options }
+import ./reports
 import ./storage
 
 // Does the command, and returns what to print.
@@ -51,6 +52,7 @@ fn run(command: Command, path: Path, today: Day) -> Text {
     :unreceive(code, label, branches) => {
       storage.change(path, (edit saved) => checkin.unreceive(edit saved, code, branches, label))
     }
+    :next(only, given) => reports.next(storage.load(path), only, given.count, today)
     :list => catalog.list(storage.load(path))
   }
 }

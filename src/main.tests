@@ -155,6 +155,19 @@ test "a check-in that can't be right is refused whole" with scenarios {
   })
 }
 
+test "the next issues follow the latest arrival, after the usual delay" with scenarios {
+  with_library(() => {
+    _ = ok("receive birds 12:11 east --on 2026-11-10")
+    expect ok("--today 2026-11-20 next --count 2") == """
+      Title  Issue       Dated       Expected    Usual delay  Paid copies
+      birds  v.12:no.12  2026-12-01  2026-12-10  9 days       2
+      birds  v.13:no.1   2027-01-01  2027-01-10  9 days       0
+
+      """
+    expect run_command("next cats") == refused("there's no title cats")
+  })
+}
+
 table Writer | arguments: Str {
   branch     | "branch west --name West --address Here"
   publisher  | "publisher acme --name Acme --address There --claim-days 60"

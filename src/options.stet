@@ -23,6 +23,7 @@ pub type Command =
   | unsubscribe(title: Code, branches: Branches, PeriodOptions)  // take a paid period away
   | receive(title: Code, issue: Label, branches: Branches, ReceiveOptions)  // check an issue in
   | unreceive(title: Code, issue: Label, branches: Branches)  // take a check-in back
+  | next(title: Code?, NextOptions)  // predict the next issues
   | list  // show what has been set up
 
 pub type Address = List<Line> where it.size > 0, "is needed"
@@ -65,6 +66,10 @@ pub data ReceiveOptions {
   on: TypedDate?,  // the day it arrived (default: today)
   undated: Bool,   // it was already on the shelf
 } where on is none or not undated, "give --on or --undated, but not both"
+
+pub data NextOptions {
+  count: Size = 3,  // how many of each title, within the next two years
+}
 
 pub Options is cli.Cli { today as "--today DATE", command as "COMMAND" }
 pub ReceiveOptions is cli.Cli { on as "--on DATE" }

@@ -2,7 +2,9 @@
 import time
 import ./days { Day, Months }
 import ./numbering { Label, Number }
-import ./patterns { Pattern }
+import ./patterns { Pattern, Schedule }
+import ./subscriptions { Arrival, Period, Subscription }
+import ./titles { Title }
 
 pub fn date(text: Str) -> time.Date { time.Date.read(text) else panic("not a date") }
 pub fn day(text: Str) -> Day { date(text).day_number() }
@@ -17,5 +19,27 @@ pub fn monthly() -> Pattern {
     date: date("2025-01-01"),
     frequency: :monthly,
     volumes: :in_months(months("jan")),
+  }
+}
+
+// A `monthly` title, which these branches have paid for through 2025 and 2026.
+pub fn title_at(branches: [Str]) -> Title {
+  var title = Title {
+    name: "Bird Life",
+    publisher: "acme",
+    schedule: Schedule { patterns: [monthly()] },
+  }
+
+  paid = Period { from: day("2025-01-01"), to: day("2026-12-31") }
+  for branch in branches { title.subscriptions[branch] = Subscription { paid: [paid] } }
+  title
+}
+
+// Checks in a list such as "1:1 2025-01-09, 1:2", where an issue with no date is undated.
+pub fn deliver(edit title: Title, branch: Str, arrivals: Str) {
+  for arrival in arrivals.split_text(", ") {
+    (issue, on) = arrival.cut(' ')
+    _ = title.subscription(branch)
+      .receive(Arrival { label: label(issue), on: on.map(text => day(text)) })
   }
 }

@@ -1,0 +1,36 @@
+import ./samples { day, deliver, label, title_at }
+
+fn history(title: Title) -> History { History.of(title, day("2026-01-01")) }
+
+test "the usual delay comes from each issue's first copy, and ignores one late printing" {
+  var title = title_at(["east", "west"])
+  expect history(title).usual_delay == 0
+  deliver(edit title, "east", "1:1 2025-01-30, 1:2 2025-03-20, 1:3 2025-03-30")
+  deliver(edit title, "west", "1:1 2025-01-11, 1:3 2025-03-13")
+  expect history(title).usual_delay == 12
+}
+
+test "an issue may come before its date" {
+  var title = title_at(["east"])
+  deliver(edit title, "east", "1:1 2024-12-22")
+  expect history(title).usual_delay == -10
+}
+
+test "an issue that's undated or wasn't predicted teaches nothing" {
+  var title = title_at(["east"])
+  deliver(edit title, "east", "1:1, 1:2, 1:3 2025-03-06, 1:13 2025-12-20")
+  expect history(title).usual_delay == 5
+}
+
+test "the usual delay follows a lasting change" {
+  expect usual([2, 2, 2, 2, 2, 2, 2, 2, 20, 20, 20]) == 2
+  expect usual([2, 2, 2, 2, 2, 2, 2, 2, 20, 20, 20, 20]) == 20
+}
+
+test "each arrival advances the pattern, past all that it covers" {
+  var title = title_at(["east", "west"])
+  expect history(title).upcoming()[0].label == label("1:1")
+  deliver(edit title, "east", "1:11/2:1 2025-11-05")
+  deliver(edit title, "west", "1:12 2025-12-05, 2:13 2025-12-06")
+  expect history(title).upcoming()[0].label == label("2:2")
+}
