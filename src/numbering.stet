@@ -53,6 +53,15 @@ pub fn Label.covers(self, number: Number) -> Bool {
   @first <= number and number <= @last
 }
 
+// Returns the numbers that the label alone shows it to cover. If it spans two volumes, only the
+// pattern can say what lies between its ends.
+pub fn Label.printed_numbers(self) -> List<Number> {
+  if @first.volume != @last.volume { return [@first, @last] }
+  var numbers = List<Number>()
+  for number in @first.number..=@last.number { numbers.push(Number { ..@first, number }) }
+  numbers
+}
+
 pub Label is Shown {
   fn text(self) -> Text {
     if not @is_combined() { return "{@first}" }

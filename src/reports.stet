@@ -24,14 +24,13 @@ pub fn next(library: Library, only: Code?, count: Size, today: Day) -> Text {
     claim_days = library.publisher_of(title).claim_days
     upcoming = history.upcoming().filter(issue => today <= issue.dated + claim_days)
     for issue in upcoming.first_items(count) {
-      copies = title.subscriptions.count((_, each) => each.is_paid_for(issue.dated))
       rows.push([
         code,
         "{issue.label}",
         "{days.date(issue.dated)}",
         "{days.date(issue.dated + history.usual_delay)}",
         history.usual_delay.with_noun("day", "days"),
-        "{copies}",
+        "{title.copies_paid_for(issue.dated)}",
       ])
     }
   }

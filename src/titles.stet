@@ -21,3 +21,7 @@ pub fn Title.subscription(self, branch: Str) -> edit Subscription fails Refusal 
 
 // Returns every predicted issue, from the first until two years from today.
 pub fn Title.calendar(self, today: Day) -> List<Issue> { @schedule.issues(today + 731) }
+
+pub fn Title.copies_paid_for(self, dated: Day) -> Int {
+  @subscriptions.count((_, subscription) => subscription.is_paid_for(dated))
+}
