@@ -12,7 +12,11 @@ fn Period.text(self) -> Text { "{days.date(@from)} to {days.date(@to)}" }
 // `on` is none for an issue that was already on the shelf, which says nothing about delays.
 pub data Arrival { label: Label, on: Day? }
 
-pub data Subscription { paid: List<Period> = [], arrivals: List<Arrival> = [] }
+pub data Subscription {
+  paid: List<Period> = [],
+  arrivals: List<Arrival> = [],
+  claimed: Map<Number, Day> = Map(),  // when each number was last claimed
+}
 
 // Whether the branch has paid for an issue of this date.
 pub fn Subscription.is_paid_for(self, dated: Day) -> Bool {

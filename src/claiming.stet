@@ -1,0 +1,110 @@
+// Decides when a missing number is claimed.
+import ./comparison { Awaited }
+import ./days { Day, Days }
+import ./subscriptions { Subscription }
+
+// No wait for a late issue runs into this many days before the deadline, so that a weekly run of
+// the command never misses one.
+const last_call_days = 7
+
+const reminder_days = 28
+
+pub data Terms { grace_days: Days, claim_days: Days }
+
+// A number that a branch has paid for and doesn't have.
+pub data Missing {
+  awaited: Awaited,
+  claimed: Day?,    // when it was last claimed
+  claim_from: Int,  // the first day on which it may be claimed, or claimed again
+  deadline: Int,    // the last
+}
+
+pub fn Missing.is_due(self, today: Day) -> Bool { @claim_from <= today <= @deadline }
+
+// Returns the first day on which a number may be claimed.
+fn first_claim_day(awaited: Awaited, terms: Terms) -> Int {
+  last_call = awaited.dated + terms.claim_days - last_call_days + 1
+
+  // A publisher can't replace what it hasn't printed, so that claim waits as long as it safely can.
+  wanted = if awaited.cause is :late_printing {
+    last_call
+  } else {
+    min(awaited.expected + terms.grace_days + 1, last_call)
+  }
+
+  max(wanted, awaited.dated + terms.grace_days + 1)
+}
+
+fn assess(subscription: Subscription, awaited: Awaited, terms: Terms) -> Missing? {
+  if subscription.has(awaited.number) or not subscription.is_paid_for(awaited.dated) { return none }
+  claimed: Day? = subscription.claimed.get(awaited.number)
+  first_day = first_claim_day(awaited, terms)
+  claim_from = if claimed is some(day) { max(first_day, day + reminder_days) } else { first_day }
+  Missing { awaited, claimed, claim_from, deadline: awaited.dated + terms.claim_days }
+}
+
+pub fn missing(subscription: Subscription, awaited: [Awaited], terms: Terms) -> List<Missing> {
+  awaited.filter_map(each => assess(subscription, each, terms))
+}
+
+// Returns what a branch should claim today.
+pub fn due(
+  subscription: Subscription,
+  awaited: [Awaited],
+  terms: Terms,
+  today: Day,
+) -> List<Missing> {
+  claim every item in result { awaited.has(item.awaited) }
+
+  // Nothing is claimed that came, by itself or in a combined issue.
+  claim every item in result {
+    every arrival in subscription.arrivals {
+      item.awaited.number < arrival.label.first or item.awaited.number > arrival.label.last
+    }
+  }
+
+  // Nothing is claimed outside the paid subscription.
+  claim every item in result {
+    any period in subscription.paid { period.from <= item.awaited.dated <= period.to }
+  }
+
+  // Nothing is claimed in its grace period, or after the deadline.
+  claim every item in result {
+    item.awaited.dated + terms.grace_days < today <= item.awaited.dated + terms.claim_days
+  }
+
+  // Until the last week, the grace runs from the expected day, and a late printing isn't claimed.
+  claim every item in result {
+    if today + 7 <= item.awaited.dated + terms.claim_days {
+      today > item.awaited.expected + terms.grace_days and item.awaited.cause is not :late_printing
+    }
+  }
+
+  // A publisher isn't asked for the same copy twice in four weeks.
+  claim every item in result {
+    if subscription.claimed.get(item.awaited.number) is some(day) { today >= day + 28 }
+  }
+
+  // Whatever the cause or the delay, no paid copy gets through its last week unclaimed.
+  claim every wanted in awaited {
+    if is_last_chance(subscription, wanted, terms, today) {
+      any item in result { item.awaited == wanted }
+    }
+  }
+
+  missing(subscription, awaited, terms).filter(item => item.is_due(today))
+}
+
+spec fn is_last_chance(
+  subscription: Subscription,
+  wanted: Awaited,
+  terms: Terms,
+  today: Day,
+) -> Bool {
+  days_left = wanted.dated + terms.claim_days - today
+  0 <= days_left < 7
+    and today > wanted.dated + terms.grace_days
+    and subscription.is_paid_for(wanted.dated)
+    and not subscription.has(wanted.number)
+    and not subscription.claimed.has(wanted.number)
+}
