@@ -3,6 +3,8 @@ import time
 
 pub type Day = time.DayNumber
 
+pub const earliest: Day = -719_528  // 0000-01-01
+
 // A length of time that staff set, of up to ten years.
 pub type Days = Int where 0 <= it <= 3650
 

@@ -1,5 +1,6 @@
 // All that the command remembers.
 import bytes { Bytes }
+import ./claiming { Terms }
 import ./days { Days }
 import ./names { Code, Contact }
 import ./titles { Title }
@@ -34,4 +35,8 @@ pub fn Library.branch(self, code: Str) -> read Contact fails Refusal {
 
 pub fn Library.publisher_of(self, title: Title) -> read Publisher {
   @publishers.get(title.publisher) else panic("a title's publisher is never removed")
+}
+
+pub fn Library.terms(self, title: Title) -> Terms {
+  Terms { grace_days: title.grace_days, claim_days: @publisher_of(title).claim_days }
 }

@@ -53,6 +53,9 @@ fn run(command: Command, path: Path, today: Day) -> Text {
       storage.change(path, (edit saved) => checkin.unreceive(edit saved, code, branches, label))
     }
     :next(only, given) => reports.next(storage.load(path), only, given.count, today)
+    :missing(only, given) => {
+      reports.missing(storage.load(path), only, given.branch, given.all, today)
+    }
     :list => catalog.list(storage.load(path))
   }
 }

@@ -168,6 +168,23 @@ test "the next issues follow the latest arrival, after the usual delay" with sce
   })
 }
 
+test "what's missing is listed with its cause and the day to claim it" with scenarios {
+  with_library(() => {
+    _ = ok("receive birds 12:1 central --on 2026-01-06")
+    expect ok("--today 2026-02-06 missing --branch central") == "Nothing is missing.\n"
+    expect ok("--today 2026-02-07 missing") == """
+      Title  Issue      Branch   Dated       Cause          Deadline    Status
+      birds  v.12:no.2  central  2026-02-01  late printing  2026-05-02  claim from 2026-04-26
+      birds  v.12:no.1  east     2026-01-01  lost copy      2026-04-01  claim now
+      birds  v.12:no.2  east     2026-02-01  late printing  2026-05-02  claim from 2026-04-26
+
+      """
+    expect not ok("--today 2026-04-02 missing").contains("v.12:no.1 ")
+    expect ok("--today 2026-04-02 missing birds --all").contains("2026-04-01  too late")
+    expect run_command("missing --branch west") == refused("there's no branch west")
+  })
+}
+
 table Writer | arguments: Str {
   branch     | "branch west --name West --address Here"
   publisher  | "publisher acme --name Acme --address There --claim-days 60"

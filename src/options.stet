@@ -24,6 +24,7 @@ pub type Command =
   | receive(title: Code, issue: Label, branches: Branches, ReceiveOptions)  // check an issue in
   | unreceive(title: Code, issue: Label, branches: Branches)  // take a check-in back
   | next(title: Code?, NextOptions)  // predict the next issues
+  | missing(title: Code?, MissingOptions)  // show what hasn't come, and why
   | list  // show what has been set up
 
 pub type Address = List<Line> where it.size > 0, "is needed"
@@ -69,6 +70,11 @@ pub data ReceiveOptions {
 
 pub data NextOptions {
   count: Size = 3,  // how many of each title, within the next two years
+}
+
+pub data MissingOptions {
+  branch: Code?,
+  all: Bool,  // include those whose deadline has passed
 }
 
 pub Options is cli.Cli { today as "--today DATE", command as "COMMAND" }

@@ -1,15 +1,24 @@
 // The commands that only read. Each returns what to print.
 import unicode
+import ./claiming { Missing }
+import ./comparison
 import ./days { Day }
 import ./history { History }
 import ./library { Library }
 import ./names { Code }
+import ./titles { Title }
 
 // Returns the one title that was named, or else all of them.
 fn chosen_titles(library: Library, only: Code?) -> List<Code> {
   code = only else return library.titles.keys().sorted()
   _ = library.title(code)
   [code]
+}
+
+fn chosen_branches(library: Library, title: Title, only: Code?) -> List<Code> {
+  code = only else return title.subscriptions.keys().sorted()
+  _ = library.branch(code)
+  if title.subscriptions.has(code) { [code] } else { [] }
 }
 
 fn tabulated(headings: List<Text>, rows: List<List<Text>>, if_empty: Str) -> Text {
@@ -37,4 +46,51 @@ pub fn next(library: Library, only: Code?, count: Size, today: Day) -> Text {
 
   headings: List<Text> = ["Title", "Issue", "Dated", "Expected", "Usual delay", "Paid copies"]
   tabulated(headings, rows, "Nothing is predicted.")
+}
+
+pub fn missing(
+  library: Library,
+  only: Code?,
+  only_branch: Code?,
+  lists_expired: Bool,
+  today: Day,
+) -> Text {
+  var rows = List<List<Text>>()
+  for code in chosen_titles(library, only) {
+    title = library.title(code)
+    terms = library.terms(title)
+    since = if lists_expired { days.earliest } else { today - terms.claim_days }
+    awaited = comparison.awaited(title, History.of(title, today), since, today)
+    for branch in chosen_branches(library, title, only_branch) {
+      for item in claiming.missing(title.subscription(branch), awaited, terms) {
+        if not is_noticed(item, today) { continue }
+        rows.push([
+          code,
+          "{item.awaited.number}",
+          branch,
+          "{days.date(item.awaited.dated)}",
+          item.awaited.cause.text,
+          "{days.date(item.deadline)}",
+          status(item, today),
+        ])
+      }
+    }
+  }
+
+  headings: List<Text> = ["Title", "Issue", "Branch", "Dated", "Cause", "Deadline", "Status"]
+  tabulated(headings, rows, "Nothing is missing.")
+}
+
+// An issue that nobody has, and that isn't expected yet, isn't missing unless its deadline is near.
+fn is_noticed(item: Missing, today: Day) -> Bool {
+  today > item.awaited.expected or today >= item.claim_from or item.awaited.cause is :lost_copy
+}
+
+fn status(item: Missing, today: Day) -> Text {
+  if item.claimed is some(day) {
+    return "claimed {days.date(day)}{if item.is_due(today) { ", remind now" } else { "" }}"
+  }
+
+  if item.is_due(today) { return "claim now" }
+  if today > item.deadline { "too late" } else { "claim from {days.date(item.claim_from)}" }
 }
