@@ -95,10 +95,10 @@ fn added_or_changed(is_new: Bool) -> Str {
 }
 
 pub fn list(library: Library) -> Text {
-  var output = "{one_line(library.contact)}\n"
-  for code, branch in library.branches { output.add("branch {code}: {one_line(branch)}\n") }
+  var output = "{library.contact.one_line()}\n"
+  for code, branch in library.branches { output.add("branch {code}: {branch.one_line()}\n") }
   for code, publisher in library.publishers {
-    output.add("publisher {code}: {one_line(publisher.contact)}")
+    output.add("publisher {code}: {publisher.contact.one_line()}")
     output.add("; takes claims for {publisher.claim_days} days\n")
   }
 
@@ -113,5 +113,3 @@ pub fn list(library: Library) -> Text {
 
   output
 }
-
-fn one_line(contact: Contact) -> Text { "{contact.name}, {contact.address.join(", ")}" }

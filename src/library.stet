@@ -1,7 +1,7 @@
 // All that the command remembers.
 import bytes { Bytes }
 import ./claiming { Terms }
-import ./days { Days }
+import ./days { Day, Days }
 import ./names { Code, Contact }
 import ./titles { Title }
 
@@ -10,11 +10,15 @@ pub data Publisher {
   claim_days: Days,  // from an issue's date to the last day on which it may be claimed
 }
 
+// A claim letter, exactly as it was first printed.
+pub data Letter { number: Int, written: Day, publisher: Code, copies: Size, text: Text }
+
 pub data Library {
   contact: Contact,
   branches: Map<Code, Contact> = Map(),
   publishers: Map<Code, Publisher> = Map(),
   titles: Map<Code, Title> = Map(),
+  letters: List<Letter> = [],
 }
 
 pub Library is Bytes { is_saved = true }

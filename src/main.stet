@@ -6,6 +6,7 @@ import zone
 import ./catalog
 import ./checkin
 import ./days { Day }
+import ./letters
 import ./library { Library, Refusal }
 import ./options { Command, Options }
 import ./reports
@@ -56,6 +57,10 @@ fn run(command: Command, path: Path, today: Day) -> Text {
     :missing(only, given) => {
       reports.missing(storage.load(path), only, given.branch, given.all, today)
     }
+    :write_claims(given) if given.dry_run => letters.preview(storage.load(path), today)
+    :write_claims(_) => storage.change(path, (edit saved) => letters.issue(edit saved, today))
+    :letters(some(number)) => letters.reprint(storage.load(path), number)
+    :letters(none) => letters.list(storage.load(path))
     :list => catalog.list(storage.load(path))
   }
 }

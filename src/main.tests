@@ -185,12 +185,77 @@ test "what's missing is listed with its cause and the day to claim it" with scen
   })
 }
 
+test "a claim is written once, and its letter can be printed again" with scenarios {
+  letter = """
+    City Library
+    1 Main St
+
+    Acme Press
+    PO Box 4
+
+    2026-01-21
+
+    Claim 1: issues not received
+
+    Our paid subscriptions cover the issues below, which have not reached us.
+    Please send a copy of each to the branch shown. If one is delayed, or will
+    not be published, please tell us.
+
+    Send to East Branch, 9 Dock Rd, Eastside:
+      Bird Life v.12:no.1, dated 2026-01-01; another branch has it
+
+    Yours faithfully,
+    City Library
+
+    """
+
+  with_library(() => {
+    _ = ok("receive birds 12:1 central --on 2026-01-06")
+    expect ok("--today 2026-01-20 claim") == "No claims are due.\n"
+    expect ok("--today 2026-01-21 claim --dry-run").starts_with(letter)
+    expect ok("letters") == "No letters have been written.\n"
+    expect ok("--today 2026-01-21 claim")
+      == "{letter}{"=".repeat(72)}\nLetters recorded today: 1.\n"
+    expect ok("--today 2026-01-21 claim") == "No claims are due.\nLetters recorded today: 1.\n"
+    expect ok("letters 1") == letter
+    expect run_command("letters 2") == refused("there's no letter 2")
+    expect ok("--today 2026-02-18 missing").contains("claimed 2026-01-21, remind now")
+    expect ok("--today 2026-02-18 claim").contains("already claimed on 2026-01-21")
+  })
+}
+
+test "each publisher gets its own letter" with scenarios {
+  with_library(() => {
+    _ = ok("publisher paws --name Paws --address 'PO Box 9' --claim-days 60")
+    _ = ok("title cats --name Cats --publisher paws")
+    _ = ok("pattern cats --first 300 --dated 2026-03-01 --frequency monthly")
+    _ = ok("subscribe cats east --from 2026-01-01 --to 2026-12-31")
+    _ = ok("--today 2026-04-01 claim")
+    expect ok("letters") == """
+      Letter  Written     Publisher  Copies
+      1       2026-04-01  acme       2
+      2       2026-04-01  paws       1
+
+      """
+    expect ok("letters 2").contains("Eastside:\n  Cats no.300, dated 2026-03-01\n\n")
+  })
+}
+
+test "a future date can be tried, but can't cut a grace period short" with scenarios {
+  with_library(() => {
+    expect ok("--today 2027-03-02 claim --dry-run") == "No claims are due.\n"
+    expect run_command("--today 2027-03-02 claim").exit_code == 1
+  })
+}
+
 table Writer | arguments: Str {
   branch     | "branch west --name West --address Here"
   publisher  | "publisher acme --name Acme --address There --claim-days 60"
+  receive    | "receive birds 12:1 east --on 2026-01-09"
+  claims     | "--today 2026-04-01 claim"
 }
 
-const reads: List<Text> = ["list"]
+const reads: List<Text> = ["list", "letters", "--today 2026-04-01 missing"]
 
 test "two commands at once act as if one ran after the other" with scenarios {
   first = each(Writer.all)

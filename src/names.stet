@@ -8,6 +8,8 @@ pub type Line = Text where is_line(it), "has to be one line of text"
 
 pub data Contact { name: Line, address: List<Line> }
 
+pub fn Contact.one_line(self) -> Text { "{@name}, {@address.join(", ")}" }
+
 pub fn is_code(text: Str) -> Bool {
   not text.is_empty() and text.bytes.all(byte => byte is 'a'..='z' | '0'..='9' | '-')
 }

@@ -25,6 +25,8 @@ pub type Command =
   | unreceive(title: Code, issue: Label, branches: Branches)  // take a check-in back
   | next(title: Code?, NextOptions)  // predict the next issues
   | missing(title: Code?, MissingOptions)  // show what hasn't come, and why
+  | write_claims(ClaimOptions)  // write letters for the claims that are due, and record them
+  | letters(number: Int?)  // list the letters, or print one again
   | list  // show what has been set up
 
 pub type Address = List<Line> where it.size > 0, "is needed"
@@ -77,6 +79,11 @@ pub data MissingOptions {
   all: Bool,  // include those whose deadline has passed
 }
 
+pub data ClaimOptions {
+  dry_run: Bool,  // show the letters, and record nothing
+}
+
+pub Command is cli.Cli { write_claims as "claim" }
 pub Options is cli.Cli { today as "--today DATE", command as "COMMAND" }
 pub ReceiveOptions is cli.Cli { on as "--on DATE" }
 pub PeriodOptions is cli.Cli { from as "--from DATE", to as "--to DATE" }
@@ -97,7 +104,9 @@ pub fn PeriodOptions.period(self) -> Period {
 }
 
 // Whether the command may save today's date, which then mustn't be in the future.
-pub fn Command.saves_today(self) -> Bool { self is :receive(_, _, _, _) }
+pub fn Command.saves_today(self) -> Bool {
+  self is :receive(_, _, _, _) or (self is :write_claims(given) and not given.dry_run)
+}
 
 pub fn ReceiveOptions.arrival(self, label: Label, today: Day) -> Arrival {
   Arrival { label, on: if @undated { none } else { @on?.day_number() else today } }

@@ -1,0 +1,129 @@
+// Writes a claim letter to each publisher, and records the claims.
+import unicode
+import ./claiming { Missing }
+import ./comparison
+import ./days { Day }
+import ./history { History }
+import ./library { Letter, Library, Refusal }
+import ./names { Code, Contact }
+
+data Request { title: Code, branch: Code, item: Missing }
+
+const divider = "=".repeat(72)
+
+// Returns today's letters without recording them.
+pub fn preview(library: Library, today: Day) -> Text {
+  letters = compose(library, due_requests(library, today), today)
+  if letters.is_empty() { return "No claims are due.\n" }
+  "{joined(letters)}This was a dry run, so nothing was recorded.\n"
+}
+
+// Records the claims that are due, and returns their letters. The letters are saved with the
+// claims, so that none is lost if printing fails.
+pub fn issue(edit library: Library, today: Day) -> Text {
+  requests = due_requests(library, today)
+  letters = compose(library, requests, today)
+  for request in requests {
+    edit subscription = library.title(request.title).subscription(request.branch)
+    subscription.claimed[request.item.awaited.number] = today
+  }
+
+  library.letters.extend(letters)
+  todays =
+    library.letters.filter(letter => letter.written == today).map(letter => "{letter.number}")
+  output = if letters.is_empty() { "No claims are due.\n" } else { joined(letters) }
+  if todays.is_empty() { output } else { "{output}Letters recorded today: {todays.join(", ")}.\n" }
+}
+
+fn joined(letters: [Letter]) -> Text { letters.map(letter => "{letter.text}{divider}\n").join("") }
+
+fn due_requests(library: Library, today: Day) -> List<Request> {
+  var requests = List<Request>()
+  for code, title in library.titles {
+    terms = library.terms(title)
+    awaited = comparison.awaited(title, History.of(title, today), today - terms.claim_days, today)
+    for branch, subscription in title.subscriptions {
+      for item in claiming.due(subscription, awaited, terms, today) {
+        requests.push(Request { title: code, branch, item })
+      }
+    }
+  }
+
+  requests
+}
+
+fn compose(library: Library, requests: [Request], today: Day) -> List<Letter> {
+  var letters = List<Letter>()
+  for publisher, owed in requests.group_by(request => library.titles[request.title].publisher) {
+    number = library.letters.size + letters.size + 1
+    text = heading(library.contact, library.publishers[publisher].contact, number, today)
+      + body(library, owed)
+    letters.push(Letter { number, written: today, publisher, copies: owed.size, text })
+  }
+
+  letters
+}
+
+fn heading(sender: Contact, publisher: Contact, number: Int, today: Day) -> Text {
+  """
+    {address_block(sender)}
+
+    {address_block(publisher)}
+
+    {days.date(today)}
+
+    Claim {number}: issues not received
+
+
+    """
+}
+
+fn address_block(contact: Contact) -> Text { "{contact.name}\n{contact.address.join("\n")}" }
+
+fn body(library: Library, owed: [Request]) -> Text {
+  var text = """
+    Our paid subscriptions cover the issues below, which have not reached us.
+    Please send a copy of each to the branch shown. If one is delayed, or will
+    not be published, please tell us.
+
+    """
+
+  for branch, requests in owed
+      .sorted_by(request => request.branch[..])
+      .group_by(request => request.branch) {
+    text.add("\nSend to {library.branches[branch].one_line()}:\n")
+    for request in requests {
+      text.add(entry(library.titles[request.title].name, request.item))
+    }
+  }
+
+  text + "\nYours faithfully,\n{library.contact.name}\n"
+}
+
+fn entry(title: Str, item: Missing) -> Text {
+  var text = "  {title} {item.awaited.number}, dated {days.date(item.awaited.dated)}"
+  if item.awaited.cause is :lost_copy { text.add("; another branch has it") }
+  if item.claimed is some(day) { text.add("; already claimed on {days.date(day)}") }
+  text + "\n"
+}
+
+pub fn reprint(library: Library, number: Int) -> Text {
+  letter = library.letters.first_where(each => each.number == number)
+    else fail Refusal { message: "there's no letter {number}" }
+  letter.text
+}
+
+pub fn list(library: Library) -> Text {
+  if library.letters.is_empty() { return "No letters have been written.\n" }
+  var rows: List<List<Text>> = [["Letter", "Written", "Publisher", "Copies"]]
+  for letter in library.letters {
+    rows.push([
+      "{letter.number}",
+      "{days.date(letter.written)}",
+      letter.publisher,
+      "{letter.copies}",
+    ])
+  }
+
+  unicode.format_table(rows, [])
+}
