@@ -91,7 +91,7 @@ fn read_number(text: Str, default_volume: Size) -> Number? {
   if volume == 0 { none } else { Number { volume, number } }
 }
 
-pub fn read_digits(text: Str) -> Size? {
+fn read_digits(text: Str) -> Size? {
   number = try text.parse_digits(10)
   if number > max_typed_number { none } else { Size.of(number) }
 }
