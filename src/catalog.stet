@@ -1,6 +1,7 @@
 // The commands that set up branches, publishers and titles. Each returns what to print.
 import ./library { Library, Publisher, Refusal }
 import ./names { Code, Contact }
+import ./numbering { Number }
 import ./options { PublisherOptions, TitleOptions, pattern_command }
 import ./patterns { Pattern }
 import ./subscriptions { Period, Subscription }
@@ -50,6 +51,7 @@ pub fn set_pattern(edit library: Library, code: Code, pattern: Pattern) -> Text 
   }
 
   schedule = title.schedule.changed_to(pattern)
+  check_starts_in_time(title, schedule.patterns[0].first)
   var output = "Set the pattern of {title.name}, from {pattern.first} on.\n"
   for past in title.schedule.patterns {
     if not schedule.patterns.has(past) {
@@ -59,6 +61,15 @@ pub fn set_pattern(edit library: Library, code: Code, pattern: Pattern) -> Text 
 
   title.schedule = schedule
   output
+}
+
+// Without a pattern for them, the gaps among a title's oldest issues couldn't be found.
+fn check_starts_in_time(title: Title, start: Number) {
+  for branch, subscription in title.subscriptions {
+    if subscription.arrivals.first_where(arrival => arrival.label.first < start) is some(early) {
+      fail Refusal { message: "that would leave {early.label} at {branch} with no pattern" }
+    }
+  }
 }
 
 pub fn subscribe(edit library: Library, code: Code, branches: [Code], period: Period) -> Text {

@@ -4,6 +4,7 @@ import time
 pub type Day = time.DayNumber
 
 pub const earliest: Day = -719_528  // 0000-01-01
+pub const latest: Day = 376_199     // 2999-12-31, the last that can be typed
 
 // A length of time that staff set, of up to ten years.
 pub type Days = Int where 0 <= it <= 3650
@@ -44,3 +45,4 @@ pub Months is FromText {
 
 expect Months.read("Aug,jul,aug") == Months { listed: [:jul, :aug] }
 expect Months.read("jul,") is none
+expect "{date(earliest)} {date(latest)}" == "0000-01-01 2999-12-31"

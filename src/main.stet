@@ -61,6 +61,8 @@ fn run(command: Command, path: Path, today: Day) -> Text {
     :write_claims(_) => storage.change(path, (edit saved) => letters.issue(edit saved, today))
     :letters(some(number)) => letters.reprint(storage.load(path), number)
     :letters(none) => letters.list(storage.load(path))
+    :holdings(only, given) => reports.holdings(storage.load(path), only, given.branch, today)
+    :expand(statement) => reports.expand(statement)
     :list => catalog.list(storage.load(path))
   }
 }

@@ -248,6 +248,20 @@ test "a future date can be tried, but can't cut a grace period short" with scena
   })
 }
 
+test "holdings are stated for each branch, and expand again" with scenarios {
+  with_library(() => {
+    _ = ok("receive birds 12:2/3 east --undated")
+    _ = ok("receive birds 12:5 east")
+    expect ok("holdings") == "Bird Life\n  central: none\n  east: v.12:no.2-3,5 (lacks v.12:no.4)\n"
+    expect ok("holdings birds --branch central") == "Bird Life\n  central: none\n"
+    expect ok("expand 'v.12:no.2-3,5 (lacks v.12:no.4)'") == "v.12:no.2\nv.12:no.3\nv.12:no.5\n"
+    expect run_command("expand 12:5").exit_code == 1
+    expect run_command(
+      "pattern birds --first 12:3 --dated 2026-01-01 --frequency monthly --per-volume 12"
+    ) == refused("that would leave v.12:no.2/3 at east with no pattern")
+  })
+}
+
 table Writer | arguments: Str {
   branch     | "branch west --name West --address Here"
   publisher  | "publisher acme --name Acme --address There --claim-days 60"
@@ -255,7 +269,7 @@ table Writer | arguments: Str {
   claims     | "--today 2026-04-01 claim"
 }
 
-const reads: List<Text> = ["list", "letters", "--today 2026-04-01 missing"]
+const reads: List<Text> = ["list", "letters", "holdings", "--today 2026-04-01 missing"]
 
 test "two commands at once act as if one ran after the other" with scenarios {
   first = each(Writer.all)

@@ -27,6 +27,8 @@ pub type Command =
   | missing(title: Code?, MissingOptions)  // show what hasn't come, and why
   | write_claims(ClaimOptions)  // write letters for the claims that are due, and record them
   | letters(number: Int?)  // list the letters, or print one again
+  | holdings(title: Code?, HoldingsOptions)  // state which issues each branch holds
+  | expand(statement: Text)  // list the numbers in a holdings statement
   | list  // show what has been set up
 
 pub type Address = List<Line> where it.size > 0, "is needed"
@@ -82,6 +84,8 @@ pub data MissingOptions {
 pub data ClaimOptions {
   dry_run: Bool,  // show the letters, and record nothing
 }
+
+pub data HoldingsOptions { branch: Code? }
 
 pub Command is cli.Cli { write_claims as "claim" }
 pub Options is cli.Cli { today as "--today DATE", command as "COMMAND" }

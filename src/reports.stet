@@ -4,8 +4,10 @@ import ./claiming { Missing }
 import ./comparison
 import ./days { Day }
 import ./history { History }
-import ./library { Library }
+import ./holdings { Holdings, known_numbers }
+import ./library { Library, Refusal }
 import ./names { Code }
+import ./statements
 import ./titles { Title }
 
 // Returns the one title that was named, or else all of them.
@@ -93,4 +95,28 @@ fn status(item: Missing, today: Day) -> Text {
 
   if item.is_due(today) { return "claim now" }
   if today > item.deadline { "too late" } else { "claim from {days.date(item.claim_from)}" }
+}
+
+pub fn holdings(library: Library, only: Code?, only_branch: Code?, today: Day) -> Text {
+  var output = ""
+  for code in chosen_titles(library, only) {
+    title = library.title(code)
+    branches = chosen_branches(library, title, only_branch)
+    if branches.is_empty() { continue }
+    known = known_numbers(title, today)
+    output.add("{title.name}\n")
+    for branch in branches {
+      output.add("  {branch}: {Holdings.of(title.subscription(branch), known).text()}\n")
+    }
+  }
+
+  if output.is_empty() { "There are no subscriptions.\n" } else { output }
+}
+
+// Takes a statement as `holdings` prints it, with or without its list of what's lacking.
+pub fn expand(statement: Str) -> Text {
+  (held, _) = statement.cut_text(" (lacks ")
+  numbers = statements.expand(held, 1_000_000)
+    else fail Refusal { message: "that isn't a holdings statement of up to a million numbers" }
+  numbers.map(number => "{number}\n").join("")
 }

@@ -1,0 +1,24 @@
+import ./samples { day, deliver, title_at }
+
+fn at_east(east: Str, west: Str = "1:1", today: Str = "2026-01-01") -> Text {
+  var title = title_at(["east", "west"])
+  deliver(edit title, "east", east)
+  deliver(edit title, "west", west)
+  Holdings.of(title.subscription("east"), known_numbers(title, day(today))).text()
+}
+
+test "a combined issue is held as every number that it covers" {
+  expect at_east("1:9, 1:6/8, 1:7") == "v.1:no.6-9"
+  expect at_east("1:11/2:2") == "v.1:no.11-12; v.2:no.1-2"
+}
+
+test "a gap is shown at the end of a volume, at its start, and for a whole one" {
+  today = each("2026-01-01", "2020-01-01")
+  expect at_east("1:1/11, 3:2", today: today)
+    == "v.1:no.1-11; v.3:no.2 (lacks v.1:no.12; v.2:no.1-12; v.3:no.1)"
+}
+
+test "an issue that wasn't predicted can be a gap" {
+  expect at_east("1:12, 2:1", west: "1:13") == "v.1:no.12; v.2:no.1 (lacks v.1:no.13)"
+  expect at_east("1:12, 1:15") == "v.1:no.12,15 (lacks v.1:no.13-14)"
+}
