@@ -4,6 +4,7 @@ import ./library { Library, Refusal }
 import ./names { Code }
 import ./numbering { Label }
 import ./patterns { Issue }
+import ./reports { pattern_warning }
 import ./subscriptions { Arrival }
 import ./titles { Title }
 
@@ -25,7 +26,7 @@ pub fn receive(
     )
   }
 
-  output + surprise(title, calendar, arrival.label)
+  output + surprise(title, calendar, arrival.label) + pattern_warning(code, title, today)
 }
 
 pub fn unreceive(edit library: Library, code: Code, branches: [Code], label: Label) -> Text {

@@ -6,7 +6,7 @@ import ./subscriptions { Arrival }
 import ./titles { Title }
 
 // The usual delay is learned from this many of the latest issues.
-const delay_samples = 7
+pub const delay_samples = 7
 
 pub data History {
   calendar: List<Issue>,
@@ -17,12 +17,14 @@ pub data History {
 pub fn History.of(title: Title, today: Day) -> History {
   calendar = title.calendar(today)
   sightings = first_arrivals(title)
-  delays = sightings.filter_map(sighting => {
+  History { calendar, sightings, usual_delay: usual(delays(calendar, sightings)) else 0 }
+}
+
+pub fn delays(calendar: [Issue], sightings: [Arrival]) -> List<Int> {
+  sightings.filter_map(sighting => {
     issue = try patterns.issue_with(calendar, sighting.label.first)
     (try sighting.on) - issue.dated
   })
-
-  History { calendar, sightings, usual_delay: usual(delays) else 0 }
 }
 
 fn first_arrivals(title: Title) -> List<Arrival> {
@@ -38,8 +40,8 @@ fn first_arrivals(title: Title) -> List<Arrival> {
 }
 
 // Returns the median of the latest delays, so that one late printing doesn't move it.
-pub fn usual(delays: [Int]) -> Int? {
-  latest = delays.last_items(delay_samples).sorted()
+pub fn usual(samples: [Int]) -> Int? {
+  latest = samples.last_items(delay_samples).sorted()
   if latest.is_empty() { none } else { latest[(latest.size - 1) / 2] }
 }
 

@@ -6,6 +6,7 @@ import ./days { Day }
 import ./history { History }
 import ./library { Letter, Library, Refusal }
 import ./names { Code, Contact }
+import ./reports { pattern_warning }
 
 data Request { title: Code, branch: Code, item: Missing }
 
@@ -13,9 +14,10 @@ const divider = "=".repeat(72)
 
 // Returns today's letters without recording them.
 pub fn preview(library: Library, today: Day) -> Text {
-  letters = compose(library, due_requests(library, today), today)
+  requests = due_requests(library, today)
+  letters = compose(library, requests, today)
   if letters.is_empty() { return "No claims are due.\n" }
-  "{joined(letters)}This was a dry run, so nothing was recorded.\n"
+  "{joined(letters)}{warnings(library, requests, today)}This was a dry run, so nothing was recorded.\n"
 }
 
 // Records the claims that are due, and returns their letters. The letters are saved with the
@@ -31,11 +33,23 @@ pub fn issue(edit library: Library, today: Day) -> Text {
   library.letters.extend(letters)
   todays =
     library.letters.filter(letter => letter.written == today).map(letter => "{letter.number}")
-  output = if letters.is_empty() { "No claims are due.\n" } else { joined(letters) }
+  output = if letters.is_empty() {
+    "No claims are due.\n"
+  } else {
+    joined(letters) + warnings(library, requests, today)
+  }
+
   if todays.is_empty() { output } else { "{output}Letters recorded today: {todays.join(", ")}.\n" }
 }
 
 fn joined(letters: [Letter]) -> Text { letters.map(letter => "{letter.text}{divider}\n").join("") }
+
+// A title whose pattern keeps failing is still claimed, since its deadlines don't wait. But staff
+// should know before they post the letter.
+fn warnings(library: Library, requests: [Request], today: Day) -> Text {
+  codes = Set.of(requests.map(request => request.title))
+  codes.map(code => pattern_warning(code, library.titles[code], today)).join("")
+}
 
 fn due_requests(library: Library, today: Day) -> List<Request> {
   var requests = List<Request>()

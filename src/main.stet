@@ -63,6 +63,7 @@ fn run(command: Command, path: Path, today: Day) -> Text {
     :letters(none) => letters.list(storage.load(path))
     :holdings(only, given) => reports.holdings(storage.load(path), only, given.branch, today)
     :expand(statement) => reports.expand(statement)
+    :review(only) => reports.review(storage.load(path), only, today)
     :list => catalog.list(storage.load(path))
   }
 }

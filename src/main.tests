@@ -262,6 +262,25 @@ test "holdings are stated for each branch, and expand again" with scenarios {
   })
 }
 
+test "staff are told when predictions keep failing" with scenarios {
+  with_library(() => {
+    _ = ok("receive birds 12:1 east --on 2026-01-05")
+    _ = ok("receive birds 12:2 east --on 2026-03-05")
+    _ = ok("receive birds 12:3 east --on 2026-05-05")
+    expect ok("review") == "No pattern keeps failing.\n"
+    note = "Note: predictions for Bird Life keep failing. See: serials review birds\n"
+    expect ok("receive birds 12:4 east --on 2026-07-05").ends_with(note)
+    expect ok("--today 2026-07-30 claim --dry-run").contains(note)
+    expect ok("review") == """
+      Bird Life: 3 of the last 4 predictions failed.
+        v.12:no.2 came 28 days later than expected
+        v.12:no.3 came 61 days later than expected
+        v.12:no.4 came 63 days later than expected
+
+      """
+  })
+}
+
 table Writer | arguments: Str {
   branch     | "branch west --name West --address Here"
   publisher  | "publisher acme --name Acme --address There --claim-days 60"

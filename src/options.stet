@@ -29,6 +29,7 @@ pub type Command =
   | letters(number: Int?)  // list the letters, or print one again
   | holdings(title: Code?, HoldingsOptions)  // state which issues each branch holds
   | expand(statement: Text)  // list the numbers in a holdings statement
+  | review(title: Code?)  // propose new patterns where predictions keep failing
   | list  // show what has been set up
 
 pub type Address = List<Line> where it.size > 0, "is needed"

@@ -7,6 +7,7 @@ import ./history { History }
 import ./holdings { Holdings, known_numbers }
 import ./library { Library, Refusal }
 import ./names { Code }
+import ./scoring { Outcome, Trial }
 import ./statements
 import ./titles { Title }
 
@@ -119,4 +120,34 @@ pub fn expand(statement: Str) -> Text {
   numbers = statements.expand(held, 1_000_000)
     else fail Refusal { message: "that isn't a holdings statement of up to a million numbers" }
   numbers.map(number => "{number}\n").join("")
+}
+
+// Returns a line for staff if the title's predictions keep failing, and otherwise nothing.
+pub fn pattern_warning(code: Str, title: Title, today: Day) -> Text {
+  if not scoring.is_failing(title, today) { return "" }
+  "Note: predictions for {title.name} keep failing. See: serials review {code}\n"
+}
+
+pub fn review(library: Library, only: Code?, today: Day) -> Text {
+  var findings = List<Text>()
+  for code in chosen_titles(library, only) {
+    title = library.title(code)
+    current = title.schedule.patterns.last() else continue
+    history = History.of(title, today)
+    trial = Trial.of(history, current)
+    outcomes = trial.outcomes(history.calendar)
+    if not scoring.keeps_failing(outcomes) { continue }
+    misses = outcomes.filter(outcome => outcome.is_miss())
+    var text = "{title.name}: {misses.size} of the last {outcomes.size} predictions failed.\n"
+    for miss in misses { text.add("  {miss.label} {what_went_wrong(miss)}\n") }
+    findings.push(text)
+  }
+
+  if findings.is_empty() { "No pattern keeps failing.\n" } else { findings.join("\n") }
+}
+
+fn what_went_wrong(miss: Outcome) -> Text {
+  predicted = miss.predicted else return "wasn't predicted"
+  if miss.has_wrong_label() { return "was predicted as {predicted.label}" }
+  "came {miss.days_off.abs()} days {if miss.days_off > 0 { "later" } else { "earlier" }} than expected"
 }

@@ -1,0 +1,94 @@
+// Judges how well a pattern has predicted the issues that really came.
+import ./days { Day }
+import ./history { History, delay_samples, delays, usual }
+import ./numbering { Label }
+import ./patterns { Issue, Pattern }
+import ./subscriptions { Arrival }
+import ./titles { Title }
+
+// Predictions keep failing if `failure_limit` of the latest `recent_issues` were wrong.
+const recent_issues = 8
+pub const failure_limit = 3
+
+// Two years and a bit, so that something that happens once a year is seen twice.
+const window_days = 800
+
+// How one issue compared with what was predicted for it.
+pub data Outcome {
+  label: Label,
+  on: Day,
+  predicted: Issue?,
+  usual_delay: Int,  // as it had been learned by then
+  days_off: Int,     // from the expected day, and 0 if it wasn't predicted
+  is_on_time: Bool,
+}
+
+pub fn Outcome.has_wrong_label(self) -> Bool { @predicted?.label != @label }
+
+pub fn Outcome.is_miss(self) -> Bool { @has_wrong_label() or not @is_on_time }
+
+// The latest arrivals under a title's current pattern, against which any calendar can be tried.
+pub data Trial {
+  sightings: List<Arrival>,
+  earlier_delays: List<Int>,
+  tolerance: Int,  // how many days an issue may be from its expected day
+}
+
+pub fn Trial.of(history: History, current: Pattern) -> Trial {
+  newest = history.sightings.filter_map(sighting => sighting.on).max() else days.earliest
+  start = history.sightings.find_where(sighting => {
+    sighting.label.first >= current.first
+      and sighting.on is some(day)
+      and day >= newest - window_days
+  }) else history.sightings.size
+
+  Trial {
+    sightings: history.sightings[start..],
+    earlier_delays: delays(history.calendar, history.sightings[..start]).last_items(delay_samples),
+    tolerance: max(current.frequency.spacing / 2, 5),
+  }
+}
+
+// Goes through the arrivals in order, learning the usual delay on the way as the command does.
+pub fn Trial.outcomes(self, calendar: [Issue]) -> List<Outcome> {
+  var outcomes = List<Outcome>(), learned = copy @earlier_delays
+  for sighting in @sightings {
+    on = sighting.on else continue
+    predicted = patterns.issue_with(calendar, sighting.label.first)
+    delay = predicted.map(issue => on - issue.dated)
+    usual_delay = usual(learned) else delay else 0
+    days_off = (delay else usual_delay) - usual_delay
+    is_on_time = days_off.abs() <= @tolerance
+    outcomes.push(Outcome {
+      label: sighting.label,
+      on,
+      predicted,
+      usual_delay,
+      days_off,
+      is_on_time,
+    })
+
+    if delay is some(known) { learned.push(known) }
+  }
+
+  outcomes
+}
+
+// A surprise that comes just once a year, such as a new summer double, counts when it's repeated.
+pub fn keeps_failing(outcomes: [Outcome]) -> Bool {
+  recent = outcomes.last_items(recent_issues)
+  recent.count(outcome => outcome.is_miss()) >= failure_limit
+    or recent.any(outcome => outcomes.any(earlier => is_yearly_repeat(earlier, outcome)))
+}
+
+fn is_yearly_repeat(earlier: Outcome, later: Outcome) -> Bool {
+  earlier.has_wrong_label()
+    and later.has_wrong_label()
+    and (later.on - earlier.on - 365).abs() <= 31
+}
+
+pub fn is_failing(title: Title, today: Day) -> Bool {
+  current = title.schedule.patterns.last() else return false
+  history = History.of(title, today)
+  keeps_failing(Trial.of(history, current).outcomes(history.calendar))
+}

@@ -1,0 +1,29 @@
+import ./samples { day, deliver, title_at }
+
+fn fails_with(arrivals: Str) -> Bool {
+  var title = title_at(["east"])
+  deliver(edit title, "east", arrivals)
+  is_failing(title, day("2027-01-01"))
+}
+
+test "a steady delay, a lost copy and two late printings aren't a failing pattern" {
+  expect not fails_with("1:1 2025-03-01, 1:2 2025-04-03, 1:3 2025-04-28, 1:5 2025-07-01")
+  expect not fails_with(
+    "1:1 2025-01-05, 1:2 2025-02-05, 1:3 2025-04-01, 1:4 2025-05-01, 1:5 2025-05-05"
+  )
+}
+
+test "three wrong predictions are" {
+  expect not fails_with("1:1 2025-01-05, 1:2 2025-03-05, 1:3 2025-05-05")
+  expect fails_with("1:1 2025-01-05, 1:2 2025-03-05, 1:3 2025-05-05, 1:4 2025-07-05")
+  expect fails_with("1:12 2025-12-05, 1:13 2026-01-05, 1:14 2026-02-05, 1:15 2026-03-05")
+}
+
+test "so is the same surprise two years running" {
+  expect not fails_with("1:7/8 2025-07-05, 2:1/2 2026-01-05")
+  expect fails_with("1:7/8 2025-07-05, 2:7/8 2026-07-05")
+}
+
+test "back issues that were entered without dates aren't judged" {
+  expect not fails_with("1:1/3, 1:4/6, 1:7/9")
+}
