@@ -21,6 +21,10 @@ pub fn month_of(when: time.Date) -> Month { Month.all[when.month - 1] }
 // Some months of the year, which are written as "jul,aug".
 pub data Months { listed: List<Month> = [] }
 
+pub fn Months.toggled(self, month: Month) -> Months {
+  Months { listed: Month.all.filter(each => @has(each) != (each == month)) }
+}
+
 // Without this it would be saved as its text, and an empty one wouldn't read back.
 pub Months is StandIn {
   fn stand_in(self) -> List<Month> { @listed }

@@ -262,7 +262,9 @@ test "holdings are stated for each branch, and expand again" with scenarios {
   })
 }
 
-test "staff are told when predictions keep failing" with scenarios {
+test "staff are told when predictions keep failing, and adopt what's proposed" with scenarios {
+  proposal =
+    "pattern birds --first v.12:no.1 --dated 2026-01-01 --frequency bimonthly --new-volume jan"
   with_library(() => {
     _ = ok("receive birds 12:1 east --on 2026-01-05")
     _ = ok("receive birds 12:2 east --on 2026-03-05")
@@ -276,8 +278,14 @@ test "staff are told when predictions keep failing" with scenarios {
         v.12:no.2 came 28 days later than expected
         v.12:no.3 came 61 days later than expected
         v.12:no.4 came 63 days later than expected
+      This pattern gets 4 of them right. To adopt it:
+        serials {proposal}
 
       """
+    expect ok("list").contains("--frequency monthly")
+    _ = ok(proposal)
+    expect ok("review") == "No pattern keeps failing.\n"
+    expect ok("--today 2026-07-30 next").contains("v.12:no.5  2026-09-01  2026-09-05")
   })
 }
 

@@ -159,23 +159,21 @@ pub fn Schedule.is_new_series(self, pattern: Pattern) -> Bool {
 
 pub fn Schedule.issues(self, until: Day) -> List<Issue> {
   var issues = List<Issue>()
-  for index, pattern in @patterns {
-    next = @patterns.get(index + 1) else return issues + pattern.issues(until)
-    for issue in pattern.issues(min(until, next.date.day_number() - 1)) {
-      if issue.label.first >= next.first { break }
+  for pattern in @patterns { issues = pattern.continuing(issues, until) }
+  issues
+}
 
-      // The next pattern may start with the second number of what was to be a double issue.
-      label = if issue.label.covers(next.first) {
-        Label.single(issue.label.first)
-      } else {
-        issue.label
-      }
+// Returns those of the `earlier` issues that come before this pattern starts, and then its own.
+pub fn Pattern.continuing(self, earlier: [Issue], until: Day) -> List<Issue> {
+  start = @date.day_number()
+  var kept = earlier.filter(issue => issue.dated < start and issue.label.first < @first)
 
-      issues.push(Issue { ..issue, label })
-    }
+  // This pattern may start with the second number of what was to be a double issue.
+  if edit kept.last() is some(issue) and issue.label.covers(@first) {
+    issue.label = Label.single(issue.label.first)
   }
 
-  issues
+  kept + @issues(until)
 }
 
 // Finds the issue that covers a number, among issues that are in order.

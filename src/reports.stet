@@ -7,6 +7,8 @@ import ./history { History }
 import ./holdings { Holdings, known_numbers }
 import ./library { Library, Refusal }
 import ./names { Code }
+import ./options { pattern_command }
+import ./proposals
 import ./scoring { Outcome, Trial }
 import ./statements
 import ./titles { Title }
@@ -140,6 +142,13 @@ pub fn review(library: Library, only: Code?, today: Day) -> Text {
     misses = outcomes.filter(outcome => outcome.is_miss())
     var text = "{title.name}: {misses.size} of the last {outcomes.size} predictions failed.\n"
     for miss in misses { text.add("  {miss.label} {what_went_wrong(miss)}\n") }
+    if proposals.propose(current, history.calendar, trial) is some(proposal) {
+      text.add("This pattern gets {outcomes.size - proposal.misses} of them right. To adopt it:\n")
+      text.add("  serials {pattern_command(code, proposal.pattern)}\n")
+    } else {
+      text.add("No other pattern fits much better. Check the entries, or ask the publisher.\n")
+    }
+
     findings.push(text)
   }
 

@@ -1,0 +1,186 @@
+// Searches for a pattern that explains a title's latest arrivals. Each likely starting point is
+// tried with each frequency, and is then improved one change at a time.
+import ./days { Day, Month, Months, TypedDate }
+import ./numbering { Number }
+import ./patterns { Frequency, Issue, Pattern, VolumeSize, Volumes }
+import ./scoring { Outcome, Trial }
+
+// Costs are in days of error. A change to the pattern has to save more than it costs.
+const miss_cost = 60
+const max_error_cost = 120
+const unseen_cost = 10
+const change_cost = 10
+const new_frequency_cost = 15
+
+// More than three skipped months, because a gap that's taken for a slip in the dates would be
+// claimed again every year.
+const new_date_cost = 35
+
+pub data Proposal { pattern: Pattern, misses: Int }
+
+// The issue from which a new pattern might hold.
+data Start { first: Number, dated: Day, cost: Int }
+
+data Search {
+  trial: Trial,
+  calendar: List<Issue>,  // the current predictions, from the trial's first issue on
+  until: Day,
+  volume_rules: List<Volumes>,
+}
+
+// Returns a pattern under which predictions wouldn't be failing, and at most half as many are
+// wrong.
+pub fn propose(current: Pattern, calendar: [Issue], trial: Trial) -> Proposal? {
+  outcomes = trial.outcomes(calendar)
+  oldest = try outcomes.first()
+  search = Search {
+    trial,
+    calendar: calendar.filter(issue => issue.label.last >= oldest.label.first),
+    until: (try outcomes.map(outcome => outcome.on).max()) + 366,
+    volume_rules: volume_rules(outcomes),
+  }
+
+  base = with_yearly_volumes(current)
+  var candidates = List<(Pattern, Int)>()
+  for start in starts(outcomes, calendar, min(trial.tolerance, 10)) {
+    date = TypedDate.of(days.date(start.dated)) else continue
+    if date <= current.date and start.first != current.first { continue }
+    for frequency in Frequency.all {
+      var seed = Pattern { ..base, first: start.first, date, frequency }, seed_cost = start.cost
+      if frequency != current.frequency {
+        seed = Pattern { ..seed, skips: Months {}, doubles: Months {} }
+        seed_cost += new_frequency_cost
+      }
+
+      if search.improved(seed, seed_cost) is some(candidate) { candidates.push(candidate) }
+    }
+  }
+
+  // Of two that fit equally, the one that starts earlier explains more. Otherwise a title with two
+  // volumes a year would be given a new pattern for each.
+  (pattern, _) = try candidates.min_by(((candidate, cost)) => (cost, candidate.date))
+  retried = trial.outcomes(search.predictions(pattern))
+  misses = retried.count(outcome => outcome.is_miss())
+  is_better = 2 * misses <= outcomes.count(outcome => outcome.is_miss())
+  if is_better and not scoring.keeps_failing(retried) { Proposal { pattern, misses } } else { none }
+}
+
+// A change begins at the first of a run of misses, or a little before it shows.
+fn starts(outcomes: [Outcome], calendar: [Issue], snap_days: Int) -> List<Start> {
+  var found = List<Start>()
+  for index, outcome in outcomes {
+    if outcomes.size - index < scoring.failure_limit { break }
+    if not outcome.is_miss() or (index > 0 and outcomes[index - 1].is_miss()) { continue }
+    for earlier in outcomes[..index + 1].last_items(3) {
+      issue = earlier.predicted else continue
+      found.push_unique(Start { first: issue.label.first, dated: issue.dated, cost: 0 })
+    }
+
+    // The post makes this date a few days out, so one of the old dates is better if it's near.
+    estimate = outcome.on - outcome.usual_delay
+    near = calendar.first_where(issue => (issue.dated - estimate).abs() <= snap_days)
+    found.push(Start {
+      first: outcome.label.first,
+      dated: near?.dated else estimate,
+      cost: new_date_cost,
+    })
+  }
+
+  // A slow drift is taken for delay, so it can have begun long before any miss.
+  if outcomes.first()?.predicted is some(issue) {
+    found.push_unique(Start { first: issue.label.first, dated: issue.dated, cost: 0 })
+  }
+
+  found
+}
+
+// A volume of 12 monthly numbers is really a year, and stays one if the title goes quarterly.
+fn with_yearly_volumes(pattern: Pattern) -> Pattern {
+  if pattern.volumes is not :after_count(_) { return pattern }
+  until = pattern.date.day_number() + 4 * 366
+  issues = pattern.issues(until)
+  for volumes in calendar_rules() {
+    yearly = Pattern { ..pattern, volumes }
+    if yearly.issues(until) == issues { return yearly }
+  }
+
+  pattern
+}
+
+// One or two volumes a year. A quarterly fits several of these equally, and the first wins, so
+// they're in an order that puts the month of an issue ahead of the months before it.
+fn calendar_rules() -> List<Volumes> {
+  var rules = List<Volumes>()
+  for index in reverse 1..13 {
+    rules.push(:in_months(Months { listed: [Month.all[index % 12]] }))
+  }
+
+  for index in reverse 1..7 {
+    rules.push(:in_months(Months { listed: [Month.all[index % 6], Month.all[index % 6 + 6]] }))
+  }
+
+  rules
+}
+
+fn volume_rules(outcomes: [Outcome]) -> List<Volumes> {
+  var rules = calendar_rules()
+  for index in 1..outcomes.size {
+    last = outcomes[index - 1].label.last
+    if last.volume < outcomes[index].label.first.volume
+        and VolumeSize.of(last.number) is some(count) {
+      rules.push_unique(:after_count(count))
+    }
+  }
+
+  rules
+}
+
+fn Search.predictions(self, pattern: Pattern) -> List<Issue> {
+  pattern.continuing(@calendar, @until)
+}
+
+// Returns none for a pattern that staff couldn't set.
+fn Search.error(self, pattern: Pattern) -> Int? {
+  if pattern.flaw() is not none { return none }
+  predictions = @predictions(pattern)
+  outcomes = @trial.outcomes(predictions)
+
+  // A number that was never published would be claimed, so a pattern pays for inventing one.
+  newest = (try outcomes.last()).label.last
+  unseen = predictions.count(issue => issue.label.first <= newest)
+    - outcomes.count(outcome => outcome.predicted is not none)
+  unseen * unseen_cost + outcomes.sum(outcome => outcome_cost(outcome))
+}
+
+fn outcome_cost(outcome: Outcome) -> Int {
+  days_off = if outcome.predicted is none { max_error_cost } else { outcome.days_off.abs() }
+  min(days_off, max_error_cost) + if outcome.is_miss() { miss_cost } else { 0 }
+}
+
+// Makes the best single change for as long as one pays. Returns the pattern and its whole cost.
+fn Search.improved(self, seed: Pattern, seed_cost: Int) -> (Pattern, Int)? {
+  var pattern = seed, error = try @error(seed), spent = seed_cost
+  loop {
+    tried = @variations(pattern).filter_map(variation => (variation, try @error(variation)))
+    (best, best_error) = try tried.min_by(((_, each_error)) => each_error)
+    if best_error + change_cost >= error { return (pattern, spent + error) }
+    pattern = best
+    error = best_error
+    spent += change_cost
+  }
+}
+
+fn Search.variations(self, pattern: Pattern) -> List<Pattern> {
+  var all = List<Pattern>()
+  for month in Month.all {
+    all.push(Pattern { ..pattern, doubles: pattern.doubles.toggled(month) })
+    all.push(Pattern { ..pattern, skips: pattern.skips.toggled(month) })
+  }
+
+  if pattern.first.volume > 0 {
+    all.push(Pattern { ..pattern, is_continuous: not pattern.is_continuous })
+    for volumes in @volume_rules { all.push(Pattern { ..pattern, volumes }) }
+  }
+
+  all
+}

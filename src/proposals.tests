@@ -1,0 +1,70 @@
+import random
+import ./history { History }
+import ./options { pattern_command }
+import ./patterns { Schedule }
+import ./samples { date, day, deliver, monthly, months, number, title_at }
+import ./subscriptions { Arrival }
+import ./titles { Title }
+
+fn proposal_for(title: Title, today: Day) -> Pattern? {
+  history = History.of(title, today)
+  current = title.schedule.patterns.last() else panic("it has a pattern")
+  trial = Trial.of(history, current)
+  if not scoring.keeps_failing(trial.outcomes(history.calendar)) { return none }
+  propose(current, history.calendar, trial)?.pattern
+}
+
+// How the publisher of a monthly with 12 numbers to a volume changes it, from 2026.
+fn changes() -> List<Pattern> {
+  base = Pattern { ..monthly(), first: number("2:1"), date: date("2026-01-01") }
+  [
+    Pattern { ..base, frequency: :bimonthly },
+    Pattern { ..base, frequency: :quarterly },
+    Pattern { ..base, frequency: :semimonthly },
+    Pattern { ..base, frequency: :weekly },
+    Pattern { ..base, skips: months("jul,aug") },
+    Pattern { ..base, doubles: months("jul") },
+    Pattern { ..base, skips: months("aug"), doubles: months("nov") },
+    Pattern { ..base, first: number("2:13"), is_continuous: true },
+    Pattern { ..base, volumes: :in_months(months("jan,jul")) },
+    Pattern { ..base, volumes: :after_count(8) },
+  ]
+}
+
+test "staff who adopt each proposal end up with the publisher's real pattern" {
+  change = changes()[each(0..changes().size)]
+  var rng = random.new(each(0..40)), title = title_at(["east"]), adopted = 0
+  title.schedule = Schedule { patterns: [Pattern { ..monthly(), volumes: :after_count(12) }] }
+  truth = title.schedule.changed_to(change)
+  for issue in truth.issues(day("2028-12-31")) {
+    today = issue.dated + 8 + rng.below(5)
+    _ = title.subscription("east").receive(Arrival { label: issue.label, on: today })
+    if proposal_for(title, today) is some(pattern) {
+      title.schedule = title.schedule.changed_to(pattern)
+      adopted += 1
+    }
+  }
+
+  expect 1 <= adopted <= 3
+  predicted = title.schedule.issues(day("2029-12-20"))
+  real = truth.issues(day("2029-12-20"))
+  expect predicted.map(issue => issue.label) == real.map(issue => issue.label)
+  for index, issue in real { expect (predicted[index].dated - issue.dated).abs() <= 4 }
+}
+
+fn proposed(arrivals: Str) -> Text {
+  var title = title_at(["east"])
+  deliver(edit title, "east", arrivals)
+  pattern_command("birds", proposal_for(title, day("2026-06-01")) else return "nothing")
+}
+
+test "a first summer gap is proposed as a gap, and not as a slip in the dates" {
+  expect proposed("1:5 2025-05-06, 1:6 2025-06-04, 1:7 2025-09-05, 1:8 2025-10-07, 1:9 2025-11-05")
+    == "pattern birds --first v.1:no.5 --dated 2025-05-01 --frequency monthly --new-volume jan --skip jul,aug"
+}
+
+test "nothing is proposed for a title that's merely erratic" {
+  expect proposed(
+    "1:1 2025-01-05, 1:2 2025-03-20, 1:3 2025-03-02, 1:4 2025-05-25, 1:5 2025-05-03, 1:6 2025-07-20, 1:7 2025-07-04"
+  ) == "nothing"
+}
