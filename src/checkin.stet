@@ -1,5 +1,6 @@
 // The commands that record what arrived. Each returns what to print.
-import ./days { Day }
+import csv
+import ./days { Day, TypedDate }
 import ./library { Library, Refusal }
 import ./names { Code }
 import ./numbering { Label }
@@ -27,6 +28,42 @@ pub fn receive(
   }
 
   output + surprise(title, calendar, arrival.label) + pattern_warning(code, title, today)
+}
+
+// A row with no date is for an issue that was already on the shelf.
+data Row { title: Code, issue: Label, branch: Code, date: TypedDate? }
+
+Row is csv.Csv
+
+// Checks in each row of a CSV file.
+pub fn receive_rows(edit library: Library, text: Str, today: Day) -> Text {
+  var calendars = Map<Code, List<Issue>>(), notes = Set<Text>(), received = 0, repeated = 0
+  each_row(text, row => {
+    edit title = library.title(row.title)
+    edit calendar = calendars.get_or_insert_by(row.title, () => title.calendar(today))
+    arrival = Arrival { label: row.issue, on: row.date?.day_number() }
+    check_plausible(title, calendar, arrival, today)
+    if title.subscription(row.branch).receive(arrival) { received += 1 } else { repeated += 1 }
+    _ = notes.add(surprise(title, calendar, row.issue))
+  })
+
+  for code, _ in calendars {
+    _ = notes.add(pattern_warning(code, library.title(code), today))
+  }
+
+  "Checked in: {received}. Already there: {repeated}.\n{notes.keys().join("")}"
+}
+
+// Adds the line's number to a refusal, whether it comes from `handle` or from the file's form.
+fn each_row(text: Str, handle: fn(Row) fails Refusal) {
+  var reader = csv.named_reader(text, ',') catch e { fail Refusal { message: "{e}" } }
+  while reader.next() catch e { fail Refusal { message: "{e}" } } {
+    row = reader.decode<Row>(csv.RecordOptions { trim_cells: true }) catch e {
+      fail Refusal { message: "{e}" }
+    }
+
+    handle(row) catch e { fail Refusal { message: "line {reader.line}: {e.message}" } }
+  }
 }
 
 pub fn unreceive(edit library: Library, code: Code, branches: [Code], label: Label) -> Text {

@@ -50,6 +50,10 @@ fn run(command: Command, path: Path, today: Day) -> Text {
         (edit saved) => checkin.receive(edit saved, code, branches, arrival, today),
       )
     }
+    :receive_file(file) => {
+      text = io.read_text(file.path())
+      storage.change(path, (edit saved) => checkin.receive_rows(edit saved, text, today))
+    }
     :unreceive(code, label, branches) => {
       storage.change(path, (edit saved) => checkin.unreceive(edit saved, code, branches, label))
     }

@@ -289,6 +289,43 @@ test "staff are told when predictions keep failing, and adopt what's proposed" w
   })
 }
 
+test "a day's post is checked in from a file, and importing it again changes nothing"
+    with scenarios {
+  with_library(() => {
+    write_file(
+      "post.csv",
+      "title,issue,branch,date\r\nbirds, 12:1,east,\r\nbirds,12:2/3,east,2026-02-04\r\n\r\n",
+    )
+    note = "Note: Bird Life v.12:no.2/3 was predicted as v.12:no.2.\n"
+    expect ok("import post.csv") == "Checked in: 2. Already there: 0.\n{note}"
+    expect ok("import post.csv") == "Checked in: 0. Already there: 2.\n{note}"
+    expect ok("holdings --branch east") == "Bird Life\n  east: v.12:no.1-3\n"
+  })
+}
+
+test "one bad row refuses the whole file, and is named" with scenarios {
+  bad = each(
+    "birds,12:2,west,",
+    "birds,Feb,east,",
+    "birds,12:2,east,2026-02-30",
+    "birds,12:2",
+    "cats,1,east,",
+  )
+  with_library(() => {
+    write_file("post.csv", "title,issue,branch,date\nbirds,12:1,east,2026-01-04\n{bad}\n")
+    result = run_command("import post.csv")
+    expect result.exit_code == 1 and result.stderr.contains("line 3")
+    expect ok("holdings --branch east") == "Bird Life\n  east: none\n"
+  })
+}
+
+test "a file with no date column is refused, and not taken as undated" with scenarios {
+  with_library(() => {
+    write_file("post.csv", "title,issue,branch,arrived\nbirds,12:1,east,2026-01-04\n")
+    expect run_command("import post.csv").exit_code == 1
+  })
+}
+
 table Writer | arguments: Str {
   branch     | "branch west --name West --address Here"
   publisher  | "publisher acme --name Acme --address There --claim-days 60"

@@ -22,6 +22,7 @@ pub type Command =
   | subscribe(title: Code, branches: Branches, PeriodOptions)  // record or renew a paid period
   | unsubscribe(title: Code, branches: Branches, PeriodOptions)  // take a paid period away
   | receive(title: Code, issue: Label, branches: Branches, ReceiveOptions)  // check an issue in
+  | receive_file(file: cli.File)  // check in a CSV with the columns title,issue,branch,date
   | unreceive(title: Code, issue: Label, branches: Branches)  // take a check-in back
   | next(title: Code?, NextOptions)  // predict the next issues
   | missing(title: Code?, MissingOptions)  // show what hasn't come, and why
@@ -88,7 +89,7 @@ pub data ClaimOptions {
 
 pub data HoldingsOptions { branch: Code? }
 
-pub Command is cli.Cli { write_claims as "claim" }
+pub Command is cli.Cli { receive_file as "import", write_claims as "claim" }
 pub Options is cli.Cli { today as "--today DATE", command as "COMMAND" }
 pub ReceiveOptions is cli.Cli { on as "--on DATE" }
 pub PeriodOptions is cli.Cli { from as "--from DATE", to as "--to DATE" }
@@ -110,7 +111,8 @@ pub fn PeriodOptions.period(self) -> Period {
 
 // Whether the command may save today's date, which then mustn't be in the future.
 pub fn Command.saves_today(self) -> Bool {
-  self is :receive(_, _, _, _) or (self is :write_claims(given) and not given.dry_run)
+  self is :receive(_, _, _, _) | :receive_file(_)
+    or (self is :write_claims(given) and not given.dry_run)
 }
 
 pub fn ReceiveOptions.arrival(self, label: Label, today: Day) -> Arrival {
