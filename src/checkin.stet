@@ -9,6 +9,8 @@ import ./reports { pattern_warning }
 import ./subscriptions { Arrival }
 import ./titles { Title }
 
+const max_extra_numbers = 12
+
 pub fn receive(
   edit library: Library,
   code: Code,
@@ -97,6 +99,14 @@ fn check_plausible(title: Title, calendar: [Issue], arrival: Arrival, today: Day
   if not (calendar.last() is some(newest) and label.last <= newest.label.last) {
     fail Refusal {
       message: "the pattern of {title.name} doesn't reach {label} in the next two years",
+    }
+  }
+
+  // The other branches would claim every one of these.
+  extras = label.printed_numbers().count(number => patterns.issue_with(calendar, number) is none)
+  if extras > max_extra_numbers {
+    fail Refusal {
+      message: "{label} covers {extras} numbers that the pattern of {title.name} doesn't have",
     }
   }
 }

@@ -145,6 +145,8 @@ test "a check-in that can't be right is refused whole" with scenarios {
       == refused("the pattern of Bird Life starts at v.12:no.1, after no.7")
     expect run_command("receive birds 120:7 east")
       == refused("the pattern of Bird Life doesn't reach v.120:no.7 in the next two years")
+    expect run_command("receive birds 12:7/88 east")
+      == refused("v.12:no.7/88 covers 76 numbers that the pattern of Bird Life doesn't have")
     expect run_command("receive birds 12:7 east --on 2027-03-02")
       == refused("2027-03-02 hasn't come yet")
     expect run_command("--today 2027-03-02 receive birds 12:7 east")
