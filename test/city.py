@@ -1,0 +1,99 @@
+#!/usr/bin/env python3
+"""Runs the built program, $PROGRAM, on a large city: 500 titles at 40 branches, over five years."""
+import datetime
+import os
+import random
+import re
+import subprocess
+import time
+
+TODAY = datetime.date(2025, 12, 20)
+BRANCHES = [f"b{n}" for n in range(40)]
+
+
+def run(*arguments):
+    command = [os.environ["PROGRAM"], "--today", str(TODAY), *arguments]
+    return subprocess.run(command, check=True, stdout=subprocess.PIPE, text=True).stdout
+
+
+def timed(*arguments):
+    started = time.monotonic()
+    output = run(*arguments)
+    print(f"{time.monotonic() - started:6.2f} s  {' '.join(arguments)}")
+    return output
+
+
+def published(kind):
+    """Yields each issue's volume, number and date. The year is the volume."""
+    for year in range(2021, 2026):
+        if kind == "weekly":
+            mondays = (datetime.date(2021, 1, 4) + datetime.timedelta(weeks=n) for n in range(262))
+            dates = [date for date in mondays if date.year == year]
+        else:
+            step = 2 if kind == "changed" and year == 2025 else 1
+            dates = [datetime.date(year, month, 1) for month in range(1, 13, step)]
+        for number, date in enumerate(dates, 1):
+            yield year, number, date
+
+
+rng = random.Random(1)
+run("init", "--name", "City Library", "--address", "1 Main St")
+for branch in BRANCHES:
+    run("branch", branch, "--name", branch, "--address", "Side St")
+for n in range(50):
+    run("publisher", f"p{n}", "--name", f"Press {n}", "--address", "Box 1", "--claim-days", "90")
+
+rows, held, surely_lost = ["title,issue,branch,date"], {}, set()
+for n in range(500):
+    title = f"t{n}"
+    kind = "weekly" if n % 5 == 0 else "changed" if n % 25 == 1 else "monthly"
+    issues = list(published(kind))
+    branches = rng.sample(BRANCHES, rng.randint(1, 40))
+    run("title", title, "--name", title, "--publisher", f"p{n % 50}")
+    run("pattern", title, "--first", "2021:1", "--dated", str(issues[0][2]), "--new-volume", "jan",
+        "--frequency", "weekly" if kind == "weekly" else "monthly")
+    run("subscribe", title, *branches, "--from", "2021-01-01", "--to", "2025-12-31")
+    for volume, number, date in issues:
+        lost_at = []
+        for branch in branches:
+            arrived = date + datetime.timedelta(days=rng.randint(3, 6))
+            if arrived > TODAY or rng.random() < 0.02:
+                lost_at.append(branch)
+                continue
+            rows.append(f"{title},{volume}:{number},{branch},{arrived}")
+            held.setdefault((title, branch), []).append(f"v.{volume}:no.{number}")
+        if kind != "changed" and len(lost_at) < len(branches) and 21 <= (TODAY - date).days <= 90:
+            surely_lost.update((title, branch, f"v.{volume}:no.{number}") for branch in lost_at)
+
+with open("post.csv", "w") as file:
+    file.write("\n".join(rows))
+assert timed("import", "post.csv").startswith(f"Checked in: {len(rows) - 1}.")
+print(f"{len(rows) - 1} arrivals, in {os.path.getsize('serials.dat') >> 20} MB")
+
+timed("next")
+timed("missing")
+timed("missing", "--all")
+assert timed("review").count("--frequency bimonthly") == 20
+
+claimed = set()
+for line in timed("claim").splitlines():
+    if found := re.match(r"Send to (\w+),", line):
+        branch = found[1]
+    elif found := re.match(r"  (\w+) (\S+), dated", line):
+        assert found[2] not in held[found[1], branch]
+        claimed.add((found[1], branch, found[2]))
+assert surely_lost and surely_lost <= claimed
+assert run("claim").startswith("No claims are due.")
+
+statements = {}
+for line in timed("holdings").splitlines():
+    if line.startswith("  "):
+        branch, statement = line.strip().split(": ", 1)
+        statements[title, branch] = statement
+    else:
+        title = line
+assert statements.keys() == held.keys()
+for key in rng.sample(sorted(held), 200):
+    assert run("expand", statements[key]).split() == held[key]
+
+timed("receive", title, "2025:12", branch)
