@@ -36,7 +36,8 @@ fn first_claim_day(awaited: Awaited, terms: Terms) -> Int {
 }
 
 fn assess(subscription: Subscription, awaited: Awaited, terms: Terms) -> Missing? {
-  if subscription.has(awaited.number) or not subscription.is_paid_for(awaited.dated) { return none }
+  is_paid = subscription.is_paid_for(awaited.dated) and subscription.is_paid_for(awaited.dated_by)
+  if subscription.has(awaited.number) or not is_paid { return none }
   claimed: Day? = subscription.claimed.get(awaited.number)
   first_day = first_claim_day(awaited, terms)
   claim_from = if claimed is some(day) { max(first_day, day + reminder_days) } else { first_day }
@@ -66,6 +67,10 @@ pub fn due(
   // Nothing is claimed outside the paid subscription.
   claim every item in result {
     any period in subscription.paid { period.from <= item.awaited.dated <= period.to }
+  }
+
+  claim every item in result {
+    any period in subscription.paid { period.from <= item.awaited.dated_by <= period.to }
   }
 
   // Nothing is claimed in its grace period, or after the deadline.
@@ -105,6 +110,7 @@ spec fn is_last_chance(
   0 <= days_left < 7
     and today > wanted.dated + terms.grace_days
     and subscription.is_paid_for(wanted.dated)
+    and subscription.is_paid_for(wanted.dated_by)
     and not subscription.has(wanted.number)
     and not subscription.claimed.has(wanted.number)
 }

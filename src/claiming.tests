@@ -59,3 +59,10 @@ test "a subscription covers the issues that are dated on its first and last days
   ]
   expect ["1:1", "1:2", "1:3", "1:4"].map(issue => claim_days(title, issue).size) == [0, 3, 3, 0]
 }
+
+test "an extra issue isn't claimed unless it's paid for on any date that it could have" {
+  var title = with_east("1:13 2025-06-01")
+  expect claim_days(title, "1:13")[0] == "2025-06-16"
+  title.subscription("west").paid[0].to = day("2025-11-30")
+  expect claim_days(title, "1:13").is_empty()
+}

@@ -15,6 +15,7 @@ pub table Cause | text: Str {
 pub data Awaited {
   number: Number,
   dated: Day,
+  dated_by: Day,  // the latest that its real date could be, which is later only for an extra issue
   expected: Day,  // its date plus the usual delay, or the day its first copy came if that's later
   cause: Cause,   // the reason, for any branch that doesn't have it
 }
@@ -22,7 +23,8 @@ pub data Awaited {
 // Returns the numbers that were predicted, or that some branch has, dated from `since` to `until`.
 pub fn awaited(title: Title, history: History, since: Day, until: Day) -> List<Awaited> {
   latest = history.latest()
-  dated_numbers(history).filter(((_, dated)) => since <= dated <= until).map(((number, dated)) => {
+  wanted = dated_numbers(history).filter(((_, dated, _)) => since <= dated <= until)
+  wanted.map(((number, dated, dated_by)) => {
     copies = history.sightings.filter(sighting => sighting.label.covers(number))
     cause: Cause = if not copies.is_empty() {
       :lost_copy
@@ -36,26 +38,30 @@ pub fn awaited(title: Title, history: History, since: Day, until: Day) -> List<A
 
     usually = dated + history.usual_delay
     first_copy = copies.filter_map(sighting => sighting.on).min()
-    Awaited { number, dated, expected: max(usually, first_copy else usually), cause }
+    Awaited { number, dated, dated_by, expected: max(usually, first_copy else usually), cause }
   })
 }
 
-fn dated_numbers(history: History) -> List<(Number, Day)> {
-  var dates = Map<Number, Day>()
+// Returns each number with the earliest and the latest date that it could have.
+fn dated_numbers(history: History) -> List<(Number, Day, Day)> {
+  var dates = Map<Number, (Day, Day)>()
   for issue in history.calendar {
-    for number in issue.label.printed_numbers() { dates[number] = issue.dated }
+    for number in issue.label.printed_numbers() { dates[number] = (issue.dated, issue.dated) }
   }
 
-  // An extra issue is dated by its first arrival, but always before the issue that follows it. A
-  // late extra for December then doesn't fall to a subscription that starts in January.
+  // An extra issue's date is either about when it came, or among the issues numbered around it.
   for sighting in history.sightings {
     arrived = sighting.on else continue
     for number in sighting.label.printed_numbers() {
       if dates.has(number) { continue }
-      following = history.calendar.first_where(issue => issue.label.first > number)
-      dates[number] = if following is some(issue) { min(arrived, issue.dated - 1) } else { arrived }
+      before = history.calendar.last_where(issue => issue.label.last < number)
+      after = history.calendar.first_where(issue => issue.label.first > number)
+      dates[number] = (
+        if after is some(issue) { min(arrived, issue.dated - 1) } else { arrived },
+        if before is some(issue) { max(arrived, issue.dated) } else { arrived },
+      )
     }
   }
 
-  dates.map((number, dated) => (number, dated)).sorted()
+  dates.map((number, span) => (number, span.0, span.1)).sorted()
 }
