@@ -17,3 +17,36 @@
 5. Each holdings statement expands to exactly the issues received, with every gap shown.
 6. A check-in or a claim is saved whole or not at all, even if two people work at once.
 7. A title's pattern changes only when staff change it.
+
+## Other rules
+**Subscriptions and check-in**
+- A branch takes one copy of a title. It may check in an issue that it hasn't paid for.
+- A combined issue covers every number from its first to its last, across at most two volumes.
+- An issue that wasn't predicted is accepted with a note. It's refused as a slip if it's before the
+  title's first pattern, over two years ahead of the pattern, or covers over 12 unpredicted numbers.
+- Dates are in the years 1600 to 2999, typed numbers have up to six digits, and grace and claim days
+  go up to 3,650. Nothing is recorded with a date in the future.
+
+**Patterns**
+- A new pattern replaces what was predicted from its first issue, or its date, on. Earlier ones stay.
+- Numbering can't start over, or go from volumes to none. A new series is added as a new title.
+- A double issue takes the next issue's date as well. In a weekly, fortnightly or semimonthly, it joins
+  the month's last two. A "July/August" issue that has one number is `--skip aug`.
+- `next` shows what follows the latest predicted issue that any branch has, unless its deadline is past.
+- The usual delay is the median of the last 7 dated issues, each by its first copy at any branch.
+- A prediction fails if the label is wrong, or the issue is further from its expected day than half the
+  time between issues (or 5 days, if that's more). They keep failing if 3 of the last 8 did, or if one of
+  those had a wrong label and so did an issue about a year earlier.
+- A pattern is proposed only if it would end that, and at least halve the last two years' failures.
+
+**Claims**
+- A title's grace has to be shorter than its publisher's time for claims.
+- A number that's still missing is claimed again every 28 days, until the deadline.
+- A title whose predictions keep failing is still claimed, with a note to staff after the letters.
+- An unpredicted issue that one branch has, with a date, is claimed for the others. Its own date is
+  unknown, so a branch has to have paid both for when it came and for where its number falls.
+
+**Holdings**
+- "Lacks" lists the gaps between the first and last numbers that a branch holds, paid for or not. What's
+  overdue after the last is in `missing`.
+- `expand` lists up to a million numbers.

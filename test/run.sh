@@ -2,12 +2,24 @@
 # Runs the built program, $PROGRAM, on real files, in an empty folder.
 set -eu
 
-"$PROGRAM" --help | grep -q usage
-"$PROGRAM" init --name 'City Library' --address '1 Main St'
+serials() { "$PROGRAM" "$@"; }
+
+# The example in README.md works as it's written, and prints what it shows.
+readme="$(dirname "$0")/../README.md"
+eval "$(grep '^    serials ' "$readme")" > example.out
+grep -qF 'Bird Life v.12:no.8, dated 2025-07-01; another branch has it' example.out
+serials holdings > holdings.out
+sed -n '/^```text/,/^```$/p' "$readme" | grep -v '^```' | diff - holdings.out
 
 # Twenty people at once lose none of each other's changes.
 for n in $(seq 20); do
-  "$PROGRAM" branch "b$n" --name "Branch $n" --address "$n Side St" &
+  serials branch "b$n" --name "Branch $n" --address "$n Side St" &
 done
 wait
-test "$("$PROGRAM" list | grep -c '^branch')" = 20
+test "$(serials list | grep -c '^branch b')" = 20
+
+# The data can be in another folder.
+mkdir elsewhere
+mv serials.dat elsewhere/library
+serials --file elsewhere/library receive birds 12:7/8 east
+serials --file elsewhere/library holdings | grep -qx '  east: v.12:no.6-9'
