@@ -15,8 +15,11 @@ pub data History {
 }
 
 pub fn History.of(title: Title, today: Day) -> History {
-  calendar = title.calendar(today)
   sightings = first_arrivals(title)
+
+  // With --today in the past, there can be arrivals after it, and the calendar has to reach them.
+  newest = sightings.filter_map(sighting => sighting.on).max() else today
+  calendar = title.calendar(max(today, newest))
   History { calendar, sightings, usual_delay: usual(delays(calendar, sightings)) else 0 }
 }
 

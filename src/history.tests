@@ -34,3 +34,9 @@ test "each arrival advances the pattern, past all that it covers" {
   deliver(edit title, "west", "1:12 2025-12-05, 2:13 2025-12-06")
   expect history(title).upcoming()[0].label == label("2:2")
 }
+
+test "arrivals are still matched to the pattern on a day long before them" {
+  var title = title_at(["east"])
+  deliver(edit title, "east", "1:1 2025-01-06")
+  expect History.of(title, day("2020-01-01")).usual_delay == 5
+}
