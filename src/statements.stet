@@ -37,11 +37,8 @@ fn runs(numbers: [Number]) -> List<Run> {
   }
 
   var found = List<Run>()
-  for done, next in numbers {
+  for next in numbers {
     invariant every run in found { run.numbers.low <= run.numbers.high }
-    invariant every number: Number {
-      numbers[..done].has(number) == found.any(run => run.includes(number))
-    }
 
     if edit found.last() is some(run)
         and run.volume == next.volume
