@@ -87,5 +87,6 @@ that doesn't give exactly its numbers.
 
 **Only tested:** predicting issues and their dates, finding a title's known numbers, learning the delay,
 telling the causes apart, proposing patterns, turning the picked claims into letters and recording them,
-and saving through crashes and with several people at once. With 500 titles, 40 branches and 940,000
+noticing a damaged file, and saving through crashes and with several people at once.
+With 500 titles, 40 branches and 940,000
 check-ins, no command took more than about a second.

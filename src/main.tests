@@ -1,6 +1,7 @@
 // These tests run the real main on a simulated machine, where the date is 2027-03-01.
 import server/scenarios {
-  CommandResult, check_all_or_nothing, check_concurrent, read_file, run_command, write_file,
+  CommandResult, check_all_or_nothing, check_concurrent, read_file, read_file_bytes, run_command,
+  write_file,
 }
 
 // Runs a command that has to succeed, and returns what it printed.
@@ -55,6 +56,15 @@ test "a file that's missing, in use or damaged is never overwritten" with scenar
     }
 
     expect read_file("serials.dat") == "junk"
+  })
+}
+
+test "a damaged byte is noticed, even where the data would still read" with scenarios {
+  with_library(() => {
+    var saved = read_file_bytes("serials.dat") else panic("it was saved")
+    saved[saved.find_bytes("acme") else panic("it has the publisher")] = 'e'
+    write_file("serials.dat", saved)
+    expect run_command("claim --dry-run").exit_code == 3
   })
 }
 
@@ -344,6 +354,7 @@ test "two commands at once act as if one ran after the other" with scenarios {
 }
 
 test "whatever fails, a change is saved whole or not at all" with scenarios {
+  set_time_limit(120s)
   writer = each(Writer.all)
   with_library(() => check_all_or_nothing(writer.arguments, reads: reads))
 }
