@@ -22,3 +22,7 @@ test "an issue that wasn't predicted can be a gap" {
   expect at_east("1:12, 2:1", west: "1:13") == "v.1:no.12; v.2:no.1 (lacks v.1:no.13)"
   expect at_east("1:12, 1:15") == "v.1:no.12,15 (lacks v.1:no.13-14)"
 }
+
+test "an extra issue is held, even if it comes after a double that spans its number" {
+  expect at_east(each("1:12/2:1, 1:13", "1:13, 1:12/2:1")) == "v.1:no.12-13; v.2:no.1"
+}

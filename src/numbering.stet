@@ -53,12 +53,26 @@ pub fn Label.covers(self, number: Number) -> Bool {
   @first <= number and number <= @last
 }
 
-// Returns the numbers that the label alone shows it to cover. If it spans two volumes, only the
-// pattern can say what lies between its ends.
+// Whether the label alone shows that it covers a number. If it spans two volumes, only the pattern
+// can say what lies between its ends.
+pub fn Label.prints(self, number: Number) -> Bool {
+  @covers(number) and (@first.volume == @last.volume or number == @first or number == @last)
+}
+
 pub fn Label.printed_numbers(self) -> List<Number> {
+  claim every number: Number { result.has(number) == @prints(number) }
+
+  if @last < @first { return [] }
   if @first.volume != @last.volume { return [@first, @last] }
   var numbers = List<Number>()
-  for number in @first.number..=@last.number { numbers.push(Number { ..@first, number }) }
+  for number in @first.number..@last.number + 1 {
+    invariant every earlier: Number {
+      numbers.has(earlier) == (@covers(earlier) and earlier.number < number)
+    }
+
+    numbers.push(Number { ..@first, number })
+  }
+
   numbers
 }
 

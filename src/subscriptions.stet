@@ -76,15 +76,25 @@ pub fn Subscription.has(self, number: Number) -> Bool {
   @arrivals.any(arrival => arrival.label.covers(number))
 }
 
-// Returns false, and changes nothing, if an earlier arrival covers all of this one.
+// Whether a number is on the cover of one of its issues.
+pub spec fn Subscription.has_printed(self, number: Number) -> Bool {
+  any arrival in @arrivals { arrival.label.prints(number) }
+}
+
+// Returns false, and changes nothing, if an earlier arrival has all of this one's numbers on it.
 pub fn Subscription.receive(edit self, arrival: Arrival) -> Bool {
   // The branch gains every number that the issue covers, and no other.
   claim every number: Number {
     @has(number) == ((old self).has(number) or arrival.label.covers(number))
   }
 
+  // No number on its cover is forgotten, since the pattern may not know of it.
+  claim every number: Number {
+    @has_printed(number) == ((old self).has_printed(number) or arrival.label.prints(number))
+  }
+
   label = arrival.label
-  if @arrivals.any(past => past.label.covers(label.first) and past.label.covers(label.last)) {
+  if @arrivals.any(past => past.label.prints(label.first) and past.label.prints(label.last)) {
     return false
   }
 
