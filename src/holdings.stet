@@ -1,6 +1,7 @@
 // Which numbers of a title a branch holds, and which it lacks.
 import ./days { Day }
-import ./numbering { Number }
+import ./numbering { Label, Number, is_ascending }
+import ./patterns { Issue }
 import ./statements
 import ./subscriptions { Subscription }
 import ./titles { Title }
@@ -10,31 +11,138 @@ pub data Holdings {
   gaps: List<Number>,  // what's lacking between the first number held and the last
 }
 
+spec fn was_received(title: Title, number: Number) -> Bool {
+  any _, subscription in title.subscriptions { subscription.has_printed(number) }
+}
+
+spec fn is_predicted(calendar: [Issue], number: Number) -> Bool {
+  any issue in calendar { issue.label.prints(number) }
+}
+
+spec fn reaches_arrivals(calendar: [Issue], title: Title) -> Bool {
+  every number: Number {
+    if was_received(title, number) {
+      any issue in calendar { issue.label.last >= number }
+    }
+  }
+}
+
+spec fn is_between(low: Number, number: Number, high: Number) -> Bool {
+  low.volume == high.volume and low <= number and number <= high
+}
+
 // Returns, in order, the numbers that were predicted or received, and any that lie between two of
 // those in a volume.
 pub fn known_numbers(title: Title, today: Day) -> List<Number> {
-  var known = Set<Number>()
+  // Every number on the cover of any branch's issue is known.
+  claim every number: Number {
+    if was_received(title, number) { result.has(number) }
+  }
+
+  // Once anything has come, so is every predicted number.
+  claim every number: Number {
+    if not result.is_empty() and is_predicted(long_calendar(title, today), number) {
+      result.has(number)
+    }
+  }
+
+  // So is any number that's between two others in a volume.
+  claim every low in result {
+    every high in result {
+      every number: Number {
+        if is_between(low, number, high) { result.has(number) }
+      }
+    }
+  }
+
+  // Nothing else is.
+  claim every number in result {
+    any low: Number {
+      any high: Number {
+        is_between(low, number, high)
+          and (was_received(title, low) or is_predicted(long_calendar(title, today), low))
+          and (was_received(title, high) or is_predicted(long_calendar(title, today), high))
+      }
+    }
+  }
+
+  claim is_ascending(result)
+
+  var known = received_numbers(title)
+  if known.is_empty() { return [] }
+  for issue in long_calendar(title, today) { known.extend(issue.label.printed_numbers()) }
+  filled_in(known.keys().sorted())
+}
+
+fn received_numbers(title: Title) -> Set<Number> {
+  claim every number: Number { result.has(number) == was_received(title, number) }
+
+  var received = Set<Number>()
   for _, subscription in title.subscriptions {
-    for arrival in subscription.arrivals { known.extend(arrival.label.printed_numbers()) }
-  }
-
-  newest = known.keys().max() else return []
-  var calendar = title.calendar(today)
-
-  // After a change to a slower pattern, what's held can be more than two years ahead of it.
-  if not calendar.any(issue => issue.label.last >= newest) {
-    calendar = title.calendar(days.latest)
-  }
-
-  for issue in calendar { known.extend(issue.label.printed_numbers()) }
-
-  var numbers = List<Number>()
-  for next in known.keys().sorted() {
-    if numbers.last() is some(previous) and previous.volume == next.volume {
-      for number in previous.number + 1..next.number { numbers.push(Number { ..next, number }) }
+    invariant every number: Number {
+      received.has(number) == any branch, done in title.subscriptions {
+        not _rest.has(branch) and done.has_printed(number)
+      }
     }
 
-    numbers.push(next)
+    add_printed(edit received, subscription)
+  }
+
+  received
+}
+
+fn add_printed(edit numbers: Set<Number>, subscription: Subscription) {
+  claim every number: Number {
+    numbers.has(number) == ((old numbers).has(number) or subscription.has_printed(number))
+  }
+
+  for arrival in subscription.arrivals { numbers.extend(arrival.label.printed_numbers()) }
+}
+
+// After a change to a slower pattern, what's held can be more than two years ahead of it.
+fn long_calendar(title: Title, today: Day) -> List<Issue> {
+  // It reaches the last number that came, or else runs for as long as dates do.
+  claim (result == title.calendar(today) and reaches_arrivals(result, title))
+    or result == title.calendar(days.latest)
+
+  calendar = title.calendar(today)
+  last = calendar.last() else return title.calendar(days.latest)
+  is_outrun = title.subscriptions.any((_, subscription) => {
+    subscription.arrivals.any(arrival => arrival.label.last > last.label.last)
+  })
+
+  if is_outrun { title.calendar(days.latest) } else { calendar }
+}
+
+fn filled_in(known: [Number]) -> List<Number> {
+  proved require is_ascending(known)
+  claim is_ascending(result)
+  claim every number: Number {
+    result.has(number) == any low in known {
+      any high in known { is_between(low, number, high) }
+    }
+  }
+
+  var numbers = List<Number>()
+  for at, next in known {
+    invariant is_ascending(numbers)
+    invariant if at == 0 { numbers.is_empty() } else { numbers.last() == known[at - 1] }
+    invariant every number: Number {
+      numbers.has(number) == any low in known[..at] {
+        any high in known[..at] { is_between(low, number, high) }
+      }
+    }
+
+    if numbers.last() is some(previous) and previous.volume == next.volume {
+      numbers.extend(
+        Label {
+          first: Number { ..next, number: previous.number + 1 },
+          last: next,
+        }.printed_numbers()
+      )
+    } else {
+      numbers.push(next)
+    }
   }
 
   numbers

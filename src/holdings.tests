@@ -26,3 +26,9 @@ test "an issue that wasn't predicted can be a gap" {
 test "an extra issue is held, even if it comes after a double that spans its number" {
   expect at_east(each("1:12/2:1, 1:13", "1:13, 1:12/2:1")) == "v.1:no.12-13; v.2:no.1"
 }
+
+test "an unpredicted double is held as both of its numbers" {
+  expect at_east("1:13/14") == "v.1:no.13-14"
+  expect at_east("1:14/2:1") == "v.1:no.14; v.2:no.1"
+  expect at_east("1:12, 2:1", west: "1:13/14") == "v.1:no.12; v.2:no.1 (lacks v.1:no.13-14)"
+}

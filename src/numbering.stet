@@ -16,6 +16,13 @@ pub Number is Shown {
   }
 }
 
+// Whether the numbers are in order, with no repeats.
+pub spec fn is_ascending(numbers: [Number]) -> Bool {
+  every later in 0..numbers.size {
+    every earlier in 0..later { numbers[earlier] < numbers[later] }
+  }
+}
+
 // What one physical issue is called. A combined issue runs from one number to a later one.
 pub data Label { first: Number, last: Number }
 
@@ -56,16 +63,22 @@ pub fn Label.covers(self, number: Number) -> Bool {
 // Whether the label alone shows that it covers a number. If it spans two volumes, only the pattern
 // can say what lies between its ends.
 pub fn Label.prints(self, number: Number) -> Bool {
+  // Both of its ends are on it, and in one volume so is all that's between them.
+  claim if @first <= @last and (number == @first or number == @last) { result }
+  claim if @first.volume == @last.volume { result == @covers(number) }
+
   @covers(number) and (@first.volume == @last.volume or number == @first or number == @last)
 }
 
 pub fn Label.printed_numbers(self) -> List<Number> {
   claim every number: Number { result.has(number) == @prints(number) }
+  claim is_ascending(result)
 
   if @last < @first { return [] }
   if @first.volume != @last.volume { return [@first, @last] }
   var numbers = List<Number>()
   for number in @first.number..@last.number + 1 {
+    invariant is_ascending(numbers)
     invariant every earlier: Number {
       numbers.has(earlier) == (@covers(earlier) and earlier.number < number)
     }

@@ -73,6 +73,10 @@ pub fn Subscription.paid_text(self) -> Text {
 }
 
 pub fn Subscription.has(self, number: Number) -> Bool {
+  claim result == any arrival in @arrivals {
+    arrival.label.first <= number and number <= arrival.label.last
+  }
+
   @arrivals.any(arrival => arrival.label.covers(number))
 }
 
