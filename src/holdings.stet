@@ -1,8 +1,9 @@
 // Which numbers of a title a branch holds, and which it lacks.
 import ./days { Day }
+import ./names { Code }
 import ./numbering { Label, Number, is_ascending }
 import ./patterns { Issue }
-import ./statements
+import ./statements { statement }
 import ./subscriptions { Subscription }
 import ./titles { Title }
 
@@ -163,13 +164,93 @@ pub fn Holdings.of(subscription: Subscription, known: [Number]) -> Holdings {
         and result.held.any(later => later > number))
   }
 
+  claim if is_ascending(known) { is_ascending(result.held) and is_ascending(result.gaps) }
+
   held = known.filter(number => subscription.has(number))
   (some(first), some(last)) = (held.min(), held.max()) else return Holdings { held, gaps: [] }
   gaps = known.filter(number => first < number and number < last and not subscription.has(number))
   Holdings { held, gaps }
 }
 
+const lacks = " (lacks "
+
 pub fn Holdings.text(self) -> Text {
-  held = statements.statement(@held)
-  if @gaps.is_empty() { held } else { "{held} (lacks {statements.statement(@gaps)})" }
+  // It expands to exactly what's held.
+  claim every max_size: Size {
+    if max_size >= @held.size { expand(result, max_size) == @held }
+  }
+
+  // If there are gaps, their own statement follows.
+  claim if @gaps.is_empty() {
+    result == statement(@held)
+  } else {
+    result == statement(@held) + " (lacks " + statement(@gaps) + ")"
+  }
+
+  held = statement(@held)
+  proof cuts_after(held, held)
+  if @gaps.is_empty() { return held }
+  text = "{held}{lacks}{statement(@gaps)})"
+  proof cuts_after(held, text)
+  text
+}
+
+// Takes a statement as `Holdings.text` writes it, with or without its list of what's lacking.
+pub fn expand(text: Str, max_size: Size) -> List<Number>? {
+  statements.expand(text.cut_text(lacks).0, max_size)
+}
+
+proof fn cuts_after(held: Str, text: Str) {
+  require not held.bytes.has('('), text == held or appears_at(text, held + lacks, 0)
+  claim text.cut_text(lacks).0 == held
+
+  prove every at in 0..held.size { not appears_at(text, lacks, at) } by {
+    prove if appears_at(text, lacks, at) { text[at + 1] == '(' }
+  }
+
+  prove text == held or appears_at(text, lacks, held.size)
+}
+
+// Whether a text expands, in order, to every number on the covers of a branch's issues, and to
+// nothing that they don't cover.
+spec fn states(text: Str, subscription: Subscription) -> Bool {
+  expand(text, Size.max_items()) is some(stated)
+    and is_ascending(stated)
+    and (every number: Number {
+      if subscription.has_printed(number) { stated.has(number) }
+    })
+    and every number in stated { subscription.has(number) }
+}
+
+// Returns the statement of each of these branches, which have to subscribe.
+pub fn statements_at(title: Title, branches: [Code], today: Day) -> List<Text> {
+  claim result.size == branches.size
+  claim every at, branch in branches {
+    title.subscriptions.get(branch) is some(subscription) and states(result[at], subscription)
+  }
+
+  known = known_numbers(title, today)
+  var texts = List<Text>()
+  for at, branch in branches {
+    invariant texts.size == at
+    invariant every done in 0..at {
+      title.subscriptions.get(branches[done]) is some(subscription)
+        and states(texts[done], subscription)
+    }
+
+    texts.push(statement_at(title.subscriptions[branch], known))
+  }
+
+  texts
+}
+
+fn statement_at(subscription: Subscription, known: [Number]) -> Text {
+  proved require is_ascending(known)
+  proved require every number: Number {
+    if subscription.has_printed(number) { known.has(number) }
+  }
+
+  claim states(result, subscription)
+
+  Holdings.of(subscription, known).text()
 }

@@ -4,7 +4,7 @@ fn at_east(east: Str, west: Str = "1:1", today: Str = "2026-01-01") -> Text {
   var title = title_at(["east", "west"])
   deliver(edit title, "east", east)
   deliver(edit title, "west", west)
-  Holdings.of(title.subscription("east"), known_numbers(title, day(today))).text()
+  statements_at(title, ["east"], day(today))[0]
 }
 
 test "a combined issue is held as every number that it covers" {

@@ -4,13 +4,12 @@ import ./claiming { Missing }
 import ./comparison
 import ./days { Day }
 import ./history { History }
-import ./holdings { Holdings, known_numbers }
+import ./holdings { statements_at }
 import ./library { Library, Refusal }
 import ./names { Code }
 import ./options { pattern_command }
 import ./proposals
 import ./scoring { Outcome, Trial }
-import ./statements
 import ./titles { Title }
 
 // Returns the one title that was named, or else all of them.
@@ -106,20 +105,17 @@ pub fn holdings(library: Library, only: Code?, only_branch: Code?, today: Day) -
     title = library.title(code)
     branches = chosen_branches(library, title, only_branch)
     if branches.is_empty() { continue }
-    known = known_numbers(title, today)
     output.add("{title.name}\n")
-    for branch in branches {
-      output.add("  {branch}: {Holdings.of(title.subscription(branch), known).text()}\n")
+    for at, text in statements_at(title, branches, today) {
+      output.add("  {branches[at]}: {text}\n")
     }
   }
 
   if output.is_empty() { "There are no subscriptions.\n" } else { output }
 }
 
-// Takes a statement as `holdings` prints it, with or without its list of what's lacking.
 pub fn expand(statement: Str) -> Text {
-  (held, _) = statement.cut_text(" (lacks ")
-  numbers = statements.expand(held, 1_000_000)
+  numbers = holdings.expand(statement, 1_000_000)
     else fail Refusal { message: "that isn't a holdings statement of up to a million numbers" }
   numbers.map(number => "{number}\n").join("")
 }
