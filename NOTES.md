@@ -8,6 +8,10 @@
   it was really sent, which the library can't know. A claim may be dated on the deadline itself.
 - **What is "outside the paid subscription"?** Here it goes by the issue's date, at each branch. So a
   December issue can still be claimed in January, after the subscription has run out.
+- **What if an extra issue's grace can't end before its deadline?** Its date is unknown, so its grace
+  runs from the latest date that it could have, and its deadline from the earliest. If no day is left
+  between them, as for a no.13 that comes in June, rules 2 and 4 can't both be kept. Here it isn't
+  claimed, and staff are told to ask the publisher.
 
 ## What must always hold
 1. A combined issue satisfies every number it covers: nothing that a branch has is claimed for it.

@@ -32,7 +32,7 @@ fn first_claim_day(awaited: Awaited, terms: Terms) -> Int {
     min(awaited.expected + terms.grace_days + 1, last_call)
   }
 
-  max(wanted, awaited.dated + terms.grace_days + 1)
+  max(wanted, awaited.dated_by + terms.grace_days + 1)
 }
 
 fn assess(subscription: Subscription, awaited: Awaited, terms: Terms) -> Missing? {
@@ -73,9 +73,11 @@ pub fn due(
     any period in subscription.paid { period.from <= item.awaited.dated_by <= period.to }
   }
 
-  // Nothing is claimed in its grace period, or after the deadline.
+  // Nothing is claimed in its grace period, or after the deadline, on any date that it could have.
   claim every item in result {
-    item.awaited.dated + terms.grace_days < today <= item.awaited.dated + terms.claim_days
+    every dated in item.awaited.dated..=item.awaited.dated_by {
+      dated + terms.grace_days < today <= dated + terms.claim_days
+    }
   }
 
   // Until the last week, the grace runs from the expected day, and a late printing isn't claimed.
@@ -108,7 +110,7 @@ spec fn is_last_chance(
 ) -> Bool {
   days_left = wanted.dated + terms.claim_days - today
   0 <= days_left < 7
-    and today > wanted.dated + terms.grace_days
+    and today > wanted.dated_by + terms.grace_days
     and subscription.is_paid_for(wanted.dated)
     and subscription.is_paid_for(wanted.dated_by)
     and not subscription.has(wanted.number)

@@ -2,11 +2,12 @@ import ./history { History }
 import ./samples { day, deliver, number, title_at }
 import ./titles { Title }
 
-// Runs the claims on each day of 2025, and returns the days on which west claims this number.
+// Runs the claims on each day of 2025 and 2026, and returns the days on which west claims this
+// number.
 fn claim_days(take title: Title, wanted: Str, claim_days: Days = 90) -> List<Text> {
   terms = Terms { grace_days: 14, claim_days }
   var dates = List<Text>()
-  for today in day("2025-01-01")..=day("2025-12-31") {
+  for today in day("2025-01-01")..=day("2026-12-31") {
     awaited = comparison.awaited(title, History.of(title, today), day("2025-01-01"), today)
     if due(title.subscription("west"), awaited, terms, today)
         .any(item => item.awaited.number == number(wanted)) {
@@ -61,8 +62,22 @@ test "a subscription covers the issues that are dated on its first and last days
 }
 
 test "an extra issue isn't claimed unless it's paid for on any date that it could have" {
-  var title = with_east("1:13 2025-06-01")
-  expect claim_days(title, "1:13")[0] == "2025-06-16"
+  var title = with_east("1:13 2025-11-20")
+  expect claim_days(title, "1:13") == ["2025-12-16", "2026-01-13", "2026-02-10"]
   title.subscription("west").paid[0].to = day("2025-11-30")
   expect claim_days(title, "1:13").is_empty()
+}
+
+test "an extra issue that comes late is paid for on the day it came, too" {
+  var title = with_east("1:13 2026-01-04")
+  expect claim_days(title, "1:13")[0] == "2026-01-19"
+  title.subscription("west").paid[0].to = day("2026-01-03")
+  expect claim_days(title, "1:13").is_empty()
+}
+
+test "an extra issue gets its grace from the latest date that it could have" {
+  // Its number falls in December, so its deadline may be as early as March 31.
+  expect claim_days(with_east("1:13 2026-03-16"), "1:13") == ["2026-03-31"]
+  expect claim_days(with_east("1:13 2026-03-17"), "1:13").is_empty()
+  expect claim_days(with_east("1:13 2025-06-01"), "1:13").is_empty()
 }

@@ -18,7 +18,7 @@ pub data Awaited {
   dated_by: Day,  // the latest that its real date could be, which is later only for an extra issue
   expected: Day,  // its date plus the usual delay, or the day its first copy came if that's later
   cause: Cause,   // the reason, for any branch that doesn't have it
-}
+} where dated <= dated_by
 
 // Returns the numbers that were predicted, or that some branch has, dated from `since` to `until`.
 pub fn awaited(title: Title, history: History, since: Day, until: Day) -> List<Awaited> {

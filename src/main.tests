@@ -197,6 +197,15 @@ test "what's missing is listed with its cause and the day to claim it" with scen
   })
 }
 
+test "an extra issue with no safe day for a claim is left to staff" with scenarios {
+  with_library(() => {
+    _ = ok("receive birds 12:13 central --on 2026-06-01")
+    expect ok("--today 2026-06-20 missing --branch east")
+      .contains("2026-08-30  date unclear, ask the publisher\n")
+    expect not ok("--today 2026-06-20 claim").contains("no.13")
+  })
+}
+
 test "a claim is written once, and its letter can be printed again" with scenarios {
   letter = """
     City Library

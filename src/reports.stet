@@ -96,7 +96,9 @@ fn status(item: Missing, today: Day) -> Text {
   }
 
   if item.is_due(today) { return "claim now" }
-  if today > item.deadline { "too late" } else { "claim from {days.date(item.claim_from)}" }
+  if today > item.deadline { return "too late" }
+  if item.claim_from > item.deadline { return "date unclear, ask the publisher" }
+  "claim from {days.date(item.claim_from)}"
 }
 
 pub fn holdings(library: Library, only: Code?, only_branch: Code?, today: Day) -> Text {
