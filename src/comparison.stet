@@ -2,6 +2,7 @@
 import ./days { Day }
 import ./history { History }
 import ./numbering { Number }
+import ./patterns { Issue, is_predicted }
 import ./titles { Title }
 
 pub table Cause | text: Str {
@@ -20,48 +21,131 @@ pub data Awaited {
   cause: Cause,   // the reason, for any branch that doesn't have it
 } where dated <= dated_by
 
-// Returns the numbers that were predicted, or that some branch has, dated from `since` to `until`.
-pub fn awaited(title: Title, history: History, since: Day, until: Day) -> List<Awaited> {
-  latest = history.latest()
-  wanted = dated_numbers(history).filter(((_, dated, _)) => since <= dated <= until)
-  wanted.map(((number, dated, dated_by)) => {
-    copies = history.sightings.filter(sighting => sighting.label.covers(number))
-    cause: Cause = if not copies.is_empty() {
-      :lost_copy
-    } else if latest is some(later) and later > number {
-      :skipped
-    } else if title.copies_paid_for(dated) > 1 {
-      :late_printing
-    } else {
-      :overdue
-    }
+// A number, with the earliest and the latest date that it could have.
+pub data Dating { number: Number, dated: Day, dated_by: Day } where dated <= dated_by
 
-    usually = dated + history.usual_delay
-    first_copy = copies.filter_map(sighting => sighting.on).min()
-    Awaited { number, dated, dated_by, expected: max(usually, first_copy else usually), cause }
-  })
+pub spec fn Awaited.dating(self) -> Dating {
+  Dating { number: @number, dated: @dated, dated_by: @dated_by }
 }
 
-// Returns each number with the earliest and the latest date that it could have.
-fn dated_numbers(history: History) -> List<(Number, Day, Day)> {
-  var dates = Map<Number, (Day, Day)>()
-  for issue in history.calendar {
-    for number in issue.label.printed_numbers() { dates[number] = (issue.dated, issue.dated) }
+// A predicted number has its issue's date.
+pub spec fn Dating.is_of_issue(self, issue: Issue) -> Bool {
+  issue.label.prints(@number) and @dated == issue.dated and @dated_by == issue.dated
+}
+
+// An extra one's dates run from the day that it came, just far enough to reach the place where its
+// number falls among the predicted issues.
+pub spec fn Dating.is_of_extra(self, calendar: [Issue], came: Day) -> Bool {
+  not is_predicted(calendar, @number)
+    and @dated <= came <= @dated_by
+    and (every issue in calendar {
+      if issue.label.last < @number { issue.dated <= @dated_by }
+    })
+    and (every issue in calendar {
+      if issue.label.first > @number { @dated < issue.dated }
+    })
+    and (@dated_by == came
+      or any issue in calendar { issue.label.last < @number and @dated_by == issue.dated })
+    and (@dated == came
+      or any issue in calendar { issue.label.first > @number and @dated == issue.dated - 1 })
+}
+
+pub spec fn Dating.is_right(self, history: History) -> Bool {
+  (any issue in history.calendar { @is_of_issue(issue) }) or any came: Day {
+    history.first_came(@number, came) and @is_of_extra(history.calendar, came)
+  }
+}
+
+// Returns the numbers that were predicted, or that some branch has, dated from `since` to `until`.
+pub fn awaited(title: Title, history: History, since: Day, until: Day) -> List<Awaited> {
+  // Each has the right dates.
+  claim every item in result {
+    item.dating().is_right(history) and since <= item.dated <= until
   }
 
-  // An extra issue's date is either about when it came, or among the issues numbered around it.
-  for sighting in history.sightings {
-    arrived = sighting.on else continue
-    for number in sighting.label.printed_numbers() {
-      if dates.has(number) { continue }
-      before = history.calendar.last_where(issue => issue.label.last < number)
-      after = history.calendar.first_where(issue => issue.label.first > number)
-      dates[number] = (
-        if after is some(issue) { min(arrived, issue.dated - 1) } else { arrived },
-        if before is some(issue) { max(arrived, issue.dated) } else { arrived },
-      )
+  // No number is left out, whether it's predicted or extra.
+  claim every dating: Dating {
+    if dating.is_right(history) and since <= dating.dated <= until {
+      any item in result { item.dating() == dating }
     }
   }
 
-  dates.map((number, span) => (number, span.0, span.1)).sorted()
+  latest = history.latest()
+  datings = predicted_numbers(history.calendar, since, until)
+    + extra_numbers(history).filter(extra => since <= extra.dated <= until)
+  datings
+    .sorted_by(dating => dating.number)
+    .map(dating => explained(dating, title, history, latest))
+}
+
+fn explained(dating: Dating, title: Title, history: History, latest: Number?) -> Awaited {
+  claim result.dating() == dating
+
+  // A copy is called lost exactly if some branch has it.
+  claim (result.cause is :lost_copy)
+    == any sighting in history.sightings { sighting.label.covers(dating.number) }
+
+  Dating { number, dated, dated_by } = dating
+  copies = history.sightings.filter(sighting => sighting.label.covers(number))
+  cause: Cause = if not copies.is_empty() {
+    :lost_copy
+  } else if latest is some(later) and later > number {
+    :skipped
+  } else if title.copies_paid_for(dated) > 1 {
+    :late_printing
+  } else {
+    :overdue
+  }
+
+  usually = dated + history.usual_delay
+  first_copy = copies.filter_map(sighting => sighting.on).min()
+  Awaited { number, dated, dated_by, expected: max(usually, first_copy else usually), cause }
+}
+
+fn predicted_numbers(calendar: [Issue], since: Day, until: Day) -> List<Dating> {
+  claim every dating: Dating {
+    result.has(dating)
+      == (since <= dating.dated <= until and any issue in calendar { dating.is_of_issue(issue) })
+  }
+
+  calendar.filter(issue => since <= issue.dated <= until).flat_map(issue => datings_of(issue))
+}
+
+fn datings_of(issue: Issue) -> List<Dating> {
+  claim every dating: Dating { result.has(dating) == dating.is_of_issue(issue) }
+
+  issue.label.printed_numbers()
+    .map(number => Dating { number, dated: issue.dated, dated_by: issue.dated })
+}
+
+fn extra_numbers(history: History) -> List<Dating> {
+  claim every dating: Dating {
+    result.has(dating) == any came: Day {
+      history.first_came(dating.number, came) and dating.is_of_extra(history.calendar, came)
+    }
+  }
+
+  predicted = patterns.printed_numbers(history.calendar)
+  history.first_days()
+    .entry_list()
+    .filter(entry => not predicted.has(entry.key))
+    .map(entry => extra_dating(history.calendar, entry.key, entry.value))
+}
+
+// An extra issue's date is either about when it came, or among the issues numbered around it.
+fn extra_dating(calendar: [Issue], number: Number, came: Day) -> Dating {
+  claim result.number == number
+  claim every dating: Dating {
+    if dating.number == number and not is_predicted(calendar, number) {
+      dating.is_of_extra(calendar, came) == (dating == result)
+    }
+  }
+
+  before = calendar.filter(issue => issue.label.last < number).map(issue => issue.dated).max()
+  after = calendar.filter(issue => issue.label.first > number).map(issue => issue.dated).min()
+  Dating {
+    number,
+    dated: if after is some(day) { min(came, day - 1) } else { came },
+    dated_by: max(came, before else came),
+  }
 }

@@ -28,3 +28,20 @@ test "an extra issue at one branch is awaited at the others" {
   expect described(title, "2025-12-02", "2025-12-31")
     == ["v.1:no.13 2025-12-31 2026-01-04 lost copy"]
 }
+
+fn dates_of_extra(east: Str, west: Str) -> List<Text> {
+  var title = title_at(["east", "west"])
+  deliver(edit title, "east", east)
+  deliver(edit title, "west", west)
+  awaited(title, History.of(title, day("2026-06-01")), days.earliest, days.latest)
+    .filter(each => each.number.number > 12)
+    .map(each => "{each.number} {days.date(each.dated)} {days.date(each.dated_by)}")
+}
+
+test dates_of_extra {
+  "1:13 2025-06-01", "1:13"               => ["v.1:no.13 2025-06-01 2025-12-01"]
+  "1:13 2025-12-15", "1:13 2026-02-01"    => ["v.1:no.13 2025-12-15 2025-12-15"]
+  "1:13 2026-01-04", "1:1"                => ["v.1:no.13 2025-12-31 2026-01-04"]
+  "1:13 2025-12-15", "1:12/13 2026-02-01" => ["v.1:no.13 2025-12-15 2025-12-15"]
+  "1:13", "1:1"                           => []
+}

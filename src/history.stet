@@ -42,6 +42,57 @@ fn first_arrivals(title: Title) -> List<Arrival> {
   firsts.values().sorted_by(first => (first.label.first, first.label.last))
 }
 
+// Whether this is the day on which a number was first seen on a cover.
+pub spec fn History.first_came(self, number: Number, day: Day) -> Bool {
+  is_first_day(@sightings, number, day)
+}
+
+spec fn is_first_day(sightings: [Arrival], number: Number, day: Day) -> Bool {
+  (any sighting in sightings { sighting.label.prints(number) and sighting.on == day })
+    and every sighting in sightings {
+      if sighting.label.prints(number) and sighting.on is some(on) { day <= on }
+    }
+}
+
+// Returns the day on which each number first came, leaving out those that only came undated.
+pub fn History.first_days(self) -> Map<Number, Day> {
+  claim every number: Number {
+    every day: Day { (result.get(number) == day) == @first_came(number, day) }
+  }
+
+  var firsts = Map<Number, Day>()
+  for at, sighting in @sightings {
+    invariant every number, day in firsts {
+      any seen in @sightings[..at] { seen.label.prints(number) and seen.on == day }
+    }
+
+    invariant every seen in @sightings[..at] {
+      every number: Number {
+        if seen.label.prints(number) and seen.on is some(on) {
+          firsts.get(number) is some(day) and day <= on
+        }
+      }
+    }
+
+    if sighting.on is some(day) { note_day(edit firsts, sighting.label.printed_numbers(), day) }
+  }
+
+  firsts
+}
+
+fn note_day(edit firsts: Map<Number, Day>, numbers: [Number], day: Day) {
+  claim every number: Number {
+    firsts.get(number)
+      == if numbers.has(number) {
+        min(day, (old firsts).get(number) else day)
+      } else {
+        (old firsts).get(number)
+      }
+  }
+
+  for number in numbers { firsts[number] = min(day, firsts.get(number) else day) }
+}
+
 // Returns the median of the latest delays, so that one late printing doesn't move it.
 pub fn usual(samples: [Int]) -> Int? {
   latest = samples.last_items(delay_samples).sorted()

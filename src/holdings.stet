@@ -2,7 +2,7 @@
 import ./days { Day }
 import ./names { Code }
 import ./numbering { Label, Number, is_ascending }
-import ./patterns { Issue }
+import ./patterns { Issue, is_predicted }
 import ./statements { statement }
 import ./subscriptions { Subscription }
 import ./titles { Title }
@@ -14,10 +14,6 @@ pub data Holdings {
 
 spec fn was_received(title: Title, number: Number) -> Bool {
   any _, subscription in title.subscriptions { subscription.has_printed(number) }
-}
-
-spec fn is_predicted(calendar: [Issue], number: Number) -> Bool {
-  any issue in calendar { issue.label.prints(number) }
 }
 
 spec fn reaches_arrivals(calendar: [Issue], title: Title) -> Bool {

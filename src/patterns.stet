@@ -36,6 +36,18 @@ pub data Pattern {
 // An issue that a pattern predicts, and its date.
 pub data Issue { label: Label, dated: Day }
 
+pub spec fn is_predicted(calendar: [Issue], number: Number) -> Bool {
+  any issue in calendar { issue.label.prints(number) }
+}
+
+pub fn printed_numbers(calendar: [Issue]) -> Set<Number> {
+  claim every number: Number { result.has(number) == is_predicted(calendar, number) }
+
+  var numbers = Set<Number>()
+  for issue in calendar { numbers.extend(issue.label.printed_numbers()) }
+  numbers
+}
+
 pub table Flaw            | message: Str {
   needs_volume_rule       | "the first issue has a volume, so give --per-volume or --new-volume"
   needs_volume            | "the first issue has no volume, so give one, as in 12:1"
