@@ -1,7 +1,7 @@
 // What a title's arrivals at all of its branches say about it.
 import ./days { Day }
 import ./numbering { Label, Number }
-import ./patterns { Issue }
+import ./patterns { Issue, is_in_order }
 import ./subscriptions { Arrival }
 import ./titles { Title }
 
@@ -15,6 +15,14 @@ pub data History {
 }
 
 pub fn History.of(title: Title, today: Day) -> History {
+  claim is_in_order(result.calendar)
+  claim are_first_arrivals(result.sightings, title)
+
+  // The calendar is the title's own, for at least two years from today.
+  claim result.calendar == title.calendar(today) or any sighting in result.sightings {
+    sighting.on is some(day) and day > today and result.calendar == title.calendar(day)
+  }
+
   sightings = first_arrivals(title)
 
   // With --today in the past, there can be arrivals after it, and the calendar has to reach them.
@@ -30,16 +38,66 @@ pub fn delays(calendar: [Issue], sightings: [Arrival]) -> List<Int> {
   })
 }
 
+// Whether `first` is the same issue as `arrival`, and came no later.
+spec fn stands_for(first: Arrival, arrival: Arrival) -> Bool {
+  first.label == arrival.label and if arrival.on is some(day) { first.on is some(on) and on <= day }
+}
+
+// Each is some branch's check-in, and every other check-in is a later copy of one of them.
+spec fn are_first_arrivals(sightings: [Arrival], title: Title) -> Bool {
+  (every sighting in sightings {
+    any _, subscription in title.subscriptions { subscription.arrivals.has(sighting) }
+  })
+    and every _, subscription in title.subscriptions {
+      every arrival in subscription.arrivals {
+        any sighting in sightings { stands_for(sighting, arrival) }
+      }
+    }
+}
+
+spec fn has_first_of(firsts: Map<Label, Arrival>, arrival: Arrival) -> Bool {
+  firsts.get(arrival.label) is some(first) and stands_for(first, arrival)
+}
+
 fn first_arrivals(title: Title) -> List<Arrival> {
+  claim are_first_arrivals(result, title)
+
   var firsts = Map<Label, Arrival>()
   for _, subscription in title.subscriptions {
-    for arrival in subscription.arrivals {
-      edit first = firsts.get_or_insert(arrival.label, arrival)
-      if arrival.on is some(day) { first.on = min(day, first.on else day) }
+    invariant every label, first in firsts {
+      first.label == label and any _, each in title.subscriptions { each.arrivals.has(first) }
     }
+
+    invariant every branch, done in title.subscriptions {
+      _rest.has(branch) or every arrival in done.arrivals { has_first_of(firsts, arrival) }
+    }
+
+    note_arrivals(edit firsts, subscription.arrivals)
   }
 
   firsts.values().sorted_by(first => (first.label.first, first.label.last))
+}
+
+fn note_arrivals(edit firsts: Map<Label, Arrival>, arrivals: [Arrival]) {
+  proved require every label, first in firsts { first.label == label }
+  claim every label, first in firsts {
+    first.label == label and ((old firsts).get(label) == first or arrivals.has(first))
+  }
+
+  claim every _, first in old firsts { has_first_of(firsts, first) }
+  claim every arrival in arrivals { has_first_of(firsts, arrival) }
+
+  for at, arrival in arrivals {
+    invariant every label, first in firsts {
+      first.label == label and ((old firsts).get(label) == first or arrivals.has(first))
+    }
+
+    invariant every _, first in old firsts { has_first_of(firsts, first) }
+    invariant every done in arrivals[..at] { has_first_of(firsts, done) }
+
+    edit first = firsts.get_or_insert(arrival.label, arrival)
+    if arrival.on is some(day) { first.on = min(day, first.on else day) }
+  }
 }
 
 // Whether this is the day on which a number was first seen on a cover.

@@ -36,6 +36,14 @@ pub data Pattern {
 // An issue that a pattern predicts, and its date.
 pub data Issue { label: Label, dated: Day }
 
+// Whether numbers only go up, so that none belongs to two issues.
+pub spec fn is_in_order(issues: [Issue]) -> Bool {
+  (every issue in issues { issue.label.first <= issue.label.last })
+    and every later in 0..issues.size {
+      every earlier in 0..later { issues[earlier].label.last < issues[later].label.first }
+    }
+}
+
 pub spec fn is_predicted(calendar: [Issue], number: Number) -> Bool {
   any issue in calendar { issue.label.prints(number) }
 }
@@ -130,8 +138,16 @@ fn any_begins_between(months: Months, before: time.Date, after: time.Date) -> Bo
 
 // Returns the issues that are dated up to and including `until`, in order.
 pub fn Pattern.issues(self, until: Day) -> List<Issue> {
+  claim is_in_order(result)
+  claim every issue in result { @first <= issue.label.first and issue.dated <= until }
+
   var issues = List<Issue>(), index: Size = 0, number = @first, numbered_on: time.Date = @date
   loop {
+    invariant is_in_order(issues) and @first <= number and (index > 0 or issues.is_empty())
+    invariant every issue in issues {
+      @first <= issue.label.first and issue.label.last <= number and issue.dated <= until
+    }
+
     date = @slot(index)
     if date.day_number() > until { return issues }
     if @skips.has(days.month_of(date)) {
@@ -170,13 +186,23 @@ pub fn Schedule.is_new_series(self, pattern: Pattern) -> Bool {
 }
 
 pub fn Schedule.issues(self, until: Day) -> List<Issue> {
+  // No number is predicted twice, through any changes of pattern.
+  claim is_in_order(result)
+
   var issues = List<Issue>()
-  for pattern in @patterns { issues = pattern.continuing(issues, until) }
+  for pattern in @patterns {
+    invariant is_in_order(issues)
+
+    issues = pattern.continuing(issues, until)
+  }
+
   issues
 }
 
 // Returns those of the `earlier` issues that come before this pattern starts, and then its own.
 pub fn Pattern.continuing(self, earlier: [Issue], until: Day) -> List<Issue> {
+  claim if is_in_order(earlier) { is_in_order(result) }
+
   start = @date.day_number()
   var kept = earlier.filter(issue => issue.dated < start and issue.label.first < @first)
 
@@ -190,6 +216,12 @@ pub fn Pattern.continuing(self, earlier: [Issue], until: Day) -> List<Issue> {
 
 // Finds the issue that covers a number, among issues that are in order.
 pub fn issue_with(issues: [Issue], number: Number) -> Issue? {
+  claim if is_in_order(issues) {
+    every issue in issues { issue.label.covers(number) == (result == issue) }
+  }
+
+  claim if result is some(found) { issues.has(found) }
+
   issue = try issues.get(issues.partition_point(each => each.label.last < number))
   if issue.label.covers(number) { issue } else { none }
 }
