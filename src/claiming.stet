@@ -1,7 +1,10 @@
 // Decides when a missing number is claimed.
-import ./comparison { Awaited }
+import ./comparison { Awaited, Dating }
 import ./days { Day, Days }
+import ./history { History }
+import ./names { Code }
 import ./subscriptions { Subscription }
+import ./titles { Title }
 
 // No wait for a late issue runs into this many days before the deadline, so that a weekly run of
 // the command never misses one.
@@ -94,7 +97,7 @@ pub fn due(
 
   // Whatever the cause or the delay, no paid copy gets through its last week unclaimed.
   claim every wanted in awaited {
-    if is_last_chance(subscription, wanted, terms, today) {
+    if is_last_chance(subscription, wanted.dating(), terms, today) {
       any item in result { item.awaited == wanted }
     }
   }
@@ -104,7 +107,7 @@ pub fn due(
 
 spec fn is_last_chance(
   subscription: Subscription,
-  wanted: Awaited,
+  wanted: Dating,
   terms: Terms,
   today: Day,
 ) -> Bool {
@@ -115,4 +118,47 @@ spec fn is_last_chance(
     and subscription.is_paid_for(wanted.dated_by)
     and not subscription.has(wanted.number)
     and not subscription.claimed.has(wanted.number)
+}
+
+// The spec's rules, on the earliest and the latest date that a number could have.
+spec fn may_claim(subscription: Subscription, wanted: Dating, terms: Terms, today: Day) -> Bool {
+  not subscription.has(wanted.number)
+    and subscription.is_paid_for(wanted.dated)
+    and subscription.is_paid_for(wanted.dated_by)
+    and wanted.dated_by + terms.grace_days < today <= wanted.dated + terms.claim_days
+}
+
+pub data Request { title: Code, branch: Code, item: Missing }
+
+// Returns what all of a title's branches should claim today.
+pub fn requests(code: Code, title: Title, terms: Terms, today: Day) -> List<Request> {
+  spec past = History.of(title, today)
+
+  // Each is allowed for the branch that it names, going by the title's pattern and check-ins.
+  claim every request in result {
+    request.title == code
+      and request.item.awaited.dating().is_right(past)
+      and title.subscriptions.get(request.branch) is some(subscription)
+      and may_claim(subscription, request.item.awaited.dating(), terms, today)
+  }
+
+  // No branch's paid copy gets through its last week unclaimed.
+  claim every branch, subscription in title.subscriptions {
+    every wanted: Dating {
+      if wanted.is_right(past) and is_last_chance(subscription, wanted, terms, today) {
+        any request in result {
+          request.branch == branch and request.item.awaited.dating() == wanted
+        }
+      }
+    }
+  }
+
+  awaited = comparison.awaited(title, History.of(title, today), today - terms.claim_days, today)
+  var found = List<Request>()
+  for branch, subscription in title.subscriptions {
+    found.append(due(subscription, awaited, terms, today)
+      .map(item => Request { title: code, branch, item }))
+  }
+
+  found
 }

@@ -1,6 +1,4 @@
-import ./history { History }
 import ./samples { day, deliver, number, title_at }
-import ./titles { Title }
 
 // Runs the claims on each day of 2025 and 2026, and returns the days on which west claims this
 // number.

@@ -1,14 +1,10 @@
 // Writes a claim letter to each publisher, and records the claims.
 import unicode
-import ./claiming { Missing }
-import ./comparison
+import ./claiming { Missing, Request }
 import ./days { Day }
-import ./history { History }
 import ./library { Letter, Library, Refusal }
 import ./names { Code, Contact }
 import ./reports { pattern_warning }
-
-data Request { title: Code, branch: Code, item: Missing }
 
 const divider = "=".repeat(72)
 
@@ -54,13 +50,7 @@ fn warnings(library: Library, requests: [Request], today: Day) -> Text {
 fn due_requests(library: Library, today: Day) -> List<Request> {
   var requests = List<Request>()
   for code, title in library.titles {
-    terms = library.terms(title)
-    awaited = comparison.awaited(title, History.of(title, today), today - terms.claim_days, today)
-    for branch, subscription in title.subscriptions {
-      for item in claiming.due(subscription, awaited, terms, today) {
-        requests.push(Request { title: code, branch, item })
-      }
-    }
+    requests.append(claiming.requests(code, title, library.terms(title), today))
   }
 
   requests
