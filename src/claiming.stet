@@ -105,19 +105,42 @@ pub fn due(
   missing(subscription, awaited, terms).filter(item => item.is_due(today))
 }
 
+// Whether a paid number is missing in its last week, and has never been claimed.
+spec fn is_last_week(subscription: Subscription, wanted: Dating, terms: Terms, today: Day) -> Bool {
+  days_left = wanted.dated + terms.claim_days - today
+  0 <= days_left < 7
+    and subscription.is_paid_for(wanted.dated)
+    and subscription.is_paid_for(wanted.dated_by)
+    and not subscription.has(wanted.number)
+    and not subscription.claimed.has(wanted.number)
+}
+
 spec fn is_last_chance(
   subscription: Subscription,
   wanted: Dating,
   terms: Terms,
   today: Day,
 ) -> Bool {
-  days_left = wanted.dated + terms.claim_days - today
-  0 <= days_left < 7
-    and today > wanted.dated_by + terms.grace_days
-    and subscription.is_paid_for(wanted.dated)
-    and subscription.is_paid_for(wanted.dated_by)
-    and not subscription.has(wanted.number)
-    and not subscription.claimed.has(wanted.number)
+  is_last_week(subscription, wanted, terms, today) and today > wanted.dated_by + terms.grace_days
+}
+
+// Returns the numbers that are still in their grace in their last week. Next week would be too late
+// for them, so staff have to be told.
+fn held_back(
+  subscription: Subscription,
+  awaited: [Awaited],
+  terms: Terms,
+  today: Day,
+) -> List<Missing> {
+  claim every wanted in awaited {
+    (any item in result { item.awaited == wanted })
+      == (is_last_week(subscription, wanted.dating(), terms, today)
+        and today <= wanted.dated_by + terms.grace_days)
+  }
+
+  closing = awaited.filter(each => 0 <= each.dated + terms.claim_days - today < last_call_days)
+  missing(subscription, closing, terms)
+    .filter(item => item.claimed is none and not item.is_due(today))
 }
 
 // The spec's rules, on the earliest and the latest date that a number could have.
@@ -130,35 +153,59 @@ spec fn may_claim(subscription: Subscription, wanted: Dating, terms: Terms, toda
 
 pub data Request { title: Code, branch: Code, item: Missing }
 
-// Returns what all of a title's branches should claim today.
-pub fn requests(code: Code, title: Title, terms: Terms, today: Day) -> List<Request> {
+pub data Agenda {
+  due: List<Request> = [],        // to be claimed today
+  held_back: List<Request> = [],  // to be pointed out to staff
+}
+
+spec fn lists(requests: [Request], branch: Str, wanted: Dating) -> Bool {
+  any request in requests {
+    request.branch == branch and request.item.awaited.dating() == wanted
+  }
+}
+
+// Returns what has to be done today, for all of a title's branches.
+pub fn Agenda.of(code: Code, title: Title, terms: Terms, today: Day) -> Agenda {
   spec past = History.of(title, today)
 
-  // Each is allowed for the branch that it names, going by the title's pattern and check-ins.
-  claim every request in result {
+  // Each claim is allowed for the branch that it names, going by the title's pattern and check-ins.
+  claim every request in result.due {
     request.title == code
       and request.item.awaited.dating().is_right(past)
       and title.subscriptions.get(request.branch) is some(subscription)
       and may_claim(subscription, request.item.awaited.dating(), terms, today)
   }
 
-  // No branch's paid copy gets through its last week unclaimed.
+  // No branch's paid copy gets through its last week unclaimed, if its grace has ended.
   claim every branch, subscription in title.subscriptions {
     every wanted: Dating {
       if wanted.is_right(past) and is_last_chance(subscription, wanted, terms, today) {
-        any request in result {
-          request.branch == branch and request.item.awaited.dating() == wanted
-        }
+        lists(result.due, branch, wanted)
       }
     }
   }
 
-  awaited = comparison.awaited(title, History.of(title, today), today - terms.claim_days, today)
-  var found = List<Request>()
-  for branch, subscription in title.subscriptions {
-    found.append(due(subscription, awaited, terms, today)
-      .map(item => Request { title: code, branch, item }))
+  // And none does so unnoticed, whatever its grace.
+  claim every branch, subscription in title.subscriptions {
+    every wanted: Dating {
+      if wanted.is_right(past) and is_last_week(subscription, wanted, terms, today) {
+        lists(result.due, branch, wanted) or lists(result.held_back, branch, wanted)
+      }
+    }
   }
 
-  found
+  // If a publisher allows under a week, an issue's last week begins before its date.
+  (since, until) = (today - terms.claim_days, today + last_call_days)
+  awaited = comparison.awaited(title, History.of(title, today), since, until)
+  var agenda = Agenda {}
+  for branch, subscription in title.subscriptions {
+    agenda.due += for_branch(code, branch, due(subscription, awaited, terms, today))
+    agenda.held_back += for_branch(code, branch, held_back(subscription, awaited, terms, today))
+  }
+
+  agenda
+}
+
+fn for_branch(title: Code, branch: Code, items: [Missing]) -> List<Request> {
+  items.map(item => Request { title, branch, item })
 }

@@ -1,6 +1,6 @@
 // Writes a claim letter to each publisher, and records the claims.
 import unicode
-import ./claiming { Missing, Request }
+import ./claiming { Agenda, Missing, Request }
 import ./days { Day }
 import ./library { Letter, Library, Refusal }
 import ./names { Code, Contact }
@@ -10,18 +10,18 @@ const divider = "=".repeat(72)
 
 // Returns today's letters without recording them.
 pub fn preview(library: Library, today: Day) -> Text {
-  requests = due_requests(library, today)
-  letters = compose(library, requests, today)
-  if letters.is_empty() { return "No claims are due.\n" }
-  "{joined(letters)}{warnings(library, requests, today)}This was a dry run, so nothing was recorded.\n"
+  agenda = todays_agenda(library, today)
+  letters = compose(library, agenda.due, today)
+  output = printout(library, agenda, letters, today)
+  if letters.is_empty() { output } else { "{output}This was a dry run, so nothing was recorded.\n" }
 }
 
 // Records the claims that are due, and returns their letters. The letters are saved with the
 // claims, so that none is lost if printing fails.
 pub fn issue(edit library: Library, today: Day) -> Text {
-  requests = due_requests(library, today)
-  letters = compose(library, requests, today)
-  for request in requests {
+  agenda = todays_agenda(library, today)
+  letters = compose(library, agenda.due, today)
+  for request in agenda.due {
     edit subscription = library.title(request.title).subscription(request.branch)
     subscription.claimed[request.item.awaited.number] = today
   }
@@ -29,13 +29,26 @@ pub fn issue(edit library: Library, today: Day) -> Text {
   library.letters.extend(letters)
   todays =
     library.letters.filter(letter => letter.written == today).map(letter => "{letter.number}")
-  output = if letters.is_empty() {
-    "No claims are due.\n"
-  } else {
-    joined(letters) + warnings(library, requests, today)
-  }
-
+  output = printout(library, agenda, letters, today)
   if todays.is_empty() { output } else { "{output}Letters recorded today: {todays.join(", ")}.\n" }
+}
+
+fn printout(library: Library, agenda: Agenda, letters: [Letter], today: Day) -> Text {
+  claims: Text = if letters.is_empty() { "No claims are due.\n" } else { joined(letters) }
+  notes =
+    agenda.held_back.map(request => held_back_note(library.titles[request.title].name, request))
+  claims + warnings(library, agenda.due, today) + notes.join("")
+}
+
+fn held_back_note(title: Str, request: Request) -> Text {
+  item = request.item
+  (what, deadline) =
+    ("{title} {item.awaited.number} for {request.branch}", days.date(item.deadline))
+  if item.claim_from > item.deadline {
+    "Note: {what} can't be claimed, since its date is unclear. Ask the publisher by {deadline}.\n"
+  } else {
+    "Note: {what} can only be claimed from {days.date(item.claim_from)} to {deadline}.\n"
+  }
 }
 
 fn joined(letters: [Letter]) -> Text { letters.map(letter => "{letter.text}{divider}\n").join("") }
@@ -47,13 +60,15 @@ fn warnings(library: Library, requests: [Request], today: Day) -> Text {
   codes.map(code => pattern_warning(code, library.titles[code], today)).join("")
 }
 
-fn due_requests(library: Library, today: Day) -> List<Request> {
-  var requests = List<Request>()
+fn todays_agenda(library: Library, today: Day) -> Agenda {
+  var agenda = Agenda {}
   for code, title in library.titles {
-    requests.append(claiming.requests(code, title, library.terms(title), today))
+    more = Agenda.of(code, title, library.terms(title), today)
+    agenda.due += more.due
+    agenda.held_back += more.held_back
   }
 
-  requests
+  agenda
 }
 
 fn compose(library: Library, requests: [Request], today: Day) -> List<Letter> {

@@ -202,7 +202,25 @@ test "an extra issue with no safe day for a claim is left to staff" with scenari
     _ = ok("receive birds 12:13 central --on 2026-06-01")
     expect ok("--today 2026-06-20 missing --branch east")
       .contains("2026-08-30  date unclear, ask the publisher\n")
-    expect not ok("--today 2026-06-20 claim").contains("no.13")
+    expect not ok("--today 2026-08-23 claim").contains("no.13")
+    expect ok("--today 2026-08-24 claim").contains(
+      "Note: Bird Life v.12:no.13 for east can't be claimed, since its date is unclear. "
+        + "Ask the publisher by 2026-08-30.\n"
+    )
+  })
+}
+
+test "staff are told of a claim that next week's run would be too late for" with scenarios {
+  with_library(() => {
+    _ = ok("title birds --name Birds --publisher acme --grace-days 87")
+    _ = ok("receive birds 12:1 central --on 2026-01-06")
+    expect ok("--today 2026-03-25 claim") == "No claims are due.\n"
+    expect ok("--today 2026-03-26 claim {each("", "--dry-run")}") == """
+      No claims are due.
+      Note: Birds v.12:no.1 for east can only be claimed from 2026-03-30 to 2026-04-01.
+
+      """
+    expect ok("--today 2026-03-30 claim").contains("  Birds v.12:no.1, dated 2026-01-01")
   })
 }
 
