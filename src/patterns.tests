@@ -1,3 +1,4 @@
+import ./publishers { every_plan, first_day }
 import ./samples { date, day, monthly, months, number }
 
 fn listed(issues: [Issue], since: Str) -> Text {
@@ -101,4 +102,11 @@ test "numbers and dates only go up, through any change of pattern" (
     expect issues[index - 1].label.last < issues[index].label.first
     expect issues[index - 1].dated < issues[index].dated
   }
+}
+
+test "each mix of doubles, gaps and volumes is predicted as a plain model numbers it" {
+  (plan, start) = (every_plan(), each(0, 2, 4, 11))
+  (first, end) = (plan.first_number(), first_day(36))
+  expect plan.pattern(first, start).issues(end)
+    == plan.issues(first, start).filter(issue => issue.dated <= end)
 }
