@@ -13,7 +13,7 @@ test "a combined issue is held as every number that it covers" {
 }
 
 test "a gap is shown at the end of a volume, at its start, and for a whole one" {
-  today = each("2026-01-01", "2020-01-01")
+  today = each("2026-01-01", "2024-01-01", "2020-01-01")
   expect at_east("1:1/11, 3:2", today: today)
     == "v.1:no.1-11; v.3:no.2 (lacks v.1:no.12; v.2:no.1-12; v.3:no.1)"
 }

@@ -9,11 +9,21 @@ import ./days { Day }
 import ./letters
 import ./library { Library, Refusal }
 import ./options { Command, Options }
+import ./patterns
 import ./reports
 import ./storage
 
+claim never uses files except [files.read, storage.create, storage.change]
+
 // Does the command, and returns what to print.
 fn run(command: Command, path: Path, today: Day) -> Text {
+  // All that a command changes is saved in one step.
+  claim storage.create.calls.size + storage.change.calls.size <= 1
+
+  // A dry run saves nothing, and only the pattern command adopts a pattern.
+  claim if command is :write_claims(given) and given.dry_run { storage.change never called }
+  claim if command is not :pattern(_, _) { patterns.Schedule.changed_to never called }
+
   match command {
     :init(given) => {
       storage.create(path, Library { contact: given.contact() })

@@ -370,18 +370,50 @@ table Writer | arguments: Str {
   publisher  | "publisher acme --name Acme --address There --claim-days 60"
   receive    | "receive birds 12:1 east --on 2026-01-09"
   claims     | "--today 2026-04-01 claim"
+  post       | "import post.csv"
+}
+
+fn with_post(scene: fn()) {
+  with_library(() => {
+    write_file("post.csv", "title,issue,branch,date\nbirds,12:1,east,\nbirds,12:2/3,central,\n")
+    scene()
+  })
 }
 
 const reads: List<Text> = ["list", "letters", "holdings", "--today 2026-04-01 missing"]
 
+test "no other command changes a pattern, even one that keeps failing" with scenarios {
+  command = each(
+    "title birds --name Birds --publisher acme --grace-days 10",
+    "subscribe birds east --from 2027-01-01 --to 2027-12-31",
+    "unsubscribe birds east --from 2026-01-01 --to 2026-12-31",
+    "receive birds 12:5 east --on 2026-09-05",
+    "unreceive birds 12:4 east",
+    "import post.csv",
+    "--today 2026-07-30 claim",
+    "review",
+  )
+  with_post(() => {
+    for number in 1..=4 {
+      _ = ok("receive birds 12:{number} east --on 2026-0{2 * number - 1}-05")
+    }
+
+    expect ok("review").contains("--frequency bimonthly")
+    _ = ok(command)
+    expect ok("list").lines().filter(line => line.starts_with("  pattern ")) == [
+      "  pattern birds --first v.12:no.1 --dated 2026-01-01 --frequency monthly --new-volume jan",
+    ]
+  })
+}
+
 test "two commands at once act as if one ran after the other" with scenarios {
   first = each(Writer.all)
   second = each(Writer.all)
-  with_library(() => check_concurrent(first.arguments, second.arguments, reads: reads))
+  with_post(() => check_concurrent(first.arguments, second.arguments, reads: reads))
 }
 
 test "whatever fails, a change is saved whole or not at all" with scenarios {
   set_time_limit(120s)
   writer = each(Writer.all)
-  with_library(() => check_all_or_nothing(writer.arguments, reads: reads))
+  with_post(() => check_all_or_nothing(writer.arguments, reads: reads))
 }

@@ -108,6 +108,12 @@ pub fn Subscription.receive(edit self, arrival: Arrival) -> Bool {
 
 // Returns false if nothing was checked in with this label.
 pub fn Subscription.take_back(edit self, label: Label) -> Bool {
+  // It removes one check-in of exactly this label, and keeps all the others.
+  claim result == (old @arrivals).any(arrival => arrival.label == label)
+  claim @arrivals.size == old @arrivals.size - if result { 1 } else { 0 }
+  claim @arrivals.filter(arrival => arrival.label != label)
+    == (old @arrivals).filter(arrival => arrival.label != label)
+
   index = @arrivals.find_where(arrival => arrival.label == label) else return false
   _ = @arrivals.remove(index)
   true
