@@ -122,8 +122,9 @@ fn filled_in(known: [Number]) -> List<Number> {
 
   var numbers = List<Number>()
   for at, next in known {
-    invariant is_ascending(numbers)
     invariant if at == 0 { numbers.is_empty() } else { numbers.last() == known[at - 1] }
+
+    // Each volume is filled in as far as the known numbers that are done.
     invariant every number: Number {
       numbers.has(number) == any low in known[..at] {
         any high in known[..at] { is_between(low, number, high) }
@@ -184,7 +185,6 @@ pub fn Holdings.text(self) -> Text {
   }
 
   held = statement(@held)
-  proof cuts_after(held, held)
   if @gaps.is_empty() { return held }
   text = "{held}{lacks}{statement(@gaps)})"
   proof cuts_after(held, text)
@@ -196,15 +196,10 @@ pub fn expand(text: Str, max_size: Size) -> List<Number>? {
   statements.expand(text.cut_text(lacks).0, max_size)
 }
 
+// A statement has no bracket, so the cut comes exactly at its end.
 proof fn cuts_after(held: Str, text: Str) {
-  require not held.bytes.has('('), text == held or appears_at(text, held + lacks, 0)
+  require not held.bytes.has('('), appears_at(text, held + lacks, 0)
   claim text.cut_text(lacks).0 == held
-
-  prove every at in 0..held.size { not appears_at(text, lacks, at) } by {
-    prove if appears_at(text, lacks, at) { text[at + 1] == '(' }
-  }
-
-  prove text == held or appears_at(text, lacks, held.size)
 }
 
 // Whether a text expands, in order, to every number on the covers of a branch's issues, and to
@@ -229,10 +224,6 @@ pub fn statements_at(title: Title, branches: [Code], today: Day) -> List<Text> {
   var texts = List<Text>()
   for at, branch in branches {
     invariant texts.size == at
-    invariant every done in 0..at {
-      title.subscriptions.get(branches[done]) is some(subscription)
-        and states(texts[done], subscription)
-    }
 
     texts.push(statement_at(title.subscriptions[branch], known))
   }

@@ -77,14 +77,7 @@ pub fn Label.printed_numbers(self) -> List<Number> {
   if @last < @first { return [] }
   if @first.volume != @last.volume { return [@first, @last] }
   var numbers = List<Number>()
-  for number in @first.number..@last.number + 1 {
-    invariant is_ascending(numbers)
-    invariant every earlier: Number {
-      numbers.has(earlier) == (@covers(earlier) and earlier.number < number)
-    }
-
-    numbers.push(Number { ..@first, number })
-  }
+  for number in @first.number..@last.number + 1 { numbers.push(Number { ..@first, number }) }
 
   numbers
 }

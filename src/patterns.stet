@@ -190,11 +190,7 @@ pub fn Schedule.issues(self, until: Day) -> List<Issue> {
   claim is_in_order(result)
 
   var issues = List<Issue>()
-  for pattern in @patterns {
-    invariant is_in_order(issues)
-
-    issues = pattern.continuing(issues, until)
-  }
+  for pattern in @patterns { issues = pattern.continuing(issues, until) }
 
   issues
 }

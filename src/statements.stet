@@ -98,8 +98,7 @@ fn blocks(volumes: [Block]) -> List<Block> {
   claim every block in result { block.is_valid() }
 
   var found = List<Block>()
-  for at, next in volumes {
-    invariant blocks_numbers(found) == blocks_numbers(volumes[..at])
+  for next in volumes {
     invariant every block in found { block.is_valid() }
 
     if edit found.last() is some(block) and block.is_continued_by(next.volumes.low, next.numbers) {
@@ -147,7 +146,6 @@ fn numbers_in(found: [Block], max_size: Size) -> List<Number>? {
   for at, block in found {
     invariant numbers == blocks_numbers(found[..at])
 
-    proof blocks_prefix(found, at + 1)
     if not add_block(edit numbers, block, max_size) { return none }
   }
 
@@ -179,7 +177,6 @@ fn add_volume(edit numbers: List<Number>, volume: Size, ranges: [Range], max_siz
   for at, range in ranges {
     invariant numbers == old numbers + volume_numbers(volume, ranges[..at])
 
-    proof volume_prefix(volume, ranges, at + 1)
     if range.high - range.low >= max_size - numbers.size { return false }
     spec before = numbers
     for number in range.low..range.high + 1 {

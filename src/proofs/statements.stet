@@ -50,20 +50,10 @@ spec fn runs_numbers(all: [Run]) -> [Number] {
     + consecutive(last.volume, last.numbers.low, last.numbers.high + 1)
 }
 
-// A part of a statement has no more numbers than the whole, so `expand` doesn't give up early.
-proof fn volume_prefix(volume: Size, ranges: [Range], count: Int) {
-  require 0 <= count <= ranges.size
-  claim volume_numbers(volume, ranges[..count]).size <= volume_numbers(volume, ranges).size
-}
-
+// A part of a block has no more numbers than the whole, so `expand` doesn't give up early.
 proof fn volumes_prefix(low: Size, middle: Int, end: Int, ranges: [Range]) {
   require middle <= end, Size.of(end - 1) is not none
   claim volumes_numbers(low, middle, ranges).size <= volumes_numbers(low, end, ranges).size
-}
-
-proof fn blocks_prefix(all: [Block], count: Int) {
-  require 0 <= count <= all.size
-  claim blocks_numbers(all[..count]).size <= blocks_numbers(all).size
 }
 
 spec fn range_bytes(range: Range) -> [u8] {
@@ -102,12 +92,7 @@ proof fn ranges_split(ranges: [Range]) {
   claim every byte in ranges_bytes(ranges) { '0' <= byte <= '9' or byte == '-' or byte == ',' }
 
   (earlier, last) = (ranges[..ranges.size - 1], ranges[ranges.size - 1])
-  parts_one(range_bytes(last), ',')
-  if earlier.size > 0 {
-    ranges_split(earlier)
-    prove ranges_bytes(ranges) == ranges_bytes(earlier) + [','] + range_bytes(last)
-    parts_join(ranges_bytes(earlier), ',', range_bytes(last))
-  }
+  if earlier.size > 0 { ranges_split(earlier) }
 }
 
 spec fn is_laid_out(block: Block) -> Bool {
@@ -129,7 +114,6 @@ proof fn block_splits(block: Block) {
   ranges_split(block.numbers)
   numbers = "no." + ranges_bytes(block.numbers)
   cut_join("v." + range_bytes(block.volumes), ':', numbers)
-  cut_join(numbers, ':', [])
 }
 
 proof fn word_trims(word: [u8]) {
