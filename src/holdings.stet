@@ -220,6 +220,11 @@ pub fn statements_at(title: Title, branches: [Code], today: Day) -> List<Text> {
     title.subscriptions.get(branch) is some(subscription) and states(result[at], subscription)
   }
 
+  // It's the whole text of the branch's holdings, so its gaps are there too.
+  claim every at, branch in branches {
+    result[at] == statement_at(title.subscriptions[branch], known_numbers(title, today))
+  }
+
   known = known_numbers(title, today)
   var texts = List<Text>()
   for at, branch in branches {
@@ -238,6 +243,7 @@ fn statement_at(subscription: Subscription, known: [Number]) -> Text {
   }
 
   claim states(result, subscription)
+  claim result == Holdings.of(subscription, known).text()
 
   Holdings.of(subscription, known).text()
 }
