@@ -12,12 +12,15 @@
   runs from the latest date that it could have, and its deadline from the earliest. If no day is left
   between them, as for a no.13 that comes in June, rules 2 and 4 can't both be kept. Here it isn't
   claimed, and staff are told to ask the publisher.
+- **Does a double across two volumes cover an extra issue between them?** Here it does. So a branch with
+  1:12/2:1 is said to hold 1:13, and doesn't claim it, if another branch has one.
 
 ## What must always hold
 1. A combined issue satisfies every number it covers: nothing that a branch has is claimed for it.
 2. No issue is claimed before its grace period ends.
 3. No issue is claimed outside the branch's paid subscription.
-4. A missing issue that was paid for is claimed by the publisher's deadline, and never after it.
+4. A missing issue that was paid for is claimed by the publisher's deadline, and never after it. Where
+   rule 2 could stop a weekly run from doing that, staff are told before the deadline.
 5. Each holdings statement expands to exactly the issues received, with every gap shown.
 6. A check-in or a claim is saved whole or not at all, even if two people work at once.
 7. A title's pattern changes only when staff change it.
@@ -26,6 +29,8 @@
 **Subscriptions and check-in**
 - A branch takes one copy of a title. It may check in an issue that it hasn't paid for.
 - A combined issue covers every number from its first to its last, across at most two volumes.
+- A check-in is a repeat only if an earlier one has its numbers on the cover. A cover that spans two
+  volumes shows only its two ends.
 - An issue that wasn't predicted is accepted with a note. It's refused as a slip if it's before the
   title's first pattern, over two years ahead of the pattern, or covers over 12 unpredicted numbers.
 - Dates are in the years 1600 to 2999, typed numbers have up to six digits, and grace and claim days
@@ -50,7 +55,8 @@
 - A number that's still missing is claimed again every 28 days, until the deadline.
 - A title whose predictions keep failing is still claimed, with a note to staff after the letters.
 - An unpredicted issue that one branch has, with a date, is claimed for the others. Its own date is
-  unknown, so a branch has to have paid both for when it came and for where its number falls.
+  unknown, so a branch has to have paid both for the day that its first copy came and for the nearest day
+  where its number falls. Its grace runs from the later of those, and its deadline from the earlier.
 
 **Holdings**
 - "Lacks" lists the gaps between the first and last numbers that a branch holds, paid for or not. What's

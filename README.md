@@ -62,6 +62,9 @@ Bird Life
   | overdue | there's no other branch to compare with | when its grace ends |
   | late printing | several paid for it, and none has it | in the last week before the deadline |
 
+  If an issue is still in its grace in that last week, a note after the letters says on which days it
+  can be claimed, or that its date is unclear and you should ask the publisher.
+
 - **`review`** lists the titles whose predictions keep failing. If another pattern fits, it prints the
   `pattern` command that adopts it.
 
@@ -70,23 +73,48 @@ can't be read or written. NOTES.md has the finer rules.
 
 ## What's proved, and what's only tested
 
-**Proved,** for the step that picks a branch's claims from the awaited numbers and their dates:
-- Nothing is picked that the branch has, by itself or in a combined issue.
-- Nothing is picked whose date is outside the branch's paid periods.
-- Nothing is picked until the grace days have passed since its date, or after the deadline. Before the
-  last week, they also have to have passed since its expected day, and a late printing isn't picked.
-- Nothing is picked within four weeks of its last recorded claim.
-- A paid, missing number that's past its grace and has never been claimed is always picked in its last week.
+**Claims.** This is proved of the list that the letters are written from, given a title's predicted
+issues, its check-ins, and its grace and claim days:
+- A predicted number goes by its issue's date. An extra one's possible dates run from the day that its
+  first copy came to the nearest day where its number falls.
+- Nothing is claimed that the branch has, by itself or in a combined issue.
+- Nothing is claimed outside the branch's paid periods. For an extra, its first and last possible dates
+  are both paid for.
+- Nothing is claimed in its grace period or after its deadline, on any date that it could have.
+- In its last week, a paid, missing number that has never been claimed is claimed if its grace has
+  ended, and is listed for a note to staff if it hasn't.
 
-**Also proved:** a branch gains exactly the numbers that a check-in covers. Subscribing and unsubscribing
-change exactly the days given. Of a title's known numbers, a branch's holdings are exactly those that it
-received, and its gaps are all the others in between. The saved data reads back the same.
+Of the step that picks one branch's claims, it's also proved that nothing is picked within four weeks of
+its last recorded claim. Before the last week, it picks no late printing, and nothing until the grace
+days have passed since its expected day.
 
-**Checked on every call:** a statement is expanded again before it's printed, and the program stops if
-that doesn't give exactly its numbers.
+These proofs stop at the list. Looking up the grace and claim days, writing the letters and notes,
+recording the claims, and claiming before the last week or a second time are only tested.
 
-**Only tested:** predicting issues and their dates, finding a title's known numbers, learning the delay,
-telling the causes apart, proposing patterns, turning the picked claims into letters and recording them,
-noticing a damaged file, and saving through crashes and with several people at once.
-With 500 titles, 40 branches and 940,000
-check-ins, no command took more than about a second.
+**Holdings.** This is proved of each branch's statement:
+- It expands, in order, to every number on the covers of the branch's issues, and to nothing that they
+  don't cover.
+- Exactly, it holds the title's known numbers that its issues cover. Those are the ones on any branch's
+  covers, the predicted ones, and any between two of those in a volume.
+- After "lacks" comes a statement of all the other known numbers between its first and its last.
+
+Printing it beside the right branch, and how compact it is, are only tested.
+
+**Also proved:**
+- No number is predicted twice, through any changes of pattern. That the predicted numbers and dates are
+  the right ones is only tested, and the proofs above take them as they are.
+- A subscription gains exactly the numbers that a check-in covers, and taking one back removes no other.
+  Subscribing and unsubscribing change exactly the days given. The commands that pass these on from the
+  command line or a CSV are only tested.
+- A command saves at most once, and a dry run never does. Only `pattern` calls the step that adopts a
+  pattern. That no other command alters one in some other way is only tested.
+- The data reads back the same from its encoding. The checksum around that is only tested.
+
+**Also only tested:** learning the delay, telling the causes apart, proposing patterns, and saving through
+crashes and with several people at once. Predictions for monthly, bimonthly and quarterly titles are
+compared with a plain model of a publisher. So are the claims and statements of two generated years with
+doubles, summer gaps, new volumes, continuous numbering, extra issues and a change of pattern. Other
+frequencies have only examples, and a test that their numbers and dates go up.
+
+No rule rests on a check at run time. The proofs are about commands that finish, so they don't rule out
+a crash. With 500 titles, 40 branches and 940,000 check-ins, no command took more than about a second.
