@@ -210,6 +210,35 @@ test "an extra issue with no safe day for a claim is left to staff" with scenari
   })
 }
 
+test "a double across volumes doesn't stand in for an extra issue between them" with scenarios {
+  with_library(() => {
+    _ = ok("receive birds 12:12/13:1 central east --on 2026-12-05")
+    _ = ok("receive birds 12:13 central --on 2026-12-15")
+    expect ok("holdings --branch east")
+      == "Bird Life\n  east: v.12:no.12; v.13:no.1 (lacks v.12:no.13)\n"
+    expect ok("--today 2026-12-30 claim").contains("  Bird Life v.12:no.13, dated 2026-12-15")
+  })
+}
+
+test "an extra issue isn't taken for the predicted double whose ends are around it" with scenarios {
+  with_library(() => {
+    _ = ok(
+      "pattern birds --first 12:1 --dated 2026-01-01 --frequency monthly --new-volume jan --double dec"
+    )
+    expect run_command("receive birds 12:13/999 east")
+      == refused("v.12:no.13/999 covers 987 numbers that the pattern of Bird Life doesn't have")
+    expect ok("receive birds 12:13 east").ends_with("v.12:no.13 wasn't predicted.\n")
+  })
+}
+
+test "a double that runs far into the next volume is refused as a slip" with scenarios {
+  with_library(() => {
+    expect run_command("receive birds 12:12/13:99 east") == refused(
+      "v.12:no.12/v.13:no.99 covers 87 numbers that the pattern of Bird Life doesn't have"
+    )
+  })
+}
+
 test "staff are told of a claim that next week's run would be too late for" with scenarios {
   with_library(() => {
     _ = ok("title birds --name Birds --publisher acme --grace-days 87")
