@@ -20,7 +20,8 @@ type Branch = east | north | west
 type Grace = Int where 0 <= it <= 30
 type Slack = Int where 1 <= it <= 70
 
-data Parcel { branch: Branch, label: Label, arrives: Day, is_dated: Bool }
+// `numbers` are those that the publisher put in it, whatever its label sorts around.
+data Parcel { branch: Branch, label: Label, numbers: List<Number>, arrives: Day, is_dated: Bool }
 
 // A number, and the earliest and latest dates that it could have.
 type Dated = (Number, Day, Day)
@@ -44,9 +45,7 @@ fn on_cover(label: Label) -> List<Number> {
 }
 
 fn World.has(self, branch: Branch, number: Number) -> Bool {
-  @shelves.any(
-    each => each.branch == branch and each.label.first <= number and number <= each.label.last
-  )
+  @shelves.any(each => each.branch == branch and each.numbers.has(number))
 }
 
 fn World.is_paid(self, branch: Branch, on: Day) -> Bool {
@@ -152,23 +151,31 @@ fn posted(issues: [Issue], until: Day, edit rng: random.Rng) -> List<Parcel> {
   for at in 0..issues.size - 1 {
     (issue, next) = (issues[at], issues[at + 1].label)
     if issue.dated >= until { break }
-    var labels: List<Label> = [issue.label]
+    var contents: List<List<Number>> = [on_cover(issue.label)]
     if rng.below(8) == 0 and next.last.volume <= issue.label.first.volume + 1 {
-      labels[0].last = next.last
+      contents[0] += on_cover(next)
     }
 
-    end = issue.label.last
+    end = if issue.label.first.volume < issue.label.last.volume {
+      issue.label.first
+    } else {
+      issue.label.last
+    }
+
     if next.first.volume > end.volume {
-      first = Number { ..end, number: end.number + 1 }
-      labels.push(Label { first, last: Number { ..end, number: first.number + rng.below(2) } })
+      contents.push(List.filled_by(1 + rng.below(2), more => Number {
+        ..end,
+        number: end.number + 1 + more,
+      }))
     }
 
-    for index, sent in labels {
+    for index, numbers in contents {
+      sent = Label { first: numbers[0], last: numbers[numbers.size - 1] }
       delay = if index > 0 or rng.below(5) == 0 { rng.below(180) - 60 } else { rng.below(10) }
       for branch in Branch.all {
         if rng.below(3) == 0 { continue }
         arrives = issue.dated + delay + rng.below(10)
-        post.push(Parcel { branch, label: sent, arrives, is_dated: rng.below(10) > 0 })
+        post.push(Parcel { branch, label: sent, numbers, arrives, is_dated: rng.below(10) > 0 })
       }
     }
   }
