@@ -12,8 +12,6 @@
   runs from the latest date that it could have, and its deadline from the earliest. If no day is left
   between them, as for a no.13 that comes in June, rules 2 and 4 can't both be kept. Here it isn't
   claimed, and staff are told to ask the publisher.
-- **Does a double across two volumes cover an extra issue between them?** Here it does. So a branch with
-  1:12/2:1 is said to hold 1:13, and doesn't claim it, if another branch has one.
 
 ## What must always hold
 1. A combined issue satisfies every number it covers: nothing that a branch has is claimed for it.
@@ -28,7 +26,9 @@
 ## Other rules
 **Subscriptions and check-in**
 - A branch takes one copy of a title. It may check in an issue that it hasn't paid for.
-- A combined issue covers every number from its first to its last, across at most two volumes.
+- A combined issue covers every number from its first to its last, across at most two volumes. But
+  an unpredicted number at the end of the old volume, or a no.0, is an issue of its own: 1:12/2:1
+  doesn't cover an extra 1:13.
 - A check-in is a repeat only if an earlier one has its numbers on the cover. A cover that spans two
   volumes shows only its two ends.
 - An issue that wasn't predicted is accepted with a note. It's refused as a slip if it's before the

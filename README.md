@@ -95,7 +95,8 @@ recording the claims, and claiming before the last week or a second time are onl
 - It expands, in order, to every number on the covers of the branch's issues, and to nothing that they
   don't cover.
 - Exactly, it holds the title's known numbers that its issues cover. Those are the ones on any branch's
-  covers, the predicted ones, and any between two of those in a volume.
+  covers, the predicted ones, and any between two of those in a volume. A double across volumes doesn't
+  cover an extra at the end of the old one.
 - After "lacks" comes a statement of all the other known numbers between its first and its last.
 
 Printing it beside the right branch, and how compact it is, are only tested.

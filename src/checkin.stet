@@ -103,12 +103,25 @@ fn check_plausible(title: Title, calendar: [Issue], arrival: Arrival, today: Day
   }
 
   // The other branches would claim every one of these.
-  extras = label.printed_numbers().count(number => patterns.issue_with(calendar, number) is none)
+  extras = count_extras(calendar, label)
   if extras > max_extra_numbers {
     fail Refusal {
       message: "{label} covers {extras} numbers that the pattern of {title.name} doesn't have",
     }
   }
+}
+
+// Counts the numbers in an issue that weren't predicted. One that spans two volumes has those of
+// the new volume too, from wherever the pattern starts it.
+fn count_extras(calendar: [Issue], label: Label) -> Int {
+  var numbers = Set.of(label.printed_numbers())
+  if label.first.volume < label.last.volume
+      and calendar.first_where(issue => issue.label.first.volume == label.last.volume)
+        is some(opening) {
+    numbers.extend(Label { first: opening.label.first, last: label.last }.printed_numbers())
+  }
+
+  numbers.count(number => patterns.issue_with(calendar, number) is none)
 }
 
 // Returns a line that tells staff to look at the cover again, or nothing if it's as predicted.

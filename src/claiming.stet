@@ -40,7 +40,7 @@ fn first_claim_day(awaited: Awaited, terms: Terms) -> Int {
 
 fn assess(subscription: Subscription, awaited: Awaited, terms: Terms) -> Missing? {
   is_paid = subscription.is_paid_for(awaited.dated) and subscription.is_paid_for(awaited.dated_by)
-  if subscription.has(awaited.number) or not is_paid { return none }
+  if subscription.has(awaited.number, awaited.is_extra) or not is_paid { return none }
   claimed: Day? = subscription.claimed.get(awaited.number)
   first_day = first_claim_day(awaited, terms)
   claim_from = if claimed is some(day) { max(first_day, day + reminder_days) } else { first_day }
@@ -63,7 +63,7 @@ pub fn due(
   // Nothing is claimed that came, by itself or in a combined issue.
   claim every item in result {
     every arrival in subscription.arrivals {
-      item.awaited.number < arrival.label.first or item.awaited.number > arrival.label.last
+      not arrival.label.includes(item.awaited.number, item.awaited.is_extra)
     }
   }
 
@@ -111,7 +111,7 @@ spec fn is_last_week(subscription: Subscription, wanted: Dating, terms: Terms, t
   0 <= days_left < 7
     and subscription.is_paid_for(wanted.dated)
     and subscription.is_paid_for(wanted.dated_by)
-    and not subscription.has(wanted.number)
+    and not subscription.has(wanted.number, wanted.is_extra)
     and not subscription.claimed.has(wanted.number)
 }
 
@@ -145,7 +145,7 @@ fn held_back(
 
 // The spec's rules, on the earliest and the latest date that a number could have.
 spec fn may_claim(subscription: Subscription, wanted: Dating, terms: Terms, today: Day) -> Bool {
-  not subscription.has(wanted.number)
+  not subscription.has(wanted.number, wanted.is_extra)
     and subscription.is_paid_for(wanted.dated)
     and subscription.is_paid_for(wanted.dated_by)
     and wanted.dated_by + terms.grace_days < today <= wanted.dated + terms.claim_days

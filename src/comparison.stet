@@ -15,6 +15,7 @@ pub table Cause | text: Str {
 // A number that subscribers should get.
 pub data Awaited {
   number: Number,
+  is_extra: Bool,  // It wasn't predicted.
   dated: Day,
   dated_by: Day,  // the latest that its real date could be, which is later only for an extra issue
   expected: Day,  // its date plus the usual delay, or the day its first copy came if that's later
@@ -22,30 +23,35 @@ pub data Awaited {
 } where dated <= dated_by
 
 // A number, with the earliest and the latest date that it could have.
-pub data Dating { number: Number, dated: Day, dated_by: Day } where dated <= dated_by
+pub data Dating { number: Number, is_extra: Bool, dated: Day, dated_by: Day }
+  where dated <= dated_by
 
 pub spec fn Awaited.dating(self) -> Dating {
-  Dating { number: @number, dated: @dated, dated_by: @dated_by }
+  Dating { number: @number, is_extra: @is_extra, dated: @dated, dated_by: @dated_by }
 }
 
 // A predicted number has its issue's date.
 pub spec fn Dating.is_of_issue(self, issue: Issue) -> Bool {
-  issue.label.prints(@number) and @dated == issue.dated and @dated_by == issue.dated
+  not @is_extra
+    and issue.label.prints(@number)
+    and @dated == issue.dated
+    and @dated_by == issue.dated
 }
 
 // An extra one's dates run from the day that it came, just far enough to reach the place where its
 // number falls among the predicted issues.
 pub spec fn Dating.is_of_extra(self, calendar: [Issue], came: Day) -> Bool {
-  not is_predicted(calendar, @number)
+  @is_extra
+    and not is_predicted(calendar, @number)
     and @dated <= came <= @dated_by
     and (every issue in calendar {
-      if issue.label.last < @number { issue.dated <= @dated_by }
+      if issue.label.first < @number { issue.dated <= @dated_by }
     })
     and (every issue in calendar {
       if issue.label.first > @number { @dated < issue.dated }
     })
     and (@dated_by == came
-      or any issue in calendar { issue.label.last < @number and @dated_by == issue.dated })
+      or any issue in calendar { issue.label.first < @number and @dated_by == issue.dated })
     and (@dated == came
       or any issue in calendar { issue.label.first > @number and @dated == issue.dated - 1 })
 }
@@ -83,10 +89,10 @@ fn explained(dating: Dating, title: Title, history: History, latest: Number?) ->
 
   // A copy is called lost exactly if some branch has it.
   claim (result.cause is :lost_copy)
-    == any sighting in history.sightings { sighting.label.covers(dating.number) }
+    == any sighting in history.sightings { sighting.label.includes(dating.number, dating.is_extra) }
 
-  Dating { number, dated, dated_by } = dating
-  copies = history.sightings.filter(sighting => sighting.label.covers(number))
+  Dating { number, is_extra, dated, dated_by } = dating
+  copies = history.sightings.filter(sighting => sighting.label.includes(number, is_extra))
   cause: Cause = if not copies.is_empty() {
     :lost_copy
   } else if latest is some(later) and later > number {
@@ -99,7 +105,8 @@ fn explained(dating: Dating, title: Title, history: History, latest: Number?) ->
 
   usually = dated + history.usual_delay
   first_copy = copies.filter_map(sighting => sighting.on).min()
-  Awaited { number, dated, dated_by, expected: max(usually, first_copy else usually), cause }
+  expected = max(usually, first_copy else usually)
+  Awaited { number, is_extra, dated, dated_by, expected, cause }
 }
 
 fn predicted_numbers(calendar: [Issue], since: Day, until: Day) -> List<Dating> {
@@ -115,7 +122,7 @@ fn datings_of(issue: Issue) -> List<Dating> {
   claim every dating: Dating { result.has(dating) == dating.is_of_issue(issue) }
 
   issue.label.printed_numbers()
-    .map(number => Dating { number, dated: issue.dated, dated_by: issue.dated })
+    .map(number => Dating { number, is_extra: false, dated: issue.dated, dated_by: issue.dated })
 }
 
 fn extra_numbers(history: History) -> List<Dating> {
@@ -141,10 +148,11 @@ fn extra_dating(calendar: [Issue], number: Number, came: Day) -> Dating {
     }
   }
 
-  before = calendar.filter(issue => issue.label.last < number).map(issue => issue.dated).max()
+  before = calendar.filter(issue => issue.label.first < number).map(issue => issue.dated).max()
   after = calendar.filter(issue => issue.label.first > number).map(issue => issue.dated).min()
   Dating {
     number,
+    is_extra: true,
     dated: if after is some(day) { min(came, day - 1) } else { came },
     dated_by: max(came, before else came),
   }

@@ -12,6 +12,11 @@ pub data Holdings {
   gaps: List<Number>,  // what's lacking between the first number held and the last
 }
 
+// The numbers that a title is known to have.
+pub data Known { numbers: List<Number>, predicted: Set<Number> }
+
+fn Known.is_extra(self, number: Number) -> Bool { not @predicted.has(number) }
+
 spec fn was_received(title: Title, number: Number) -> Bool {
   any _, subscription in title.subscriptions { subscription.has_printed(number) }
 }
@@ -30,30 +35,30 @@ spec fn is_between(low: Number, number: Number, high: Number) -> Bool {
 
 // Returns, in order, the numbers that were predicted or received, and any that lie between two of
 // those in a volume.
-pub fn known_numbers(title: Title, today: Day) -> List<Number> {
+pub fn known_numbers(title: Title, today: Day) -> Known {
   // Every number on the cover of any branch's issue is known.
   claim every number: Number {
-    if was_received(title, number) { result.has(number) }
+    if was_received(title, number) { result.numbers.has(number) }
   }
 
   // Once anything has come, so is every predicted number.
   claim every number: Number {
-    if not result.is_empty() and is_predicted(long_calendar(title, today), number) {
-      result.has(number)
+    if not result.numbers.is_empty() and is_predicted(long_calendar(title, today), number) {
+      result.numbers.has(number)
     }
   }
 
   // So is any number that's between two others in a volume.
-  claim every low in result {
-    every high in result {
+  claim every low in result.numbers {
+    every high in result.numbers {
       every number: Number {
-        if is_between(low, number, high) { result.has(number) }
+        if is_between(low, number, high) { result.numbers.has(number) }
       }
     }
   }
 
   // Nothing else is.
-  claim every number in result {
+  claim every number in result.numbers {
     any low: Number {
       any high: Number {
         is_between(low, number, high)
@@ -63,12 +68,18 @@ pub fn known_numbers(title: Title, today: Day) -> List<Number> {
     }
   }
 
-  claim is_ascending(result)
+  claim is_ascending(result.numbers)
+
+  // The extra ones are those that the title's pattern doesn't have.
+  claim every number in result.numbers {
+    result.is_extra(number) == not is_predicted(long_calendar(title, today), number)
+  }
 
   var known = received_numbers(title)
-  if known.is_empty() { return [] }
-  for issue in long_calendar(title, today) { known.extend(issue.label.printed_numbers()) }
-  filled_in(known.keys().sorted())
+  if known.is_empty() { return Known { numbers: [], predicted: Set() } }
+  predicted = patterns.printed_numbers(long_calendar(title, today))
+  known.add_all(predicted)
+  Known { numbers: filled_in(known.keys().sorted()), predicted }
 }
 
 fn received_numbers(title: Title) -> Set<Number> {
@@ -146,26 +157,31 @@ fn filled_in(known: [Number]) -> List<Number> {
   numbers
 }
 
-pub fn Holdings.of(subscription: Subscription, known: [Number]) -> Holdings {
-  // It holds the known numbers that its arrivals cover, and no others.
+pub fn Holdings.of(subscription: Subscription, known: Known) -> Holdings {
+  // It holds the known numbers that are in its issues, and no others.
   claim every number: Number {
-    result.held.has(number) == (known.has(number) and subscription.has(number))
+    result.held.has(number)
+      == (known.numbers.has(number) and subscription.has(number, known.is_extra(number)))
   }
 
   // A gap is any other known number that's between two that it holds.
   claim every number: Number {
     result.gaps.has(number)
-      == (known.has(number)
-        and not subscription.has(number)
+      == (known.numbers.has(number)
+        and not subscription.has(number, known.is_extra(number))
         and result.held.any(earlier => earlier < number)
         and result.held.any(later => later > number))
   }
 
-  claim if is_ascending(known) { is_ascending(result.held) and is_ascending(result.gaps) }
+  claim if is_ascending(known.numbers) { is_ascending(result.held) and is_ascending(result.gaps) }
 
-  held = known.filter(number => subscription.has(number))
+  held = known.numbers.filter(number => subscription.has(number, known.is_extra(number)))
   (some(first), some(last)) = (held.min(), held.max()) else return Holdings { held, gaps: [] }
-  gaps = known.filter(number => first < number and number < last and not subscription.has(number))
+  gaps = known.numbers.filter(
+    number => first < number
+      and number < last
+      and not subscription.has(number, known.is_extra(number))
+  )
   Holdings { held, gaps }
 }
 
@@ -210,7 +226,9 @@ spec fn states(text: Str, subscription: Subscription) -> Bool {
     and (every number: Number {
       if subscription.has_printed(number) { stated.has(number) }
     })
-    and every number in stated { subscription.has(number) }
+    and every number in stated {
+      subscription.arrivals.any(arrival => arrival.label.covers(number))
+    }
 }
 
 // Returns the statement of each of these branches, which have to subscribe.
@@ -220,7 +238,7 @@ pub fn statements_at(title: Title, branches: [Code], today: Day) -> List<Text> {
     title.subscriptions.get(branch) is some(subscription) and states(result[at], subscription)
   }
 
-  // It's the whole text of the branch's holdings, so its gaps are there too.
+  // It's the whole text of the branch's holdings, which says exactly what's held and lacking.
   claim every at, branch in branches {
     result[at] == statement_at(title.subscriptions[branch], known_numbers(title, today))
   }
@@ -236,10 +254,10 @@ pub fn statements_at(title: Title, branches: [Code], today: Day) -> List<Text> {
   texts
 }
 
-fn statement_at(subscription: Subscription, known: [Number]) -> Text {
-  proved require is_ascending(known)
+fn statement_at(subscription: Subscription, known: Known) -> Text {
+  proved require is_ascending(known.numbers)
   proved require every number: Number {
-    if subscription.has_printed(number) { known.has(number) }
+    if subscription.has_printed(number) { known.numbers.has(number) }
   }
 
   claim states(result, subscription)

@@ -32,3 +32,9 @@ test "an unpredicted double is held as both of its numbers" {
   expect at_east("1:14/2:1") == "v.1:no.14; v.2:no.1"
   expect at_east("1:12, 2:1", west: "1:13/14") == "v.1:no.12; v.2:no.1 (lacks v.1:no.13-14)"
 }
+
+test "a double across volumes holds the new one from no.1, and no extra before that" {
+  expect at_east("1:12/2:1", west: "1:15") == "v.1:no.12; v.2:no.1 (lacks v.1:no.13-15)"
+  expect at_east("1:12/2:1", west: "2:0") == "v.1:no.12; v.2:no.1 (lacks v.2:no.0)"
+  expect at_east("1:12/2:14") == "v.1:no.12; v.2:no.1-14"
+}

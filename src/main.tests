@@ -216,7 +216,7 @@ test "a double across volumes doesn't stand in for an extra issue between them" 
     _ = ok("receive birds 12:13 central --on 2026-12-15")
     expect ok("holdings --branch east")
       == "Bird Life\n  east: v.12:no.12; v.13:no.1 (lacks v.12:no.13)\n"
-    expect ok("--today 2026-12-30 claim").contains("  Bird Life v.12:no.13, dated 2026-12-15")
+    expect ok("--today 2027-01-03 claim").contains("  Bird Life v.12:no.13, dated 2026-12-15")
   })
 }
 

@@ -44,6 +44,7 @@ pub fn Label.single(number: Number) -> Label { Label { first: number, last: numb
 
 pub fn Label.is_combined(self) -> Bool { @first != @last }
 
+// Whether a number sorts between its ends. `includes` says whether it's in the issue.
 pub fn Label.covers(self, number: Number) -> Bool {
   // Within a volume, it covers both of its ends, all that's between them and nothing else.
   claim if @first.volume == @last.volume {
@@ -68,6 +69,22 @@ pub fn Label.prints(self, number: Number) -> Bool {
   claim if @first.volume == @last.volume { result == @covers(number) }
 
   @covers(number) and (@first.volume == @last.volume or number == @first or number == @last)
+}
+
+// Whether a number is in this issue. An extra is one that the title's pattern doesn't predict.
+pub fn Label.includes(self, number: Number, is_extra: Bool) -> Bool {
+  // It has all that's on its cover and every predicted number between its ends, and nothing
+  // outside them.
+  claim if @prints(number) or (@covers(number) and not is_extra) { result }
+  claim if result { @covers(number) }
+
+  // Across two volumes, an extra at the end of the old one, or a no.0, is an issue of its own.
+  claim if is_extra and @covers(number) and not @prints(number) {
+    result == (number.volume == @last.volume and number.number > 0)
+  }
+
+  is_in_new_volume = number.volume == @last.volume and number.number > 0
+  @prints(number) or (@covers(number) and (not is_extra or is_in_new_volume))
 }
 
 pub fn Label.printed_numbers(self) -> List<Number> {

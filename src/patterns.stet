@@ -210,14 +210,14 @@ pub fn Pattern.continuing(self, earlier: [Issue], until: Day) -> List<Issue> {
   kept + @issues(until)
 }
 
-// Finds the issue that covers a number, among issues that are in order.
+// Finds the issue that has a number on its cover, among issues that are in order.
 pub fn issue_with(issues: [Issue], number: Number) -> Issue? {
   claim if is_in_order(issues) {
-    every issue in issues { issue.label.covers(number) == (result == issue) }
+    every issue in issues { issue.label.prints(number) == (result == issue) }
   }
 
   claim if result is some(found) { issues.has(found) }
 
   issue = try issues.get(issues.partition_point(each => each.label.last < number))
-  if issue.label.covers(number) { issue } else { none }
+  if issue.label.prints(number) { issue } else { none }
 }

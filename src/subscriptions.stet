@@ -72,12 +72,10 @@ pub fn Subscription.paid_text(self) -> Text {
   }
 }
 
-pub fn Subscription.has(self, number: Number) -> Bool {
-  claim result == any arrival in @arrivals {
-    arrival.label.first <= number and number <= arrival.label.last
-  }
+pub fn Subscription.has(self, number: Number, is_extra: Bool) -> Bool {
+  claim result == any arrival in @arrivals { arrival.label.includes(number, is_extra) }
 
-  @arrivals.any(arrival => arrival.label.covers(number))
+  @arrivals.any(arrival => arrival.label.includes(number, is_extra))
 }
 
 // Whether a number is on the cover of one of its issues.
@@ -87,9 +85,12 @@ pub spec fn Subscription.has_printed(self, number: Number) -> Bool {
 
 // Returns false, and changes nothing, if an earlier arrival has all of this one's numbers on it.
 pub fn Subscription.receive(edit self, arrival: Arrival) -> Bool {
-  // The branch gains every number that the issue covers, and no other.
+  // The branch gains every number that's in the issue, and no other.
   claim every number: Number {
-    @has(number) == ((old self).has(number) or arrival.label.covers(number))
+    every is_extra: Bool {
+      @has(number, is_extra)
+        == ((old self).has(number, is_extra) or arrival.label.includes(number, is_extra))
+    }
   }
 
   // No number on its cover is forgotten, since the pattern may not know of it.
