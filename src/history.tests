@@ -1,3 +1,4 @@
+import ./scoring
 import ./samples { day, deliver, label, title_at }
 
 fn history(title: Title) -> History { History.of(title, day("2026-01-01")) }
@@ -39,4 +40,12 @@ test "arrivals are still matched to the pattern on a day long before them" {
   var title = title_at(["east"])
   deliver(edit title, "east", "1:1 2025-01-06")
   expect History.of(title, day("2020-01-01")).usual_delay == 5
+}
+
+test "a double counts once, even if a later copy is entered as two issues" {
+  var title = title_at(["east", "west"])
+  deliver(edit title, "east", "1:7/8 2025-07-03")
+  deliver(edit title, "west", "1:7 2025-10-03, 1:8 2025-10-03")
+  expect history(title).usual_delay == 2
+  expect not scoring.is_failing(title, day("2026-01-01"))
 }
