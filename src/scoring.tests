@@ -1,4 +1,4 @@
-import ./samples { day, deliver, title_at }
+import ./samples { day, deliver, label, title_at }
 
 fn fails_with(arrivals: Str) -> Bool {
   var title = title_at(["east"])
@@ -26,4 +26,36 @@ test "so is the same surprise two years running" {
 
 test "back issues that were entered without dates aren't judged" {
   expect not fails_with("1:1/3, 1:4/6, 1:7/9")
+}
+
+type MonthNumber = Int where 1 <= it <= 12
+type Width = Int where 0 <= it <= 2
+
+fn learned(title: Title) -> (Int, List<Outcome>) {
+  history = History.of(title, day("2027-01-01"))
+  outcomes = Trial.of(history, title.schedule.patterns[0]).outcomes(history.calendar)
+  (history.usual_delay, outcomes)
+}
+
+test "later copies of what has come teach nothing, however they're labeled" (
+  firsts: List<(Width, u8)>,
+  copies: List<(MonthNumber, Width)>,
+) {
+  var title = title_at(["east", "west"]), done = 0
+  for (width, delay) in firsts {
+    if done == 12 { break }
+    (first, last) = (done + 1, min(done + 1 + width, 12))
+    on = day("2025-{first.zero_pad(2)}-01") + Int(delay)
+    _ = title.subscription("east").receive(Arrival { label: label("1:{first}/{last}"), on })
+    done = last
+  }
+
+  before = learned(title)
+  for (first, width) in copies {
+    if first + width <= done {
+      deliver(edit title, "west", "1:{first}/{first + width} 2026-09-01")
+    }
+  }
+
+  expect learned(title) == before
 }
