@@ -43,6 +43,7 @@
   the month's last two. A "July/August" issue that has one number is `--skip aug`.
 - `next` shows what follows the latest predicted issue that any branch has, unless its deadline is past.
 - The usual delay is the median of the last 7 dated issues, each by its first copy at any branch.
+  A check-in whose first number had already come, under any label, is a later copy.
 - A prediction fails if the label is wrong, or the issue is further from its expected day than half the
   time between issues (or 5 days, if that's more). They keep failing if 3 of the last 8 did, or if one of
   those had a wrong label and so did an issue about a year earlier.

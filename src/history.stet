@@ -28,7 +28,24 @@ pub fn History.of(title: Title, today: Day) -> History {
   // With --today in the past, there can be arrivals after it, and the calendar has to reach them.
   newest = sightings.filter_map(sighting => sighting.on).max() else today
   calendar = title.calendar(max(today, newest))
-  History { calendar, sightings, usual_delay: usual(delays(calendar, sightings)) else 0 }
+  usual_delay = usual(delays(calendar, first_copies(sightings))) else 0
+  History { calendar, sightings, usual_delay }
+}
+
+// Returns the dated arrivals that were the first to bring their first number, in order of number.
+// Branches may enter one issue under different labels, and it should count only once.
+pub fn first_copies(sightings: [Arrival]) -> List<Arrival> {
+  // Of two that came on one day and start alike, the longer goes first.
+  by_day = sightings
+    .filter_map(sighting => (try sighting.on, sighting.label))
+    .sorted_by(((day, label)) => (day, label.first, -label.last.volume, -label.last.number))
+  var firsts = List<Arrival>(), seen = Set<Number>()
+  for (day, label) in by_day {
+    if not seen.has(label.first) { firsts.push(Arrival { label, on: day }) }
+    seen.extend(label.printed_numbers())
+  }
+
+  firsts.sorted_by(first => first.label.first)
 }
 
 pub fn delays(calendar: [Issue], sightings: [Arrival]) -> List<Int> {

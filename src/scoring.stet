@@ -1,6 +1,6 @@
 // Judges how well a pattern has predicted the issues that really came.
 import ./days { Day }
-import ./history { History, delay_samples, delays, usual }
+import ./history { History, delay_samples, delays, first_copies, usual }
 import ./numbering { Label }
 import ./patterns { Issue, Pattern }
 import ./subscriptions { Arrival }
@@ -35,16 +35,17 @@ pub data Trial {
 }
 
 pub fn Trial.of(history: History, current: Pattern) -> Trial {
-  newest = history.sightings.filter_map(sighting => sighting.on).max() else days.earliest
-  start = history.sightings.find_where(sighting => {
+  firsts = first_copies(history.sightings)
+  newest = firsts.filter_map(sighting => sighting.on).max() else days.earliest
+  start = firsts.find_where(sighting => {
     sighting.label.first >= current.first
       and sighting.on is some(day)
       and day >= newest - window_days
-  }) else history.sightings.size
+  }) else firsts.size
 
   Trial {
-    sightings: history.sightings[start..],
-    earlier_delays: delays(history.calendar, history.sightings[..start]).last_items(delay_samples),
+    sightings: firsts[start..],
+    earlier_delays: delays(history.calendar, firsts[..start]).last_items(delay_samples),
     tolerance: max(current.frequency.spacing / 2, 5),
   }
 }
