@@ -139,6 +139,17 @@ test "an issue is checked in once, and can be taken back" with scenarios {
   })
 }
 
+test "taking back a mistaken double doesn't lose the issue that came after it" with scenarios {
+  with_library(() => {
+    _ = ok("receive birds 12:7/8 east --on 2026-07-05")
+    _ = ok("receive birds 12:8 east central --on 2026-08-05")
+    _ = ok("unreceive birds 12:7/8 east")
+    _ = ok("receive birds 12:7 east --on 2026-07-05")
+    expect ok("holdings --branch east") == "Bird Life\n  east: v.12:no.7-8\n"
+    expect not ok("--today 2026-08-30 claim").contains("no.8")
+  })
+}
+
 test "an issue that wasn't predicted is accepted with a note" with scenarios {
   with_library(() => {
     expect ok("receive birds 12:7/8 east")
