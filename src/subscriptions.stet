@@ -98,6 +98,12 @@ pub fn Subscription.receive(edit self, arrival: Arrival) -> Bool {
     @has_printed(number) == ((old self).has_printed(number) or arrival.label.prints(number))
   }
 
+  // It's on record under its own label, so taking back another check-in can't lose it.
+  claim every label: Label {
+    @arrivals.any(each => each.label == label)
+      == (label == arrival.label or (old @arrivals).any(each => each.label == label))
+  }
+
   label = arrival.label
   if @arrivals.any(past => past.label.prints(label.first) and past.label.prints(label.last)) {
     return false
