@@ -29,8 +29,8 @@
 - A combined issue covers every number from its first to its last, across at most two volumes. But
   an unpredicted number at the end of the old volume, or a no.0, is an issue of its own: 1:12/2:1
   doesn't cover an extra 1:13.
-- A check-in is a repeat only if an earlier one has its numbers on the cover. A cover that spans two
-  volumes shows only its two ends.
+- A check-in is a repeat only if the branch has one with the same label. So 12:8 is recorded beside
+  12:7/8, and stays if the double is taken back.
 - An issue that wasn't predicted is accepted with a note. It's refused as a slip if it's before the
   title's first pattern, over two years ahead of the pattern, or covers over 12 unpredicted numbers.
 - Dates are in the years 1600 to 2999, typed numbers have up to six digits, and grace and claim days

@@ -104,9 +104,9 @@ Printing it beside the right branch, and how compact it is, are only tested.
 **Also proved:**
 - No number is predicted twice, through any changes of pattern. That the predicted numbers and dates are
   the right ones is only tested, and the proofs above take them as they are.
-- A subscription gains exactly the numbers that a check-in covers, and taking one back removes no other.
-  Subscribing and unsubscribing change exactly the days given. The commands that pass these on from the
-  command line or a CSV are only tested.
+- A subscription gains exactly the numbers that a check-in covers. Each is on record under its own label,
+  and taking one back removes no other. Subscribing and unsubscribing change exactly the days given. The
+  commands that pass these on from the command line or a CSV are only tested.
 - A command saves at most once, and a dry run never does. Only `pattern` calls the step that adopts a
   pattern. That no other command alters one in some other way is only tested.
 - The data reads back the same from its encoding. The checksum around that is only tested.

@@ -154,7 +154,7 @@ test "an issue that wasn't predicted is accepted with a note" with scenarios {
   with_library(() => {
     expect ok("receive birds 12:7/8 east")
       .ends_with("Note: Bird Life v.12:no.7/8 was predicted as v.12:no.7.\n")
-    expect ok("receive birds 12:8 east") == "east already has Bird Life v.12:no.8.\n"
+    expect ok("receive birds 12:8 east") == "east received Bird Life v.12:no.8.\n"
     expect ok("receive birds 12:13 east")
       .ends_with("Note: Bird Life v.12:no.13 wasn't predicted.\n")
   })

@@ -83,7 +83,7 @@ pub spec fn Subscription.has_printed(self, number: Number) -> Bool {
   any arrival in @arrivals { arrival.label.prints(number) }
 }
 
-// Returns false, and changes nothing, if an earlier arrival has all of this one's numbers on it.
+// Returns false, and changes nothing, if this label has been checked in already.
 pub fn Subscription.receive(edit self, arrival: Arrival) -> Bool {
   // The branch gains every number that's in the issue, and no other.
   claim every number: Number {
@@ -104,11 +104,7 @@ pub fn Subscription.receive(edit self, arrival: Arrival) -> Bool {
       == (label == arrival.label or (old @arrivals).any(each => each.label == label))
   }
 
-  label = arrival.label
-  if @arrivals.any(past => past.label.prints(label.first) and past.label.prints(label.last)) {
-    return false
-  }
-
+  if @arrivals.any(past => past.label == arrival.label) { return false }
   @arrivals.push(arrival)
   true
 }
