@@ -95,6 +95,22 @@ test "a pattern that can't be followed is refused" with scenarios {
   })
 }
 
+test "a new series can't take the numbers of issues that have come" with scenarios {
+  with_library(() => {
+    _ = ok("receive birds 12:1 east --on 2026-01-05")
+    expect run_command(
+      "pattern birds --first 12:1 --dated 2027-01-01 --frequency monthly --new-volume jan"
+    )
+      == refused(
+        "v.12:no.1 came to east on 2026-01-05, and the numbering can't start over. "
+          + "Add a new series as a new title"
+      )
+
+    expect run_command("pattern birds --first 345 --dated 2026-01-01 --frequency monthly")
+      == refused("that would leave v.12:no.1 at east with no pattern")
+  })
+}
+
 test "a grace period has to end before the publisher's deadline" with scenarios {
   with_library(() => {
     expect run_command("title birds --name Birds --publisher acme --grace-days 90").exit_code == 1
