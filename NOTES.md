@@ -39,6 +39,8 @@
 **Patterns**
 - A new pattern replaces what was predicted from its first issue, or its date, on. Earlier ones stay.
 - Numbering can't start over, or go from volumes to none. A new series is added as a new title.
+  A pattern is taken for one if its first number, or a later one, both was due and came over 182 days
+  before the pattern's date. Otherwise it's taken for a correction of the dates.
 - A double issue takes the next issue's date as well. In a weekly, fortnightly or semimonthly, it joins
   the month's last two. A "July/August" issue that has one number is `--skip aug`.
 - `next` shows what follows the latest predicted issue that any branch has, unless its deadline is past.

@@ -1,4 +1,5 @@
 // The commands that set up branches, publishers and titles. Each returns what to print.
+import ./days
 import ./library { Library, Publisher, Refusal }
 import ./names { Code, Contact }
 import ./numbering { Number }
@@ -6,6 +7,11 @@ import ./options { PublisherOptions, TitleOptions, pattern_command }
 import ./patterns { Pattern }
 import ./subscriptions { Period, Subscription }
 import ./titles { Title }
+
+// A pattern that moves an issue later by more than this isn't correcting its date.
+const max_correction_days = 182
+
+const new_series_advice = "the numbering can't start over. Add a new series as a new title"
 
 pub fn set_branch(edit library: Library, code: Code, contact: Contact) -> Text {
   previous = library.branches.put(code, contact)
@@ -46,12 +52,10 @@ fn check_time_to_claim(title: Title, claim_days: Int) {
 pub fn set_pattern(edit library: Library, code: Code, pattern: Pattern) -> Text {
   edit title = library.title(code)
   if pattern.flaw() is some(flaw) { fail Refusal { message: flaw.message } }
-  if title.schedule.is_new_series(pattern) {
-    fail Refusal { message: "the numbering can't start over. Add a new series as a new title" }
-  }
-
+  if title.schedule.is_new_series(pattern) { fail Refusal { message: new_series_advice } }
+  check_numbers_are_unused(title, pattern)
   schedule = title.schedule.changed_to(pattern)
-  check_starts_in_time(title, schedule.patterns[0].first)
+  check_covers_arrivals(title, schedule.patterns[0].first, pattern)
   var output = "Set the pattern of {title.name}, from {pattern.first} on.\n"
   for past in title.schedule.patterns {
     if not schedule.patterns.has(past) {
@@ -63,11 +67,34 @@ pub fn set_pattern(edit library: Library, code: Code, pattern: Pattern) -> Text 
   output
 }
 
-// Without a pattern for them, the gaps among a title's oldest issues couldn't be found.
-fn check_starts_in_time(title: Title, start: Number) {
+// Old check-ins would stand for the new issues that took their numbers, and those would never be
+// claimed.
+fn check_numbers_are_unused(title: Title, pattern: Pattern) {
+  long_before = pattern.date.day_number() - max_correction_days - 1
+  old_issues = title.schedule.issues(long_before)
   for branch, subscription in title.subscriptions {
-    if subscription.arrivals.first_where(arrival => arrival.label.first < start) is some(early) {
-      fail Refusal { message: "that would leave {early.label} at {branch} with no pattern" }
+    for arrival in subscription.arrivals {
+      on = arrival.on else continue
+      is_old =
+        on <= long_before and patterns.issue_with(old_issues, arrival.label.first) is not none
+      if is_old and arrival.label.last >= pattern.first {
+        fail Refusal {
+          message: "{arrival.label} came to {branch} on {days.date(on)}, and {new_series_advice}",
+        }
+      }
+    }
+  }
+}
+
+// Without a pattern for them, the gaps among a title's issues couldn't be found. `start` is the
+// first number that's predicted, and `newest` is the title's last pattern.
+fn check_covers_arrivals(title: Title, start: Number, newest: Pattern) {
+  for branch, subscription in title.subscriptions {
+    for arrival in subscription.arrivals {
+      first = arrival.label.first
+      if first < start or (first.volume > 0 and newest.volumes is :without_volumes) {
+        fail Refusal { message: "that would leave {arrival.label} at {branch} with no pattern" }
+      }
     }
   }
 }
