@@ -66,6 +66,13 @@ test "an extra issue isn't claimed unless it's paid for on any date that it coul
   expect claim_days(title, "1:13").is_empty()
 }
 
+test "an extra issue isn't claimed across a lapse in the subscription" {
+  var title = with_east("1:13 2025-11-01")
+  title.subscription("west")
+    .cancel(subscriptions.Period { from: day("2025-11-02"), to: day("2025-11-30") })
+  expect claim_days(title, "1:13").is_empty()
+}
+
 test "an extra issue that comes late is paid for on the day it came, too" {
   var title = with_east("1:13 2026-01-04")
   expect claim_days(title, "1:13")[0] == "2026-01-19"
