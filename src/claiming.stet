@@ -67,13 +67,11 @@ pub fn due(
     }
   }
 
-  // Nothing is claimed outside the paid subscription.
+  // Nothing is claimed outside the paid subscription, on any date that it could have.
   claim every item in result {
-    any period in subscription.paid { period.from <= item.awaited.dated <= period.to }
-  }
-
-  claim every item in result {
-    any period in subscription.paid { period.from <= item.awaited.dated_by <= period.to }
+    every dated in item.awaited.dated..=item.awaited.dated_by {
+      any period in subscription.paid { period.from <= dated <= period.to }
+    }
   }
 
   // Nothing is claimed in its grace period, or after the deadline, on any date that it could have.

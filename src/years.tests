@@ -48,8 +48,8 @@ fn World.has(self, branch: Branch, number: Number) -> Bool {
   @shelves.any(each => each.branch == branch and each.numbers.has(number))
 }
 
-fn World.is_paid(self, branch: Branch, on: Day) -> Bool {
-  not @unpaid.any(((at, period)) => at == branch and period.from <= on <= period.to)
+fn World.is_all_paid(self, branch: Branch, from: Day, to: Day) -> Bool {
+  not @unpaid.any(((at, period)) => at == branch and period.from <= to and from <= period.to)
 }
 
 fn World.dated_numbers(self) -> List<Dated> {
@@ -101,9 +101,7 @@ fn World.check_claims(edit self, printed: Str, today: Day) {
     days_left = earliest + @claim_days - today
     if days_left < 0 or earliest > today + 7 { continue }
     for branch in Branch.all {
-      if @has(branch, number) or not (@is_paid(branch, earliest) and @is_paid(branch, latest)) {
-        continue
-      }
+      if @has(branch, number) or not @is_all_paid(branch, earliest, latest) { continue }
 
       last: Day? = @claimed.get((branch, number))
       is_allowed = today > latest + @grace and today >= (last else days.earliest) + 28
