@@ -58,7 +58,7 @@
 - A number that's still missing is claimed again every 28 days, until the deadline.
 - A title whose predictions keep failing is still claimed, with a note to staff after the letters.
 - An unpredicted issue that one branch has, with a date, is claimed for the others. Its own date is
-  unknown, so a branch has to have paid both for the day that its first copy came and for the nearest day
+  unknown, so a branch has to have paid for every day from when its first copy came to the nearest day
   where its number falls. Its grace runs from the later of those, and its deadline from the earlier.
 
 **Holdings**

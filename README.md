@@ -78,8 +78,7 @@ issues, its check-ins, and its grace and claim days:
 - A predicted number goes by its issue's date. An extra one's possible dates run from the day that its
   first copy came to the nearest day where its number falls.
 - Nothing is claimed that the branch has, by itself or in a combined issue.
-- Nothing is claimed outside the branch's paid periods. For an extra, its first and last possible dates
-  are both paid for.
+- Nothing is claimed outside the branch's paid periods, on any date that it could have.
 - Nothing is claimed in its grace period or after its deadline, on any date that it could have.
 - In its last week, a paid, missing number that has never been claimed is claimed if its grace has
   ended, and is listed for a note to staff if it hasn't.

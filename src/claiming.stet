@@ -39,7 +39,7 @@ fn first_claim_day(awaited: Awaited, terms: Terms) -> Int {
 }
 
 fn assess(subscription: Subscription, awaited: Awaited, terms: Terms) -> Missing? {
-  is_paid = subscription.is_paid_for(awaited.dated) and subscription.is_paid_for(awaited.dated_by)
+  is_paid = subscription.is_paid_throughout(awaited.dated, awaited.dated_by)
   if subscription.has(awaited.number, awaited.is_extra) or not is_paid { return none }
   claimed: Day? = subscription.claimed.get(awaited.number)
   first_day = first_claim_day(awaited, terms)
@@ -58,7 +58,9 @@ pub fn due(
   terms: Terms,
   today: Day,
 ) -> List<Missing> {
-  claim every item in result { awaited.has(item.awaited) }
+  claim every item in result {
+    awaited.has(item.awaited) and may_claim(subscription, item.awaited.dating(), terms, today)
+  }
 
   // Nothing is claimed that came, by itself or in a combined issue.
   claim every item in result {
@@ -107,8 +109,7 @@ pub fn due(
 spec fn is_last_week(subscription: Subscription, wanted: Dating, terms: Terms, today: Day) -> Bool {
   days_left = wanted.dated + terms.claim_days - today
   0 <= days_left < 7
-    and subscription.is_paid_for(wanted.dated)
-    and subscription.is_paid_for(wanted.dated_by)
+    and subscription.is_paid_throughout(wanted.dated, wanted.dated_by)
     and not subscription.has(wanted.number, wanted.is_extra)
     and not subscription.claimed.has(wanted.number)
 }
@@ -141,11 +142,10 @@ fn held_back(
     .filter(item => item.claimed is none and not item.is_due(today))
 }
 
-// The spec's rules, on the earliest and the latest date that a number could have.
+// The spec's rules, on every date that a number could have.
 spec fn may_claim(subscription: Subscription, wanted: Dating, terms: Terms, today: Day) -> Bool {
   not subscription.has(wanted.number, wanted.is_extra)
-    and subscription.is_paid_for(wanted.dated)
-    and subscription.is_paid_for(wanted.dated_by)
+    and subscription.is_paid_throughout(wanted.dated, wanted.dated_by)
     and wanted.dated_by + terms.grace_days < today <= wanted.dated + terms.claim_days
 }
 
@@ -197,6 +197,29 @@ pub fn Agenda.of(code: Code, title: Title, terms: Terms, today: Day) -> Agenda {
   awaited = comparison.awaited(title, History.of(title, today), since, until)
   var agenda = Agenda {}
   for branch, subscription in title.subscriptions {
+    invariant every request in agenda.due {
+      request.title == code
+        and awaited.has(request.item.awaited)
+        and title.subscriptions.get(request.branch) is some(its)
+        and may_claim(its, request.item.awaited.dating(), terms, today)
+    }
+
+    invariant every done, its in title.subscriptions {
+      _rest.has(done) or every wanted in awaited {
+        if is_last_chance(its, wanted.dating(), terms, today) {
+          lists(agenda.due, done, wanted.dating())
+        }
+      }
+    }
+
+    invariant every done, its in title.subscriptions {
+      _rest.has(done) or every wanted in awaited {
+        if is_last_week(its, wanted.dating(), terms, today) {
+          lists(agenda.due, done, wanted.dating()) or lists(agenda.held_back, done, wanted.dating())
+        }
+      }
+    }
+
     agenda.due += for_branch(code, branch, due(subscription, awaited, terms, today))
     agenda.held_back += for_branch(code, branch, held_back(subscription, awaited, terms, today))
   }

@@ -25,6 +25,18 @@ pub fn Subscription.is_paid_for(self, dated: Day) -> Bool {
   @paid.any(period => period.includes(dated))
 }
 
+pub fn Subscription.is_paid_throughout(self, from: Day, to: Day) -> Bool {
+  claim result == every day in from..=to {
+    any period in @paid { period.from <= day <= period.to }
+  }
+
+  for day in from..to + 1 {
+    if not @is_paid_for(day) { return false }
+  }
+
+  true
+}
+
 pub fn Subscription.pay(edit self, added: Period) {
   // The days of `added` are now paid for, and no other day has changed.
   claim every day: Day {
