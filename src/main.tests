@@ -237,6 +237,18 @@ test "an extra issue with no safe day for a claim is left to staff" with scenari
   })
 }
 
+test "so is one that may or may not have been paid for" with scenarios {
+  with_library(() => {
+    _ = ok("unsubscribe birds east --from 2026-12-01 --to 2026-12-31")
+    _ = ok("receive birds 12:13 central --on 2026-11-01")
+    expect ok("--today 2026-12-20 missing --branch east")
+      .contains("2027-01-30  date unclear, ask the publisher\n")
+    printed = ok("--today 2027-01-28 claim")
+    expect not printed.contains("no.13, dated")
+    expect printed.contains("Note: Bird Life v.12:no.13 for east can't be claimed")
+  })
+}
+
 test "a double across volumes doesn't stand in for an extra issue between them" with scenarios {
   with_library(() => {
     _ = ok("receive birds 12:12/13:1 central east --on 2026-12-05")
