@@ -105,11 +105,12 @@ pub fn due(
   missing(subscription, awaited, terms).filter(item => item.is_due(today))
 }
 
-// Whether a paid number is missing in its last week, and has never been claimed.
+// Whether a number that may have been paid for is missing in its last week, and has never been
+// claimed.
 spec fn is_last_week(subscription: Subscription, wanted: Dating, terms: Terms, today: Day) -> Bool {
   days_left = wanted.dated + terms.claim_days - today
   0 <= days_left < 7
-    and subscription.is_paid_throughout(wanted.dated, wanted.dated_by)
+    and subscription.is_paid_at_all(wanted.dated, wanted.dated_by)
     and not subscription.has(wanted.number, wanted.is_extra)
     and not subscription.claimed.has(wanted.number)
 }
@@ -120,11 +121,11 @@ spec fn is_last_chance(
   terms: Terms,
   today: Day,
 ) -> Bool {
-  is_last_week(subscription, wanted, terms, today) and today > wanted.dated_by + terms.grace_days
+  is_last_week(subscription, wanted, terms, today) and may_claim(subscription, wanted, terms, today)
 }
 
-// Returns the numbers that are still in their grace in their last week. Next week would be too late
-// for them, so staff have to be told.
+// Returns the numbers that can't be claimed today, though it's their last week. Next week would be
+// too late for them, so staff have to be told.
 fn held_back(
   subscription: Subscription,
   awaited: [Awaited],
@@ -134,7 +135,7 @@ fn held_back(
   claim every wanted in awaited {
     (any item in result { item.awaited == wanted })
       == (is_last_week(subscription, wanted.dating(), terms, today)
-        and today <= wanted.dated_by + terms.grace_days)
+        and not may_claim(subscription, wanted.dating(), terms, today))
   }
 
   closing = awaited.filter(each => 0 <= each.dated + terms.claim_days - today < last_call_days)
@@ -183,7 +184,7 @@ pub fn Agenda.of(code: Code, title: Title, terms: Terms, today: Day) -> Agenda {
     }
   }
 
-  // And none does so unnoticed, whatever its grace.
+  // And none does so unnoticed, whatever its grace, even if it only may have been paid for.
   claim every branch, subscription in title.subscriptions {
     every wanted: Dating {
       if wanted.is_right(past) and is_last_week(subscription, wanted, terms, today) {

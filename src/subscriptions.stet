@@ -37,6 +37,18 @@ pub fn Subscription.is_paid_throughout(self, from: Day, to: Day) -> Bool {
   true
 }
 
+pub fn Subscription.is_paid_at_all(self, from: Day, to: Day) -> Bool {
+  claim result == any day in from..=to {
+    any period in @paid { period.from <= day <= period.to }
+  }
+
+  for day in from..to + 1 {
+    if @is_paid_for(day) { return true }
+  }
+
+  false
+}
+
 pub fn Subscription.pay(edit self, added: Period) {
   // The days of `added` are now paid for, and no other day has changed.
   claim every day: Day {

@@ -52,6 +52,10 @@ fn World.is_all_paid(self, branch: Branch, from: Day, to: Day) -> Bool {
   not @unpaid.any(((at, period)) => at == branch and period.from <= to and from <= period.to)
 }
 
+fn World.is_all_unpaid(self, branch: Branch, from: Day, to: Day) -> Bool {
+  @unpaid.any(((at, period)) => at == branch and period.from <= from and to <= period.to)
+}
+
 fn World.dated_numbers(self) -> List<Dated> {
   var all = List<Dated>()
   for issue in @announced {
@@ -101,10 +105,12 @@ fn World.check_claims(edit self, printed: Str, today: Day) {
     days_left = earliest + @claim_days - today
     if days_left < 0 or earliest > today + 7 { continue }
     for branch in Branch.all {
-      if @has(branch, number) or not @is_all_paid(branch, earliest, latest) { continue }
+      if @has(branch, number) or @is_all_unpaid(branch, earliest, latest) { continue }
 
       last: Day? = @claimed.get((branch, number))
-      is_allowed = today > latest + @grace and today >= (last else days.earliest) + 28
+      is_allowed = @is_all_paid(branch, earliest, latest)
+        and today > latest + @grace
+        and today >= (last else days.earliest) + 28
       if claims.has((branch, number)) {
         expect is_allowed
         allowed_claims += 1
