@@ -60,6 +60,7 @@
 - An unpredicted issue that one branch has, with a date, is claimed for the others. Its own date is
   unknown, so a branch has to have paid for every day from when its first copy came to the nearest day
   where its number falls. Its grace runs from the later of those, and its deadline from the earlier.
+  If only some of those days are paid for, staff are told to ask the publisher.
 
 **Holdings**
 - "Lacks" lists the gaps between the first and last numbers that a branch holds, paid for or not. What's

@@ -63,7 +63,8 @@ Bird Life
   | late printing | several paid for it, and none has it | in the last week before the deadline |
 
   If an issue is still in its grace in that last week, a note after the letters says on which days it
-  can be claimed, or that its date is unclear and you should ask the publisher.
+  can be claimed, or that its date is unclear and you should ask the publisher. It says that too of an
+  extra issue that may or may not have been paid for.
 
 - **`review`** lists the titles whose predictions keep failing. If another pattern fits, it prints the
   `pattern` command that adopts it.
@@ -81,7 +82,8 @@ issues, its check-ins, and its grace and claim days:
 - Nothing is claimed outside the branch's paid periods, on any date that it could have.
 - Nothing is claimed in its grace period or after its deadline, on any date that it could have.
 - In its last week, a paid, missing number that has never been claimed is claimed if its grace has
-  ended, and is listed for a note to staff if it hasn't.
+  ended, and is listed for a note to staff if it hasn't. An extra that's paid for on only some of its
+  possible dates is listed for a note too.
 
 Of the step that picks one branch's claims, it's also proved that nothing is picked within four weeks of
 its last recorded claim. Before the last week, it picks no late printing, and nothing until the grace

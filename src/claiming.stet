@@ -14,15 +14,18 @@ const reminder_days = 28
 
 pub data Terms { grace_days: Days, claim_days: Days }
 
-// A number that a branch has paid for and doesn't have.
+// A number that a branch doesn't have, and has paid for or may have.
 pub data Missing {
   awaited: Awaited,
-  claimed: Day?,    // when it was last claimed
-  claim_from: Int,  // the first day on which it may be claimed, or claimed again
-  deadline: Int,    // the last
+  claimed: Day?,     // when it was last claimed
+  claim_from: Int,   // the first day on which it may be claimed, or claimed again
+  deadline: Int,     // the last
+  is_unclear: Bool,  // It's never claimed, since it may be unpaid, or in its grace until too late.
 }
 
-pub fn Missing.is_due(self, today: Day) -> Bool { @claim_from <= today <= @deadline }
+pub fn Missing.is_due(self, today: Day) -> Bool {
+  not @is_unclear and @claim_from <= today <= @deadline
+}
 
 // Returns the first day on which a number may be claimed.
 fn first_claim_day(awaited: Awaited, terms: Terms) -> Int {
@@ -39,12 +42,20 @@ fn first_claim_day(awaited: Awaited, terms: Terms) -> Int {
 }
 
 fn assess(subscription: Subscription, awaited: Awaited, terms: Terms) -> Missing? {
-  is_paid = subscription.is_paid_throughout(awaited.dated, awaited.dated_by)
-  if subscription.has(awaited.number, awaited.is_extra) or not is_paid { return none }
+  if subscription.has(awaited.number, awaited.is_extra) { return none }
+  if not subscription.is_paid_at_all(awaited.dated, awaited.dated_by) { return none }
   claimed: Day? = subscription.claimed.get(awaited.number)
   first_day = first_claim_day(awaited, terms)
   claim_from = if claimed is some(day) { max(first_day, day + reminder_days) } else { first_day }
-  Missing { awaited, claimed, claim_from, deadline: awaited.dated + terms.claim_days }
+  deadline = awaited.dated + terms.claim_days
+  is_paid = subscription.is_paid_throughout(awaited.dated, awaited.dated_by)
+  Missing {
+    awaited,
+    claimed,
+    claim_from,
+    deadline,
+    is_unclear: not is_paid or first_day > deadline,
+  }
 }
 
 pub fn missing(subscription: Subscription, awaited: [Awaited], terms: Terms) -> List<Missing> {

@@ -44,7 +44,7 @@ fn held_back_note(title: Str, request: Request) -> Text {
   item = request.item
   (what, deadline) =
     ("{title} {item.awaited.number} for {request.branch}", days.date(item.deadline))
-  if item.claim_from > item.deadline {
+  if item.is_unclear {
     "Note: {what} can't be claimed, since its date is unclear. Ask the publisher by {deadline}.\n"
   } else {
     "Note: {what} can only be claimed from {days.date(item.claim_from)} to {deadline}.\n"

@@ -97,7 +97,7 @@ fn status(item: Missing, today: Day) -> Text {
 
   if item.is_due(today) { return "claim now" }
   if today > item.deadline { return "too late" }
-  if item.claim_from > item.deadline { return "date unclear, ask the publisher" }
+  if item.is_unclear { return "date unclear, ask the publisher" }
   "claim from {days.date(item.claim_from)}"
 }
 
