@@ -292,6 +292,18 @@ test "staff are told of a claim that next week's run would be too late for" with
   })
 }
 
+test "a claim from before an issue's new date doesn't count for it" with scenarios {
+  with_library(() => {
+    _ = ok("title birds --name Birds --publisher acme --grace-days 87")
+    _ = ok("receive birds 12:1 central east --on 2026-01-06")
+    expect ok("--today 2026-04-30 claim").contains("  Birds v.12:no.2, dated 2026-02-01")
+    _ = ok("pattern birds --first 12:2 --dated 2026-07-01 --frequency semiannual --new-volume jan")
+    _ = ok("receive birds 12:2 central --on 2026-07-06")
+    expect ok("--today 2026-07-10 missing").ends_with("2026-09-29  claim from 2026-09-27\n")
+    expect ok("--today 2026-09-23 claim").contains("can only be claimed from 2026-09-27")
+  })
+}
+
 test "a claim is written once, and its letter can be printed again" with scenarios {
   letter = """
     City Library
