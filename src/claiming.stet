@@ -116,14 +116,14 @@ pub fn due(
   missing(subscription, awaited, terms).filter(item => item.is_due(today))
 }
 
-// Whether a number that may have been paid for is missing in its last week, and has never been
-// claimed.
+// Whether a number that may have been paid for is missing in its last week, and hasn't been claimed
+// since its date.
 spec fn is_last_week(subscription: Subscription, wanted: Dating, terms: Terms, today: Day) -> Bool {
   days_left = wanted.dated + terms.claim_days - today
   0 <= days_left < 7
     and subscription.is_paid_at_all(wanted.dated, wanted.dated_by)
     and not subscription.has(wanted.number, wanted.is_extra)
-    and not subscription.claimed.has(wanted.number)
+    and not (subscription.claimed.get(wanted.number) is some(day) and day > wanted.dated)
 }
 
 spec fn is_last_chance(
