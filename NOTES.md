@@ -55,7 +55,8 @@
 - A title's grace has to be shorter than its publisher's time for claims.
 - If a missing number is still in its grace in its last week, `claim` prints a note with the days on
   which it can be claimed, or says that there are none.
-- A number that's still missing is claimed again every 28 days, until the deadline.
+- A number that's still missing is claimed again every 28 days, until the deadline. If a new pattern
+  dates it on or after its last claim, that claim no longer counts.
 - A title whose predictions keep failing is still claimed, with a note to staff after the letters.
 - An unpredicted issue that one branch has, with a date, is claimed for the others. Its own date is
   unknown, so a branch has to have paid for every day from when its first copy came to the nearest day

@@ -81,13 +81,13 @@ issues, its check-ins, and its grace and claim days:
 - Nothing is claimed that the branch has, by itself or in a combined issue.
 - Nothing is claimed outside the branch's paid periods, on any date that it could have.
 - Nothing is claimed in its grace period or after its deadline, on any date that it could have.
-- In its last week, a paid, missing number that has never been claimed is claimed if its grace has
-  ended, and is listed for a note to staff if it hasn't. An extra that's paid for on only some of its
-  possible dates is listed for a note too.
+- In its last week, a paid, missing number that hasn't been claimed since its date is claimed if its
+  grace has ended, and is listed for a note to staff if it hasn't. An extra that's paid for on only some
+  of its possible dates is listed for a note too.
 
 Of the step that picks one branch's claims, it's also proved that nothing is picked within four weeks of
-its last recorded claim. Before the last week, it picks no late printing, and nothing until the grace
-days have passed since its expected day.
+its last recorded claim, if that was after its date. Before the last week, it picks no late printing,
+and nothing until the grace days have passed since its expected day.
 
 These proofs stop at the list. Looking up the grace and claim days, writing the letters and notes,
 recording the claims, and claiming before the last week or a second time are only tested.

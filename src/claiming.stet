@@ -41,10 +41,17 @@ fn first_claim_day(awaited: Awaited, terms: Terms) -> Int {
   max(wanted, awaited.dated_by + terms.grace_days + 1)
 }
 
+// A change of pattern can give a number a later date. A claim from before that was for an issue
+// that didn't exist yet, so it doesn't count.
+fn last_claim(subscription: Subscription, awaited: Awaited) -> Day? {
+  day = try subscription.claimed.get(awaited.number)
+  if day > awaited.dated { day } else { none }
+}
+
 fn assess(subscription: Subscription, awaited: Awaited, terms: Terms) -> Missing? {
   if subscription.has(awaited.number, awaited.is_extra) { return none }
   if not subscription.is_paid_at_all(awaited.dated, awaited.dated_by) { return none }
-  claimed: Day? = subscription.claimed.get(awaited.number)
+  claimed = last_claim(subscription, awaited)
   first_day = first_claim_day(awaited, terms)
   claim_from = if claimed is some(day) { max(first_day, day + reminder_days) } else { first_day }
   deadline = awaited.dated + terms.claim_days
@@ -101,9 +108,11 @@ pub fn due(
     }
   }
 
-  // A publisher isn't asked for the same copy twice in four weeks.
+  // From its date on, a publisher isn't asked for the same copy twice in four weeks.
   claim every item in result {
-    if subscription.claimed.get(item.awaited.number) is some(day) { today >= day + 28 }
+    if subscription.claimed.get(item.awaited.number) is some(day) and day > item.awaited.dated {
+      today >= day + 28
+    }
   }
 
   // Whatever the cause or the delay, no paid copy gets through its last week unclaimed.
