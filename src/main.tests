@@ -445,6 +445,18 @@ test "a file with no date column is refused, and not taken as undated" with scen
   })
 }
 
+test "a file with no header is refused, however short it is" with scenarios {
+  with_library(() => {
+    write_file("post.csv", "birds,12:1,east,2026-01-04\n".repeat(each(0..3)))
+    expect run_command("import post.csv").exit_code == 1
+    write_file(
+      "post.csv",
+      "{each("title,issue,branch,date", "date, title, issue, branch, note")}\n",
+    )
+    expect ok("import post.csv") == "Checked in: 0. Already there: 0.\n"
+  })
+}
+
 table Writer | arguments: Str {
   branch     | "branch west --name West --address Here"
   publisher  | "publisher acme --name Acme --address There --claim-days 60"
