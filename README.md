@@ -50,7 +50,7 @@ Bird Life
   volumes, or `345` if there are no volumes. `unreceive` takes a check-in back.
 - **Patterns** run from weekly to annual. Volumes turn by `--per-volume 12` or `--new-volume jan`, and
   restart at 1 unless they're `--continuous`. `--skip jul,aug` is a summer gap.
-- **`import FILE`** checks in a CSV with the columns `title,issue,branch,date`, all of it or none. An
+- **`import FILE`** checks in a CSV with the header `title,issue,branch,date`, all of it or none. An
   empty date, like `receive --undated`, is for a back issue that was already on the shelf.
 - **Run `claim` at least once a week.** It prints a letter for each publisher and records it.
   `--dry-run` only prints. What it does depends on the other branches:

@@ -58,13 +58,18 @@ pub fn receive_rows(edit library: Library, text: Str, today: Day) -> Text {
 
 // Adds the line's number to a refusal, whether it comes from `handle` or from the file's form.
 fn each_row(text: Str, handle: fn(Row) fails Refusal) {
+  options = csv.RecordOptions { trim_cells: true }
   var reader = csv.named_reader(text, ',') catch e { fail Refusal { message: "{e}" } }
+  var has_rows = false
   while reader.next() catch e { fail Refusal { message: "{e}" } } {
-    row = reader.decode<Row>(csv.RecordOptions { trim_cells: true }) catch e {
-      fail Refusal { message: "{e}" }
-    }
-
+    has_rows = true
+    row = reader.decode<Row>(options) catch e { fail Refusal { message: "{e}" } }
     handle(row) catch e { fail Refusal { message: "line {reader.line}: {e.message}" } }
+  }
+
+  // The header is checked along with each row. With no rows, it may really be a check-in.
+  if not has_rows {
+    _ = csv.decode<Row>(text, ',', options) catch e { fail Refusal { message: "{e}" } }
   }
 }
 
