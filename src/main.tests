@@ -408,6 +408,26 @@ test "staff are told when predictions keep failing, and adopt what's proposed" w
   })
 }
 
+test "a gap at the end of each volume is noticed, though all else is on time" with scenarios {
+  with_library(() => {
+    _ = ok("pattern birds --first 10:1 --dated 2024-09-01 --frequency monthly --new-volume sep")
+    for month in 0..25 {
+      if month % 12 >= 10 { continue }
+      on = "{2024 + (month + 8) / 12}-{((month + 8) % 12 + 1).zero_pad(2)}-05"
+      expect ok("review") == "No pattern keeps failing.\n"
+      _ = ok("receive birds {10 + month / 12}:{month % 12 + 1} east --on {on}")
+    }
+
+    expect ok("review") == """
+      Bird Life: 1 of the last 21 predictions failed.
+        v.12:no.1 came without v.11:no.12 before it, for a second year
+      This pattern gets 21 of them right. To adopt it:
+        serials pattern birds --first v.10:no.1 --dated 2024-09-01 --frequency monthly --new-volume sep --skip jul,aug
+
+      """
+  })
+}
+
 test "a day's post is checked in from a file, and importing it again changes nothing"
     with scenarios {
   with_library(() => {
