@@ -68,3 +68,31 @@ test "nothing is proposed for a title that's merely erratic" {
     "1:1 2025-01-05, 1:2 2025-03-20, 1:3 2025-03-02, 1:4 2025-05-25, 1:5 2025-05-03, 1:6 2025-07-20, 1:7 2025-07-04"
   ) == "nothing"
 }
+
+test "a new gap is learned wherever it falls in the volume" {
+  (start, length) = (each(0..12), each(1, 2))
+  skips = Months { listed: Month.all.filter(month => (Int(month) - start).floor_mod(12) < length) }
+  var title = title_at(["east"])
+  first_month = Month.all.find_where(month => not skips.has(month)) else panic("most are left")
+  truth = title.schedule.changed_to(Pattern {
+    ..monthly(),
+    first: number("2:1"),
+    date: date("2026-{(first_month + 1).zero_pad(2)}-01"),
+    skips,
+  })
+
+  for issue in truth.issues(day("2029-12-31")) {
+    today = issue.dated + 8
+    _ = title.subscription("east").receive(Arrival { label: issue.label, on: today })
+    if proposal_for(title, today) is some(pattern) {
+      title.schedule = title.schedule.changed_to(pattern)
+    }
+  }
+
+  // From then on, nothing is predicted that won't be published, and nothing is left out.
+  (since, until) = (day("2030-01-01"), day("2030-12-31"))
+  expect title.schedule.issues(until)
+      .filter(issue => issue.dated >= since)
+      .map(issue => issue.label)
+    == truth.issues(until).filter(issue => issue.dated >= since).map(issue => issue.label)
+}
