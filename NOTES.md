@@ -49,6 +49,8 @@
 - A prediction fails if the label is wrong, or the issue is further from its expected day than half the
   time between issues (or 5 days, if that's more). They keep failing if 3 of the last 8 did, or if one of
   those had a wrong label and so did an issue about a year earlier.
+- A volume's first issue fails too if no branch got the last one of the volume before, and the same
+  happened about a year earlier. That alone counts as failing, since it's how a new gap can show.
 - A pattern is proposed only if it would end that, and at least halve the last two years' failures.
 
 **Claims**

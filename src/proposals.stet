@@ -172,9 +172,11 @@ fn Search.improved(self, seed: Pattern, seed_cost: Int) -> (Pattern, Int)? {
 
 fn Search.variations(self, pattern: Pattern) -> List<Pattern> {
   var all = List<Pattern>()
+
+  // The first wins a tie, and two months in which nothing came are a gap and not an unseen double.
   for month in Month.all {
-    all.push(Pattern { ..pattern, doubles: pattern.doubles.toggled(month) })
     all.push(Pattern { ..pattern, skips: pattern.skips.toggled(month) })
+    all.push(Pattern { ..pattern, doubles: pattern.doubles.toggled(month) })
   }
 
   if pattern.first.volume > 0 {

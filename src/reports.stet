@@ -156,5 +156,6 @@ pub fn review(library: Library, only: Code?, today: Day) -> Text {
 fn what_went_wrong(miss: Outcome) -> Text {
   predicted = miss.predicted else return "wasn't predicted"
   if miss.has_wrong_label() { return "was predicted as {predicted.label}" }
+  if miss.never_came is some(last) { return "came without {last} before it, for a second year" }
   "came {miss.days_off.abs()} days {if miss.days_off > 0 { "later" } else { "earlier" }} than expected"
 }

@@ -21,15 +21,19 @@ pub data Outcome {
   usual_delay: Int,  // as it had been learned by then
   days_off: Int,     // from the expected day, and 0 if it wasn't predicted
   is_on_time: Bool,
+  never_came: Label?,  // the volume before's last issue, if it's left out for a second year
 }
 
 pub fn Outcome.has_wrong_label(self) -> Bool { @predicted?.label != @label }
 
-pub fn Outcome.is_miss(self) -> Bool { @has_wrong_label() or not @is_on_time }
+pub fn Outcome.is_miss(self) -> Bool {
+  @has_wrong_label() or not @is_on_time or @never_came is not none
+}
 
 // The latest arrivals under a title's current pattern, against which any calendar can be tried.
 pub data Trial {
   sightings: List<Arrival>,
+  received: List<Label>,  // those, and the undated and later copies among them
   earlier_delays: List<Int>,
   tolerance: Int,  // how many days an issue may be from its expected day
 }
@@ -43,8 +47,12 @@ pub fn Trial.of(history: History, current: Pattern) -> Trial {
       and day >= newest - window_days
   }) else firsts.size
 
+  labels = history.sightings.map(sighting => sighting.label)
   Trial {
     sightings: firsts[start..],
+    received: labels.filter(
+      label => firsts.get(start) is some(oldest) and label.last >= oldest.label.first
+    ),
     earlier_delays: delays(history.calendar, firsts[..start]).last_items(delay_samples),
     tolerance: max(current.frequency.spacing / 2, 5),
   }
@@ -52,7 +60,7 @@ pub fn Trial.of(history: History, current: Pattern) -> Trial {
 
 // Goes through the arrivals in order, learning the usual delay on the way as the command does.
 pub fn Trial.outcomes(self, calendar: [Issue]) -> List<Outcome> {
-  var outcomes = List<Outcome>(), learned = copy @earlier_delays
+  var outcomes = List<Outcome>(), learned = copy @earlier_delays, early_turns = List<Day>()
   for sighting in @sightings {
     on = sighting.on else continue
     predicted = patterns.issue_with(calendar, sighting.label.first)
@@ -60,6 +68,8 @@ pub fn Trial.outcomes(self, calendar: [Issue]) -> List<Outcome> {
     usual_delay = usual(learned) else delay else 0
     days_off = (delay else usual_delay) - usual_delay
     is_on_time = days_off.abs() <= @tolerance
+    left_out = @left_out(calendar, outcomes.last()?.label, sighting.label)
+    is_repeat = early_turns.any(earlier => is_a_year_apart(earlier, on))
     outcomes.push(Outcome {
       label: sighting.label,
       on,
@@ -67,26 +77,40 @@ pub fn Trial.outcomes(self, calendar: [Issue]) -> List<Outcome> {
       usual_delay,
       days_off,
       is_on_time,
+      never_came: if is_repeat { left_out } else { none },
     })
 
+    if left_out is not none { early_turns.push(on) }
     if delay is some(known) { learned.push(known) }
   }
 
   outcomes
 }
 
+// If a volume turns between two arrivals, returns the old one's last issue unless some branch has
+// it. Once, that may be a lost copy. Each year, it's a gap that the pattern doesn't have.
+fn Trial.left_out(self, calendar: [Issue], previous: Label?, next: Label) -> Label? {
+  reached = (try previous).last
+  if reached.volume >= next.first.volume { return none }
+  turn = calendar.partition_point(issue => issue.label.first.volume <= reached.volume)
+  last = (try calendar.get(turn - 1)).label
+  has_come = last.first <= reached or @received.any(label => label.covers(last.first))
+  if has_come { none } else { last }
+}
+
 // A surprise that comes just once a year, such as a new summer double, counts when it's repeated.
 pub fn keeps_failing(outcomes: [Outcome]) -> Bool {
   recent = outcomes.last_items(recent_issues)
   recent.count(outcome => outcome.is_miss()) >= failure_limit
+    or recent.any(outcome => outcome.never_came is not none)
     or recent.any(outcome => outcomes.any(earlier => is_yearly_repeat(earlier, outcome)))
 }
 
 fn is_yearly_repeat(earlier: Outcome, later: Outcome) -> Bool {
-  earlier.has_wrong_label()
-    and later.has_wrong_label()
-    and (later.on - earlier.on - 365).abs() <= 31
+  earlier.has_wrong_label() and later.has_wrong_label() and is_a_year_apart(earlier.on, later.on)
 }
+
+fn is_a_year_apart(earlier: Day, later: Day) -> Bool { (later - earlier - 365).abs() <= 31 }
 
 pub fn is_failing(title: Title, today: Day) -> Bool {
   current = title.schedule.patterns.last() else return false

@@ -24,6 +24,12 @@ test "so is the same surprise two years running" {
   expect fails_with("1:7/8 2025-07-05, 2:7/8 2026-07-05")
 }
 
+test "and a volume that ends early two years running, but not one lost copy at its end" {
+  expect not fails_with("1:11 2025-11-05, 2:1 2026-01-05, 2:12 2026-12-05, 3:1 2027-01-01")
+  expect not fails_with("1:11 2025-11-05, 2:1 2026-01-05, 2:12, 3:1 2027-01-01")
+  expect fails_with("1:11 2025-11-05, 2:1 2026-01-05, 2:11 2026-11-05, 3:1 2027-01-01")
+}
+
 test "back issues that were entered without dates aren't judged" {
   expect not fails_with("1:1/3, 1:4/6, 1:7/9")
 }
