@@ -14,6 +14,9 @@ pub data History {
   usual_delay: Int,  // days from an issue's date to its arrival, and negative if it comes early
 }
 
+// An issue, and the day on which any branch first got it.
+pub data FirstCopy { label: Label, on: Day }
+
 pub fn History.of(title: Title, today: Day) -> History {
   claim is_in_order(result.calendar)
   claim are_first_arrivals(result.sightings, title)
@@ -34,25 +37,24 @@ pub fn History.of(title: Title, today: Day) -> History {
 
 // Returns the dated arrivals that were the first to bring their first number, in order of number.
 // Branches may enter one issue under different labels, and it should count only once.
-pub fn first_copies(sightings: [Arrival]) -> List<Arrival> {
+pub fn first_copies(sightings: [Arrival]) -> List<FirstCopy> {
   // Of two that came on one day and start alike, the longer goes first.
   by_day = sightings
     .filter_map(sighting => (try sighting.on, sighting.label))
-    .sorted_by(((day, label)) => (day, label.first, -label.last.volume, -label.last.number))
-  var firsts = List<Arrival>(), seen = Set<Number>()
-  for (day, label) in by_day {
-    if not seen.has(label.first) { firsts.push(Arrival { label, on: day }) }
+    .sorted_by(((on, label)) => (on, label.first, -label.last.volume, -label.last.number))
+  var firsts = List<FirstCopy>(), seen = Set<Number>()
+  for (on, label) in by_day {
+    if not seen.has(label.first) { firsts.push(FirstCopy { label, on }) }
     seen.extend(label.printed_numbers())
   }
 
   firsts.sorted_by(first => first.label.first)
 }
 
-pub fn delays(calendar: [Issue], sightings: [Arrival]) -> List<Int> {
-  sightings.filter_map(sighting => {
-    issue = try patterns.issue_with(calendar, sighting.label.first)
-    (try sighting.on) - issue.dated
-  })
+pub fn delays(calendar: [Issue], firsts: [FirstCopy]) -> List<Int> {
+  firsts.filter_map(
+    first => first.on - (try patterns.issue_with(calendar, first.label.first)).dated
+  )
 }
 
 // Whether `first` is the same issue as `arrival`, and came no later.

@@ -1,9 +1,8 @@
 // Judges how well a pattern has predicted the issues that really came.
 import ./days { Day }
-import ./history { History, delay_samples, delays, first_copies, usual }
+import ./history { FirstCopy, History, delay_samples, delays, first_copies, usual }
 import ./numbering { Label }
 import ./patterns { Issue, Pattern }
-import ./subscriptions { Arrival }
 import ./titles { Title }
 
 // Predictions keep failing if `failure_limit` of the latest `recent_issues` were wrong.
@@ -32,7 +31,7 @@ pub fn Outcome.is_miss(self) -> Bool {
 
 // The latest arrivals under a title's current pattern, against which any calendar can be tried.
 pub data Trial {
-  sightings: List<Arrival>,
+  firsts: List<FirstCopy>,
   received: List<Label>,  // those, and the undated and later copies among them
   earlier_delays: List<Int>,
   tolerance: Int,  // how many days an issue may be from its expected day
@@ -40,19 +39,17 @@ pub data Trial {
 
 pub fn Trial.of(history: History, current: Pattern) -> Trial {
   firsts = first_copies(history.sightings)
-  newest = firsts.filter_map(sighting => sighting.on).max() else days.earliest
-  start = firsts.find_where(sighting => {
-    sighting.label.first >= current.first
-      and sighting.on is some(day)
-      and day >= newest - window_days
+  newest = firsts.map(first => first.on).max() else days.earliest
+  start = firsts.find_where(first => {
+    first.label.first >= current.first and first.on >= newest - window_days
   }) else firsts.size
 
-  labels = history.sightings.map(sighting => sighting.label)
+  oldest = firsts.get(start)?.label
   Trial {
-    sightings: firsts[start..],
-    received: labels.filter(
-      label => firsts.get(start) is some(oldest) and label.last >= oldest.label.first
-    ),
+    firsts: firsts[start..],
+    received: history.sightings
+      .map(sighting => sighting.label)
+      .filter(label => oldest is some(judged) and label.last >= judged.first),
     earlier_delays: delays(history.calendar, firsts[..start]).last_items(delay_samples),
     tolerance: max(current.frequency.spacing / 2, 5),
   }
@@ -61,17 +58,17 @@ pub fn Trial.of(history: History, current: Pattern) -> Trial {
 // Goes through the arrivals in order, learning the usual delay on the way as the command does.
 pub fn Trial.outcomes(self, calendar: [Issue]) -> List<Outcome> {
   var outcomes = List<Outcome>(), learned = copy @earlier_delays, early_turns = List<Day>()
-  for sighting in @sightings {
-    on = sighting.on else continue
-    predicted = patterns.issue_with(calendar, sighting.label.first)
+  for first in @firsts {
+    FirstCopy { label, on } = first
+    predicted = patterns.issue_with(calendar, label.first)
     delay = predicted.map(issue => on - issue.dated)
     usual_delay = usual(learned) else delay else 0
     days_off = (delay else usual_delay) - usual_delay
     is_on_time = days_off.abs() <= @tolerance
-    left_out = @left_out(calendar, outcomes.last()?.label, sighting.label)
+    left_out = @left_out(calendar, outcomes.last()?.label, label)
     is_repeat = early_turns.any(earlier => is_a_year_apart(earlier, on))
     outcomes.push(Outcome {
-      label: sighting.label,
+      label,
       on,
       predicted,
       usual_delay,

@@ -1,4 +1,5 @@
 import ./samples { day, deliver, label, title_at }
+import ./subscriptions { Arrival }
 
 fn fails_with(arrivals: Str) -> Bool {
   var title = title_at(["east"])
