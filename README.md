@@ -115,8 +115,8 @@ Printing it beside the right branch, and how compact it is, are only tested.
 **Also only tested:** learning the delay, telling the causes apart, proposing patterns, and saving through
 crashes and with several people at once. Predictions for monthly, bimonthly and quarterly titles are
 compared with a plain model of a publisher. So are the claims and statements of two generated years with
-doubles, summer gaps, new volumes, continuous numbering, extra issues and a change of pattern. Other
-frequencies have only examples, and a test that their numbers and dates go up.
+doubles, summer gaps, new volumes, continuous numbering, extra issues and a change of pattern. The
+other frequencies' predictions are compared with a walk through the calendar.
 
 No rule rests on a check at run time. The proofs are about commands that finish, so they don't rule out
 a crash. With 500 titles, 40 branches and 940,000 check-ins, no command took more than about a second.

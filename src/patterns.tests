@@ -110,3 +110,56 @@ test "each mix of doubles, gaps and volumes is predicted as a plain model number
   expect plan.pattern(first, start).issues(end)
     == plan.issues(first, start).filter(issue => issue.dated <= end)
 }
+
+// Walks the calendar a day at a time, and returns those on which an issue could come.
+fn issue_days(frequency: Frequency, start: time.Date) -> List<time.Date> {
+  var found = List<time.Date>()
+  for passed in 0..5 * 366 {
+    when = days.date(start.day_number() + passed)
+    is_due = match frequency {
+      :weekly => passed % 7 == 0
+      :fortnightly => passed % 14 == 0
+      :semimonthly => (when.day - start.day).abs() is 0 | 14 and when.day <= 28
+      :semiannual => when.day == start.day and (when.month - start.month) % 6 == 0
+      :annual => when.day == start.day and when.month == start.month
+      :monthly | :bimonthly | :quarterly => panic("`publishers` has the model for these")
+    }
+
+    if is_due { found.push(when) }
+  }
+
+  found
+}
+
+test "the other frequencies are predicted as a walk through the calendar numbers them" {
+  frequency = each(Frequency.weekly, :fortnightly, :semimonthly, :semiannual, :annual)
+  start = date(each("2024-02-01", "2024-02-28", "2025-06-15", "2025-12-14"))
+  (skips, doubles) = (each(Months {}, months("jul,aug")), each(Months {}, months("dec")))
+  slots = issue_days(frequency, start)
+  var expected = List<Issue>(), volume = 1, count = 0, year = start.year, is_second_half = false
+  for at, slot in slots {
+    if slot.year > 2027 and not is_second_half { break }
+    if skips.has(days.month_of(slot)) and not is_second_half { continue }
+    if slot.year > year {
+      volume += 1
+      count = 0
+      year = slot.year
+    }
+
+    count += 1
+    numbered = number("{volume}:{count}")
+    if is_second_half {
+      expected[expected.size - 1].label.last = numbered
+    } else {
+      expected.push(Issue { label: Label.single(numbered), dated: slot.day_number() })
+    }
+
+    left_in_month = slots[at + 1..].count(later => later.year_month() == slot.year_month())
+    is_second_half = not is_second_half
+      and doubles.has(days.month_of(slot))
+      and (frequency is :semiannual | :annual or left_in_month == 1)
+  }
+
+  expect Pattern { ..monthly(), date: start, frequency, skips, doubles }.issues(day("2027-12-31"))
+    == expected
+}
