@@ -12,6 +12,16 @@
   runs from the latest date that it could have, and its deadline from the earliest. If no day is left
   between them, as for a no.13 that comes in June, rules 2 and 4 can't both be kept. Here it isn't
   claimed, and staff are told to ask the publisher.
+- **Should a number that no branch has seen, and no pattern predicts, be claimed?** If 1:15 follows 1:12,
+  statements lack 1:13 and 1:14, but here they aren't claimed, since they have no date. Nor is an extra
+  that only came undated. The alternative is to tell staff to ask the publisher.
+- **Can a summer gap use up its numbers?** Here it can't. If 1:9 follows 1:6 each September, 1:7 and 1:8
+  are claimed every year and `review` says nothing. The alternative is a new kind of gap in `pattern`.
+- **Should an issue that's over two years ahead of its pattern be refused?** Here it is, as a slip. So if
+  an annual goes quarterly, its fourth issue is refused before `review` has enough to go on, and staff
+  have to set the pattern themselves. The alternative is to accept it with a note.
+- **May `claim` be backdated with `--today`?** Here it may, and it's recorded as on that day, even if the
+  deadline has really passed. The alternative is to allow only a dry run.
 
 ## What must always hold
 1. A combined issue satisfies every number it covers: nothing that a branch has is claimed for it.
@@ -41,6 +51,7 @@
 - Numbering can't start over, or go from volumes to none. A new series is added as a new title.
   A pattern is taken for one if its first number, or a later one, both was due and came over 182 days
   before the pattern's date. Otherwise it's taken for a correction of the dates.
+- With `--continuous`, `--per-volume 12` begins a volume after each multiple of 12.
 - A double issue takes the next issue's date as well. In a weekly, fortnightly or semimonthly, it joins
   the month's last two. A "July/August" issue that has one number is `--skip aug`.
 - `next` shows what follows the latest predicted issue that any branch has, unless its deadline is past.

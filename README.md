@@ -120,3 +120,4 @@ other frequencies' predictions are compared with a walk through the calendar.
 
 No rule rests on a check at run time. The proofs are about commands that finish, so they don't rule out
 a crash. With 500 titles, 40 branches and 940,000 check-ins, no command took more than about a second.
+But `review` can take a second for each weekly whose dates are erratic.

@@ -218,6 +218,7 @@ pub fn Agenda.of(code: Code, title: Title, terms: Terms, today: Day) -> Agenda {
   awaited = comparison.awaited(title, History.of(title, today), since, until)
   var agenda = Agenda {}
   for branch, subscription in title.subscriptions {
+    // The three claims hold of the branches that are done.
     invariant every request in agenda.due {
       request.title == code
         and awaited.has(request.item.awaited)
