@@ -367,6 +367,27 @@ test "a future date can be tried, but can't cut a grace period short" with scena
   })
 }
 
+test "a year out of range is refused, and the furthest in range break nothing" with scenarios {
+  with_library(() => {
+    expect run_command("--today 9999-01-01 holdings").exit_code == 2
+    expect run_command("receive birds 12:1 east --on 6025-01-05").exit_code == 2
+    write_file("post.csv", "title,issue,branch,date\nbirds,12:1,east,6025-01-05\n")
+    expect run_command("import post.csv").exit_code == 1
+
+    dated = each("1600-01-01", "2026-01-01")
+    _ = ok("pattern birds --first 12:1 --dated {dated} --frequency annual --per-volume 12")
+    for at, on in ["2027-03-01", "1600-01-01", "2027-03-01", "1600-01-01"] {
+      _ = ok("receive birds 12:{at + 1} east --on {on}")
+    }
+
+    for today in ["1600-01-01", "2999-12-31"] {
+      for command in ["holdings", "next", "missing --all", "claim --dry-run", "review"] {
+        _ = ok("--today {today} {command}")
+      }
+    }
+  })
+}
+
 test "holdings are stated for each branch, and expand again" with scenarios {
   with_library(() => {
     _ = ok("receive birds 12:2/3 east --undated")

@@ -1,12 +1,15 @@
 // Short ways to write the values that tests need.
 import time
-import ./days { Day, Months }
+import ./days { Day, Months, TypedDate }
 import ./numbering { Label, Number }
 import ./patterns { Pattern, Schedule }
 import ./subscriptions { Arrival, Period, Subscription }
 import ./titles { Title }
 
-pub fn date(text: Str) -> time.Date { time.Date.read(text) else panic("not a date") }
+pub fn date(text: Str) -> TypedDate {
+  TypedDate.of(time.Date.read(text) else panic("not a date")) else panic("the command refuses it")
+}
+
 pub fn day(text: Str) -> Day { date(text).day_number() }
 pub fn label(text: Str) -> Label { Label.read(text) else panic("not an issue") }
 pub fn number(text: Str) -> Number { label(text).first }
