@@ -1,27 +1,11 @@
 # Notes
 
 ## Open questions about the spec
-- **When does a grace period end, if a title is usually late?** Here it's the title's grace days after
-  the issue's date. The usual delay, or a late first copy, stretches it, but never into the last
-  7 days before the publisher's deadline, since the claim could then be lost. It's never shortened.
-- **What does the publisher's deadline count from?** Here it's the issue's date, and not the day that
-  it was really sent, which the library can't know. A claim may be dated on the deadline itself.
-- **What is "outside the paid subscription"?** Here it goes by the issue's date, at each branch. So a
-  December issue can still be claimed in January, after the subscription has run out.
-- **What if an extra issue's grace can't end before its deadline?** Its date is unknown, so its grace
-  runs from the latest date that it could have, and its deadline from the earliest. If no day is left
-  between them, as for a no.13 that comes in June, rules 2 and 4 can't both be kept. Here it isn't
-  claimed, and staff are told to ask the publisher.
-- **Should a number that no branch has seen, and no pattern predicts, be claimed?** If 1:15 follows 1:12,
-  statements lack 1:13 and 1:14, but here they aren't claimed, since they have no date. Nor is an extra
-  that only came undated. The alternative is to tell staff to ask the publisher.
 - **Can a summer gap use up its numbers?** Here it can't. If 1:9 follows 1:6 each September, 1:7 and 1:8
   are claimed every year and `review` says nothing. The alternative is a new kind of gap in `pattern`.
 - **Should an issue that's over two years ahead of its pattern be refused?** Here it is, as a slip. So if
   an annual goes quarterly, its fourth issue is refused before `review` has enough to go on, and staff
   have to set the pattern themselves. The alternative is to accept it with a note.
-- **May `claim` be backdated with `--today`?** Here it may, and it's recorded as on that day, even if the
-  deadline has really passed. The alternative is to allow only a dry run.
 
 ## What must always hold
 1. A combined issue satisfies every number it covers: nothing that a branch has is claimed for it.
@@ -65,6 +49,13 @@
 - A pattern is proposed only if it would end that, and at least halve the last two years' failures.
 
 **Claims**
+- A grace period ends the title's grace days after the issue's date. The usual delay, or a late first
+  copy, stretches it, but never into the last 7 days before the deadline. It's never shortened.
+- The publisher's deadline counts from the issue's date. A claim may be dated on the deadline itself.
+- The paid subscription goes by the issue's date, at each branch. So a December issue can still be
+  claimed in January, after the subscription has run out.
+- `claim` may be backdated with `--today`. It's recorded as on that day, even if the deadline has
+  really passed.
 - A title's grace has to be shorter than its publisher's time for claims.
 - If a missing number is still in its grace in its last week, `claim` prints a note with the days on
   which it can be claimed, or says that there are none.
@@ -75,6 +66,10 @@
   unknown, so a branch has to have paid for every day from when its first copy came to the nearest day
   where its number falls. Its grace runs from the later of those, and its deadline from the earlier.
   If only some of those days are paid for, staff are told to ask the publisher.
+- If its grace can't end by its deadline, as for a no.13 that comes in June, it isn't claimed, and
+  staff are told to ask the publisher.
+- A number that no branch has seen, and no pattern predicts, has no date and isn't claimed. If 1:15
+  follows 1:12, statements still lack 1:13 and 1:14. Nor is an extra claimed that only came undated.
 
 **Holdings**
 - "Lacks" lists the gaps between the first and last numbers that a branch holds, paid for or not. What's
