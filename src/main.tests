@@ -429,6 +429,28 @@ test "staff are told when predictions keep failing, and adopt what's proposed" w
   })
 }
 
+test "an annual that goes quarterly is still checked in, and a quarterly is proposed"
+    with scenarios {
+  with_library(() => {
+    _ = ok("title cats --name Cats --publisher acme")
+    _ = ok("pattern cats --first 10 --dated 2023-01-01 --frequency annual")
+    _ = ok("subscribe cats central east --from 2023-01-01 --to 2027-12-31")
+    for at, on in ["2023-01-06", "2024-01-06", "2024-04-06", "2024-07-06"] {
+      _ = ok("--today {on} receive cats {10 + at} east")
+    }
+
+    expect ok("--today 2024-10-06 receive cats 14 east") == """
+      east received Cats no.14.
+      Note: predictions for Cats keep failing. See: serials review cats
+
+      """
+    _ = ok("--today 2024-10-06 receive cats 14 central")
+    expect ok("--today 2024-10-06 next cats") == "Nothing is predicted.\n"
+    expect ok("--today 2024-10-06 review")
+      .ends_with("  serials pattern cats --first no.11 --dated 2024-01-01 --frequency quarterly\n")
+  })
+}
+
 test "a gap at the end of each volume is noticed, though all else is on time" with scenarios {
   with_library(() => {
     _ = ok("pattern birds --first 10:1 --dated 2024-09-01 --frequency monthly --new-volume sep")
