@@ -1,0 +1,88 @@
+import ./days { Months }
+import ./history { History }
+import ./names { Contact }
+import ./patterns { Frequency, Pattern, Schedule }
+import ./reports
+import ./samples { date, day, monthly, months, number, title_at }
+
+type Branch = east | west
+
+// How many issues past the latest one a check-in is.
+type Stride = Int where -2 <= it <= 5
+type Steps = List<(Branch, Stride)> where it.size <= 20
+
+// Years from today to the pattern's first issue.
+type Lead = Int where -1 <= it <= 4
+
+fn library_with(pattern: Pattern) -> Library {
+  var library = Library { contact: Contact { name: "Someone", address: ["Somewhere"] } }
+  library.titles["birds"] = Title {
+    ..title_at(["east", "west"]),
+    schedule: Schedule { patterns: [pattern] },
+  }
+
+  library
+}
+
+fn is_accepted(edit library: Library, branch: Branch, label: Label, today: Day) -> Bool {
+  _ = receive(edit library, "birds", [branch.name], Arrival { label, on: today }, today) catch _ {
+    return false
+  }
+
+  true
+}
+
+// Returns the library after an import of these rows, or none if it's refused.
+fn imported(take library: Library, rows: Str, today: Day) -> Library? {
+  var changed = library
+  _ = receive_rows(edit changed, "title,issue,branch,date\n{rows}", today) catch _ { return none }
+  changed
+}
+
+test "a predicted issue is refused only if it's over two years and over three issues ahead" (
+  frequency: Frequency,
+  has_doubles: Bool,
+  lead: Lead,
+  steps: Steps,
+) {
+  pattern = Pattern {
+    ..monthly(),
+    date: date("{2025 + lead}-01-01"),
+    frequency,
+    doubles: if has_doubles { months("jan") } else { Months {} },
+  }
+
+  today = day("2025-01-01")
+  issues = pattern.issues(day("2240-01-01"))
+  var library = library_with(pattern), latest = -1, rows = ""
+  for (branch, stride) in steps {
+    at = latest + stride
+    issue = issues.get(at) else continue
+    row = "birds,{issue.label},{branch.name},2025-01-01\n"
+    is_in_reach = at <= latest + 3 or issue.dated <= day("2027-01-02")
+    expect is_accepted(edit library, branch, issue.label, today) == is_in_reach
+
+    // An import of all the rows so far does just the same.
+    expect imported(library_with(pattern), rows + row, today)
+      == if is_in_reach { library } else { none }
+    if not is_in_reach { continue }
+
+    // It counts as that issue, and not as an extra one.
+    expect History.of(library.titles["birds"], today).calendar.has(issue)
+    rows.add(row)
+    latest = max(latest, at)
+  }
+}
+
+test "however a title speeds up, each issue is checked in, and its new pace is proposed" {
+  (before, after) = (each(Frequency.all), each(Frequency.all))
+  if 2 * after.spacing > before.spacing { return }
+  pattern = Pattern { first: number("10"), date: date("2025-01-01"), frequency: before }
+  var library = library_with(pattern), today = day("2025-01-01")
+  for issue in Pattern { ..pattern, frequency: after }.issues(day("2035-01-01")).first_items(12) {
+    today = issue.dated + 5
+    expect is_accepted(edit library, :east, issue.label, today)
+  }
+
+  expect reports.review(library, none, today).ends_with("--frequency {after.name}\n")
+}
