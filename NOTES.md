@@ -3,9 +3,6 @@
 ## Open questions about the spec
 - **Can a summer gap use up its numbers?** Here it can't. If 1:9 follows 1:6 each September, 1:7 and 1:8
   are claimed every year and `review` says nothing. The alternative is a new kind of gap in `pattern`.
-- **Should an issue that's over two years ahead of its pattern be refused?** Here it is, as a slip. So if
-  an annual goes quarterly, its fourth issue is refused before `review` has enough to go on, and staff
-  have to set the pattern themselves. The alternative is to accept it with a note.
 
 ## What must always hold
 1. A combined issue satisfies every number it covers: nothing that a branch has is claimed for it.
@@ -16,6 +13,7 @@
 5. Each holdings statement expands to exactly the issues received, with every gap shown.
 6. A check-in or a claim is saved whole or not at all, even if two people work at once.
 7. A title's pattern changes only when staff change it.
+8. The issue that the pattern puts next can always be checked in.
 
 ## Other rules
 **Subscriptions and check-in**
@@ -27,8 +25,10 @@
   12:7/8, and stays if the double is taken back.
 - An issue that wasn't predicted is accepted with a note. It's refused as a slip if it's before the
   title's first pattern, over two years ahead of the pattern, or covers over 12 unpredicted numbers.
+- A predicted issue is never too far ahead if it's at most three past the latest one that any branch
+  has. It counts as that issue, come early. `import` follows this row by row.
 - Dates are in the years 1600 to 2999, typed numbers have up to six digits, and grace and claim days
-  go up to 3,650. Nothing is recorded with a date in the future.
+  go up to 3,650. Nothing is recorded with a date in the future. Predictions end two years after 2999.
 
 **Patterns**
 - A new pattern replaces what was predicted from its first issue, or its date, on. Earlier ones stay.
@@ -38,7 +38,8 @@
 - With `--continuous`, `--per-volume 12` begins a volume after each multiple of 12.
 - A double issue takes the next issue's date as well. In a weekly, fortnightly or semimonthly, it joins
   the month's last two. A "July/August" issue that has one number is `--skip aug`.
-- `next` shows what follows the latest predicted issue that any branch has, unless its deadline is past.
+- `next` shows what follows the latest predicted issue that any branch has, unless its deadline is past
+  or it's over two years ahead.
 - The usual delay is the median of the last 7 dated issues, each by its first copy at any branch.
   A check-in whose first number had already come, under any label, is a later copy.
 - A prediction fails if the label is wrong, or the issue is further from its expected day than half the

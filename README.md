@@ -50,6 +50,8 @@ Bird Life
   volumes, or `345` if there are no volumes. `unreceive` takes a check-in back.
 - **Patterns** run from weekly to annual. Volumes turn by `--per-volume 12` or `--new-volume jan`, and
   restart at 1 unless they're `--continuous`. `--skip jul,aug` is a summer gap.
+- **An issue that comes early** is accepted if it's dated within two years, or is one of the next three.
+  So a title that speeds up can still be checked in, until `review` proposes its new pace.
 - **`import FILE`** checks in a CSV with the header `title,issue,branch,date`, all of it or none. An
   empty date, like `receive --undated`, is for a back issue that was already on the shelf.
 - **Run `claim` at least once a week.** It prints a letter for each publisher and records it.

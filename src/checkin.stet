@@ -3,7 +3,7 @@ import csv
 import ./days { Day, TypedDate }
 import ./library { Library, Refusal }
 import ./names { Code }
-import ./numbering { Label }
+import ./numbering { Label, Number }
 import ./patterns { Issue }
 import ./reports { pattern_warning }
 import ./subscriptions { Arrival }
@@ -43,6 +43,12 @@ pub fn receive_rows(edit library: Library, text: Str, today: Day) -> Text {
   each_row(text, row => {
     edit title = library.title(row.title)
     edit calendar = calendars.get_or_insert_by(row.title, () => title.calendar(today))
+
+    // The rows so far may have taken the calendar further.
+    if calendar.last() is some(newest) and newest.label.last < row.issue.last {
+      calendar = title.calendar(today)
+    }
+
     arrival = Arrival { label: row.issue, on: row.date?.day_number() }
     check_plausible(title, calendar, arrival, today)
     if title.subscription(row.branch).receive(arrival) { received += 1 } else { repeated += 1 }
@@ -101,7 +107,7 @@ fn check_plausible(title: Title, calendar: [Issue], arrival: Arrival, today: Day
     }
   }
 
-  if not (calendar.last() is some(newest) and label.last <= newest.label.last) {
+  if not is_in_reach(calendar, label.last, today) {
     fail Refusal {
       message: "the pattern of {title.name} doesn't reach {label} in the next two years",
     }
@@ -114,6 +120,13 @@ fn check_plausible(title: Title, calendar: [Issue], arrival: Arrival, today: Day
       message: "{label} covers {extras} numbers that the pattern of {title.name} doesn't have",
     }
   }
+}
+
+// Past the next two years, a number has to be one that's in the calendar.
+fn is_in_reach(calendar: [Issue], number: Number, today: Day) -> Bool {
+  next =
+    calendar.get(calendar.partition_point(issue => issue.label.last < number)) else return false
+  next.dated <= titles.horizon(today) or next.label.prints(number)
 }
 
 // Counts the numbers in an issue that weren't predicted. One that spans two volumes has those of

@@ -1,9 +1,8 @@
 import ./days { Months }
 import ./history { History }
-import ./names { Contact }
 import ./patterns { Frequency, Pattern, Schedule }
 import ./reports
-import ./samples { date, day, monthly, months, number, title_at }
+import ./samples { date, day, label, library_of, monthly, months, number, title_at }
 
 type Branch = east | west
 
@@ -15,13 +14,7 @@ type Steps = List<(Branch, Stride)> where it.size <= 20
 type Lead = Int where -1 <= it <= 4
 
 fn library_with(pattern: Pattern) -> Library {
-  var library = Library { contact: Contact { name: "Someone", address: ["Somewhere"] } }
-  library.titles["birds"] = Title {
-    ..title_at(["east", "west"]),
-    schedule: Schedule { patterns: [pattern] },
-  }
-
-  library
+  library_of(Title { ..title_at(["east", "west"]), schedule: Schedule { patterns: [pattern] } })
 }
 
 fn is_accepted(edit library: Library, branch: Branch, label: Label, today: Day) -> Bool {
@@ -85,4 +78,35 @@ test "however a title speeds up, each issue is checked in, and its new pace is p
   }
 
   expect reports.review(library, none, today).ends_with("--frequency {after.name}\n")
+}
+
+fn annual() -> Pattern { Pattern { ..monthly(), frequency: :annual } }
+
+test "past two years, a number that isn't predicted is still refused" {
+  var library = library_with(annual())
+  today = day("2025-01-01")
+  for (issue, is_taken) in [("3:1", true), ("4:2", false), ("4:1/2", false), ("5:1/6:1", true)] {
+    expect is_accepted(edit library, :east, label(issue), today) == is_taken
+  }
+}
+
+test "an extra issue brings no more into reach, unless a predicted one is combined with it" {
+  var library = library_with(annual())
+  today = day("2025-01-01")
+  for (issue, is_taken) in [("2:9", true), ("4:1", false), ("1:2/2:1", true), ("5:1", true)] {
+    expect is_accepted(edit library, :east, label(issue), today) == is_taken
+  }
+}
+
+test "a title can outrun its pattern for as long as there are dates" {
+  rows = List.filled_by(326, at => "birds,{3 * at + 2}:1,east,2025-01-01\n").join("")
+  today = day("2025-01-01")
+  var library = imported(library_with(annual()), rows, today) else panic("each is in reach")
+
+  // Predictions end on 3002-01-01, which is the date of 978:1.
+  expect is_accepted(edit library, :east, label("978:1"), today)
+  expect not is_accepted(edit library, :east, label("979:1"), today)
+  expect reports.holdings(library, none, none, today).contains(" v.977-978:no.1 (lacks ")
+  expect not reports.missing(library, none, none, true, today).contains("v.2:")
+  expect reports.review(library, none, today).contains("predictions failed")
 }

@@ -10,6 +10,7 @@ pub const delay_samples = 7
 
 pub data History {
   calendar: List<Issue>,
+  horizon: Day,  // two years on, which the calendar passes only to stay ahead of what has come
   sightings: List<Arrival>,  // each issue's first arrival at any branch, in order of number
   usual_delay: Int,  // days from an issue's date to its arrival, and negative if it comes early
 }
@@ -32,7 +33,7 @@ pub fn History.of(title: Title, today: Day) -> History {
   newest = sightings.filter_map(sighting => sighting.on).max() else today
   calendar = title.calendar(max(today, newest))
   usual_delay = usual(delays(calendar, first_copies(sightings))) else 0
-  History { calendar, sightings, usual_delay }
+  History { calendar, horizon: titles.horizon(max(today, newest)), sightings, usual_delay }
 }
 
 // Returns the dated arrivals that were the first to bring their first number, in order of number.
@@ -176,17 +177,13 @@ pub fn usual(samples: [Int]) -> Int? {
   if latest.is_empty() { none } else { latest[(latest.size - 1) / 2] }
 }
 
-// Returns how far the pattern has advanced. An extra issue doesn't count, since a high number on it
-// doesn't mean that the lower ones are out.
 pub fn History.latest(self) -> Number? {
-  @sightings
-    .filter(sighting => patterns.issue_with(@calendar, sighting.label.first) is not none)
-    .map(sighting => sighting.label.last)
-    .max()
+  patterns.latest_among(@calendar, @sightings.map(sighting => sighting.label))
 }
 
-// Returns the predicted issues that follow the latest one that any branch has.
+// Returns the predicted issues that follow the latest one that any branch has, up to the horizon.
 pub fn History.upcoming(self) -> List<Issue> {
-  latest = @latest() else return @calendar
-  @calendar.filter(issue => issue.label.last > latest)
+  near = @calendar.filter(issue => issue.dated <= @horizon)
+  latest = @latest() else return near
+  near.filter(issue => issue.label.last > latest)
 }

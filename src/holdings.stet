@@ -107,7 +107,7 @@ fn add_printed(edit numbers: Set<Number>, subscription: Subscription) {
   for arrival in subscription.arrivals { numbers.extend(arrival.label.printed_numbers()) }
 }
 
-// After a change to a slower pattern, what's held can be more than two years ahead of it.
+// After a change to a slower pattern, an extra issue can be past the end of the calendar.
 fn long_calendar(title: Title, today: Day) -> List<Issue> {
   // It reaches the last number that came, or else runs for as long as dates do.
   claim (result == title.calendar(today) and reaches_arrivals(result, title))

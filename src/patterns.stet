@@ -221,3 +221,12 @@ pub fn issue_with(issues: [Issue], number: Number) -> Issue? {
   issue = try issues.get(issues.partition_point(each => each.label.last < number))
   if issue.label.prints(number) { issue } else { none }
 }
+
+// Returns how far these labels have advanced the pattern. An extra issue doesn't count, since a
+// high number on it doesn't mean that the lower ones are out.
+pub fn latest_among(issues: [Issue], labels: [Label]) -> Number? {
+  labels
+    .filter(label => label.printed_numbers().any(number => issue_with(issues, number) is not none))
+    .map(label => label.last)
+    .max()
+}

@@ -1,6 +1,8 @@
 // Short ways to write the values that tests need.
 import time
 import ./days { Day, Months, TypedDate }
+import ./library { Library, Publisher }
+import ./names { Contact }
 import ./numbering { Label, Number }
 import ./patterns { Pattern, Schedule }
 import ./subscriptions { Arrival, Period, Subscription }
@@ -36,6 +38,16 @@ pub fn title_at(branches: [Str]) -> Title {
   paid = Period { from: day("2025-01-01"), to: day("2026-12-31") }
   for branch in branches { title.subscriptions[branch] = Subscription { paid: [paid] } }
   title
+}
+
+// A library with this title as "birds", its branches, and a publisher that allows 90 days.
+pub fn library_of(title: Title) -> Library {
+  contact = Contact { name: "Someone", address: ["Somewhere"] }
+  var library = Library { contact }
+  library.publishers["acme"] = Publisher { contact, claim_days: 90 }
+  for code, _ in title.subscriptions { library.branches[code] = Contact { ..contact, name: code } }
+  library.titles["birds"] = title
+  library
 }
 
 // Checks in a list such as "1:1 2025-01-09, 1:2", where an issue with no date is undated.

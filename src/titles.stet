@@ -2,10 +2,17 @@
 import ./days { Day, Days }
 import ./library { Refusal }
 import ./names { Code, Line }
-import ./patterns { Issue, Schedule }
+import ./numbering { Label, Number }
+import ./patterns { Issue, Schedule, is_in_order }
 import ./subscriptions { Subscription }
 
 pub const default_grace_days = 14
+
+// A title that speeds up outruns its dates, so this many issues are predicted whatever theirs are.
+const issues_ahead = 3
+
+// Returns the day that's two years on.
+pub fn horizon(today: Day) -> Day { today + 731 }
 
 pub data Title {
   name: Line,
@@ -19,8 +26,32 @@ pub fn Title.subscription(self, branch: Str) -> edit Subscription fails Refusal 
   @subscriptions.get(branch) else fail Refusal { message: "{branch} doesn't subscribe to {@name}" }
 }
 
-// Returns every predicted issue, from the first until two years from today.
-pub fn Title.calendar(self, today: Day) -> List<Issue> { @schedule.issues(today + 731) }
+// Returns every predicted issue, from the first until two years from today, or until the third
+// after the latest one that any branch has, if that's further.
+pub fn Title.calendar(self, today: Day) -> List<Issue> {
+  claim is_in_order(result)
+
+  near = @schedule.issues(horizon(today))
+  if near.get(near.size - issues_ahead) is some(issue) and not @has_reached(issue.label.first) {
+    return near
+  }
+
+  all = @schedule.issues(horizon(days.latest))
+  latest = patterns.latest_among(all, @labels())
+  reached = all.count(issue => latest is some(number) and issue.label.first <= number)
+  all.first_items(max(near.size, reached + issues_ahead))
+}
+
+// Whether any branch has this number or a higher one.
+fn Title.has_reached(self, number: Number) -> Bool {
+  @subscriptions.any((_, subscription) => {
+    subscription.arrivals.any(arrival => arrival.label.last >= number)
+  })
+}
+
+fn Title.labels(self) -> List<Label> {
+  @subscriptions.map((_, subscription) => subscription.arrivals.map(each => each.label)).flatten()
+}
 
 pub fn Title.copies_paid_for(self, dated: Day) -> Int {
   @subscriptions.count((_, subscription) => subscription.is_paid_for(dated))
