@@ -471,6 +471,37 @@ test "a gap at the end of each volume is noticed, though all else is on time" wi
   })
 }
 
+// A monthly that's numbered by its month, from May 2025, with these options in its pattern.
+fn add_garden(options: Str) {
+  _ = ok("title garden --name 'Garden Month' --publisher acme")
+  expect ok(
+    "pattern garden --first 1:5 --dated 2025-05-01 --frequency monthly --per-volume 12 {options}"
+  ) == "Set the pattern of Garden Month, from v.1:no.5 on.\n"
+  _ = ok("subscribe garden central --from 2025-05-01 --to 2026-04-30")
+}
+
+test "a summer gap can use up its numbers" with scenarios {
+  with_library(() => {
+    add_garden("--omit jul,aug")
+    write_file(
+      "post.csv",
+      """
+        title,issue,branch,date
+        garden,1:5,central,2025-05-06
+        garden,1:6,central,2025-06-06
+        garden,1:10,central,2025-10-06
+        garden,1:11,central,2025-11-06
+        garden,1:12,central,2025-12-06
+        garden,2:1,central,2026-01-06
+
+        """,
+    )
+    expect ok("--today 2026-01-10 import post.csv") == "Checked in: 6. Already there: 0.\n"
+    expect ok("--today 2026-01-10 holdings garden")
+      == "Garden Month\n  central: v.1:no.5-6,10-12; v.2:no.1 (lacks v.1:no.9)\n"
+  })
+}
+
 test "a day's post is checked in from a file, and importing it again changes nothing"
     with scenarios {
   with_library(() => {
