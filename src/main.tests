@@ -502,6 +502,64 @@ test "a summer gap can use up its numbers" with scenarios {
   })
 }
 
+type MonthNumber = Int where 1 <= it <= 12
+type Volume = Int where 1 <= it <= 2
+type Omitted = List<MonthNumber> where 1 <= it.size <= 6
+
+fn numbers_in(printed: Str) -> List<Text> {
+  printed.words().filter(word => word.starts_with("v.")).map(word => copy word.trim_suffix(","))
+}
+
+// The model knows only that V:N is dated the first of month N, and that volume 1 is 2025.
+test "whichever months are omitted, a number is awaited only if it's published" (
+  omitted: Omitted,
+  post: List<(Volume, MonthNumber, Bool)>,
+) with scenarios {
+  set_time_limit(120s)
+  start = [1, 2, 3, 4, 5, 6, 7].first_where(month => not omitted.has(month)) else panic("6 at most")
+  arrived = post.filter(((volume, month, _)) => (volume, month) >= (1, start))
+  var rows = "title,issue,branch,date\n", coming = List<Text>(), missing = List<Text>()
+  var held = List<Text>(), lacking = List<Text>(), pending = List<Text>()
+  for index in start - 1..24 {
+    (volume, month) = (1 + index / 12, 1 + index % 12)
+    (name, on) = ("v.{volume}:no.{month}", "{2024 + volume}-{month.zero_pad(2)}-01")
+    (at_east, at_central) =
+      (arrived.has((volume, month, true)), arrived.has((volume, month, false)))
+    if not omitted.has(month) { coming.push(name) }
+    if at_central { rows.add("cats,{name},central,{on}\n") }
+    if at_east {
+      rows.add("cats,{name},east,{on}\n")
+      held.push(name)
+      lacking += replace(edit pending, [])
+    } else if at_central or not omitted.has(month) {
+      missing.push(name)
+      if not held.is_empty() { pending.push(name) }
+    }
+  }
+
+  with_library(() => {
+    _ = ok("publisher slow --name Slow --address There --claim-days 1000")
+    _ = ok("title cats --name Cats --publisher slow --grace-days 0")
+    _ = ok("unsubscribe birds central east --from 2026-01-01 --to 2026-12-31")
+    _ = ok(
+      "pattern cats --first 1:{start} --dated 2025-0{start}-01 --frequency monthly --new-volume jan"
+        + " --omit {omitted.map(month => days.Month.all[month - 1].name).join(",")}"
+    )
+    _ = ok("subscribe cats east --from 2025-01-01 --to 2026-12-31")
+    _ = ok("subscribe cats central --from 2020-01-01 --to 2020-12-31")
+    expect numbers_in(ok("--today 2025-01-01 next cats --count {coming.size}")) == coming
+
+    write_file("post.csv", rows)
+    _ = ok("import post.csv")
+    expect numbers_in(ok("missing cats")) == missing
+    expect numbers_in(ok("claim")) == missing
+    statement = ok("holdings cats --branch east").lines()[1].trim_prefix("  east: ")
+    gaps = (statement.cut_text(" (lacks ").1 else "none").trim_suffix(")")
+    expect numbers_in(ok("expand '{statement}'")) == held
+    expect numbers_in(ok("expand '{gaps}'")) == lacking
+  })
+}
+
 test "a day's post is checked in from a file, and importing it again changes nothing"
     with scenarios {
   with_library(() => {
