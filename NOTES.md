@@ -1,9 +1,5 @@
 # Notes
 
-## Open questions about the spec
-- **Can a summer gap use up its numbers?** Here it can't. If 1:9 follows 1:6 each September, 1:7 and 1:8
-  are claimed every year and `review` says nothing. The alternative is a new kind of gap in `pattern`.
-
 ## What must always hold
 1. A combined issue satisfies every number it covers: nothing that a branch has is claimed for it.
 2. No issue is claimed before its grace period ends.
@@ -14,6 +10,7 @@
 6. A check-in or a claim is saved whole or not at all, even if two people work at once.
 7. A title's pattern changes only when staff change it.
 8. The issue that the pattern puts next can always be checked in.
+9. An omitted number that no branch received is never claimed, and never stated as held or lacking.
 
 ## Other rules
 **Subscriptions and check-in**
@@ -38,6 +35,11 @@
 - With `--continuous`, `--per-volume 12` begins a volume after each multiple of 12.
 - A double issue takes the next issue's date as well. In a weekly, fortnightly or semimonthly, it joins
   the month's last two. A "July/August" issue that has one number is `--skip aug`.
+- `--omit` predicts what the pattern would without it, less the issues dated in those months. So a June
+  double still covers July's number. An omitted month can't be skipped or double, or hold the first
+  issue's date.
+- An omitted number that's on a cover is an unpredicted issue like any other. 1:6/9 has 1:7 and 1:8 on
+  its cover, but a double across volumes has only its two ends.
 - `next` shows what follows the latest predicted issue that any branch has, unless its deadline is past
   or it's over two years ahead.
 - The usual delay is the median of the last 7 dated issues, each by its first copy at any branch.

@@ -49,7 +49,9 @@ Bird Life
 - **Issues** are written `12:7` (volume 12, number 7), `12:7/8` for a double, `12:12/13:1` across
   volumes, or `345` if there are no volumes. `unreceive` takes a check-in back.
 - **Patterns** run from weekly to annual. Volumes turn by `--per-volume 12` or `--new-volume jan`, and
-  restart at 1 unless they're `--continuous`. `--skip jul,aug` is a summer gap.
+  restart at 1 unless they're `--continuous`. `--skip jul,aug` is a summer gap after which no.7 follows
+  no.6. With `--omit jul,aug` the gap uses up its numbers, so no.9 does, and a statement says
+  `v.1:no.6,9` and lacks nothing.
 - **An issue that comes early** is accepted if it's dated within two years, or is one of the next three.
   So a title that speeds up can still be checked in, until `review` proposes its new pace.
 - **`import FILE`** checks in a CSV with the header `title,issue,branch,date`, all of it or none. An

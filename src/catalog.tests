@@ -38,7 +38,11 @@ test "a pattern may go on or be corrected, but can't disown the issues that have
   issues = plan.issues(plan.first_number(), 0)
   library = after_two_years(plan, issues, delay)
   for issue in issues {
-    restated = Pattern { ..plan.pattern(issue.label.first, 0), skips: days.Months {} }
+    restated = Pattern {
+      ..plan.pattern(issue.label.first, 0),
+      skips: days.Months {},
+      omits: days.Months {},
+    }
 
     // Any issue can be given a date that's a few months out.
     expect is_accepted(library, Pattern { ..restated, date: days.date(issue.dated + 120) })

@@ -33,8 +33,16 @@ spec fn is_between(low: Number, number: Number, high: Number) -> Bool {
   low.volume == high.volume and low <= number and number <= high
 }
 
+// Whether a pattern uses up this number without an issue, and no branch has received it.
+spec fn is_omitted(title: Title, today: Day, number: Number) -> Bool {
+  calendar = long_calendar(title, today)
+  is_predicted(numbered_issues(title, calendar), number)
+    and not is_predicted(calendar, number)
+    and not was_received(title, number)
+}
+
 // Returns, in order, the numbers that were predicted or received, and any that lie between two of
-// those in a volume.
+// those in a volume and aren't omitted.
 pub fn known_numbers(title: Title, today: Day) -> Known {
   // Every number on the cover of any branch's issue is known.
   claim every number: Number {
@@ -48,11 +56,13 @@ pub fn known_numbers(title: Title, today: Day) -> Known {
     }
   }
 
-  // So is any number that's between two others in a volume.
+  // So is any number that's between two others in a volume, unless it's omitted.
   claim every low in result.numbers {
     every high in result.numbers {
       every number: Number {
-        if is_between(low, number, high) { result.numbers.has(number) }
+        if is_between(low, number, high) {
+          result.numbers.has(number) or is_omitted(title, today, number)
+        }
       }
     }
   }
@@ -68,6 +78,9 @@ pub fn known_numbers(title: Title, today: Day) -> Known {
     }
   }
 
+  // An omitted number never is, so no statement holds or lacks it.
+  claim every number in result.numbers { not is_omitted(title, today, number) }
+
   claim is_ascending(result.numbers)
 
   // The extra ones are those that the title's pattern doesn't have.
@@ -77,9 +90,18 @@ pub fn known_numbers(title: Title, today: Day) -> Known {
 
   var known = received_numbers(title)
   if known.is_empty() { return Known { numbers: [], predicted: Set() } }
-  predicted = patterns.printed_numbers(long_calendar(title, today))
+  calendar = long_calendar(title, today)
+  predicted = patterns.printed_numbers(calendar)
   known.add_all(predicted)
-  Known { numbers: filled_in(known.keys().sorted()), predicted }
+  numbered = patterns.printed_numbers(numbered_issues(title, calendar))
+  numbers =
+    filled_in(known.keys().sorted()).filter(number => known.has(number) or not numbered.has(number))
+  Known { numbers, predicted }
+}
+
+// Returns the calendar as it would be if no month were omitted.
+fn numbered_issues(title: Title, calendar: [Issue]) -> List<Issue> {
+  title.schedule.without_omits().issues(calendar.last()?.dated else days.earliest)
 }
 
 fn received_numbers(title: Title) -> Set<Number> {

@@ -75,7 +75,7 @@ test "a mistake on the command line exits with 2" with scenarios {
 
 test "a pattern is listed as the command that sets it" with scenarios {
   command = "pattern birds --first v.13:no.145 --dated 2027-01-05 --frequency weekly"
-    + " --per-volume 48 --continuous --skip jul,aug --double dec"
+    + " --per-volume 48 --continuous --skip jul,aug --double dec --omit mar"
   with_library(() => {
     expect ok(command) == "Set the pattern of Bird Life, from v.13:no.145 on.\n"
     expect ok("list").contains("--new-volume jan\n  {command}\n")
@@ -90,6 +90,8 @@ test "a pattern that can't be followed is refused" with scenarios {
     expect run_command("pattern cats --first 1 {later}") == refused("there's no title cats")
     expect run_command("pattern birds --first 13:1 {later}")
       == refused("the first issue has a volume, so give --per-volume or --new-volume")
+    expect run_command("pattern birds --first 13:1 {later} --per-volume 12 --omit jan")
+      == refused("the first issue's date is in a month that's omitted")
     expect run_command("pattern birds --first 1:1 {later} --per-volume 12")
       == refused("the numbering can't start over. Add a new series as a new title")
   })
@@ -471,18 +473,13 @@ test "a gap at the end of each volume is noticed, though all else is on time" wi
   })
 }
 
-// A monthly that's numbered by its month, from May 2025, with these options in its pattern.
-fn add_garden(options: Str) {
-  _ = ok("title garden --name 'Garden Month' --publisher acme")
-  expect ok(
-    "pattern garden --first 1:5 --dated 2025-05-01 --frequency monthly --per-volume 12 {options}"
-  ) == "Set the pattern of Garden Month, from v.1:no.5 on.\n"
-  _ = ok("subscribe garden central --from 2025-05-01 --to 2026-04-30")
-}
-
 test "a summer gap can use up its numbers" with scenarios {
   with_library(() => {
-    add_garden("--omit jul,aug")
+    _ = ok("title garden --name 'Garden Month' --publisher acme")
+    expect ok(
+      "pattern garden --first 1:5 --dated 2025-05-01 --frequency monthly --per-volume 12 --omit jul,aug"
+    ) == "Set the pattern of Garden Month, from v.1:no.5 on.\n"
+    _ = ok("subscribe garden central --from 2025-05-01 --to 2026-04-30")
     write_file(
       "post.csv",
       """
@@ -499,6 +496,21 @@ test "a summer gap can use up its numbers" with scenarios {
     expect ok("--today 2026-01-10 import post.csv") == "Checked in: 6. Already there: 0.\n"
     expect ok("--today 2026-01-10 holdings garden")
       == "Garden Month\n  central: v.1:no.5-6,10-12; v.2:no.1 (lacks v.1:no.9)\n"
+  })
+}
+
+test "an omitted number that comes after all is an extra issue" with scenarios {
+  with_library(() => {
+    _ = ok(
+      "pattern birds --first 12:1 --dated 2026-01-01 --frequency monthly --new-volume jan --omit jul,aug"
+    )
+    _ = ok("receive birds 12:6 central east --on 2026-06-05")
+    _ = ok("receive birds 12:9 central east --on 2026-09-05")
+    expect ok("holdings --branch east") == "Bird Life\n  east: v.12:no.6,9\n"
+    expect ok("receive birds 12:7 central --on 2026-07-05").ends_with(" wasn't predicted.\n")
+    expect ok("holdings")
+      == "Bird Life\n  central: v.12:no.6-7,9\n  east: v.12:no.6,9 (lacks v.12:no.7)\n"
+    expect numbers_in(ok("--today 2026-09-10 claim")) == ["v.12:no.7"]
   })
 }
 

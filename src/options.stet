@@ -62,6 +62,7 @@ pub data PatternOptions {
   continuous: Bool,         // numbers don't restart in a new volume
   skip: Months?,            // months that have no issue, such as jul,aug
   double: Months?,          // months whose issue covers two numbers
+  omit: Months?,            // months that have no issue, but use up their numbers
 } where per_volume is none or new_volume is none, "give --per-volume or --new-volume, but not both"
 
 pub data PeriodOptions {
@@ -101,6 +102,7 @@ pub PatternOptions is cli.Cli {
   new_volume as "--new-volume MONTHS"
   skip as "--skip MONTHS"
   double as "--double MONTHS"
+  omit as "--omit MONTHS"
 }
 
 pub fn ContactOptions.contact(self) -> Contact { Contact { name: @name, address: @address } }
@@ -134,6 +136,7 @@ pub fn PatternOptions.pattern(self) -> Pattern {
     is_continuous: @continuous,
     skips: @skip else Months {},
     doubles: @double else Months {},
+    omits: @omit else Months {},
   }
 }
 
@@ -150,5 +153,6 @@ pub fn pattern_command(title: Str, pattern: Pattern) -> Text {
   if pattern.is_continuous { command.add(" --continuous") }
   if not pattern.skips.listed.is_empty() { command.add(" --skip {pattern.skips}") }
   if not pattern.doubles.listed.is_empty() { command.add(" --double {pattern.doubles}") }
+  if not pattern.omits.listed.is_empty() { command.add(" --omit {pattern.omits}") }
   command
 }

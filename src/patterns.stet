@@ -31,6 +31,7 @@ pub data Pattern {
   is_continuous: Bool = false,  // Numbers run on through a new volume, and don't restart at 1.
   skips: Months = Months {},    // No issue comes in these, and no number is used up.
   doubles: Months = Months {},  // Each of these has an issue that covers two numbers.
+  omits: Months = Months {},    // No issue comes in these, but its number is used up.
 }
 
 // An issue that a pattern predicts, and its date.
@@ -62,6 +63,9 @@ pub table Flaw            | message: Str {
   starts_past_volume_end  | "the first issue's number is above --per-volume. Is it --continuous?"
   starts_in_skipped_month | "the first issue's date is in a month that's skipped"
   doubles_skipped_month   | "a month can't be both skipped and double"
+  starts_in_omitted_month | "the first issue's date is in a month that's omitted"
+  omits_skipped_month     | "a month can't be both omitted and skipped"
+  omits_double_month      | "a month can't be both omitted and double"
 }
 
 pub fn Pattern.flaw(self) -> Flaw? {
@@ -74,6 +78,9 @@ pub fn Pattern.flaw(self) -> Flaw? {
 
   if @skips.has(days.month_of(@date)) { return :starts_in_skipped_month }
   if @doubles.listed.any(month => @skips.has(month)) { return :doubles_skipped_month }
+  if @omits.has(days.month_of(@date)) { return :starts_in_omitted_month }
+  if @omits.listed.any(month => @skips.has(month)) { return :omits_skipped_month }
+  if @omits.listed.any(month => @doubles.has(month)) { return :omits_double_month }
   none
 }
 
@@ -164,7 +171,10 @@ pub fn Pattern.issues(self, until: Day) -> List<Issue> {
       number = @successor(first, date, numbered_on)
     }
 
-    issues.push(Issue { label: Label { first, last: number }, dated: date.day_number() })
+    if not @omits.has(days.month_of(date)) {
+      issues.push(Issue { label: Label { first, last: number }, dated: date.day_number() })
+    }
+
     index += 1
   }
 }
@@ -193,6 +203,10 @@ pub fn Schedule.issues(self, until: Day) -> List<Issue> {
   for pattern in @patterns { issues = pattern.continuing(issues, until) }
 
   issues
+}
+
+pub fn Schedule.without_omits(self) -> Schedule {
+  Schedule { patterns: @patterns.map(pattern => Pattern { ..pattern, omits: Months {} }) }
 }
 
 // Returns those of the `earlier` issues that come before this pattern starts, and then its own.

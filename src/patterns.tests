@@ -30,6 +30,24 @@ test "a summer gap uses up no number, and a volume that's due in it begins after
   ) == "v.2:no.1 2025-09-01"
 }
 
+test "an omitted month uses up its number, and a volume turns as it would have" {
+  volumes = each(Volumes.after_count(12), Volumes.in_months(months("jan")))
+  pattern = Pattern { ..monthly(), first: number("1:2"), date: date("2025-02-01"), volumes }
+  expect between(Pattern { ..pattern, omits: months("dec,jan") }, "2025-11-01", "2026-02-01")
+    == "v.1:no.11 2025-11-01, v.2:no.2 2026-02-01"
+}
+
+test "omitting months takes away the issues that are dated in them, and changes nothing else" (
+  frequency: Frequency,
+  skips: Months,
+  doubles: Months,
+  omits: Months,
+) {
+  (whole, until) = (Pattern { ..monthly(), frequency, skips, doubles }, day("2029-01-01"))
+  expect Pattern { ..whole, omits }.issues(until)
+    == whole.issues(until).filter(issue => not omits.has(days.month_of(days.date(issue.dated))))
+}
+
 test "a double issue takes two numbers and two months, even across volumes" {
   pattern = Pattern { ..monthly(), doubles: months("jul,dec") }
   expect between(pattern, "2025-07-01", "2025-09-01")
@@ -68,6 +86,11 @@ test "a pattern that contradicts itself has a flaw" {
   expect Pattern { ..monthly(), skips: months("jan") }.flaw() == :starts_in_skipped_month
   expect Pattern { ..monthly(), skips: months("jul"), doubles: months("jul") }.flaw()
     == :doubles_skipped_month
+  resting = Pattern { ..monthly(), omits: months("jul,aug") }
+  expect Pattern { ..resting, skips: months("sep"), doubles: months("jun") }.flaw() is none
+  expect Pattern { ..resting, date: date("2025-08-31") }.flaw() == :starts_in_omitted_month
+  expect Pattern { ..resting, skips: months("aug") }.flaw() == :omits_skipped_month
+  expect Pattern { ..resting, doubles: months("aug") }.flaw() == :omits_double_month
 }
 
 test "a new pattern takes over from its first number and its date" {

@@ -48,7 +48,7 @@ pub fn propose(current: Pattern, calendar: [Issue], trial: Trial) -> Proposal? {
     for frequency in Frequency.all {
       var seed = Pattern { ..base, first: start.first, date, frequency }, seed_cost = start.cost
       if frequency != current.frequency {
-        seed = Pattern { ..seed, skips: Months {}, doubles: Months {} }
+        seed = Pattern { ..seed, skips: Months {}, doubles: Months {}, omits: Months {} }
         seed_cost += new_frequency_cost
       }
 

@@ -14,7 +14,9 @@ pub table Pace | months: Int | frequency: Frequency {
 pub type Turn = yearly | after_four | no_volumes
 pub type Double = december | may | no_double
 
-pub data Plan { pace: Pace, turn: Turn, is_continuous: Bool, has_summer_gap: Bool, double: Double }
+pub type Summer = published | skipped | omitted
+
+pub data Plan { pace: Pace, turn: Turn, is_continuous: Bool, summer: Summer, double: Double }
 
 pub fn first_day(month: Int) -> Day { day("{2025 + month / 12}-{(month % 12 + 1).zero_pad(2)}-01") }
 
@@ -29,7 +31,7 @@ pub fn Plan.following(self, number: Number, is_new_volume: Bool) -> Number {
 pub fn Plan.issues(self, first: Number, start: Int) -> List<Issue> {
   var issues = List<Issue>(), number = first, year = start / 12, is_second_half = false
   for month in start..48 by @pace.months {
-    if @has_summer_gap and is_summer(month) and not is_second_half { continue }
+    if @summer is :skipped and is_summer(month) and not is_second_half { continue }
     is_new_volume = match @turn {
       :yearly => month / 12 > year
       :after_four => number.number % 4 == 0
@@ -40,7 +42,7 @@ pub fn Plan.issues(self, first: Number, start: Int) -> List<Issue> {
     year = month / 12
     if is_second_half {
       issues[issues.size - 1].label.last = number
-    } else {
+    } else if not (@summer is :omitted and is_summer(month)) {
       issues.push(Issue { label: Label { first: number, last: number }, dated: first_day(month) })
     }
 
@@ -64,12 +66,13 @@ pub fn Plan.pattern(self, first: Number, start: Int) -> Pattern {
     frequency: @pace.frequency,
     volumes,
     is_continuous: @is_continuous,
-    skips: if @has_summer_gap { months("jul,aug") } else { Months {} },
+    skips: if @summer is :skipped { months("jul,aug") } else { Months {} },
     doubles: match @double {
       :december => months("dec")
       :may => months("may")
       :no_double => Months {}
     },
+    omits: if @summer is :omitted { months("jul,aug") } else { Months {} },
   }
 }
 
@@ -82,7 +85,7 @@ pub fn every_plan() -> Plan {
     pace: each(Pace.all),
     turn: each(Turn.all),
     is_continuous: each(false, true),
-    has_summer_gap: each(false, true),
+    summer: each(Summer.all),
     double: each(Double.all),
   }
 }

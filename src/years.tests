@@ -173,8 +173,11 @@ fn posted(issues: [Issue], until: Day, edit rng: random.Rng) -> List<Parcel> {
       }))
     }
 
-    for index, numbers in contents {
-      sent = Label { first: numbers[0], last: numbers[numbers.size - 1] }
+    for index, planned in contents {
+      sent = Label { first: planned[0], last: planned[planned.size - 1] }
+
+      // Two issues that are combined across an omitted number bring that one too.
+      numbers = planned + on_cover(sent)
       delay = if index > 0 or rng.below(5) == 0 { rng.below(180) - 60 } else { rng.below(10) }
       for branch in Branch.all {
         if rng.below(3) == 0 { continue }
