@@ -499,6 +499,37 @@ test "a summer gap can use up its numbers" with scenarios {
   })
 }
 
+test "a summer gap that keeps its numbers is noticed, and --omit is proposed" with scenarios {
+  proposal =
+    "pattern birds --first v.1:no.1 --dated 2024-01-01 --frequency monthly --new-volume jan"
+  with_library(() => {
+    _ = ok(proposal)
+    _ = ok("subscribe birds east --from 2024-01-01 --to 2026-12-31")
+    for index in 0..36 {
+      (volume, month) = (1 + index / 12, 1 + index % 12)
+      if month is 7 | 8 { continue }
+      printed =
+        ok("receive birds {volume}:{month} east --on {2023 + volume}-{month.zero_pad(2)}-05")
+      expect printed.contains("keep failing") == ((volume, month) >= (2, 9))
+    }
+
+    expect ok("holdings --branch east").ends_with(" (lacks v.1-3:no.7-8)\n")
+    expect ok("review") == """
+      Bird Life: 4 of the last 27 predictions failed.
+        v.2:no.7 was paid for, but came to no branch
+        v.2:no.8 was paid for, but came to no branch
+        v.3:no.7 was paid for, but came to no branch
+        v.3:no.8 was paid for, but came to no branch
+      This pattern gets 27 of them right. To adopt it:
+        serials {proposal} --omit jul,aug
+
+      """
+    _ = ok("{proposal} --omit jul,aug")
+    expect ok("review") == "No pattern keeps failing.\n"
+    expect ok("holdings --branch east") == "Bird Life\n  east: v.1-3:no.1-6,9-12\n"
+  })
+}
+
 test "an omitted number that comes after all is an extra issue" with scenarios {
   with_library(() => {
     _ = ok(
