@@ -3,15 +3,14 @@ import ./history { History }
 import ./options { pattern_command }
 import ./patterns { Schedule }
 import ./samples { date, day, deliver, monthly, months, number, title_at }
-import ./subscriptions { Arrival }
+import ./subscriptions { Arrival, Period }
 import ./titles { Title }
 
 fn proposal_for(title: Title, today: Day) -> Pattern? {
+  if not scoring.is_failing(title, today) { return none }
   history = History.of(title, today)
   current = title.schedule.patterns.last() else panic("it has a pattern")
-  trial = Trial.of(history, current)
-  if not scoring.keeps_failing(trial.outcomes(history.calendar)) { return none }
-  propose(current, history.calendar, trial)?.pattern
+  propose(current, history.calendar, Trial.of(history, current))?.pattern
 }
 
 // How the publisher of a monthly with 12 numbers to a volume changes it, from 2026.
@@ -95,4 +94,38 @@ test "a new gap is learned wherever it falls in the volume" {
       .filter(issue => issue.dated >= since)
       .map(issue => issue.label)
     == truth.issues(until).filter(issue => issue.dated >= since).map(issue => issue.label)
+}
+
+test "so is one that keeps its numbers, and it's skipped if that comes to the same" {
+  (start, length) = (each(0..12), each(1, 2))
+  (frequency, is_continuous) =
+    each<(Frequency, Bool)>((:monthly, false), (:monthly, true), (:weekly, false))
+  omits = Months { listed: Month.all.filter(month => (Int(month) - start).floor_mod(12) < length) }
+  whole = Pattern { ..monthly(), frequency, is_continuous }
+  var title = title_at(["east"]), adopted = List<Pattern>()
+  title.schedule = Schedule { patterns: [whole] }
+  title.subscription("east").pay(Period { from: day("2025-01-01"), to: day("2030-12-31") })
+
+  // The publisher begins to rest after a full year.
+  published = whole.issues(day("2030-12-31")).filter(issue => {
+    issue.dated < day("2026-02-01") or not omits.has(days.month_of(days.date(issue.dated)))
+  })
+
+  for issue in published.filter(issue => issue.dated < day("2029-01-01")) {
+    today = issue.dated + 8
+    _ = title.subscription("east").receive(Arrival { label: issue.label, on: today })
+    if proposal_for(title, today) is some(pattern) {
+      title.schedule = title.schedule.changed_to(pattern)
+      adopted.push(pattern)
+    }
+  }
+
+  // Nothing is predicted that wasn't or won't be published, and nothing is left out.
+  expect title.schedule.issues(day("2030-12-31")) == published
+
+  // Only a gap at the end of a volume whose numbers restart can be a skip.
+  for month in omits.listed {
+    is_at_end = not is_continuous and Month.all[Int(month)..].all(later => omits.has(later))
+    expect (adopted.last() else panic("one was adopted")).skips.has(month) == is_at_end
+  }
 }

@@ -1,5 +1,5 @@
 import ./samples { day, deliver, label, title_at }
-import ./subscriptions { Arrival }
+import ./subscriptions { Arrival, Period }
 
 fn fails_with(arrivals: Str) -> Bool {
   var title = title_at(["east"])
@@ -65,4 +65,35 @@ test "later copies of what has come teach nothing, however they're labeled" (
   }
 
   expect learned(title) == before
+}
+
+type Year = Int where 0 <= it <= 2
+type Fate = lost | unpaid | undated | at_west
+
+// An issue with no fate comes on time to east, which has paid for it.
+test "a month that's empty two years running is a failure, if it was paid for" (
+  fates: List<(Year, Bool, Fate)>,
+) {
+  var title = title_at(["east", "west"]), empty = Set<(Int, Int)>()
+  title.subscription("west").paid = []
+  title.subscription("east").paid[0].to = day("2027-12-31")
+  for index in 0..36 {
+    (year, month) = (index / 12, 1 + index % 12)
+    (issue, dated) = ("{year + 1}:{month}", "{2025 + year}-{month.zero_pad(2)}-01")
+    fate =
+      fates.first_where(((at, is_july, _)) => (at, if is_july { 7 } else { 3 }) == (year, month))
+    match fate?.2 {
+      none => deliver(edit title, "east", "{issue} {dated}")
+      some(:undated) => deliver(edit title, "east", issue)
+      some(:at_west) => deliver(edit title, "west", "{issue} {dated}")
+      some(:lost) => _ = empty.add((year, month))
+      some(:unpaid) =>
+        title.subscription("east").cancel(Period { from: day(dated), to: day(dated) })
+    }
+
+    // It counts from when a later issue comes, until one comes that's over a year later.
+    if fate?.2 is some(:lost) | some(:unpaid) { continue }
+    expect is_failing(title, day(dated))
+      == empty.any(((at, of)) => { empty.has((at - 1, of)) and (year, month) <= (at + 1, of) })
+  }
 }
