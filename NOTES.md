@@ -49,7 +49,14 @@
   those had a wrong label and so did an issue about a year earlier.
 - A volume's first issue fails too if no branch got the last one of the volume before, and the same
   happened about a year earlier. That alone counts as failing, since it's how a new gap can show.
-- A pattern is proposed only if it would end that, and at least halve the last two years' failures.
+- They're also failing when, in the same month two years running, all the predicted issues were paid for
+  by some branch and came to none, though a later one came. An undated check-in counts as having come.
+  The second year has to be under the current pattern, and at most twelve months before the month of
+  the latest issue that came.
+- A pattern is proposed only if it would end the failing. Unless it only drops such empty months, it
+  also has to at least halve the last two years' failures.
+- Empty months are omitted from just after the last issue that came in one of them. A month is skipped
+  instead where that fits equally, as at the end of a volume.
 
 **Claims**
 - A grace period ends the title's grace days after the issue's date. The usual delay, or a late first

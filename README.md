@@ -71,7 +71,9 @@ Bird Life
   extra issue that may or may not have been paid for.
 
 - **`review`** lists the titles whose predictions keep failing. If another pattern fits, it prints the
-  `pattern` command that adopts it.
+  `pattern` command that adopts it. If a month's issues were paid for and came to no branch two years
+  running, it proposes `--omit`, or `--skip` if that fits as well. Lost post can look the same, above
+  all with one branch, so ask the publisher first: an omitted issue is no longer claimed.
 
 It exits with 1 if it refuses a command, with 2 for a mistake on the command line, and with 3 if a file
 can't be read or written. NOTES.md has the finer rules.

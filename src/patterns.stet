@@ -37,6 +37,8 @@ pub data Pattern {
 // An issue that a pattern predicts, and its date.
 pub data Issue { label: Label, dated: Day }
 
+pub fn Issue.month(self) -> Month { days.month_of(days.date(@dated)) }
+
 // Whether numbers only go up, so that none belongs to two issues.
 pub spec fn is_in_order(issues: [Issue]) -> Bool {
   (every issue in issues { issue.label.first <= issue.label.last })

@@ -3,7 +3,7 @@
 import ./days { Day, Month, Months, TypedDate }
 import ./numbering { Number }
 import ./patterns { Frequency, Issue, Pattern, VolumeSize, Volumes }
-import ./scoring { Outcome, Trial }
+import ./scoring { Outcome, Score, Trial }
 
 // Costs are in days of error. A change to the pattern has to save more than it costs.
 const miss_cost = 60
@@ -16,7 +16,7 @@ const new_frequency_cost = 15
 // claimed again every year.
 const new_date_cost = 35
 
-pub data Proposal { pattern: Pattern, misses: Int }
+pub data Proposal { pattern: Pattern, score: Score }
 
 // The issue from which a new pattern might hold.
 data Start { first: Number, dated: Day, cost: Int }
@@ -28,9 +28,64 @@ data Search {
   volume_rules: List<Volumes>,
 }
 
-// Returns a pattern under which predictions wouldn't be failing, and at most half as many are
-// wrong.
+// Returns a pattern under which predictions wouldn't be failing.
 pub fn propose(current: Pattern, calendar: [Issue], trial: Trial) -> Proposal? {
+  found = searched(current, calendar, trial)
+  resting = without_empty_months(current, calendar, trial) else return found
+  score = trial.score(changed_to(calendar, resting))
+  just_resting: Proposal? = if score.is_failing() {
+    none
+  } else {
+    Proposal { pattern: resting, score }
+  }
+
+  // The first wins a tie, so months are omitted only if that fits better than any other change.
+  [found, just_resting, searched(resting, calendar, trial)]
+    .filter_map(proposal => proposal)
+    .min_by(proposal => proposal.score.misses().size + proposal.score.absences.size)
+}
+
+// Returns the calendar as it would be if staff adopted a pattern.
+fn changed_to(calendar: [Issue], pattern: Pattern) -> List<Issue> {
+  pattern.continuing(calendar, calendar.last()?.dated else days.earliest)
+}
+
+// Returns the pattern with no issues in the months that are empty for a second year, if any are. It
+// starts just after the last issue that came in one of them, so that it explains all the years
+// since.
+fn without_empty_months(current: Pattern, calendar: [Issue], trial: Trial) -> Pattern? {
+  absences = trial.absences(calendar)
+  if absences.is_empty() { return none }
+
+  // A double that never comes leaves both of its months empty.
+  var pattern = with_yearly_volumes(current)
+  pattern.doubles.listed.retain(month => not absences.any(issue => issue.month() == month))
+  issues = changed_to(calendar, pattern)
+  empty = Set.of(trial.absences(issues).map(issue => issue.month()))
+
+  own = issues.filter(issue => issue.label.first >= current.first)
+  last_came = own.find_last_where(issue => empty.has(issue.month()) and trial.has_come(issue))
+  start = try own[last_came else 0..].first_where(issue => not empty.has(issue.month()))
+  pattern.first = start.label.first
+  pattern.date = try TypedDate.of(days.date(start.dated))
+  for month in empty { pattern.omits = pattern.omits.toggled(month) }
+
+  // At the end of a volume, a skipped month can come to the same.
+  for month in Month.all.filter(each => empty.has(each)) {
+    skipping = Pattern {
+      ..pattern,
+      skips: pattern.skips.toggled(month),
+      omits: pattern.omits.toggled(month),
+    }
+
+    if changed_to(calendar, skipping) == changed_to(calendar, pattern) { pattern = skipping }
+  }
+
+  if pattern.flaw() is none { pattern } else { none }
+}
+
+// Returns the best pattern that the search finds, if at most half as many predictions are wrong.
+fn searched(current: Pattern, calendar: [Issue], trial: Trial) -> Proposal? {
   outcomes = trial.outcomes(calendar)
   oldest = try outcomes.first()
   search = Search {
@@ -59,10 +114,15 @@ pub fn propose(current: Pattern, calendar: [Issue], trial: Trial) -> Proposal? {
   // Of two that fit equally, the one that starts earlier explains more. Otherwise a title with two
   // volumes a year would be given a new pattern for each.
   (pattern, _) = try candidates.min_by(((candidate, cost)) => (cost, candidate.date))
-  retried = trial.outcomes(search.predictions(pattern))
-  misses = retried.count(outcome => outcome.is_miss())
-  is_better = 2 * misses <= outcomes.count(outcome => outcome.is_miss())
-  if is_better and not scoring.keeps_failing(retried) { Proposal { pattern, misses } } else { none }
+  score = trial.score(changed_to(calendar, pattern))
+  is_better = 2 * score.misses().size <= outcomes.count(outcome => outcome.is_miss())
+  if not is_better or scoring.keeps_failing(score.outcomes) { return none }
+
+  // Empty months before its start would stop counting. That will do only if it ends another
+  // failure.
+  can_leave = scoring.keeps_failing(outcomes)
+  is_ended = score.absences.all(issue => can_leave and issue.label.first < pattern.first)
+  if is_ended { Proposal { pattern, score } } else { none }
 }
 
 // A change begins at the first of a run of misses, or a little before it shows.

@@ -10,7 +10,7 @@ fn proposal_for(title: Title, today: Day) -> Pattern? {
   if not scoring.is_failing(title, today) { return none }
   history = History.of(title, today)
   current = title.schedule.patterns.last() else panic("it has a pattern")
-  propose(current, history.calendar, Trial.of(history, current))?.pattern
+  propose(current, history.calendar, Trial.of(title, history, current))?.pattern
 }
 
 // How the publisher of a monthly with 12 numbers to a volume changes it, from 2026.
@@ -127,5 +127,62 @@ test "so is one that keeps its numbers, and it's skipped if that comes to the sa
   for month in omits.listed {
     is_at_end = not is_continuous and Month.all[Int(month)..].all(later => omits.has(later))
     expect (adopted.last() else panic("one was adopted")).skips.has(month) == is_at_end
+  }
+}
+
+// What's proposed after two years in which `real` is published and `set` is predicted. The issues
+// with a place in `late` come a month late.
+fn proposed_for(set: Pattern, real: Pattern, late: [Int] = [], is_dated: Bool = true) -> Pattern? {
+  var title = title_at(["east"])
+  title.schedule = Schedule { patterns: [set] }
+  for at, issue in real.issues(day("2026-12-31")) {
+    on = issue.dated + if late.has(at) { 35 } else { 5 }
+    _ = title.subscription("east")
+      .receive(Arrival { label: issue.label, on: if is_dated { on } else { none } })
+  }
+
+  proposal_for(title, day("2027-01-09"))
+}
+
+fn resting() -> Pattern { Pattern { ..monthly(), omits: months("jul,aug") } }
+
+test "empty months are omitted despite late printings, or with no dates to go by" {
+  expect proposed_for(monthly(), resting(), late: [1, 4, 8, 12, 17]) == resting()
+  expect proposed_for(monthly(), resting(), is_dated: false) == resting()
+}
+
+test "a double that never comes is omitted as both of its months" {
+  expect proposed_for(Pattern { ..monthly(), doubles: months("jul") }, resting()) == resting()
+}
+
+test "empty months are omitted along with another change, or beside those that already are" {
+  doubling = Pattern { ..resting(), doubles: months("nov") }
+  expect proposed_for(monthly(), doubling) == doubling
+  longer = Pattern { ..monthly(), omits: months("mar,jul,aug") }
+  expect proposed_for(resting(), longer) == longer
+}
+
+test "a gap that uses up no number is skipped, though it leaves the last months empty" {
+  skipping = Pattern { ..monthly(), skips: months("jul,aug") }
+  expect proposed_for(monthly(), skipping)
+    == Pattern { ..skipping, first: number("1:7"), date: date("2025-09-01") }
+}
+
+test "a title that omits months can change its frequency" {
+  bimonthly = Pattern { ..monthly(), frequency: :bimonthly }
+  expect proposed_for(resting(), bimonthly) == bimonthly
+}
+
+test "paid years that were never checked in aren't omitted, and don't hide a later change" {
+  var title = title_at(["east"])
+  deliver(edit title, "east", "3:1 2027-01-05")
+  expect scoring.is_failing(title, day("2027-01-05"))
+  expect proposal_for(title, day("2027-01-05")) is none
+  deliver(edit title, "east", "3:2 2027-03-05, 3:3 2027-05-05, 3:4 2027-07-05")
+  expect proposal_for(title, day("2027-07-05")) == Pattern {
+    ..monthly(),
+    first: number("3:1"),
+    date: date("2027-01-01"),
+    frequency: :bimonthly,
   }
 }

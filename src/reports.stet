@@ -8,8 +8,9 @@ import ./holdings { statements_at }
 import ./library { Library, Refusal }
 import ./names { Code }
 import ./options { pattern_command }
+import ./patterns { Issue }
 import ./proposals
-import ./scoring { Outcome, Trial }
+import ./scoring { Outcome, Score, Trial }
 import ./titles { Title }
 
 // Returns the one title that was named, or else all of them.
@@ -134,14 +135,22 @@ pub fn review(library: Library, only: Code?, today: Day) -> Text {
     title = library.title(code)
     current = title.schedule.patterns.last() else continue
     history = History.of(title, today)
-    trial = Trial.of(history, current)
-    outcomes = trial.outcomes(history.calendar)
-    if not scoring.keeps_failing(outcomes) { continue }
-    misses = outcomes.filter(outcome => outcome.is_miss())
-    var text = "{title.name}: {misses.size} of the last {outcomes.size} predictions failed.\n"
+    trial = Trial.of(title, history, current)
+    score = trial.score(history.calendar)
+    if not score.is_failing() { continue }
+    misses = score.misses()
+    absences = other_absences(score, history)
+    (failed, judged) = (misses.size + absences.size, score.outcomes.size + absences.size)
+    var text = "{title.name}: {failed} of the last {judged} predictions failed.\n"
     for miss in misses { text.add("  {miss.label} {what_went_wrong(miss)}\n") }
+    for issue in absences {
+      text.add("  {issue.label} was paid for, but came to no branch\n")
+    }
+
     if proposals.propose(current, history.calendar, trial) is some(proposal) {
-      text.add("This pattern gets {outcomes.size - proposal.misses} of them right. To adopt it:\n")
+      wrong =
+        proposal.score.misses().size + absences.count(issue => proposal.score.absences.has(issue))
+      text.add("This pattern gets {judged - wrong} of them right. To adopt it:\n")
       text.add("  serials {pattern_command(code, proposal.pattern)}\n")
     } else {
       text.add("No other pattern fits much better. Check the entries, or ask the publisher.\n")
@@ -151,6 +160,14 @@ pub fn review(library: Library, only: Code?, today: Day) -> Text {
   }
 
   if findings.is_empty() { "No pattern keeps failing.\n" } else { findings.join("\n") }
+}
+
+// Leaves out the absences at the end of a volume, if a miss already stands for those.
+fn other_absences(score: Score, history: History) -> List<Issue> {
+  if score.outcomes.all(outcome => outcome.never_came is none) { return score.absences }
+  score.absences.filter(issue => history.sightings.any(later => {
+    later.label.first.volume == issue.label.first.volume and later.label.first > issue.label.last
+  }))
 }
 
 fn what_went_wrong(miss: Outcome) -> Text {

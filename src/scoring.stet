@@ -1,8 +1,9 @@
 // Judges how well a pattern has predicted the issues that really came.
 import ./days { Day }
 import ./history { FirstCopy, History, delay_samples, delays, first_copies, usual }
-import ./numbering { Label }
+import ./numbering { Label, Number }
 import ./patterns { Issue, Pattern }
+import ./subscriptions { Period }
 import ./titles { Title }
 
 // Predictions keep failing if `failure_limit` of the latest `recent_issues` were wrong.
@@ -32,24 +33,25 @@ pub fn Outcome.is_miss(self) -> Bool {
 // The latest arrivals under a title's current pattern, against which any calendar can be tried.
 pub data Trial {
   firsts: List<FirstCopy>,
-  received: List<Label>,  // those, and the undated and later copies among them
+  received: List<Label>,  // all that any branch has, dated or not
+  paid: List<Period>,     // by any branch
+  since: Number,          // the current pattern's first
   earlier_delays: List<Int>,
   tolerance: Int,  // how many days an issue may be from its expected day
 }
 
-pub fn Trial.of(history: History, current: Pattern) -> Trial {
+pub fn Trial.of(title: Title, history: History, current: Pattern) -> Trial {
   firsts = first_copies(history.sightings)
   newest = firsts.map(first => first.on).max() else days.earliest
   start = firsts.find_where(first => {
     first.label.first >= current.first and first.on >= newest - window_days
   }) else firsts.size
 
-  oldest = firsts.get(start)?.label
   Trial {
     firsts: firsts[start..],
-    received: history.sightings
-      .map(sighting => sighting.label)
-      .filter(label => oldest is some(judged) and label.last >= judged.first),
+    received: history.sightings.map(sighting => sighting.label),
+    paid: title.subscriptions.map((_, subscription) => subscription.paid).flatten(),
+    since: current.first,
     earlier_delays: delays(history.calendar, firsts[..start]).last_items(delay_samples),
     tolerance: max(current.frequency.spacing / 2, 5),
   }
@@ -95,6 +97,51 @@ fn Trial.left_out(self, calendar: [Issue], previous: Label?, next: Label) -> Lab
   if has_come { none } else { last }
 }
 
+pub fn Trial.has_come(self, issue: Issue) -> Bool {
+  @received.any(label => label.covers(issue.label.first) or label.covers(issue.label.last))
+}
+
+fn Trial.is_absent(self, issue: Issue) -> Bool {
+  not @has_come(issue) and @paid.any(period => period.includes(issue.dated))
+}
+
+fn month_count(issue: Issue) -> Int {
+  date = days.date(issue.dated)
+  12 * date.year + date.month
+}
+
+// Returns the issues of each month that's empty for a second year: they were all paid for, and none
+// came. The second is in the twelve months before the latest issue that did come.
+pub fn Trial.absences(self, calendar: [Issue]) -> List<Issue> {
+  latest = patterns.latest_among(calendar, @received) else return []
+  reached = calendar.last_where(issue => issue.label.first <= latest) else panic("it's predicted")
+  by_month = calendar
+    .filter(issue => reached.dated - window_days <= issue.dated < reached.dated)
+    .group_by(issue => month_count(issue))
+  var absent = List<Issue>()
+  for month in month_count(reached) - 12..month_count(reached) {
+    earlier = by_month.get(month - 12) else continue
+    later = by_month.get(month) else continue
+    both = earlier + later
+    if later.any(issue => issue.label.first >= @since) and both.all(issue => @is_absent(issue)) {
+      absent += both
+    }
+  }
+
+  absent.sorted_by(issue => issue.dated)
+}
+
+// How a calendar did in a trial.
+pub data Score { outcomes: List<Outcome>, absences: List<Issue> }
+
+pub fn Trial.score(self, calendar: [Issue]) -> Score {
+  Score { outcomes: @outcomes(calendar), absences: @absences(calendar) }
+}
+
+pub fn Score.misses(self) -> List<Outcome> { @outcomes.filter(outcome => outcome.is_miss()) }
+
+pub fn Score.is_failing(self) -> Bool { keeps_failing(@outcomes) or not @absences.is_empty() }
+
 // A surprise that comes just once a year, such as a new summer double, counts when it's repeated.
 pub fn keeps_failing(outcomes: [Outcome]) -> Bool {
   recent = outcomes.last_items(recent_issues)
@@ -112,5 +159,5 @@ fn is_a_year_apart(earlier: Day, later: Day) -> Bool { (later - earlier - 365).a
 pub fn is_failing(title: Title, today: Day) -> Bool {
   current = title.schedule.patterns.last() else return false
   history = History.of(title, today)
-  keeps_failing(Trial.of(history, current).outcomes(history.calendar))
+  Trial.of(title, history, current).score(history.calendar).is_failing()
 }

@@ -1,8 +1,10 @@
-import ./samples { day, deliver, label, title_at }
+import ./samples { date, day, deliver, label, monthly, number, title_at }
 import ./subscriptions { Arrival, Period }
 
+// Nothing is paid for, so the months that a list leaves out aren't failures in themselves.
 fn fails_with(arrivals: Str) -> Bool {
   var title = title_at(["east"])
+  title.subscription("east").paid = []
   deliver(edit title, "east", arrivals)
   is_failing(title, day("2027-01-01"))
 }
@@ -40,7 +42,7 @@ type Width = Int where 0 <= it <= 2
 
 fn learned(title: Title) -> (Int, List<Outcome>) {
   history = History.of(title, day("2027-01-01"))
-  outcomes = Trial.of(history, title.schedule.patterns[0]).outcomes(history.calendar)
+  outcomes = Trial.of(title, history, title.schedule.patterns[0]).outcomes(history.calendar)
   (history.usual_delay, outcomes)
 }
 
@@ -96,4 +98,31 @@ test "a month that's empty two years running is a failure, if it was paid for" (
     expect is_failing(title, day(dated))
       == empty.any(((at, of)) => { empty.has((at - 1, of)) and (year, month) <= (at + 1, of) })
   }
+}
+
+test "a weekly's month is empty only if none of its issues came, and all were paid for" {
+  var title = title_at(["east"])
+  title.schedule.patterns[0].frequency = :weekly
+  deliver(edit title, "east", "1:1/26, 1:32/53, 2:1/25, 2:31")
+  expect is_failing(title, day("2026-08-10"))
+  if each(true, false) {
+    deliver(edit title, "east", each("1:27", "2:30"))
+  } else {
+    title.subscription("east").cancel(Period { from: day("2025-07-30"), to: day("2025-07-30") })
+  }
+
+  expect not is_failing(title, day("2026-08-10"))
+}
+
+test "empty months stop counting once a later pattern takes over" {
+  var title = title_at(["east"])
+  deliver(edit title, "east", "1:1/6, 1:9/12, 2:1/6, 2:9/10")
+  expect is_failing(title, day("2026-11-01"))
+  title.schedule.patterns.push(Pattern {
+    ..monthly(),
+    first: number("2:9"),
+    date: date("2026-09-01"),
+  })
+
+  expect not is_failing(title, day("2026-11-01"))
 }
