@@ -239,6 +239,13 @@ fn Search.variations(self, pattern: Pattern) -> List<Pattern> {
     all.push(Pattern { ..pattern, doubles: pattern.doubles.toggled(month) })
   }
 
+  // A month is omitted only once it's been empty twice, but it may stop being so at any time.
+  for month in pattern.omits.listed {
+    restored = Pattern { ..pattern, omits: pattern.omits.toggled(month) }
+    all.push(restored)
+    all.push(Pattern { ..restored, skips: pattern.skips.toggled(month) })
+  }
+
   if pattern.first.volume > 0 {
     all.push(Pattern { ..pattern, is_continuous: not pattern.is_continuous })
     for volumes in @volume_rules { all.push(Pattern { ..pattern, volumes }) }

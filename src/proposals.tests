@@ -186,3 +186,15 @@ test "paid years that were never checked in aren't omitted, and don't hide a lat
     frequency: :bimonthly,
   }
 }
+
+test "an omitted month whose issues come back is predicted again" {
+  real = each(
+    monthly(),
+    Pattern { ..monthly(), omits: months("aug") },
+    Pattern { ..monthly(), doubles: months("jul") },
+    Pattern { ..monthly(), skips: months("jul,aug") },
+  )
+  proposed = proposed_for(resting(), real) else panic("nothing is proposed")
+  until = day("2028-12-31")
+  expect Schedule { patterns: [resting()] }.changed_to(proposed).issues(until) == real.issues(until)
+}
