@@ -42,5 +42,9 @@ pub fn Library.publisher_of(self, title: Title) -> read Publisher {
 }
 
 pub fn Library.terms(self, title: Title) -> Terms {
+  // A title goes by its own grace, and its own publisher's deadline.
+  claim result.grace_days == title.grace_days
+  claim @publishers.get(title.publisher) is some(own) and result.claim_days == own.claim_days
+
   Terms { grace_days: title.grace_days, claim_days: @publisher_of(title).claim_days }
 }

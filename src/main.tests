@@ -362,6 +362,36 @@ test "each publisher gets its own letter" with scenarios {
   })
 }
 
+// Titles t and u are monthlies from no.1, and branches a and b have paid for January 2025. Each
+// title has a publisher of its own, with these claim days.
+fn with_two_titles(t_days: Int, u_days: Int, grace_days: Int, scene: fn()) {
+  scenarios.run(main, autostart: false, () => {
+    _ = ok("init --name Library --address Here")
+    for branch in ["a", "b"] { _ = ok("branch {branch} --name {branch} --address Here") }
+    for (code, claim_days) in [("t", t_days), ("u", u_days)] {
+      _ = ok("publisher {code}-press --name Press --address There --claim-days {claim_days}")
+      _ = ok("title {code} --name {code} --publisher {code}-press --grace-days {grace_days}")
+      _ = ok("pattern {code} --first 1 --dated 2025-01-01 --frequency monthly")
+      _ = ok("subscribe {code} a b --from 2025-01-01 --to 2025-01-31")
+    }
+
+    scene()
+  })
+}
+
+test "a title goes by its own publisher's deadline" with scenarios {
+  (t_days, u_days, due) = each((90, 30, "u"), (30, 90, "t"))
+  with_two_titles(t_days, u_days, 14, () => {
+    printed = ok("--today 2025-01-28 claim")
+    expect printed.lines().filter(line => line.starts_with("Send to") or line.contains("no.1")) == [
+      "Send to a, Here:",
+      "  {due} no.1, dated 2025-01-01",
+      "Send to b, Here:",
+      "  {due} no.1, dated 2025-01-01",
+    ]
+  })
+}
+
 test "a future date can be tried, but can't cut a grace period short" with scenarios {
   with_library(() => {
     expect ok("--today 2027-03-02 claim --dry-run") == "No claims are due.\n"
