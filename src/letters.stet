@@ -61,6 +61,19 @@ fn warnings(library: Library, requests: [Request], today: Day) -> Text {
 }
 
 fn todays_agenda(library: Library, today: Day) -> Agenda {
+  // It has the claims and the notes of every title, and no others.
+  claim every request: Request {
+    result.due.has(request) == any code, title in library.titles {
+      Agenda.of(code, title, library.terms(title), today).due.has(request)
+    }
+  }
+
+  claim every request: Request {
+    result.held_back.has(request) == any code, title in library.titles {
+      Agenda.of(code, title, library.terms(title), today).held_back.has(request)
+    }
+  }
+
   var agenda = Agenda {}
   for code, title in library.titles {
     more = Agenda.of(code, title, library.terms(title), today)

@@ -392,6 +392,19 @@ test "a title goes by its own publisher's deadline" with scenarios {
   })
 }
 
+test "staff are told of every title's claims that next week would be too late for" with scenarios {
+  with_two_titles(30, 30, 28, () => {
+    expect ok("--today 2025-01-26 claim {each("", "--dry-run")}") == """
+      No claims are due.
+      Note: t no.1 for a can only be claimed from 2025-01-30 to 2025-01-31.
+      Note: t no.1 for b can only be claimed from 2025-01-30 to 2025-01-31.
+      Note: u no.1 for a can only be claimed from 2025-01-30 to 2025-01-31.
+      Note: u no.1 for b can only be claimed from 2025-01-30 to 2025-01-31.
+
+      """
+  })
+}
+
 test "a future date can be tried, but can't cut a grace period short" with scenarios {
   with_library(() => {
     expect ok("--today 2027-03-02 claim --dry-run") == "No claims are due.\n"
