@@ -405,6 +405,36 @@ test "staff are told of every title's claims that next week would be too late fo
   })
 }
 
+// Returns what each branch has paid for of t, and what it holds.
+fn state_of_t() -> List<Text> {
+  paid = ok("list")
+    .lines()
+    .filter(line => line.starts_with("  a: ") or line.starts_with("  b: "))
+    .map(line => copy line)
+  paid.first_items(2) + ok("holdings t").lines()[1..].map(line => copy line)
+}
+
+test "a command acts on every branch that it names, and on no other" with scenarios {
+  named = each("a b", "b a", "a", "b")
+  with_two_titles(90, 30, 14, () => {
+    january = "--from 2025-01-01 --to 2025-01-31"
+    _ = ok("receive t 1 a b")
+    before = state_of_t()
+    _ = ok("unreceive t 1 {named}")
+    _ = ok("unsubscribe t {named} {january}")
+    expect state_of_t() == [
+      if named.has('a') { "  a: nothing paid" } else { "  a: paid 2025-01-01 to 2025-01-31" },
+      if named.has('b') { "  b: nothing paid" } else { "  b: paid 2025-01-01 to 2025-01-31" },
+      if named.has('a') { "  a: none" } else { "  a: no.1" },
+      if named.has('b') { "  b: none" } else { "  b: no.1" },
+    ]
+
+    _ = ok("subscribe t {named} {january}")
+    _ = ok("receive t 1 {named}")
+    expect state_of_t() == before
+  })
+}
+
 test "a future date can be tried, but can't cut a grace period short" with scenarios {
   with_library(() => {
     expect ok("--today 2027-03-02 claim --dry-run") == "No claims are due.\n"
