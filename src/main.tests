@@ -526,6 +526,22 @@ test "an annual that goes quarterly is still checked in, and a quarterly is prop
   })
 }
 
+test "so it is if three years of its issues are imported at once" with scenarios {
+  with_library(() => {
+    _ = ok("title cats --name Cats --publisher acme")
+    _ = ok("pattern cats --first 10 --dated 2023-01-01 --frequency annual")
+    _ = ok("subscribe cats east --from 2023-01-01 --to 2027-12-31")
+    rows = List.filled_by(13, at => {
+      "cats,{11 + at},east,{2024 + at / 4}-{(1 + at % 4 * 3).zero_pad(2)}-06\n"
+    })
+
+    write_file("post.csv", "title,issue,branch,date\ncats,10,east,2023-01-06\n{rows.join("")}")
+    expect ok("import post.csv").starts_with("Checked in: 14.")
+    expect ok("review")
+      .ends_with("  serials pattern cats --first no.11 --dated 2024-01-01 --frequency quarterly\n")
+  })
+}
+
 test "a gap at the end of each volume is noticed, though all else is on time" with scenarios {
   with_library(() => {
     _ = ok("pattern birds --first 10:1 --dated 2024-09-01 --frequency monthly --new-volume sep")
