@@ -1,5 +1,6 @@
 import ./days { Months }
 import ./history { History }
+import ./options { pattern_command }
 import ./patterns { Frequency, Pattern, Schedule }
 import ./reports
 import ./samples { date, day, label, library_of, monthly, months, number, title_at }
@@ -71,13 +72,17 @@ test "however a title speeds up, each issue is checked in, and its new pace is p
   (before, after) = (each(Frequency.all), each(Frequency.all))
   if 2 * after.spacing > before.spacing { return }
   pattern = Pattern { first: number("10"), date: date("2025-01-01"), frequency: before }
+  faster = Pattern { ..pattern, frequency: after }
+
+  // It's reviewed after a dozen issues, or after four years.
+  issues = faster.issues(day("2035-01-01")).first_items(each(12, 4 * 365 / after.spacing))
   var library = library_with(pattern), today = day("2025-01-01")
-  for issue in Pattern { ..pattern, frequency: after }.issues(day("2035-01-01")).first_items(12) {
+  for issue in issues {
     today = issue.dated + 5
     expect is_accepted(edit library, :east, issue.label, today)
   }
 
-  expect reports.review(library, none, today).ends_with("--frequency {after.name}\n")
+  expect reports.review(library, none, today).ends_with(" {pattern_command("birds", faster)}\n")
 }
 
 fn annual() -> Pattern { Pattern { ..monthly(), frequency: :annual } }
