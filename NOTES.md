@@ -55,6 +55,7 @@
   the latest issue that came.
 - A pattern is proposed only if it would end the failing. Unless it only drops such empty months, it
   also has to at least halve the last two years' failures.
+- If the latest issue came over two years early, all that came under the current pattern is judged.
 - Empty months are omitted from just after the last issue that came in one of them. A month is skipped
   instead where that fits equally, as at the end of a volume.
 

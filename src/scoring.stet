@@ -43,8 +43,12 @@ pub data Trial {
 pub fn Trial.of(title: Title, history: History, current: Pattern) -> Trial {
   firsts = first_copies(history.sightings)
   newest = firsts.map(first => first.on).max() else days.earliest
+
+  // If a title has outrun its dates, a later start would take its lead for the usual delay.
+  lead = -(delays(history.calendar, firsts).last() else 0)
+  has_outrun = newest + lead > titles.horizon(newest)
   start = firsts.find_where(first => {
-    first.label.first >= current.first and first.on >= newest - window_days
+    first.label.first >= current.first and (has_outrun or first.on >= newest - window_days)
   }) else firsts.size
 
   Trial {
