@@ -1,4 +1,5 @@
 // These tests run the real main on a simulated machine, where the date is 2027-03-01.
+import codec
 import server/scenarios {
   CommandResult, check_all_or_nothing, check_concurrent, read_file, read_file_bytes, run_command,
   write_file,
@@ -42,6 +43,21 @@ test "what's set up is remembered, and can be changed" with scenarios {
         east: paid 2026-01-01 to 2026-12-31
 
       """
+  })
+}
+
+// Written by the command before a pattern could omit months.
+const first_layout =
+  "/adycoUGB+2d/ssSzSD6YkFhgjkF3zBhQUFBQWJBcIKIYCD6GFqCOQXfMGFBQUFQYGJBdIXfMOplk2Y33x38"
+    + "QVSBpx+hBysI8hCQGrIzKY/AkKiTGXlOwdpZYcDjL2HAV8bAWisAgm9HdmsBAWHA1b4OQXBiQWGDlbeWvEP5"
+    + "oQLkTmrhGX1OZAEBAQFgoQJhCrgVGeVPGXlOgjkF3zBhQUFBTA=="
+
+test "data in the first layout still opens" with scenarios {
+  scenarios.run(main, autostart: false, () => {
+    write_file("serials.dat", codec.from_base64(first_layout) else panic("it's base64"))
+    expect ok("list").contains(" monthly --new-volume jan --skip aug --double nov\n")
+    _ = ok("receive t 1:3 a")
+    expect ok("holdings") == "T\n  a: v.1:no.1,3 (lacks v.1:no.2)\n"
   })
 }
 
