@@ -150,6 +150,9 @@ pub fn Pattern.issues(self, until: Day) -> List<Issue> {
   claim is_in_order(result)
   claim every issue in result { @first <= issue.label.first and issue.dated <= until }
 
+  // Nothing is predicted in an omitted month.
+  claim every issue in result { not @omits.has(issue.month()) }
+
   var issues = List<Issue>(), index: Size = 0, number = @first, numbered_on: time.Date = @date
   loop {
     invariant is_in_order(issues) and @first <= number and (index > 0 or issues.is_empty())
