@@ -26,6 +26,7 @@
   has. It counts as that issue, come early. `import` follows this row by row.
 - Dates are in the years 1600 to 2999, typed numbers have up to six digits, and grace and claim days
   go up to 3,650. Nothing is recorded with a date in the future. Predictions end two years after 2999.
+  These limits hold even for the issue that's next.
 
 **Patterns**
 - A new pattern replaces what was predicted from its first issue, or its date, on. Earlier ones stay.
@@ -49,7 +50,7 @@
   those had a wrong label and so did an issue about a year earlier.
 - A volume's first issue fails too if no branch got the last one of the volume before, and the same
   happened about a year earlier. That alone counts as failing, since it's how a new gap can show.
-- They're also failing when, in the same month two years running, all the predicted issues were paid for
+- Predictions are also failing when, in the same month two years running, all the predicted issues were paid for
   by some branch and came to none, though a later one came. An undated check-in counts as having come.
   The second year has to be under the current pattern, and at most twelve months before the month of
   the latest issue that came.

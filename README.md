@@ -80,8 +80,10 @@ can't be read or written. NOTES.md has the finer rules.
 
 ## What's proved, and what's only tested
 
-**Claims.** This is proved of the list that the letters are written from, given a title's predicted
-issues, its check-ins, and its grace and claim days:
+**Claims.** This is proved of the list that the letters are written from, given each title's predicted
+issues and its check-ins:
+- No title is left out, and each goes by its own grace days and its own publisher's deadline.
+- A number is on it only if it's predicted, or some branch has it on a cover.
 - A predicted number goes by its issue's date. An extra one's possible dates run from the day that its
   first copy came to the nearest day where its number falls.
 - Nothing is claimed that the branch has, by itself or in a combined issue.
@@ -95,8 +97,8 @@ Of the step that picks one branch's claims, it's also proved that nothing is pic
 its last recorded claim, if that was after its date. Before the last week, it picks no late printing,
 and nothing until the grace days have passed since its expected day.
 
-These proofs stop at the list. Looking up the grace and claim days, writing the letters and notes,
-recording the claims, and claiming before the last week or a second time are only tested.
+These proofs stop at the list. Writing the letters and notes, recording the claims, and claiming before
+the last week or a second time are only tested.
 
 **Holdings.** This is proved of each branch's statement:
 - It expands, in order, to every number on the covers of the branch's issues, and to nothing that they
@@ -104,13 +106,16 @@ recording the claims, and claiming before the last week or a second time are onl
 - Exactly, it holds the title's known numbers that its issues cover. Those are the ones on any branch's
   covers, the predicted ones, and any between two of those in a volume. A double across volumes doesn't
   cover an extra at the end of the old one.
+- An omitted number isn't known unless it's on some branch's cover, so it's neither held nor lacking.
+  Working out which numbers are omitted is only tested.
 - After "lacks" comes a statement of all the other known numbers between its first and its last.
 
 Printing it beside the right branch, and how compact it is, are only tested.
 
 **Also proved:**
-- No number is predicted twice, through any changes of pattern. That the predicted numbers and dates are
-  the right ones is only tested, and the proofs above take them as they are.
+- No number is predicted twice, through any changes of pattern, and no pattern predicts an issue that's
+  dated in a month that it omits. That the predicted numbers and dates are the right ones is only
+  tested, and the proofs above take them as they are.
 - A subscription gains exactly the numbers that a check-in covers. Each is on record under its own label,
   and taking one back removes no other. Subscribing and unsubscribing change exactly the days given. The
   commands that pass these on from the command line or a CSV are only tested.
@@ -118,10 +123,11 @@ Printing it beside the right branch, and how compact it is, are only tested.
   pattern. That no other command alters one in some other way is only tested.
 - The data reads back the same from its encoding. The checksum around that is only tested.
 
-**Also only tested:** learning the delay, telling the causes apart, proposing patterns, and saving through
-crashes and with several people at once. Predictions for monthly, bimonthly and quarterly titles are
-compared with a plain model of a publisher. So are the claims and statements of two generated years with
-doubles, summer gaps, new volumes, continuous numbering, extra issues and a change of pattern. The
+**Also only tested:** that the next three issues can always be checked in, learning the delay, telling
+the causes apart, noticing that predictions fail, proposing patterns, and saving through crashes and
+with several people at once. Predictions for monthly, bimonthly and quarterly titles are compared with a
+plain model of a publisher. So are the claims and statements of two generated years with doubles, both
+kinds of summer gap, new volumes, continuous numbering, extra issues and a change of pattern. The
 other frequencies' predictions are compared with a walk through the calendar.
 
 No rule rests on a check at run time. The proofs are about commands that finish, so they don't rule out
