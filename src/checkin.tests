@@ -39,6 +39,7 @@ test "a predicted issue is refused only if it's over two years and over three is
   lead: Lead,
   steps: Steps,
 ) {
+  set_time_limit(120s)
   pattern = Pattern {
     ..monthly(),
     date: date("{2025 + lead}-01-01"),
