@@ -1,16 +1,25 @@
 # Notes
 
+## Open questions
+- Does a branch whose paid period has run out "subscribe now"? It's taken to, as it is for `receive`,
+  since its last issues can still be claimed. So a reply that names no branch reaches it.
+- Does a promise "hold back" a claim that isn't due yet anyway? It's taken to, so `missing` says
+  `promised by DATE` on every day through DATE, except in the deadline's last 7 days.
+
 ## What must always hold
 1. A combined issue satisfies every number it covers: nothing that a branch has is claimed for it.
 2. No issue is claimed before its grace period ends.
 3. No issue is claimed outside the branch's paid subscription.
-4. A missing issue that was paid for is claimed by the publisher's deadline, and never after it. Where
-   rule 2 could stop a weekly run from doing that, staff are told before the deadline.
+4. A missing issue that was paid for is claimed by the publisher's deadline, and never after it, unless
+   it's unavailable or not published. Where rule 2 could stop a weekly run from doing that, staff are
+   told before the deadline.
 5. Each holdings statement expands to exactly the issues received, with every gap shown.
-6. A check-in or a claim is saved whole or not at all, even if two people work at once.
+6. A check-in, a claim or a reply is saved whole or not at all, even if two people work at once.
 7. A title's pattern changes only when staff change it.
 8. The issue that the pattern puts next can always be checked in.
 9. An omitted number that no branch received is never claimed, and never stated as held or lacking.
+10. A number that's not published is never claimed or stated as lacking, unless some branch has it.
+11. No promise makes us miss a deadline.
 
 ## Other rules
 **Subscriptions and check-in**
@@ -25,8 +34,8 @@
 - A predicted issue is never too far ahead if it's at most three past the latest one that any branch
   has. It counts as that issue, come early. `import` follows this row by row.
 - Dates are in the years 1600 to 2999, typed numbers have up to six digits, and grace and claim days
-  go up to 3,650. Nothing is recorded with a date in the future. Predictions end two years after 2999.
-  These limits hold even for the issue that's next.
+  go up to 3,650. No check-in or claim is recorded with a date in the future. Predictions end two
+  years after 2999. These limits hold even for the issue that's next.
 
 **Patterns**
 - A new pattern replaces what was predicted from its first issue, or its date, on. Earlier ones stay.
@@ -41,8 +50,8 @@
   issue's date.
 - An omitted number that's on a cover is an unpredicted issue like any other. 1:6/9 has 1:7 and 1:8 on
   its cover, but a double across volumes has only its two ends.
-- `next` shows what follows the latest predicted issue that any branch has, unless its deadline is past
-  or it's over two years ahead.
+- `next` shows what follows the latest predicted issue that any branch has, unless its deadline is past,
+  it's over two years ahead, or none of its numbers is published.
 - The usual delay is the median of the last 7 dated issues, each by its first copy at any branch.
   A check-in whose first number had already come, under any label, is a later copy.
 - A prediction fails if the label is wrong, or the issue is further from its expected day than half the
@@ -71,8 +80,8 @@
 - A title's grace has to be shorter than its publisher's time for claims.
 - If a missing number is still in its grace in its last week, `claim` prints a note with the days on
   which it can be claimed, or says that there are none.
-- A number that's still missing is claimed again every 28 days, until the deadline. If a new pattern
-  dates it on or after its last claim, that claim no longer counts.
+- A number that's still missing is claimed again every 28 days, until the deadline, unless a reply
+  stops that. If a new pattern dates it on or after its last claim, that claim no longer counts.
 - A title whose predictions keep failing is still claimed, with a note to staff after the letters.
 - An unpredicted issue that one branch has, with a date, is claimed for the others. Its own date is
   unknown, so a branch has to have paid for every day from when its first copy came to the nearest day
@@ -83,7 +92,28 @@
 - A number that no branch has seen, and no pattern predicts, has no date and isn't claimed. If 1:15
   follows 1:12, statements still lack 1:13 and 1:14. Nor is an extra claimed that only came undated.
 
+**Replies and ceasing**
+- A reply is for each number on the cover, so for just the two ends of a double across volumes. It stays
+  with its number when a pattern changes, and so does a title's last issue.
+- A reply is refused for an issue that `receive` would refuse or a branch that doesn't subscribe. So is
+  a promise for a day before today, `--not-published` for a number that any branch has, and a promise
+  or `--unavailable` for one that's not published.
+- A branch that subscribes later gets no earlier promise or `--unavailable`. One that has the number
+  keeps the reply, which takes effect if the check-in is taken back.
+- A promise never brings a claim forward or moves the deadline. Every later letter mentions it, even
+  one that goes out in the last 7 days, before the promised day.
+- A new reply replaces the earlier one for that number and branch, and `--not-published` replaces every
+  branch's. But `--not-published` itself is only removed by a `--withdraw` that names no branch.
+- `--withdraw` removes whichever of the numbers' replies there are, and is refused if there are none.
+- `cease` is refused if any branch has a later predicted number, but not for a later extra. It keeps the
+  replies about later numbers. `cease --withdraw` is refused if no last issue is recorded.
+- A number is published only while some branch has it, if a reply or ceasing says otherwise. So only its
+  first check-in gets the note, and taking back the last one makes it not published again.
+- A reply doesn't put a number in `missing` before it's expected, or keep it there after its deadline.
+- `owed` has no extra issues, since only predicted numbers count. Replies and ceasing don't affect the
+  usual delay or `review`.
+
 **Holdings**
-- "Lacks" lists the gaps between the first and last numbers that a branch holds, paid for or not. What's
-  overdue after the last is in `missing`.
+- "Lacks" lists the gaps between the first and last numbers that a branch holds, paid for or not,
+  except those that are not published. What's overdue after the last is in `missing`.
 - `expand` lists up to a million numbers.
