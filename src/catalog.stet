@@ -5,6 +5,7 @@ import ./names { Code, Contact }
 import ./numbering { Number }
 import ./options { PublisherOptions, TitleOptions, pattern_command }
 import ./patterns { Pattern }
+import ./replies
 import ./subscriptions { Period, Subscription }
 import ./titles { Title }
 
@@ -147,6 +148,8 @@ pub fn list(library: Library) -> Text {
     for branch, subscription in title.subscriptions {
       output.add("  {branch}: {subscription.paid_text()}\n")
     }
+
+    output.add(replies.listed(title))
   }
 
   output

@@ -93,14 +93,17 @@ pub fn unreceive(edit library: Library, code: Code, branches: [Code], label: Lab
   output
 }
 
-// An issue that the pattern didn't predict is accepted, since that's how a change comes to light.
-// One that's outside the whole calendar is far more likely to be mistyped.
 fn check_plausible(title: Title, calendar: [Issue], arrival: Arrival, today: Day) {
   if arrival.on is some(day) and day > today {
     fail Refusal { message: "{days.date(day)} hasn't come yet" }
   }
 
-  label = arrival.label
+  check_issue(title, calendar, arrival.label, today)
+}
+
+// An issue that the pattern didn't predict is accepted, since that's how a change comes to light.
+// One that's outside the whole calendar is far more likely to be mistyped.
+pub fn check_issue(title: Title, calendar: [Issue], label: Label, today: Day) {
   if calendar.first() is some(oldest) and label.first < oldest.label.first {
     fail Refusal {
       message: "the pattern of {title.name} starts at {oldest.label.first}, after {label}",

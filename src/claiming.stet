@@ -3,7 +3,7 @@ import ./comparison { Awaited, Dating }
 import ./days { Day, Days }
 import ./history { History }
 import ./names { Code }
-import ./subscriptions { Subscription }
+import ./subscriptions { Reply, Subscription }
 import ./titles { Title }
 
 // No wait for a late issue runs into this many days before the deadline, so that a weekly run of
@@ -18,13 +18,23 @@ pub data Terms { grace_days: Days, claim_days: Days }
 pub data Missing {
   awaited: Awaited,
   claimed: Day?,     // when it was last claimed
-  claim_from: Int,   // the first day on which it may be claimed, or claimed again
+  reply: Reply?,     // the publisher's latest, for this branch
+  claim_from: Int,   // the first day on which it may be claimed, or again, if no reply stops it
   deadline: Int,     // the last
   is_unclear: Bool,  // It's never claimed, since it may be unpaid, or in its grace until too late.
 }
 
 pub fn Missing.is_due(self, today: Day) -> Bool {
-  not @is_unclear and @claim_from <= today <= @deadline
+  not @is_unclear and not @is_stopped_by_reply(today) and @claim_from <= today <= @deadline
+}
+
+// A promise gives way in the last week, so that it can't cost the claim.
+pub fn Missing.is_stopped_by_reply(self, today: Day) -> Bool {
+  match @reply {
+    some(:promised(day)) => today <= day and today + last_call_days <= @deadline
+    some(:unavailable) => true
+    none => false
+  }
 }
 
 // Returns the first day on which a number may be claimed.
@@ -59,6 +69,7 @@ fn assess(subscription: Subscription, awaited: Awaited, terms: Terms) -> Missing
   Missing {
     awaited,
     claimed,
+    reply: subscription.replies.get(awaited.number),
     claim_from,
     deadline,
     is_unclear: not is_paid or first_day > deadline,
@@ -115,7 +126,8 @@ pub fn due(
     }
   }
 
-  // Whatever the cause or the delay, no paid copy gets through its last week unclaimed.
+  // Whatever the cause, the delay or the promise, no paid copy gets through its last week
+  // unclaimed.
   claim every wanted in awaited {
     if is_last_chance(subscription, wanted.dating(), terms, today) {
       any item in result { item.awaited == wanted }
@@ -125,14 +137,15 @@ pub fn due(
   missing(subscription, awaited, terms).filter(item => item.is_due(today))
 }
 
-// Whether a number that may have been paid for is missing in its last week, and hasn't been claimed
-// since its date.
+// Whether a number that may have been paid for is missing in its last week, and has been neither
+// claimed since its date nor called unavailable. A promise is no excuse.
 spec fn is_last_week(subscription: Subscription, wanted: Dating, terms: Terms, today: Day) -> Bool {
   days_left = wanted.dated + terms.claim_days - today
   0 <= days_left < 7
     and subscription.is_paid_at_all(wanted.dated, wanted.dated_by)
     and not subscription.has(wanted.number, wanted.is_extra)
     and not (subscription.claimed.get(wanted.number) is some(day) and day > wanted.dated)
+    and subscription.replies.get(wanted.number) is not some(:unavailable)
 }
 
 spec fn is_last_chance(
@@ -161,6 +174,7 @@ fn held_back(
   closing = awaited.filter(each => 0 <= each.dated + terms.claim_days - today < last_call_days)
   missing(subscription, closing, terms)
     .filter(item => item.claimed is none and not item.is_due(today))
+    .filter(item => not item.is_stopped_by_reply(today))
 }
 
 // The spec's rules, on every date that a number could have.
@@ -168,6 +182,10 @@ spec fn may_claim(subscription: Subscription, wanted: Dating, terms: Terms, toda
   not subscription.has(wanted.number, wanted.is_extra)
     and subscription.is_paid_throughout(wanted.dated, wanted.dated_by)
     and wanted.dated_by + terms.grace_days < today <= wanted.dated + terms.claim_days
+    and subscription.replies.get(wanted.number) is not some(:unavailable)
+    and if subscription.replies.get(wanted.number) is some(:promised(day)) {
+      today > day or wanted.dated + terms.claim_days - today < 7
+    }
 }
 
 pub data Request { title: Code, branch: Code, item: Missing }

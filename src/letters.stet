@@ -136,6 +136,7 @@ fn entry(title: Str, item: Missing) -> Text {
   var text = "  {title} {item.awaited.number}, dated {days.date(item.awaited.dated)}"
   if item.awaited.cause is :lost_copy { text.add("; another branch has it") }
   if item.claimed is some(day) { text.add("; already claimed on {days.date(day)}") }
+  if item.reply is some(:promised(day)) { text.add("; promised by {days.date(day)}") }
   text + "\n"
 }
 

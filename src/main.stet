@@ -10,6 +10,7 @@ import ./letters
 import ./library { Library, Refusal }
 import ./options { Command, Options }
 import ./patterns
+import ./replies
 import ./reports
 import ./storage
 
@@ -75,6 +76,19 @@ fn run(command: Command, path: Path, today: Day) -> Text {
     :write_claims(_) => storage.change(path, (edit saved) => letters.issue(edit saved, today))
     :letters(some(number)) => letters.reprint(storage.load(path), number)
     :letters(none) => letters.list(storage.load(path))
+    :reply(code, label, given) => {
+      storage.change(
+        path,
+        (edit saved) => replies.reply(
+          edit saved,
+          code,
+          label,
+          given.branches,
+          given.answer(),
+          today,
+        ),
+      )
+    }
     :holdings(only, given) => reports.holdings(storage.load(path), only, given.branch, today)
     :expand(statement) => reports.expand(statement)
     :review(only) => reports.review(storage.load(path), only, today)

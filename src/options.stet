@@ -4,7 +4,7 @@ import ./days { Day, Days, Months, TypedDate }
 import ./names { Code, Contact, Line }
 import ./numbering { Label }
 import ./patterns { Frequency, Pattern, VolumeSize, Volumes }
-import ./subscriptions { Arrival, Period }
+import ./subscriptions { Arrival, Period, Reply }
 
 // Predicts magazine issues, checks them in and claims the ones that never came.
 pub data Options {
@@ -28,6 +28,7 @@ pub type Command =
   | missing(title: Code?, MissingOptions)  // show what hasn't come, and why
   | write_claims(ClaimOptions)  // write letters for the claims that are due, and record them
   | letters(number: Int?)  // list the letters, or print one again
+  | reply(title: Code, issue: Label, ReplyOptions)  // record a publisher's answer to a claim
   | holdings(title: Code?, HoldingsOptions)  // state which issues each branch holds
   | expand(statement: Text)  // list the numbers in a holdings statement
   | review(title: Code?)  // propose new patterns where predictions keep failing
@@ -88,11 +89,23 @@ pub data ClaimOptions {
   dry_run: Bool,  // show the letters, and record nothing
 }
 
+pub data ReplyOptions {
+  branches: List<Code>,  // (default: all that subscribe)
+  promised: TypedDate?,  // it's delayed, or a replacement is coming by this date
+  unavailable: Bool,     // it exists, but can't be supplied
+  withdraw: Bool,        // remove the replies
+}
+  where [promised is not none, unavailable, withdraw].count(is_given => is_given) == 1,
+    "give one of --promised, --unavailable and --withdraw"
+
+pub type Answer = about_copies(Reply) | withdrawn
+
 pub data HoldingsOptions { branch: Code? }
 
 pub Command is cli.Cli { receive_file as "import", write_claims as "claim" }
 pub Options is cli.Cli { today as "--today DATE", command as "COMMAND" }
 pub ReceiveOptions is cli.Cli { on as "--on DATE" }
+pub ReplyOptions is cli.Cli { branches as "BRANCHES", promised as "--promised DATE" }
 pub PeriodOptions is cli.Cli { from as "--from DATE", to as "--to DATE" }
 
 pub PatternOptions is cli.Cli {
@@ -119,6 +132,11 @@ pub fn Command.saves_today(self) -> Bool {
 
 pub fn ReceiveOptions.arrival(self, label: Label, today: Day) -> Arrival {
   Arrival { label, on: if @undated { none } else { @on?.day_number() else today } }
+}
+
+pub fn ReplyOptions.answer(self) -> Answer {
+  if @promised is some(date) { return :about_copies(:promised(date.day_number())) }
+  if @unavailable { :about_copies(:unavailable) } else { :withdrawn }
 }
 
 pub fn PatternOptions.pattern(self) -> Pattern {

@@ -92,6 +92,7 @@ fn is_noticed(item: Missing, today: Day) -> Bool {
 }
 
 fn status(item: Missing, today: Day) -> Text {
+  if item.reply is some(reply) and item.is_stopped_by_reply(today) { return "{reply}" }
   if item.claimed is some(day) {
     return "claimed {days.date(day)}{if item.is_due(today) { ", remind now" } else { "" }}"
   }

@@ -1,4 +1,5 @@
 // One branch's subscription to one title.
+import bytes { Bytes }
 import ./days { Day }
 import ./numbering { Label, Number }
 
@@ -12,10 +13,27 @@ fn Period.text(self) -> Text { "{days.date(@from)} to {days.date(@to)}" }
 // `on` is none for an issue that was already on the shelf, which says nothing about delays.
 pub data Arrival { label: Label, on: Day? }
 
+// What a publisher has said about one branch's copy of a number.
+pub type Reply =
+  | promised(Day)  // It's delayed, or a replacement is coming by this day.
+  | unavailable    // It exists, but can't be supplied.
+
+pub Reply is Bytes
+
+pub Reply is Shown {
+  fn text(self) -> Text {
+    match self {
+      :promised(day) => "promised by {days.date(day)}"
+      :unavailable => "unavailable"
+    }
+  }
+}
+
 pub data Subscription {
   paid: List<Period> = [],
   arrivals: List<Arrival> = [],
   claimed: Map<Number, Day> = Map(),  // when each number was last claimed
+  replies: Map<Number, Reply> = Map(),
 }
 
 // Whether the branch has paid for an issue of this date.
