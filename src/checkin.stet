@@ -4,7 +4,7 @@ import ./days { Day, TypedDate }
 import ./library { Library, Refusal }
 import ./names { Code }
 import ./numbering { Label, Number }
-import ./patterns { Issue }
+import ./patterns { Issue, is_extra }
 import ./reports { pattern_warning }
 import ./subscriptions { Arrival }
 import ./titles { Title }
@@ -21,6 +21,7 @@ pub fn receive(
   edit title = library.title(code)
   calendar = title.calendar(today)
   check_plausible(title, calendar, arrival, today)
+  revivals = revival_notes(title, calendar, arrival.label).join("")
   var output = ""
   for branch in branches {
     is_new = title.subscription(branch).receive(arrival)
@@ -29,7 +30,7 @@ pub fn receive(
     )
   }
 
-  output + surprise(title, calendar, arrival.label) + pattern_warning(code, title, today)
+  output + surprise(title, calendar, arrival.label) + revivals + pattern_warning(code, title, today)
 }
 
 // A row with no date is for an issue that was already on the shelf.
@@ -51,8 +52,10 @@ pub fn receive_rows(edit library: Library, text: Str, today: Day) -> Text {
 
     arrival = Arrival { label: row.issue, on: row.date?.day_number() }
     check_plausible(title, calendar, arrival, today)
+    revivals = revival_notes(title, calendar, row.issue)
     if title.subscription(row.branch).receive(arrival) { received += 1 } else { repeated += 1 }
     _ = notes.add(surprise(title, calendar, row.issue))
+    notes.extend(revivals)
   })
 
   for code, _ in calendars {
@@ -142,7 +145,7 @@ fn count_extras(calendar: [Issue], label: Label) -> Int {
     numbers.extend(Label { first: opening.label.first, last: label.last }.printed_numbers())
   }
 
-  numbers.count(number => patterns.issue_with(calendar, number) is none)
+  numbers.count(number => is_extra(calendar, number))
 }
 
 // Returns a line that tells staff to look at the cover again, or nothing if it's as predicted.
@@ -154,4 +157,24 @@ fn surprise(title: Title, calendar: [Issue], label: Label) -> Text {
   } else {
     "Note: {title.name} {label} was predicted as {predicted.label}.\n"
   }
+}
+
+// Returns a line for each number in an issue that's not published. Checking it in changes that, so
+// this has to be called first.
+fn revival_notes(title: Title, calendar: [Issue], label: Label) -> List<Text> {
+  var numbers = label.printed_numbers()
+
+  // An issue that spans two volumes has more numbers than its cover shows.
+  if label.first.volume < label.last.volume {
+    inside =
+      calendar.filter(each => label.covers(each.label.first) or label.covers(each.label.last))
+    numbers += inside.flat_map(each => each.label.printed_numbers()) + title.not_published.keys()
+    numbers.retain(number => label.includes(number, is_extra(calendar, number)))
+    numbers.sort()
+    numbers.dedup()
+  }
+
+  numbers
+    .filter(number => title.is_unpublished(number, is_extra(calendar, number)))
+    .map(number => "Note: {title.name} {number} was recorded as not published.\n")
 }

@@ -205,10 +205,11 @@ spec fn lists(requests: [Request], branch: Str, wanted: Dating) -> Bool {
 pub fn Agenda.of(code: Code, title: Title, terms: Terms, today: Day) -> Agenda {
   spec past = History.of(title, today)
 
-  // Each claim is allowed for the branch that it names, going by the title's pattern and check-ins.
+  // Each claim is allowed for the branch that it names, going by the title's pattern, check-ins
+  // and replies.
   claim every request in result.due {
     request.title == code
-      and request.item.awaited.dating().is_right(past)
+      and request.item.awaited.dating().is_awaited(title, past)
       and title.subscriptions.get(request.branch) is some(subscription)
       and may_claim(subscription, request.item.awaited.dating(), terms, today)
   }
@@ -216,7 +217,7 @@ pub fn Agenda.of(code: Code, title: Title, terms: Terms, today: Day) -> Agenda {
   // No branch's paid copy gets through its last week unclaimed, if its grace has ended.
   claim every branch, subscription in title.subscriptions {
     every wanted: Dating {
-      if wanted.is_right(past) and is_last_chance(subscription, wanted, terms, today) {
+      if wanted.is_awaited(title, past) and is_last_chance(subscription, wanted, terms, today) {
         lists(result.due, branch, wanted)
       }
     }
@@ -225,7 +226,7 @@ pub fn Agenda.of(code: Code, title: Title, terms: Terms, today: Day) -> Agenda {
   // And none does so unnoticed, whatever its grace, even if it only may have been paid for.
   claim every branch, subscription in title.subscriptions {
     every wanted: Dating {
-      if wanted.is_right(past) and is_last_week(subscription, wanted, terms, today) {
+      if wanted.is_awaited(title, past) and is_last_week(subscription, wanted, terms, today) {
         lists(result.due, branch, wanted) or lists(result.held_back, branch, wanted)
       }
     }

@@ -62,16 +62,22 @@ pub spec fn Dating.is_right(self, history: History) -> Bool {
   }
 }
 
-// Returns the numbers that were predicted, or that some branch has, dated from `since` to `until`.
+// Whether the number has these dates, and exists as far as anyone knows.
+pub spec fn Dating.is_awaited(self, title: Title, history: History) -> Bool {
+  @is_right(history) and not title.is_unpublished(@number, @is_extra)
+}
+
+// Returns the published numbers that were predicted, or that some branch has, dated from `since` to
+// `until`.
 pub fn awaited(title: Title, history: History, since: Day, until: Day) -> List<Awaited> {
-  // Each has the right dates.
+  // Each is published, and has the right dates.
   claim every item in result {
-    item.dating().is_right(history) and since <= item.dated <= until
+    item.dating().is_awaited(title, history) and since <= item.dated <= until
   }
 
-  // No number is left out, whether it's predicted or extra.
+  // No other number is left out, whether it's predicted or extra.
   claim every dating: Dating {
-    if dating.is_right(history) and since <= dating.dated <= until {
+    if dating.is_awaited(title, history) and since <= dating.dated <= until {
       any item in result { item.dating() == dating }
     }
   }
@@ -80,6 +86,7 @@ pub fn awaited(title: Title, history: History, since: Day, until: Day) -> List<A
   datings = predicted_numbers(history.calendar, since, until)
     + extra_numbers(history).filter(extra => since <= extra.dated <= until)
   datings
+    .filter(dating => not title.is_unpublished(dating.number, dating.is_extra))
     .sorted_by(dating => dating.number)
     .map(dating => explained(dating, title, history, latest))
 }

@@ -13,7 +13,11 @@ pub data Holdings {
 }
 
 // The numbers that a title is known to have.
-pub data Known { numbers: List<Number>, predicted: Set<Number> }
+pub data Known {
+  numbers: List<Number>,
+  predicted: Set<Number>,
+  unpublished: Set<Number>,  // Statements break at these, but don't lack them.
+}
 
 fn Known.is_extra(self, number: Number) -> Bool { not @predicted.has(number) }
 
@@ -88,15 +92,24 @@ pub fn known_numbers(title: Title, today: Day) -> Known {
     result.is_extra(number) == not is_predicted(long_calendar(title, today), number)
   }
 
+  // The unpublished ones are those that the title says are.
+  claim every number in result.numbers {
+    result.unpublished.has(number) == title.is_unpublished(number, result.is_extra(number))
+  }
+
   var known = received_numbers(title)
-  if known.is_empty() { return Known { numbers: [], predicted: Set() } }
+  if known.is_empty() {
+    return Known { numbers: [], predicted: Set(), unpublished: Set() }
+  }
+
   calendar = long_calendar(title, today)
   predicted = patterns.printed_numbers(calendar)
   known.add_all(predicted)
   numbered = patterns.printed_numbers(numbered_issues(title, calendar))
   numbers =
     filled_in(known.keys().sorted()).filter(number => known.has(number) or not numbered.has(number))
-  Known { numbers, predicted }
+  unpublished = numbers.filter(number => title.is_unpublished(number, not predicted.has(number)))
+  Known { numbers, predicted, unpublished: Set.of(unpublished) }
 }
 
 // Returns the calendar as it would be if no month were omitted.
@@ -186,11 +199,12 @@ pub fn Holdings.of(subscription: Subscription, known: Known) -> Holdings {
       == (known.numbers.has(number) and subscription.has(number, known.is_extra(number)))
   }
 
-  // A gap is any other known number that's between two that it holds.
+  // A gap is any other known number that's published, and is between two that it holds.
   claim every number: Number {
     result.gaps.has(number)
       == (known.numbers.has(number)
         and not subscription.has(number, known.is_extra(number))
+        and not known.unpublished.has(number)
         and result.held.any(earlier => earlier < number)
         and result.held.any(later => later > number))
   }
@@ -202,6 +216,7 @@ pub fn Holdings.of(subscription: Subscription, known: Known) -> Holdings {
   gaps = known.numbers.filter(
     number => first < number
       and number < last
+      and not known.unpublished.has(number)
       and not subscription.has(number, known.is_extra(number))
   )
   Holdings { held, gaps }

@@ -915,7 +915,11 @@ test "a reply that can't be right is refused whole" with scenarios {
       ("birds 12:2 east west --unavailable", "west doesn't subscribe to Bird Life"),
       ("birds 12:1 east west --withdraw", "west doesn't subscribe to Bird Life"),
       ("birds 12:1 --promised 2027-02-28", "2027-02-28 has already passed"),
-      ("birds 12:1 central --withdraw", "there's no reply to withdraw for Bird Life v.12:no.1"),
+      ("birds 12:2 --withdraw", "there's no reply to withdraw for Bird Life v.12:no.2"),
+      (
+        "birds 12:1 central --withdraw",
+        "there's no reply to withdraw for Bird Life v.12:no.1 at central",
+      ),
     ] {
       expect run_command("reply {arguments}") == refused(message)
     }
@@ -929,7 +933,7 @@ test "a reply that can't be right is refused whole" with scenarios {
   })
 }
 
-test "a reply takes exactly one option" with scenarios {
+test "a reply takes exactly one option, and --not-published takes no branch" with scenarios {
   with_library(() => {
     for given in [
       "",
@@ -937,9 +941,108 @@ test "a reply takes exactly one option" with scenarios {
       "--unavailable --withdraw",
       "--promised 2027-04-01 --unavailable",
       "--promised 2027-04-01 --withdraw",
+      "--not-published --unavailable",
+      "--not-published --withdraw",
+      "east --not-published",
     ] {
       expect run_command("reply birds 12:1 {given}").exit_code == 2
     }
+  })
+}
+
+test "a number that's not published is neither missing, claimed nor lacking" with scenarios {
+  with_library(() => {
+    for issue in ["12:1", "12:3/12"] { _ = ok("receive birds {issue} central east --undated") }
+    _ = ok("title birds --name Birds --publisher acme --grace-days 87")
+    expect ok("reply birds 12:2 --not-published")
+      == "Recorded for Birds v.12:no.2: not published.\n"
+    expect ok("missing --all") == "Nothing is missing.\n"
+    expect ok("--today {each("2026-04-27", "2026-05-02")} claim") == "No claims are due.\n"
+    expect ok("holdings --branch east") == "Birds\n  east: v.12:no.1,3-12\n"
+    _ = ok("reply birds 12:2 --withdraw")
+    expect ok("holdings --branch east").ends_with(" (lacks v.12:no.2)\n")
+  })
+}
+
+test "so is one that no pattern predicts" with scenarios {
+  with_library(() => {
+    for issue in ["12:12", "12:15"] { _ = ok("receive birds {issue} east") }
+    _ = ok("reply birds 12:13 --not-published")
+    expect ok("holdings --branch east").ends_with(" v.12:no.12,15 (lacks v.12:no.14)\n")
+  })
+}
+
+test "an issue is next unless none of its numbers is published" with scenarios {
+  with_library(() => {
+    _ = ok(
+      "pattern birds --first 12:1 --dated 2026-01-01 --frequency monthly --new-volume jan --double feb"
+    )
+    _ = ok("reply birds 12:1/2 --not-published")
+    expect numbers_in(ok("--today 2026-01-01 next --count 2")) == ["v.12:no.2/3", "v.12:no.4"]
+    _ = ok("reply birds 12:3 --not-published")
+    expect numbers_in(ok("--today 2026-01-01 next --count 2")) == ["v.12:no.4", "v.12:no.5"]
+  })
+}
+
+test "a number that any branch has can't be called not published" with scenarios {
+  with_library(() => {
+    _ = ok("receive birds {each("12:12", "12:11/12", "12:11/13:2")} east")
+    expect run_command("reply birds 12:12/13 --not-published")
+      == refused("east has Bird Life v.12:no.12")
+    expect listed_replies().is_empty()
+
+    // A double across volumes doesn't have the extra between them.
+    _ = ok("reply birds 12:13 --not-published")
+    expect not ok("receive birds 12:12/13:1 central").contains("not published")
+  })
+}
+
+test "not published replaces every branch's reply, and is only withdrawn for all" with scenarios {
+  with_library(() => {
+    _ = ok("reply birds 12:1/2 east --unavailable")
+    _ = ok("reply birds 12:2 --not-published")
+    expect run_command("reply birds 12:1/2 {each("--unavailable", "--promised 2027-04-01")}")
+      == refused("Bird Life v.12:no.2 is recorded as not published")
+    expect run_command("reply birds 12:2 east central --withdraw").exit_code == 1
+    expect listed_replies() == ["v.12:no.1: unavailable at east", "v.12:no.2: not published"]
+    _ = ok("reply birds 12:2 --withdraw")
+    expect listed_replies() == ["v.12:no.1: unavailable at east"]
+  })
+}
+
+test "a number that comes after all is published for as long as a branch has it" with scenarios {
+  issue = each("12:11", "12:10/11", "12:10/13:1")
+  note = "Note: Bird Life v.12:no.11 was recorded as not published.\n"
+  with_library(() => {
+    _ = ok("unsubscribe birds central east --from 2026-01-01 --to 2026-10-31")
+    _ = ok("unsubscribe birds central east --from 2026-12-01 --to 2026-12-31")
+    for held in ["12:9", "13:2"] { _ = ok("receive birds {held} east --undated") }
+    _ = ok("reply birds 12:11 --not-published")
+    expect ok("receive birds {issue} central --undated").ends_with(note)
+    expect claim_lines("2026-11-16") == ["v.12:no.11, dated 2026-11-01; another branch has it"]
+    expect ok("holdings --branch east").ends_with(" (lacks v.12:no.10-12; v.13:no.1)\n")
+    _ = ok("reply birds 12:11 east --unavailable")
+    expect statuses("2026-11-16") == ["unavailable"]
+    expect not ok("receive birds {issue} central").contains(note)
+
+    _ = ok("unreceive birds {issue} central")
+    expect statuses("2026-11-16").is_empty()
+    expect ok("holdings --branch east").ends_with(" (lacks v.12:no.10,12; v.13:no.1)\n")
+  })
+}
+
+test "an import notes each number that was not published, once" with scenarios {
+  with_library(() => {
+    _ = ok("reply birds 12:1/3 --not-published")
+    write_file("post.csv", "title,issue,branch,date\nbirds,12:1/2,east,\nbirds,12:1,central,\n")
+    expect ok("import post.csv") == """
+      Checked in: 2. Already there: 0.
+      Note: Bird Life v.12:no.1/2 was predicted as v.12:no.1.
+      Note: Bird Life v.12:no.1 was recorded as not published.
+      Note: Bird Life v.12:no.2 was recorded as not published.
+
+      """
+    expect numbers_in(ok("--today 2026-03-20 missing")) == ["v.12:no.2"]
   })
 }
 

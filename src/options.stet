@@ -93,12 +93,14 @@ pub data ReplyOptions {
   branches: List<Code>,  // (default: all that subscribe)
   promised: TypedDate?,  // it's delayed, or a replacement is coming by this date
   unavailable: Bool,     // it exists, but can't be supplied
+  not_published: Bool,   // it doesn't exist, for any branch
   withdraw: Bool,        // remove the replies
 }
-  where [promised is not none, unavailable, withdraw].count(is_given => is_given) == 1,
-    "give one of --promised, --unavailable and --withdraw"
+  where [promised is not none, unavailable, not_published, withdraw].count(given => given) == 1,
+    "give one of --promised, --unavailable, --not-published and --withdraw",
+    branches.is_empty() or not not_published, "--not-published takes no branches"
 
-pub type Answer = about_copies(Reply) | withdrawn
+pub type Answer = about_copies(Reply) | not_published | withdrawn
 
 pub data HoldingsOptions { branch: Code? }
 
@@ -136,7 +138,8 @@ pub fn ReceiveOptions.arrival(self, label: Label, today: Day) -> Arrival {
 
 pub fn ReplyOptions.answer(self) -> Answer {
   if @promised is some(date) { return :about_copies(:promised(date.day_number())) }
-  if @unavailable { :about_copies(:unavailable) } else { :withdrawn }
+  if @unavailable { return :about_copies(:unavailable) }
+  if @not_published { :not_published } else { :withdrawn }
 }
 
 pub fn PatternOptions.pattern(self) -> Pattern {

@@ -241,6 +241,9 @@ pub fn issue_with(issues: [Issue], number: Number) -> Issue? {
   if issue.label.prints(number) { issue } else { none }
 }
 
+// Whether none of these issues, which are in order, has this number on its cover.
+pub fn is_extra(issues: [Issue], number: Number) -> Bool { issue_with(issues, number) is none }
+
 // Returns how far these labels have advanced the pattern. An extra issue doesn't count, since a
 // high number on it doesn't mean that the lower ones are out.
 pub fn latest_among(issues: [Issue], labels: [Label]) -> Number? {

@@ -5,6 +5,7 @@ import ./library { Library, Refusal }
 import ./names { Code }
 import ./numbering { Label, Number }
 import ./options { Answer }
+import ./patterns { Issue, is_extra }
 import ./subscriptions { Reply }
 import ./titles { Title }
 
@@ -18,11 +19,17 @@ pub fn reply(
   today: Day,
 ) -> Text {
   edit title = library.title(code)
-  check_issue(title, title.calendar(today), label, today)
+  calendar = title.calendar(today)
+  check_issue(title, calendar, label, today)
   recorded: Text = match answer {
     :about_copies(given) => {
+      check_published(title, calendar, label)
       record(edit title, label, named, given, today)
       "{given}"
+    }
+    :not_published => {
+      record_not_published(edit title, calendar, label)
+      "not published"
     }
     :withdrawn => {
       withdraw(edit title, label, named)
@@ -37,6 +44,14 @@ fn named_or_all(title: Title, named: [Code]) -> List<Code> {
   if named.is_empty() { title.subscriptions.keys() } else { named }
 }
 
+fn check_published(title: Title, calendar: [Issue], label: Label) {
+  for number in label.printed_numbers() {
+    if title.is_unpublished(number, is_extra(calendar, number)) {
+      fail Refusal { message: "{title.name} {number} is recorded as not published" }
+    }
+  }
+}
+
 fn record(edit title: Title, label: Label, named: [Code], given: Reply, today: Day) {
   if given is :promised(day) and day < today {
     fail Refusal { message: "{days.date(day)} has already passed" }
@@ -48,8 +63,30 @@ fn record(edit title: Title, label: Label, named: [Code], given: Reply, today: D
   }
 }
 
+fn record_not_published(edit title: Title, calendar: [Issue], label: Label) {
+  for number in label.printed_numbers() {
+    for branch, edit subscription in title.subscriptions {
+      if subscription.has(number, is_extra(calendar, number)) {
+        fail Refusal { message: "{branch} has {title.name} {number}" }
+      }
+
+      _ = subscription.replies.swap_remove(number)
+    }
+
+    _ = title.not_published.add(number)
+  }
+}
+
 fn withdraw(edit title: Title, label: Label, named: [Code]) {
   var has_removed = false
+
+  // That a number isn't published can't be withdrawn for only some branches.
+  if named.is_empty() {
+    for number in label.printed_numbers() {
+      if title.not_published.swap_remove(number) { has_removed = true }
+    }
+  }
+
   for branch in named_or_all(title, named) {
     edit subscription = title.subscription(branch)
     for number in label.printed_numbers() {
@@ -58,7 +95,8 @@ fn withdraw(edit title: Title, label: Label, named: [Code]) {
   }
 
   if not has_removed {
-    fail Refusal { message: "there's no reply to withdraw for {title.name} {label}" }
+    at: Text = if named.is_empty() { "" } else { " at {named.join(", ")}" }
+    fail Refusal { message: "there's no reply to withdraw for {title.name} {label}{at}" }
   }
 }
 
@@ -72,5 +110,6 @@ pub fn listed(title: Title) -> Text {
   }
 
   lines = branches.map(((number, given), at) => (number, "{given} at {at.join(", ")}"))
+    + title.not_published.map(number => (number, copy "not published"))
   lines.sorted().map(((number, text)) => "  {number}: {text}\n").join("")
 }

@@ -36,7 +36,8 @@ pub fn next(library: Library, only: Code?, count: Size, today: Day) -> Text {
     title = library.title(code)
     history = History.of(title, today)
     claim_days = library.publisher_of(title).claim_days
-    upcoming = history.upcoming().filter(issue => today <= issue.dated + claim_days)
+    upcoming = history.upcoming()
+      .filter(issue => today <= issue.dated + claim_days and is_published(title, issue))
     for issue in upcoming.first_items(count) {
       rows.push([
         code,
@@ -51,6 +52,10 @@ pub fn next(library: Library, only: Code?, count: Size, today: Day) -> Text {
 
   headings: List<Text> = ["Title", "Issue", "Dated", "Expected", "Usual delay", "Paid copies"]
   tabulated(headings, rows, "Nothing is predicted.")
+}
+
+fn is_published(title: Title, issue: Issue) -> Bool {
+  issue.label.printed_numbers().any(number => not title.is_unpublished(number, is_extra: false))
 }
 
 pub fn missing(

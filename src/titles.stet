@@ -20,6 +20,7 @@ pub data Title {
   grace_days: Days = default_grace_days,
   schedule: Schedule = Schedule {},
   subscriptions: Map<Code, Subscription> = Map(),  // by branch
+  not_published: Set<Number> = Set(),              // as the publisher has replied
 }
 
 pub fn Title.subscription(self, branch: Str) -> edit Subscription fails Refusal {
@@ -55,4 +56,19 @@ fn Title.labels(self) -> List<Label> {
 
 pub fn Title.copies_paid_for(self, dated: Day) -> Int {
   @subscriptions.count((_, subscription) => subscription.is_paid_for(dated))
+}
+
+// Whether any branch has this number, by itself or in a combined issue.
+pub fn Title.has(self, number: Number, is_extra: Bool) -> Bool {
+  @subscriptions.any((_, subscription) => subscription.has(number, is_extra))
+}
+
+// Whether a number doesn't exist. A copy at any branch outweighs what the publisher has said.
+pub fn Title.is_unpublished(self, number: Number, is_extra: Bool) -> Bool {
+  claim result
+    == (@not_published.has(number) and every _, subscription in @subscriptions {
+      every arrival in subscription.arrivals { not arrival.label.includes(number, is_extra) }
+    })
+
+  @not_published.has(number) and not @has(number, is_extra)
 }
