@@ -89,6 +89,10 @@ fn run(command: Command, path: Path, today: Day) -> Text {
         ),
       )
     }
+    :cease(code, given) if given.issue is some(label) => {
+      storage.change(path, (edit saved) => replies.cease(edit saved, code, label, today))
+    }
+    :cease(code, _) => storage.change(path, (edit saved) => replies.resume(edit saved, code))
     :holdings(only, given) => reports.holdings(storage.load(path), only, given.branch, today)
     :expand(statement) => reports.expand(statement)
     :review(only) => reports.review(storage.load(path), only, today)

@@ -1046,6 +1046,86 @@ test "an import notes each number that was not published, once" with scenarios {
   })
 }
 
+test "nothing after a title's last issue is awaited, and what's before it still is" with scenarios {
+  with_library(() => {
+    _ = ok("receive birds 12:1 central east --on 2026-01-06")
+    expect ok("--today 2026-01-10 cease birds 12:2/3") == "Bird Life ceases with v.12:no.2/3.\n"
+    expect numbers_in(ok("--today 2026-01-10 next")) == ["v.12:no.2", "v.12:no.3"]
+    expect numbers_in(ok("missing --all --branch east")) == ["v.12:no.2", "v.12:no.3"]
+    expect numbers_in(ok("--today 2026-05-30 claim")) == ["v.12:no.3", "v.12:no.3"]
+    expect ok("--today 2026-06-30 claim") == "No claims are due.\n"
+    expect run_command("reply birds 12:4 --unavailable")
+      == refused("Bird Life v.12:no.4 is recorded as not published")
+    expect run_command("reply birds 12:4 --withdraw").exit_code == 1
+  })
+}
+
+test "a second cease replaces the first, and withdrawing it leaves the replies" with scenarios {
+  with_library(() => {
+    _ = ok("reply birds 12:3 east --unavailable")
+    _ = ok("cease birds 12:1")
+    _ = ok("cease birds 12:2")
+    expect listed_replies() == ["v.12:no.3: unavailable at east", "ceases with v.12:no.2"]
+    expect statuses("2026-03-20").size == 4
+    expect ok("cease birds --withdraw") == "Bird Life no longer ceases with v.12:no.2.\n"
+    expect statuses("2026-03-20")[4..] == ["claim from 2026-04-26", "unavailable"]
+    expect run_command("cease birds --withdraw") == refused("Bird Life hasn't ceased")
+  })
+}
+
+test "a title can't cease before a predicted number that a branch has" with scenarios {
+  with_library(() => {
+    _ = ok("receive birds {each("12:12", "12:11/12", "12:10/13:0")} east")
+    expect run_command("cease birds 12:11")
+      == refused("a branch has Bird Life v.12:no.12, which is after v.12:no.11")
+    for issue in ["7", "120:7", "12:7/88"] {
+      expect run_command("cease birds {issue}") == run_command("receive birds {issue} east")
+    }
+
+    for arguments in ["", "12:12 --withdraw"] {
+      expect run_command("cease birds {arguments}").exit_code == 2
+    }
+
+    expect listed_replies().is_empty()
+
+    // A later extra, such as an index, doesn't stop it.
+    _ = ok("receive birds 12:13 east")
+    _ = ok("cease birds 12:12")
+  })
+}
+
+test "an issue that comes after the last one publishes only its own numbers" with scenarios {
+  with_library(() => {
+    _ = ok("receive birds 12:1 central east --on 2026-01-06")
+    _ = ok("cease birds 12:1")
+    expect ok("receive birds 12:3 central --on 2026-03-06") == """
+      central received Bird Life v.12:no.3.
+      Note: Bird Life v.12:no.3 was recorded as not published.
+
+      """
+    expect claim_lines("2026-05-01") == ["v.12:no.3, dated 2026-03-01; another branch has it"]
+    _ = ok("receive birds 12:5 east --on 2026-05-06")
+    expect ok("holdings")
+      == "Bird Life\n  central: v.12:no.1,3\n  east: v.12:no.1,5 (lacks v.12:no.3)\n"
+    expect ok("--today 2026-05-10 next") == "Nothing is predicted.\n"
+  })
+}
+
+test "replies and ceasing change neither the usual delay nor review" with scenarios {
+  with_library(() => {
+    for number in 1..=4 {
+      _ = ok("receive birds 12:{number} east --on 2026-0{2 * number - 1}-05")
+    }
+
+    (review, next) = (ok("review"), ok("--today 2026-07-30 next --count 1"))
+    expect review.contains("--frequency bimonthly")
+    _ = ok("reply birds 12:1/5 --unavailable")
+    _ = ok("reply birds 12:6 --not-published")
+    _ = ok("cease birds 12:7")
+    expect (ok("review"), ok("--today 2026-07-30 next --count 1")) == (review, next)
+  })
+}
+
 table Writer | arguments: Str {
   branch     | "branch west --name West --address Here"
   publisher  | "publisher acme --name Acme --address There --claim-days 60"

@@ -29,6 +29,7 @@ pub type Command =
   | write_claims(ClaimOptions)  // write letters for the claims that are due, and record them
   | letters(number: Int?)  // list the letters, or print one again
   | reply(title: Code, issue: Label, ReplyOptions)  // record a publisher's answer to a claim
+  | cease(title: Code, CeaseOptions)  // record a title's last issue
   | holdings(title: Code?, HoldingsOptions)  // state which issues each branch holds
   | expand(statement: Text)  // list the numbers in a holdings statement
   | review(title: Code?)  // propose new patterns where predictions keep failing
@@ -102,12 +103,18 @@ pub data ReplyOptions {
 
 pub type Answer = about_copies(Reply) | not_published | withdrawn
 
+pub data CeaseOptions {
+  issue: Label?,   // the last one, which may be still to come
+  withdraw: Bool,  // the title goes on after all
+} where (issue is none) == withdraw, "give the last issue or --withdraw, but not both"
+
 pub data HoldingsOptions { branch: Code? }
 
 pub Command is cli.Cli { receive_file as "import", write_claims as "claim" }
 pub Options is cli.Cli { today as "--today DATE", command as "COMMAND" }
 pub ReceiveOptions is cli.Cli { on as "--on DATE" }
 pub ReplyOptions is cli.Cli { branches as "BRANCHES", promised as "--promised DATE" }
+pub CeaseOptions is cli.Cli { issue as "ISSUE" }
 pub PeriodOptions is cli.Cli { from as "--from DATE", to as "--to DATE" }
 
 pub PatternOptions is cli.Cli {

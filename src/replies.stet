@@ -100,6 +100,26 @@ fn withdraw(edit title: Title, label: Label, named: [Code]) {
   }
 }
 
+pub fn cease(edit library: Library, code: Code, label: Label, today: Day) -> Text {
+  edit title = library.title(code)
+  calendar = title.calendar(today)
+  check_issue(title, calendar, label, today)
+  for number in calendar.flat_map(issue => issue.label.printed_numbers()) {
+    if number > label.last and title.has(number, is_extra: false) {
+      fail Refusal { message: "a branch has {title.name} {number}, which is after {label}" }
+    }
+  }
+
+  title.last_issue = label
+  "{title.name} ceases with {label}.\n"
+}
+
+pub fn resume(edit library: Library, code: Code) -> Text {
+  edit title = library.title(code)
+  label = title.last_issue.take() else fail Refusal { message: "{title.name} hasn't ceased" }
+  "{title.name} no longer ceases with {label}.\n"
+}
+
 // Returns a title's lines for `list`. Branches that got the same reply share a line.
 pub fn listed(title: Title) -> Text {
   var branches = Map<(Number, Text), List<Code>>()
@@ -111,5 +131,7 @@ pub fn listed(title: Title) -> Text {
 
   lines = branches.map(((number, given), at) => (number, "{given} at {at.join(", ")}"))
     + title.not_published.map(number => (number, copy "not published"))
-  lines.sorted().map(((number, text)) => "  {number}: {text}\n").join("")
+  var output = lines.sorted().map(((number, text)) => "  {number}: {text}\n").join("")
+  if title.last_issue is some(label) { output.add("  ceases with {label}\n") }
+  output
 }

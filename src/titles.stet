@@ -21,6 +21,7 @@ pub data Title {
   schedule: Schedule = Schedule {},
   subscriptions: Map<Code, Subscription> = Map(),  // by branch
   not_published: Set<Number> = Set(),              // as the publisher has replied
+  last_issue: Label? = none,                       // if it has ceased, or is going to
 }
 
 pub fn Title.subscription(self, branch: Str) -> edit Subscription fails Refusal {
@@ -66,9 +67,11 @@ pub fn Title.has(self, number: Number, is_extra: Bool) -> Bool {
 // Whether a number doesn't exist. A copy at any branch outweighs what the publisher has said.
 pub fn Title.is_unpublished(self, number: Number, is_extra: Bool) -> Bool {
   claim result
-    == (@not_published.has(number) and every _, subscription in @subscriptions {
-      every arrival in subscription.arrivals { not arrival.label.includes(number, is_extra) }
-    })
+    == ((@not_published.has(number) or (@last_issue is some(issue) and issue.last < number))
+      and every _, subscription in @subscriptions {
+        every arrival in subscription.arrivals { not arrival.label.includes(number, is_extra) }
+      })
 
-  @not_published.has(number) and not @has(number, is_extra)
+  is_past_end = @last_issue is some(final) and number > final.last
+  (is_past_end or @not_published.has(number)) and not @has(number, is_extra)
 }
