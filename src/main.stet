@@ -93,6 +93,7 @@ fn run(command: Command, path: Path, today: Day) -> Text {
       storage.change(path, (edit saved) => replies.cease(edit saved, code, label, today))
     }
     :cease(code, _) => storage.change(path, (edit saved) => replies.resume(edit saved, code))
+    :owed(only, given) => reports.owed(storage.load(path), only, given.branch, today)
     :holdings(only, given) => reports.holdings(storage.load(path), only, given.branch, today)
     :expand(statement) => reports.expand(statement)
     :review(only) => reports.review(storage.load(path), only, today)

@@ -488,7 +488,7 @@ test "a year out of range is refused, and the furthest in range break nothing" w
     }
 
     for today in ["1600-01-01", "2999-12-31"] {
-      for command in ["holdings", "next", "missing --all", "claim --dry-run", "review"] {
+      for command in ["holdings", "owed", "next", "missing --all", "claim --dry-run", "review"] {
         _ = ok("--today {today} {command}")
       }
     }
@@ -1123,6 +1123,101 @@ test "replies and ceasing change neither the usual delay nor review" with scenar
     _ = ok("reply birds 12:6 --not-published")
     _ = ok("cease birds 12:7")
     expect (ok("review"), ok("--today 2026-07-30 next --count 1")) == (review, next)
+  })
+}
+
+test "a branch is owed what it paid for and will never get, whatever the deadline" with scenarios {
+  with_library(() => {
+    _ = ok("unsubscribe birds east --from 2026-11-02 --to 2026-12-31")
+    _ = ok("receive birds 12:1/2 central")
+    _ = ok("reply birds 12:4 --promised 2027-04-01")
+    _ = ok("reply birds 12:13 --not-published")
+    expect ok("owed") == "Nothing is owed.\n"
+    _ = ok("reply birds 12:2 --unavailable")
+    expect ok("owed") == "Bird Life\n  east: v.12:no.2\n"
+    expect ok("owed birds --branch central") == "Nothing is owed.\n"
+    _ = ok("reply birds 12:3 --not-published")
+    _ = ok("cease birds 12:9")
+    expect ok("owed") == "Bird Life\n  central: v.12:no.3,10-12\n  east: v.12:no.2-3,10-11\n"
+
+    // East can now claim it, so it isn't owed either.
+    _ = ok("receive birds 12:10 central")
+    expect ok("owed --branch east") == "Bird Life\n  east: v.12:no.2-3,11\n"
+    expect run_command("owed cats") == refused("there's no title cats")
+    expect run_command("owed --branch west") == refused("there's no branch west")
+  })
+}
+
+test "what's owed runs two years ahead, and is stated for each title that has any" with scenarios {
+  with_two_titles(90, 90, 14, () => {
+    for title in ["t", "u"] {
+      _ = ok("subscribe {title} b --from 2025-01-01 --to 2035-12-31")
+    }
+
+    _ = ok("cease u 20")
+    expect ok("--today 2025-02-28 owed") == "u\n  b: no.21-27\n"
+    expect ok("--today 2025-02-27 owed") == "u\n  b: no.21-26\n"
+    _ = ok("reply t 1 a --unavailable")
+    expect ok("--today 2025-02-27 owed") == "t\n  a: no.1\nu\n  b: no.21-26\n"
+    expect ok("owed t") == "t\n  a: no.1\n"
+  })
+}
+
+test "a title's replies and its end are recorded, and its credit is stated" with scenarios {
+  scenarios.run(main, autostart: false, () => {
+    _ = ok("init --name 'City Library' --address '1 Main St'")
+    _ = ok("branch central --name Central --address '1 Main St'")
+    _ = ok("publisher acme --name 'Acme Press' --address 'PO Box 4' --claim-days 90")
+    _ = ok("title garden --name 'Garden Month' --publisher acme")
+    _ = ok(
+      "pattern garden --first 1:5 --dated 2025-05-01 --frequency monthly --per-volume 12 --omit jul,aug"
+    )
+    _ = ok("subscribe garden central --from 2025-05-01 --to 2026-04-30")
+    for month in [5, 6, 10, 11, 12] {
+      _ = ok("receive garden 1:{month} central --on 2025-{month.zero_pad(2)}-06")
+    }
+
+    _ = ok("receive garden 2:1 central --on 2026-01-06")
+    expect ok("--today 2026-03-10 reply garden 1:9 --not-published")
+      == "Recorded for Garden Month v.1:no.9: not published.\n"
+    expect ok("--today 2026-03-10 reply garden 2:2 --unavailable")
+      == "Recorded for Garden Month v.2:no.2: unavailable.\n"
+    expect ok("--today 2026-03-10 reply garden 2:3 central --promised 2026-04-20")
+      == "Recorded for Garden Month v.2:no.3: promised by 2026-04-20.\n"
+    expect ok("--today 2026-03-10 cease garden 2:3") == "Garden Month ceases with v.2:no.3.\n"
+    expect ok("--today 2026-04-20 missing --all") == """
+      Title   Issue     Branch   Dated       Cause    Deadline    Status
+      garden  v.2:no.2  central  2026-02-01  overdue  2026-05-02  unavailable
+      garden  v.2:no.3  central  2026-03-01  overdue  2026-05-30  promised by 2026-04-20
+
+      """
+    expect ok("--today 2026-04-21 claim") == """
+      City Library
+      1 Main St
+
+      Acme Press
+      PO Box 4
+
+      2026-04-21
+
+      Claim 1: issues not received
+
+      Our paid subscriptions cover the issues below, which have not reached us.
+      Please send a copy of each to the branch shown. If one is delayed, or will
+      not be published, please tell us.
+
+      Send to Central, 1 Main St:
+        Garden Month v.2:no.3, dated 2026-03-01; promised by 2026-04-20
+
+      Yours faithfully,
+      City Library
+      ========================================================================
+      Letters recorded today: 1.
+
+      """
+    expect ok("--today 2026-04-21 holdings")
+      == "Garden Month\n  central: v.1:no.5-6,10-12; v.2:no.1\n"
+    expect ok("--today 2026-04-21 owed") == "Garden Month\n  central: v.1:no.9; v.2:no.2,4\n"
   })
 }
 

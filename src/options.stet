@@ -30,6 +30,7 @@ pub type Command =
   | letters(number: Int?)  // list the letters, or print one again
   | reply(title: Code, issue: Label, ReplyOptions)  // record a publisher's answer to a claim
   | cease(title: Code, CeaseOptions)  // record a title's last issue
+  | owed(title: Code?, HoldingsOptions)  // state what was paid for and will never come
   | holdings(title: Code?, HoldingsOptions)  // state which issues each branch holds
   | expand(statement: Text)  // list the numbers in a holdings statement
   | review(title: Code?)  // propose new patterns where predictions keep failing

@@ -2,6 +2,7 @@
 import unicode
 import ./claiming { Missing }
 import ./comparison
+import ./credit
 import ./days { Day }
 import ./history { History }
 import ./holdings { statements_at }
@@ -11,6 +12,7 @@ import ./options { pattern_command }
 import ./patterns { Issue }
 import ./proposals
 import ./scoring { Outcome, Score, Trial }
+import ./statements
 import ./titles { Title }
 
 // Returns the one title that was named, or else all of them.
@@ -121,6 +123,24 @@ pub fn holdings(library: Library, only: Code?, only_branch: Code?, today: Day) -
   }
 
   if output.is_empty() { "There are no subscriptions.\n" } else { output }
+}
+
+pub fn owed(library: Library, only: Code?, only_branch: Code?, today: Day) -> Text {
+  var output = ""
+  for code in chosen_titles(library, only) {
+    title = library.title(code)
+    branches = chosen_branches(library, title, only_branch)
+    var lines = ""
+    for at, numbers in credit.owed_at(title, branches, today) {
+      if not numbers.is_empty() {
+        lines.add("  {branches[at]}: {statements.statement(numbers)}\n")
+      }
+    }
+
+    if not lines.is_empty() { output.add("{title.name}\n{lines}") }
+  }
+
+  if output.is_empty() { "Nothing is owed.\n" } else { output }
 }
 
 pub fn expand(statement: Str) -> Text {

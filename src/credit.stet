@@ -1,0 +1,49 @@
+// What a publisher owes for copies that were paid for, and will never come.
+import ./days { Day }
+import ./names { Code }
+import ./numbering { Number }
+import ./patterns { Issue }
+import ./subscriptions { Subscription }
+import ./titles { Title }
+
+// Returns, in order, the numbers that each of these branches is owed for. They have to subscribe.
+pub fn owed_at(title: Title, branches: [Code], today: Day) -> List<List<Number>> {
+  claim result.size == branches.size
+
+  // They're the predicted ones, up to two years ahead, that it has paid for and doesn't have, and
+  // that are unavailable or not published.
+  claim every at, branch in branches {
+    title.subscriptions.get(branch) is some(subscription) and every number: Number {
+      result[at].has(number)
+        == (was_paid_for(subscription, title.schedule.issues(today + 731), number)
+          and not subscription.has(number, is_extra: false)
+          and (subscription.replies.get(number) is some(:unavailable)
+            or title.is_unpublished(number, is_extra: false)))
+    }
+  }
+
+  calendar = title.schedule.issues(titles.horizon(today))
+  unpublished = Set.of(
+    calendar
+      .flat_map(issue => issue.label.printed_numbers())
+      .filter(number => title.is_unpublished(number, is_extra: false))
+  )
+
+  branches.map(branch => owed(title.subscriptions[branch], calendar, unpublished))
+}
+
+spec fn was_paid_for(subscription: Subscription, calendar: [Issue], number: Number) -> Bool {
+  any issue in calendar {
+    issue.label.prints(number) and subscription.is_paid_for(issue.dated)
+  }
+}
+
+fn owed(subscription: Subscription, calendar: [Issue], unpublished: Set<Number>) -> List<Number> {
+  calendar
+    .filter(issue => subscription.is_paid_for(issue.dated))
+    .flat_map(issue => issue.label.printed_numbers())
+    .filter(
+      number => unpublished.has(number) or subscription.replies.get(number) is some(:unavailable)
+    )
+    .filter(number => not subscription.has(number, is_extra: false))
+}
