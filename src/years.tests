@@ -1,24 +1,29 @@
-// Plays out two years of a title that changes its pattern, and holds what's printed to the rules.
-// The model takes its issues from `publishers`, and calls nothing that decides a claim or a
-// statement.
+// Plays out two years of a title that changes its pattern and whose publisher replies, and holds
+// what's printed to the rules. The model takes its issues from `publishers`, and calls nothing that
+// decides a claim or a statement.
 import random
 import ./catalog
 import ./checkin
 import ./days { Day }
 import ./letters
-import ./library { Library, Publisher }
-import ./names { Contact }
+import ./library { Library, Publisher, Refusal }
+import ./names { Code, Contact }
 import ./numbering { Label, Number }
+import ./options { Answer }
 import ./patterns { Issue }
 import ./publishers { Plan, first_day, is_summer }
+import ./replies
 import ./reports
 import ./samples { day, label }
-import ./subscriptions { Arrival, Period }
+import ./subscriptions { Arrival, Period, Reply }
 import ./titles { Title }
 
 type Branch = east | north | west
 type Grace = Int where 0 <= it <= 30
 type Slack = Int where 1 <= it <= 70
+
+// In how many weeks out of four the publisher says something.
+type Talk = Int where 0 <= it <= 3
 
 // `numbers` are those that the publisher put in it, whatever its label sorts around.
 data Parcel { branch: Branch, label: Label, numbers: List<Number>, arrives: Day, is_dated: Bool }
@@ -33,6 +38,9 @@ data World {
   unpaid: List<(Branch, Period)> = [],
   shelves: List<Parcel> = [],
   claimed: Map<(Branch, Number), Day> = Map(),
+  replies: Map<(Branch, Number), Reply> = Map(),
+  denied: Set<Number> = Set(),  // The publisher says that these don't exist.
+  final: Number? = none,
 }
 
 // No label here has more than its two ends on it, unless they're in one volume.
@@ -46,6 +54,18 @@ fn on_cover(label: Label) -> List<Number> {
 
 fn World.has(self, branch: Branch, number: Number) -> Bool {
   @shelves.any(each => each.branch == branch and each.numbers.has(number))
+}
+
+fn World.is_anywhere(self, number: Number) -> Bool {
+  Branch.all.any(branch => @has(branch, number))
+}
+
+fn World.exists(self, number: Number) -> Bool {
+  (not @denied.has(number) and number <= (@final else number)) or @is_anywhere(number)
+}
+
+fn World.is_unavailable(self, branch: Branch, number: Number) -> Bool {
+  @replies.get((branch, number)) is some(:unavailable)
 }
 
 fn World.is_all_paid(self, branch: Branch, from: Day, to: Day) -> Bool {
@@ -103,14 +123,17 @@ fn World.check_claims(edit self, printed: Str, today: Day) {
   var allowed_claims = 0, expected_notes = 0
   for (number, earliest, latest) in @dated_numbers() {
     days_left = earliest + @claim_days - today
-    if days_left < 0 or earliest > today + 7 { continue }
+    if days_left < 0 or earliest > today + 7 or not @exists(number) { continue }
     for branch in Branch.all {
       if @has(branch, number) or @is_all_unpaid(branch, earliest, latest) { continue }
+      if @is_unavailable(branch, number) { continue }
 
       last: Day? = @claimed.get((branch, number))
+      is_promised = @replies.get((branch, number)) is some(:promised(by)) and today <= by
       is_allowed = @is_all_paid(branch, earliest, latest)
         and today > latest + @grace
         and today >= (last else days.earliest) + 28
+        and (days_left < 7 or not is_promised)
       if claims.has((branch, number)) {
         expect is_allowed
         allowed_claims += 1
@@ -136,7 +159,7 @@ fn World.check_holdings(self, library: Library, today: Day) {
       if @has(branch, number) {
         held.add("{number}\n")
         gaps.add(replace(edit pending, ""))
-      } else if not held.is_empty() {
+      } else if not held.is_empty() and @exists(number) {
         pending.add("{number}\n")
       }
     }
@@ -145,6 +168,102 @@ fn World.check_holdings(self, library: Library, today: Day) {
     statement = printed.lines()[1].trim_prefix("  {branch.name}: ")
     expect reports.expand(statement) == held
     expect reports.expand((statement.cut_text(" (lacks ").1 else "none").trim_suffix(")")) == gaps
+  }
+}
+
+fn World.check_credit(self, library: Library, today: Day) {
+  for branch in Branch.all {
+    var owed = ""
+    for issue in @announced {
+      if issue.dated > today + 731 or not @is_all_paid(branch, issue.dated, issue.dated) {
+        continue
+      }
+
+      for number in on_cover(issue.label) {
+        if not @has(branch, number) and (@is_unavailable(branch, number) or not @exists(number)) {
+          owed.add("{number}\n")
+        }
+      }
+    }
+
+    printed = reports.owed(library, none, branch.name, today)
+    if owed.is_empty() {
+      expect printed == "Nothing is owed.\n"
+    } else {
+      expect reports.expand(printed.lines()[1].trim_prefix("  {branch.name}: ")) == owed
+    }
+  }
+}
+
+// Returns false, and changes nothing, if the answer has to be refused.
+fn World.hear(edit self, numbers: [Number], named: [Branch], answer: Answer, today: Day) -> Bool {
+  branches = Branch.all.filter(branch => named.is_empty() or named.has(branch))
+  copies = branches.flat_map(branch => numbers.map(number => (branch, number)))
+  before = @replies.size + @denied.size
+  match answer {
+    :about_copies(reply) => {
+      if reply is :promised(by) and by < today { return false }
+      if not numbers.all(number => @exists(number)) { return false }
+      for each in copies { @replies[each] = reply }
+    }
+    :not_published => {
+      if numbers.any(number => @is_anywhere(number)) { return false }
+      @replies.retain((each, _) => not copies.has(each))
+      @denied.extend(numbers)
+    }
+    :withdrawn => {
+      @replies.retain((each, _) => not copies.has(each))
+      if named.is_empty() { @denied.retain(number => not numbers.has(number)) }
+      return @replies.size + @denied.size < before
+    }
+  }
+
+  true
+}
+
+// Returns false, and keeps the library as it was, if the command is refused.
+fn is_done(edit library: Library, command: fn(edit Library) -> Text fails Refusal) -> Bool {
+  var changed = copy library
+  _ = command(edit changed) catch _ { return false }
+  library = changed
+  true
+}
+
+// The publisher says something about an issue that's recent, or soon to come.
+fn World.take_reply(edit self, edit library: Library, edit rng: random.Rng, today: Day) {
+  near = @announced.filter(issue => today - @claim_days <= issue.dated <= today + 40)
+  issue = rng.choice(near)?.label else return
+  match rng.below(20) {
+    0 => {
+      is_allowed = not @announced.any(later => {
+        on_cover(later.label).any(number => number > issue.last and @is_anywhere(number))
+      })
+
+      expect is_done(edit library, (edit saved) => replies.cease(edit saved, "birds", issue, today))
+        == is_allowed
+      if is_allowed { @final = issue.last }
+    }
+    1 => {
+      expect is_done(edit library, (edit saved) => replies.resume(edit saved, "birds"))
+        == (@final is not none)
+      @final = none
+    }
+    else => {
+      answer: Answer = match rng.below(6) {
+        0 => :not_published
+        1 => :withdrawn
+        2 => :about_copies(:unavailable)
+        else => :about_copies(:promised(today + rng.below(90) - 3))
+      }
+
+      named = Branch.all.filter(_ => answer is not :not_published and rng.below(3) == 0)
+      codes: List<Code> = named.map(branch => branch.name)
+      is_allowed = @hear(on_cover(issue), named, answer, today)
+      expect is_allowed == is_done(
+        edit library,
+        (edit saved) => replies.reply(edit saved, "birds", issue, codes, answer, today),
+      )
+    }
   }
 }
 
@@ -215,6 +334,7 @@ test "through any two patterns, all that's owed is claimed in time, and what cam
   after: Plan,
   grace: Grace,
   slack: Slack,
+  talk: Talk,
   seed: u32,
 ) {
   set_time_limit(120s)
@@ -251,9 +371,16 @@ test "through any two patterns, all that's owed is claimed in time, and what cam
         on: if parcel.is_dated { parcel.arrives } else { none },
       }
 
-      _ = checkin.receive(edit library, "birds", [parcel.branch.name], arrival, today)
+      printed = checkin.receive(edit library, "birds", [parcel.branch.name], arrival, today)
+      revived = Set.of(parcel.numbers).filter(number => not world.exists(number)).keys().sorted()
+      expect printed.lines()
+          .filter(line => line.ends_with(" not published."))
+          .map(line => copy line)
+        == revived.map(number => "Note: Birds {number} was recorded as not published.")
       world.shelves.push(parcel)
     }
+
+    if rng.below(4) < talk { world.take_reply(edit library, edit rng, today) }
 
     world.check_claims(letters.issue(edit library, today), today)
     if rng.below(20) == 0 { world.check_holdings(library, today) }
@@ -261,4 +388,7 @@ test "through any two patterns, all that's owed is claimed in time, and what cam
   }
 
   world.check_holdings(library, day("2027-05-01"))
+
+  // The model's issues end with 2028, halfway through any December double.
+  world.check_credit(library, day("2026-11-01"))
 }
