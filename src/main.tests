@@ -1268,6 +1268,19 @@ test "two commands at once act as if one ran after the other" with scenarios {
   with_post(() => check_concurrent(first.arguments, second.arguments, reads: reads))
 }
 
+test "so do a reply and another command about the same number" with scenarios {
+  first = each("reply birds 12:1 --not-published", "cease birds 12:1")
+  second =
+    each("import post.csv", "--today 2026-04-01 claim", "reply birds 12:1/2 --promised 2027-04-01")
+  with_post(() => check_concurrent(first, second, reads: reads))
+}
+
+test "whatever fails, a reply is saved for all of its numbers and branches, or none"
+    with scenarios {
+  set_time_limit(120s)
+  with_post(() => check_all_or_nothing("reply birds 12:1/2 --unavailable", reads: reads))
+}
+
 test "whatever fails, a change is saved whole or not at all" with scenarios {
   set_time_limit(120s)
   writer = each(Writer.all)

@@ -97,3 +97,15 @@ for key in rng.sample(sorted(held), 200):
     assert run("expand", statements[key]).split() == held[key]
 
 timed("receive", title, "2025:12", branch)
+
+# A weekly ceases, though all of its branches have paid for two more years.
+subscribers = sorted(branch for name, branch in held if name == "t0")
+run("subscribe", "t0", *subscribers, "--from", "2026-01-01", "--to", "2027-12-31")
+timed("cease", "t0", "2025:52")
+timed("reply", "t0", "2025:1/52", "--unavailable")
+owed = timed("owed").splitlines()
+assert owed[0] == "t0" and len(owed) == 1 + len(subscribers)
+for branch, line in zip(subscribers, owed[1:]):
+    lost = [f"v.2025:no.{n}" for n in range(1, 53) if f"v.2025:no.{n}" not in held["t0", branch]]
+    unpublished = [f"v.{2026 + n // 52}:no.{n % 52 + 1}" for n in range(103)]
+    assert run("expand", line.removeprefix(f"  {branch}: ")).split() == lost + unpublished
