@@ -134,6 +134,19 @@ pub fn due(
     }
   }
 
+  // No promise costs a claim or a reminder: in the last 7 days, a promised copy is asked for if
+  // it's paid for, missing, out of its grace and not claimed in the last four weeks.
+  claim every wanted in awaited {
+    if subscription.replies.get(wanted.number) is some(:promised(_))
+        and 0 <= wanted.dated + terms.claim_days - today < 7
+        and today > wanted.dated_by + terms.grace_days
+        and subscription.is_paid_throughout(wanted.dated, wanted.dated_by)
+        and not subscription.has(wanted.number, wanted.is_extra)
+        and not (subscription.claimed.get(wanted.number) is some(day) and today < day + 28) {
+      any item in result { item.awaited == wanted }
+    }
+  }
+
   missing(subscription, awaited, terms).filter(item => item.is_due(today))
 }
 

@@ -2,7 +2,7 @@
 import ./days { Day }
 import ./names { Code }
 import ./numbering { Number }
-import ./patterns { Issue }
+import ./patterns { Issue, is_predicted }
 import ./subscriptions { Subscription }
 import ./titles { Title }
 
@@ -23,13 +23,17 @@ pub fn owed_at(title: Title, branches: [Code], today: Day) -> List<List<Number>>
   }
 
   calendar = title.schedule.issues(titles.horizon(today))
-  unpublished = Set.of(
-    calendar
-      .flat_map(issue => issue.label.printed_numbers())
-      .filter(number => title.is_unpublished(number, is_extra: false))
-  )
-
+  unpublished = unpublished_among(title, calendar)
   branches.map(branch => owed(title.subscriptions[branch], calendar, unpublished))
+}
+
+fn unpublished_among(title: Title, calendar: [Issue]) -> Set<Number> {
+  claim every number: Number {
+    result.has(number)
+      == (is_predicted(calendar, number) and title.is_unpublished(number, is_extra: false))
+  }
+
+  patterns.printed_numbers(calendar).filter(number => title.is_unpublished(number, is_extra: false))
 }
 
 spec fn was_paid_for(subscription: Subscription, calendar: [Issue], number: Number) -> Bool {
@@ -39,9 +43,16 @@ spec fn was_paid_for(subscription: Subscription, calendar: [Issue], number: Numb
 }
 
 fn owed(subscription: Subscription, calendar: [Issue], unpublished: Set<Number>) -> List<Number> {
-  calendar
-    .filter(issue => subscription.is_paid_for(issue.dated))
-    .flat_map(issue => issue.label.printed_numbers())
+  claim every number: Number {
+    result.has(number)
+      == (was_paid_for(subscription, calendar, number)
+        and not subscription.has(number, is_extra: false)
+        and (subscription.replies.get(number) is some(:unavailable) or unpublished.has(number)))
+  }
+
+  paid = calendar.filter(issue => subscription.is_paid_for(issue.dated))
+  patterns.printed_numbers(paid)
+    .keys()
     .filter(
       number => unpublished.has(number) or subscription.replies.get(number) is some(:unavailable)
     )
