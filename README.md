@@ -2,8 +2,8 @@
 
 A command for a library's magazines. It predicts each title's issues from its numbering pattern,
 checks in what arrives at each branch, and writes claim letters for what didn't, before the
-publisher's deadline. It also states each branch's holdings, and proposes a new pattern when
-predictions keep failing.
+publisher's deadline. It records what publishers answer, states each branch's holdings and the credit
+that it's owed, and proposes a new pattern when predictions keep failing.
 
 Build it with `stet build -o serials`, and put it on your PATH. Its data is one file, serials.dat in
 the current folder, or the one that `--file` names. `serials COMMAND --help` lists a command's options.
@@ -35,6 +35,13 @@ See what's coming and what's missing, and claim it. `--today` is only here to fi
     serials holdings
     serials expand 'v.12:no.6,9'
     serials review
+
+Enter what the publisher answers, and see what it owes:
+
+    serials --today 2025-09-20 reply birds 12:7/8 east --promised 2025-10-15
+    serials reply birds 12:11 --not-published
+    serials cease birds 13:2
+    serials owed
 
 `holdings` prints:
 
@@ -70,6 +77,21 @@ Bird Life
   can be claimed, or that its date is unclear and you should ask the publisher. It says that too of an
   extra issue that may or may not have been paid for.
 
+- **`reply TITLE ISSUE [BRANCHES...]`** records a publisher's answer for each number on the cover, at the
+  branches named or else at all that subscribe. `list` shows the replies.
+
+  | Option | Meaning | Effect |
+  |-|-|-|
+  | `--promised DATE` | it's delayed, or a replacement is coming | no claim or reminder through DATE, except in the deadline's last 7 days |
+  | `--unavailable` | it exists, but can't be supplied | no more claims or notes, but the branch still lacks it |
+  | `--not-published` | it doesn't exist, so name no branches | it's no longer next, missing, claimed or lacking |
+  | `--withdraw` | the reply was a mistake | it's removed |
+
+- **`cease TITLE ISSUE`** names a title's last issue, so every later number is not published.
+  `cease TITLE --withdraw` undoes it. If a number that's not published comes after all, check it in as
+  usual. While any branch has it, the others lack it and claim it.
+- **`owed`** states the predicted numbers, up to two years ahead, that each branch paid for and doesn't
+  have, and that are unavailable or not published.
 - **`review`** lists the titles whose predictions keep failing. If another pattern fits, it prints the
   `pattern` command that adopts it. If a month's issues were paid for and came to no branch two years
   running, it proposes `--omit`, or `--skip` if that fits as well. Lost post can look the same, above
@@ -81,7 +103,7 @@ can't be read or written. NOTES.md has the finer rules.
 ## What's proved, and what's only tested
 
 **Claims.** This is proved of the list that the letters are written from, given each title's predicted
-issues and its check-ins:
+issues, its check-ins and its recorded replies:
 - No title is left out, and each goes by its own grace days and its own publisher's deadline.
 - A number is on it only if it's predicted, or some branch has it on a cover.
 - A predicted number goes by its issue's date. An extra one's possible dates run from the day that its
@@ -89,16 +111,23 @@ issues and its check-ins:
 - Nothing is claimed that the branch has, by itself or in a combined issue.
 - Nothing is claimed outside the branch's paid periods, on any date that it could have.
 - Nothing is claimed in its grace period or after its deadline, on any date that it could have.
+- Nothing is claimed that's recorded as not published or is after the last issue, unless some branch
+  has it.
+- Nothing is claimed that's unavailable at the branch. Nor is a promised copy through its promised day,
+  except in its last week.
 - In its last week, a paid, missing number that hasn't been claimed since its date is claimed if its
   grace has ended, and is listed for a note to staff if it hasn't. An extra that's paid for on only some
-  of its possible dates is listed for a note too.
+  of its possible dates is listed for a note too. That holds whatever was promised, and leaves out only
+  what's unavailable or not published.
 
 Of the step that picks one branch's claims, it's also proved that nothing is picked within four weeks of
 its last recorded claim, if that was after its date. Before the last week, it picks no late printing,
-and nothing until the grace days have passed since its expected day.
+and nothing until the grace days have passed since its expected day. In the last week, no promise stops
+a reminder.
 
 These proofs stop at the list. Writing the letters and notes, recording the claims, and claiming before
-the last week or a second time are only tested.
+the last week or a second time are otherwise only tested. So is leaving out the notes for what's
+unavailable or not published.
 
 **Holdings.** This is proved of each branch's statement:
 - It expands, in order, to every number on the covers of the branch's issues, and to nothing that they
@@ -108,9 +137,13 @@ the last week or a second time are only tested.
   cover an extra at the end of the old one.
 - An omitted number isn't known unless it's on some branch's cover, so it's neither held nor lacking.
   Working out which numbers are omitted is only tested.
-- After "lacks" comes a statement of all the other known numbers between its first and its last.
+- After "lacks" comes a statement of all the other known numbers between its first and its last,
+  except those that are not published and that no branch has.
 
 Printing it beside the right branch, and how compact it is, are only tested.
+
+**Credit.** The numbers that are worked out for each branch are proved to be exactly those that `owed`
+is described with above. Their order, and printing them, are only tested.
 
 **Also proved:**
 - No number is predicted twice, through any changes of pattern, and no pattern predicts an issue that's
@@ -123,12 +156,14 @@ Printing it beside the right branch, and how compact it is, are only tested.
   pattern. That no other command alters one in some other way is only tested.
 - The data reads back the same from its encoding. The checksum around that is only tested.
 
-**Also only tested:** that the next three issues can always be checked in, learning the delay, telling
-the causes apart, noticing that predictions fail, proposing patterns, and saving through crashes and
-with several people at once. Predictions for monthly, bimonthly and quarterly titles are compared with a
-plain model of a publisher. So are the claims and statements of two generated years with doubles, both
-kinds of summer gap, new volumes, continuous numbering, extra issues and a change of pattern. The
-other frequencies' predictions are compared with a walk through the calendar.
+**Also only tested:** what `reply` and `cease` record and refuse, how that shows in `missing`, `next`,
+`list` and the notes on a check-in, that the next three issues can always be checked in, learning the
+delay, telling the causes apart, noticing that predictions fail, proposing patterns, and saving through
+crashes and with several people at once. Predictions for monthly, bimonthly and quarterly titles are
+compared with a plain model of a publisher. So are the claims, statements and credit of two generated
+years with doubles, both kinds of summer gap, new volumes, continuous numbering, extra issues, replies,
+ceasing and a change of pattern. The other frequencies' predictions are compared with a walk through the
+calendar.
 
 No rule rests on a check at run time. The proofs are about commands that finish, so they don't rule out
 a crash. With 500 titles, 40 branches and 940,000 check-ins, no command took more than about a second.
