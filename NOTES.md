@@ -1,10 +1,8 @@
 # Notes
 
 ## Open questions
-- Does a branch whose paid period has run out "subscribe now"? It's taken to, as it is for `receive`,
-  since its last issues can still be claimed. So a reply that names no branch reaches it.
-- Does a promise "hold back" a claim that isn't due yet anyway? It's taken to, so `missing` says
-  `promised by DATE` on every day through DATE, except in the deadline's last 7 days.
+- If a double's two numbers keep a line each, because their endings differ, is that one copy or two in
+  `letters`? It's taken to be two, as before, since the letter asks for "a copy of each" line.
 
 ## What must always hold
 1. A combined issue satisfies every number it covers: nothing that a branch has is claimed for it.
@@ -20,10 +18,14 @@
 9. An omitted number that no branch received is never claimed, and never stated as held or lacking.
 10. A number that's not published is never claimed or stated as lacking, unless some branch has it.
 11. No promise makes us miss a deadline.
+12. A predicted double issue is asked for as one copy, unless its numbers' lines would end differently.
+13. Nothing that's due to be claimed is left out of the letters.
+14. Letters that are already recorded keep their text and their count of copies.
 
 ## Other rules
 **Subscriptions and check-in**
 - A branch takes one copy of a title. It may check in an issue that it hasn't paid for.
+- A branch whose paid period has run out still subscribes, so a reply that names no branch reaches it.
 - A combined issue covers every number from its first to its last, across at most two volumes. But
   an unpredicted number at the end of the old volume, or a no.0, is an issue of its own: 1:12/2:1
   doesn't cover an extra 1:13.
@@ -92,6 +94,16 @@
 - A number that no branch has seen, and no pattern predicts, has no date and isn't claimed. If 1:15
   follows 1:12, statements still lack 1:13 and 1:14. Nor is an extra claimed that only came undated.
 
+**Letters**
+- A predicted double has one line for a branch, labelled as in `next`, if both of its numbers are due
+  that day with the same endings. The line stands where its first number's would, so an extra 1:13
+  comes after 1:12/2:1. Each line counts as one copy in `letters`.
+- If only one of its numbers is due, the line names just that one. The branch may have the other, or a
+  reply or a recent claim may stop it.
+- Numbers that are predicted as separate issues, or not predicted, have a line each, even if another
+  branch got them under one cover.
+- Claims are recorded number by number, as `missing` and the notes after the letters show them.
+
 **Replies and ceasing**
 - A reply is for each number on the cover, so for just the two ends of a double across volumes. It stays
   with its number when a pattern changes, and so does a title's last issue.
@@ -102,6 +114,8 @@
   keeps the reply, which takes effect if the check-in is taken back.
 - A promise never brings a claim forward or moves the deadline. Every later letter mentions it, even
   one that goes out in the last 7 days, before the promised day.
+- `missing` says `promised by DATE` on every day through DATE, even if no claim was due yet, except in
+  the deadline's last 7 days.
 - A new reply replaces the earlier one for that number and branch, and `--not-published` replaces every
   branch's. But `--not-published` itself is only removed by a `--withdraw` that names no branch.
 - `--withdraw` removes whichever of the numbers' replies there are, and is refused if there are none.
