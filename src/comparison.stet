@@ -1,7 +1,7 @@
 // Compares the branches, to say why one of them might not have a number.
 import ./days { Day }
 import ./history { History }
-import ./numbering { Number }
+import ./numbering { Label, Number }
 import ./patterns { Issue, is_predicted }
 import ./titles { Title }
 
@@ -15,6 +15,7 @@ pub table Cause | text: Str {
 // A number that subscribers should get.
 pub data Awaited {
   number: Number,
+  issue: Label,    // the predicted issue that it's in, or just the number if it's an extra
   is_extra: Bool,  // It wasn't predicted.
   dated: Day,
   dated_by: Day,  // the latest that its real date could be, which is later only for an extra issue
@@ -113,7 +114,8 @@ fn explained(dating: Dating, title: Title, history: History, latest: Number?) ->
   usually = dated + history.usual_delay
   first_copy = copies.filter_map(sighting => sighting.on).min()
   expected = max(usually, first_copy else usually)
-  Awaited { number, is_extra, dated, dated_by, expected, cause }
+  issue = patterns.issue_with(history.calendar, number)?.label else Label.single(number)
+  Awaited { number, issue, is_extra, dated, dated_by, expected, cause }
 }
 
 fn predicted_numbers(calendar: [Issue], since: Day, until: Day) -> List<Dating> {

@@ -1,12 +1,17 @@
 // Writes a claim letter to each publisher, and records the claims.
 import unicode
 import ./claiming { Agenda, Missing, Request }
+import ./comparison { Awaited }
 import ./days { Day }
 import ./library { Letter, Library, Refusal }
 import ./names { Code, Contact }
+import ./numbering { Label, Number }
 import ./reports { pattern_warning }
 
 const divider = "=".repeat(72)
+
+// One line of a letter, which asks for one copy.
+data Entry { branch: Code, title: Code, label: Label, dated: Day, ending: Text }
 
 // Returns today's letters without recording them.
 pub fn preview(library: Library, today: Day) -> Text {
@@ -88,12 +93,44 @@ fn compose(library: Library, requests: [Request], today: Day) -> List<Letter> {
   var letters = List<Letter>()
   for publisher, owed in requests.group_by(request => library.titles[request.title].publisher) {
     number = library.letters.size + letters.size + 1
+    entries = entries_for(owed)
     text = heading(library.contact, library.publishers[publisher].contact, number, today)
-      + body(library, owed)
-    letters.push(Letter { number, written: today, publisher, copies: owed.size, text })
+      + body(library, entries)
+    letters.push(Letter { number, written: today, publisher, copies: entries.size, text })
   }
 
   letters
+}
+
+// Gives each number a line, in order. The two numbers of a predicted double share the first one's,
+// if both are asked for and their lines differ in nothing else.
+fn entries_for(requests: [Request]) -> List<Entry> {
+  singles = Set.of(requests.map(request => entry_for(request, request.item.awaited.number)))
+  Set.of(requests.map(request => {
+    Awaited { number, issue, .. } = request.item.awaited
+    own = entry_for(request, number)
+    is_whole = [issue.first, issue.last].all(end => singles.has(entry_for(request, end)))
+    if is_whole { Entry { ..own, label: issue } } else { own }
+  })).into_list()
+}
+
+fn entry_for(request: Request, number: Number) -> Entry {
+  Request { title, branch, item } = request
+  Entry {
+    branch,
+    title,
+    label: Label.single(number),
+    dated: item.awaited.dated,
+    ending: ending(item),
+  }
+}
+
+fn ending(item: Missing) -> Text {
+  var text = ""
+  if item.awaited.cause is :lost_copy { text.add("; another branch has it") }
+  if item.claimed is some(day) { text.add("; already claimed on {days.date(day)}") }
+  if item.reply is some(:promised(day)) { text.add("; promised by {days.date(day)}") }
+  text
 }
 
 fn heading(sender: Contact, publisher: Contact, number: Int, today: Day) -> Text {
@@ -112,7 +149,7 @@ fn heading(sender: Contact, publisher: Contact, number: Int, today: Day) -> Text
 
 fn address_block(contact: Contact) -> Text { "{contact.name}\n{contact.address.join("\n")}" }
 
-fn body(library: Library, owed: [Request]) -> Text {
+fn body(library: Library, entries: [Entry]) -> Text {
   var text = """
     Our paid subscriptions cover the issues below, which have not reached us.
     Please send a copy of each to the branch shown. If one is delayed, or will
@@ -120,24 +157,15 @@ fn body(library: Library, owed: [Request]) -> Text {
 
     """
 
-  for branch, requests in owed
-      .sorted_by(request => request.branch[..])
-      .group_by(request => request.branch) {
+  for branch, its in entries.sorted_by(entry => entry.branch[..]).group_by(entry => entry.branch) {
     text.add("\nSend to {library.branches[branch].one_line()}:\n")
-    for request in requests {
-      text.add(entry(library.titles[request.title].name, request.item))
+    for entry in its {
+      title = library.titles[entry.title].name
+      text.add("  {title} {entry.label}, dated {days.date(entry.dated)}{entry.ending}\n")
     }
   }
 
   text + "\nYours faithfully,\n{library.contact.name}\n"
-}
-
-fn entry(title: Str, item: Missing) -> Text {
-  var text = "  {title} {item.awaited.number}, dated {days.date(item.awaited.dated)}"
-  if item.awaited.cause is :lost_copy { text.add("; another branch has it") }
-  if item.claimed is some(day) { text.add("; already claimed on {days.date(day)}") }
-  if item.reply is some(:promised(day)) { text.add("; promised by {days.date(day)}") }
-  text + "\n"
 }
 
 pub fn reprint(library: Library, number: Int) -> Text {

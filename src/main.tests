@@ -1163,7 +1163,8 @@ test "what's owed runs two years ahead, and is stated for each title that has an
   })
 }
 
-test "a title's replies and its end are recorded, and its credit is stated" with scenarios {
+// Garden Month has replies, has ceased and has had one letter, all of which is checked on the way.
+fn with_garden(scene: fn()) {
   scenarios.run(main, autostart: false, () => {
     _ = ok("init --name 'City Library' --address '1 Main St'")
     _ = ok("branch central --name Central --address '1 Main St'")
@@ -1218,6 +1219,72 @@ test "a title's replies and its end are recorded, and its credit is stated" with
     expect ok("--today 2026-04-21 holdings")
       == "Garden Month\n  central: v.1:no.5-6,10-12; v.2:no.1\n"
     expect ok("--today 2026-04-21 owed") == "Garden Month\n  central: v.1:no.9; v.2:no.2,4\n"
+    scene()
+  })
+}
+
+test "a title's replies and its end are recorded, and its credit is stated" with scenarios {
+  with_garden(() => {})
+}
+
+// What `claim` prints for one letter to Acme, with these lines for Central.
+fn letter_to_acme(number: Int, today: Str, lines: [Str]) -> Text {
+  """
+    City Library
+    1 Main St
+
+    Acme Press
+    PO Box 4
+
+    {today}
+
+    Claim {number}: issues not received
+
+    Our paid subscriptions cover the issues below, which have not reached us.
+    Please send a copy of each to the branch shown. If one is delayed, or will
+    not be published, please tell us.
+
+    Send to Central, 1 Main St:
+      {lines.join("\n  ")}
+
+    Yours faithfully,
+    City Library
+    ========================================================================
+    Letters recorded today: {number}.
+
+    """
+}
+
+test "a double issue is claimed on one line, and counts as one copy" with scenarios {
+  with_garden(() => {
+    _ = ok("title birds --name 'Bird Life' --publisher acme")
+    _ = ok(
+      "pattern birds --first 12:6 --dated 2026-06-01 --frequency monthly --new-volume jan --double jul,dec"
+    )
+    _ = ok("subscribe birds central --from 2026-06-01 --to 2027-05-31")
+    expect ok("--today 2026-07-16 claim") == letter_to_acme(2, "2026-07-16", [
+      "Bird Life v.12:no.6, dated 2026-06-01",
+      "Bird Life v.12:no.7/8, dated 2026-07-01",
+    ])
+    expect ok("--today 2026-07-20 reply birds 12:7/8 --promised 2026-08-10")
+      == "Recorded for Bird Life v.12:no.7/8: promised by 2026-08-10.\n"
+    expect ok("--today 2026-08-13 claim") == letter_to_acme(3, "2026-08-13", [
+      "Bird Life v.12:no.6, dated 2026-06-01; already claimed on 2026-07-16",
+      "Bird Life v.12:no.7/8, dated 2026-07-01; already claimed on 2026-07-16; promised by 2026-08-10",
+    ])
+    expect ok("--today 2026-12-16 claim") == letter_to_acme(4, "2026-12-16", [
+      "Bird Life v.12:no.10, dated 2026-10-01",
+      "Bird Life v.12:no.11, dated 2026-11-01",
+      "Bird Life v.12:no.12/v.13:no.1, dated 2026-12-01",
+    ])
+    expect ok("--today 2026-12-16 letters") == """
+      Letter  Written     Publisher  Copies
+      1       2026-04-21  acme       1
+      2       2026-07-16  acme       2
+      3       2026-08-13  acme       2
+      4       2026-12-16  acme       3
+
+      """
   })
 }
 

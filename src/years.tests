@@ -101,13 +101,13 @@ fn World.dated_numbers(self) -> List<Dated> {
   all
 }
 
-// Returns the claims in printed letters, and the numbers that notes say are held back.
-fn read_out(printed: Str) -> (List<(Branch, Number)>, List<(Branch, Number)>) {
-  var claims = List<(Branch, Number)>(), noted = List<(Branch, Number)>(), to = Branch.east
+// Returns the lines of printed letters, and the numbers that notes say are held back.
+fn read_out(printed: Str) -> (List<(Branch, Label)>, List<(Branch, Number)>) {
+  var lines = List<(Branch, Label)>(), noted = List<(Branch, Number)>(), to = Branch.east
   for line in printed.lines() {
     match line.replace(",", "").words().list()[..] {
       ["Send", "to", name, ..] => to = Branch.from_name(name) else panic("no branch")
-      ["Birds", number, "dated", ..] => claims.push((to, label(number).first))
+      ["Birds", issue, "dated", ..] => lines.push((to, label(issue)))
       ["Note:", "Birds", number, "for", name, ..] => {
         noted.push((Branch.from_name(name) else panic("no branch"), label(number).first))
       }
@@ -115,11 +115,40 @@ fn read_out(printed: Str) -> (List<(Branch, Number)>, List<(Branch, Number)>) {
     }
   }
 
-  (claims, noted)
+  (lines, noted)
+}
+
+// What a line says after the date: whether another branch has it, its last claim and its promise.
+fn World.ending(self, branch: Branch, number: Number) -> (Bool, Day?, Reply?) {
+  (@is_anywhere(number), @claimed.get((branch, number)), @replies.get((branch, number)))
+}
+
+// Returns the lines that these claims should be written on, in order.
+fn World.lines_for(self, claims: [(Branch, Number)]) -> List<(Branch, Label)> {
+  var lines = List<(Branch, Label)>()
+  for branch in Branch.all {
+    for number in claims.filter(each => each.0 == branch).map(each => each.1).sorted() {
+      double = @announced.first_where(issue => {
+        Label { first, last } = issue.label
+        (number == first or number == last)
+          and claims.has((branch, first))
+          and claims.has((branch, last))
+          and @ending(branch, first) == @ending(branch, last)
+      })
+
+      cover = double?.label else Label { first: number, last: number }
+      if number == cover.first { lines.push((branch, cover)) }
+    }
+  }
+
+  lines
 }
 
 fn World.check_claims(edit self, printed: Str, today: Day) {
-  (claims, noted) = read_out(printed)
+  (lines, noted) = read_out(printed)
+  claims = lines.flat_map(((branch, cover)) => on_cover(cover).map(number => (branch, number)))
+  expect lines == @lines_for(claims)
+
   var allowed_claims = 0, expected_notes = 0
   for (number, earliest, latest) in @dated_numbers() {
     days_left = earliest + @claim_days - today

@@ -7,7 +7,7 @@ serials() { "$PROGRAM" "$@"; }
 # The example in README.md works as it's written, and prints what it shows.
 readme="$(dirname "$0")/../README.md"
 eval "$(grep '^    serials ' "$readme")" > example.out
-grep -qF 'Bird Life v.12:no.8, dated 2025-07-01; another branch has it' example.out
+grep -qF 'Bird Life v.12:no.7/8, dated 2025-07-01; another branch has it' example.out
 serials holdings > holdings.out
 sed -n '/^```text/,/^```$/p' "$readme" | grep -v '^```' | diff - holdings.out
 
