@@ -109,3 +109,17 @@ for branch, line in zip(subscribers, owed[1:]):
     lost = [f"v.2025:no.{n}" for n in range(1, 53) if f"v.2025:no.{n}" not in held["t0", branch]]
     unpublished = [f"v.{2026 + n // 52}:no.{n % 52 + 1}" for n in range(103)]
     assert run("expand", line.removeprefix(f"  {branch}: ")).split() == lost + unpublished
+
+# A publisher takes claims for ten years, and all of a weekly with a double each month was skipped.
+months = "jan,feb,mar,apr,may,jun,jul,aug,sep,oct,nov,dec"
+run("publisher", "slow", "--name", "Slow Press", "--address", "Box 2", "--claim-days", "3650")
+run("title", "twice", "--name", "twice", "--publisher", "slow")
+run("pattern", "twice", "--first", "1", "--dated", "2016-01-04", "--frequency", "weekly",
+    "--double", months)
+run("subscribe", "twice", *BRANCHES, "--from", "2016-01-01", "--to", "2025-11-30")
+run("receive", "twice", "520", BRANCHES[0], "--undated")
+labels = re.findall(r"^  twice no\.(\S+), dated", timed("claim"), re.MULTILINE)
+numbers = [int(number) for label in labels for number in label.split("/")]
+assert numbers == list(range(1, 518)) * len(BRANCHES)
+assert len(numbers) - len(labels) == 119 * len(BRANCHES)
+assert run("letters").split()[-2:] == ["slow", str(len(labels))]
