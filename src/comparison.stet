@@ -2,7 +2,7 @@
 import ./days { Day }
 import ./history { History }
 import ./numbering { Label, Number }
-import ./patterns { Issue, is_predicted }
+import ./patterns { Issue, is_in_order, is_predicted }
 import ./titles { Title }
 
 pub table Cause | text: Str {
@@ -21,7 +21,7 @@ pub data Awaited {
   dated_by: Day,  // the latest that its real date could be, which is later only for an extra issue
   expected: Day,  // its date plus the usual delay, or the day its first copy came if that's later
   cause: Cause,   // the reason, for any branch that doesn't have it
-} where dated <= dated_by
+} where dated <= dated_by and issue.prints(number)
 
 // A number, with the earliest and the latest date that it could have.
 pub data Dating { number: Number, is_extra: Bool, dated: Day, dated_by: Day }
@@ -98,6 +98,17 @@ fn explained(dating: Dating, title: Title, history: History, latest: Number?) ->
   // A copy is called lost exactly if some branch has it.
   claim (result.cause is :lost_copy)
     == any sighting in history.sightings { sighting.label.includes(dating.number, dating.is_extra) }
+
+  // It's in the predicted issue that has its number, or else it stands alone.
+  claim if is_in_order(history.calendar) {
+    every issue in history.calendar {
+      if issue.label.prints(dating.number) { result.issue == issue.label }
+    }
+  }
+
+  claim if not is_predicted(history.calendar, dating.number) {
+    result.issue == Label.single(dating.number)
+  }
 
   Dating { number, is_extra, dated, dated_by } = dating
   copies = history.sightings.filter(sighting => sighting.label.includes(number, is_extra))

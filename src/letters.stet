@@ -24,6 +24,9 @@ pub fn preview(library: Library, today: Day) -> Text {
 // Records the claims that are due, and returns their letters. The letters are saved with the
 // claims, so that none is lost if printing fails.
 pub fn issue(edit library: Library, today: Day) -> Text {
+  // The letters that were already recorded stay exactly as they were.
+  claim library.letters.starts_with(old library.letters)
+
   agenda = todays_agenda(library, today)
   letters = compose(library, agenda.due, today)
   for request in agenda.due {
@@ -105,13 +108,74 @@ fn compose(library: Library, requests: [Request], today: Day) -> List<Letter> {
 // Gives each number a line, in order. The two numbers of a predicted double share the first one's,
 // if both are asked for and their lines differ in nothing else.
 fn entries_for(requests: [Request]) -> List<Entry> {
+  // Nothing that's due is left out.
+  claim every request in requests {
+    any entry in result { entry.asks_for(request) }
+  }
+
+  // No line names a number that isn't due, for that title and branch.
+  claim every entry in result { entry.is_all_due(requests) }
+
+  // A line names the whole predicted issue if all of that is due alike, and otherwise one number.
+  claim every entry in result {
+    any request in requests { entry.is_line_of(request, requests) }
+  }
+
+  // No line is there twice, so a double is asked for once.
+  claim result.all_distinct(entry => entry)
+
   singles = Set.of(requests.map(request => entry_for(request, request.item.awaited.number)))
-  Set.of(requests.map(request => {
-    Awaited { number, issue, .. } = request.item.awaited
-    own = entry_for(request, number)
-    is_whole = [issue.first, issue.last].all(end => singles.has(entry_for(request, end)))
-    if is_whole { Entry { ..own, label: issue } } else { own }
-  })).into_list()
+  prove every request in requests {
+    if widest_entry(request, singles) returns entry {
+      entry.is_line_of(request, requests) and entry.is_all_due(requests)
+    }
+  } by {
+    widest_is_right(request, requests, singles)
+  }
+
+  Set.of(requests.map(request => widest_entry(request, singles))).keys()
+}
+
+proof fn widest_is_right(request: Request, requests: [Request], singles: Set<Entry>) {
+  require requests.has(request)
+  require every entry: Entry {
+    singles.has(entry)
+      == any each in requests { entry == entry_for(each, each.item.awaited.number) }
+  }
+
+  claim widest_entry(request, singles).is_line_of(request, requests)
+  claim widest_entry(request, singles).is_all_due(requests)
+}
+
+// `singles` has the line that each number would have by itself.
+fn widest_entry(request: Request, singles: Set<Entry>) -> Entry {
+  Awaited { number, issue, .. } = request.item.awaited
+  own = entry_for(request, number)
+  is_whole = issue.printed_numbers().all(each => singles.has(entry_for(request, each)))
+  if is_whole { Entry { ..own, label: issue } } else { own }
+}
+
+// Whether the line has this number on its label, with the right branch, title, date and ending.
+spec fn Entry.asks_for(self, request: Request) -> Bool {
+  @branch == request.branch
+    and @title == request.title
+    and @label.prints(request.item.awaited.number)
+    and @dated == request.item.awaited.dated
+    and @ending == ending(request.item)
+}
+
+spec fn Entry.is_all_due(self, requests: [Request]) -> Bool {
+  every number: Number {
+    if @label.prints(number) {
+      any request in requests { request.item.awaited.number == number and @asks_for(request) }
+    }
+  }
+}
+
+spec fn Entry.is_line_of(self, request: Request, requests: [Request]) -> Bool {
+  Awaited { number, issue, .. } = request.item.awaited
+  is_whole = Entry { ..self, label: issue }.is_all_due(requests)
+  @asks_for(request) and @label == if is_whole { issue } else { Label.single(number) }
 }
 
 fn entry_for(request: Request, number: Number) -> Entry {
