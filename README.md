@@ -77,6 +77,10 @@ Bird Life
   can be claimed, or that its date is unclear and you should ask the publisher. It says that too of an
   extra issue that may or may not have been paid for.
 
+  A predicted double is asked for on one line, such as `v.12:no.7/8`, and `letters` counts it as one
+  copy. Its numbers keep a line each if those would end differently, as when only one was promised. If
+  only one is due, the letter names just that one.
+
 - **`reply TITLE ISSUE [BRANCHES...]`** records a publisher's answer for each number on the cover, at the
   branches named or else at all that subscribe. `list` shows the replies.
 
@@ -125,9 +129,14 @@ its last recorded claim, if that was after its date. Before the last week, it pi
 and nothing until the grace days have passed since its expected day. In the last week, no promise stops
 a reminder.
 
-These proofs stop at the list. Writing the letters and notes, recording the claims, and claiming before
-the last week or a second time are otherwise only tested. So is leaving out the notes for what's
-unavailable or not published.
+Of the step that turns a publisher's part of the list into lines, it's proved that every number is on a
+line for its title and branch, that no line names any other number, and that no line is repeated. A line
+names the whole predicted issue if all of its numbers are on the list with the same endings, and
+otherwise just one number. It's also proved that `claim` changes no letter that's already recorded.
+
+Sorting the list into letters, the lines' order and wording, the count of copies, the notes, recording
+the claims, and claiming before the last week or a second time are otherwise only tested. So is leaving
+out the notes for what's unavailable or not published, and that no other command alters a letter.
 
 **Holdings.** This is proved of each branch's statement:
 - It expands, in order, to every number on the covers of the branch's issues, and to nothing that they
