@@ -126,6 +126,7 @@ fn explained(dating: Dating, title: Title, history: History, latest: Number?) ->
   first_copy = copies.filter_map(sighting => sighting.on).min()
   expected = max(usually, first_copy else usually)
   issue = patterns.issue_with(history.calendar, number)?.label else Label.single(number)
+  prove issue.prints(number)  // So the letters don't rest on Awaited's check at run time.
   Awaited { number, issue, is_extra, dated, dated_by, expected, cause }
 }
 
