@@ -106,44 +106,55 @@ can't be read or written. NOTES.md has the finer rules.
 
 ## What's proved, and what's only tested
 
-**Claims.** This is proved of the list that the letters are written from, given each title's predicted
-issues, its check-ins and its recorded replies:
+The proofs take each title's predicted issues, check-ins and replies as they stand. That the predicted
+numbers and dates are the right ones is only tested, so a wrong pattern can still give wrong claims,
+statements and credit.
+
+**Claims.** An *extra* is a number that wasn't predicted, and a number's *last week* is the 7 days that
+end on its deadline. This is proved of the list that the letters are written from:
 - No title is left out, and each goes by its own grace days and its own publisher's deadline.
 - A number is on it only if it's predicted, or some branch has it on a cover.
-- A predicted number goes by its issue's date. An extra one's possible dates run from the day that its
-  first copy came to the nearest day where its number falls.
+- A predicted number goes by its issue's date. An extra could have any date from the day that its first
+  copy came to the nearest day where its number fits among the predicted issues.
 - Nothing is claimed that the branch has, by itself or in a combined issue.
 - Nothing is claimed outside the branch's paid periods, on any date that it could have.
-- Nothing is claimed in its grace period or after its deadline, on any date that it could have.
+- Nothing is claimed within the title's grace days or after its deadline, on any date that it could have.
 - Nothing is claimed that's recorded as not published or is after the last issue, unless some branch
   has it.
 - Nothing is claimed that's unavailable at the branch. Nor is a promised copy through its promised day,
   except in its last week.
-- In its last week, a paid, missing number that hasn't been claimed since its date is claimed if its
-  grace has ended, and is listed for a note to staff if it hasn't. An extra that's paid for on only some
-  of its possible dates is listed for a note too. That holds whatever was promised, and leaves out only
-  what's unavailable or not published.
+- If `claim` is run in a number's last week, a paid, missing copy that hasn't been claimed since its date
+  is claimed, whatever was promised, unless it's unavailable or not published. If it's still in its
+  grace, or is paid for on only some of its possible dates, it's listed for a note to staff instead.
 
-Of the step that picks one branch's claims, it's also proved that nothing is picked within four weeks of
-its last recorded claim, if that was after its date. Before the last week, it picks no late printing,
-and nothing until the grace days have passed since its expected day. In the last week, no promise stops
-a reminder.
+That last rule covers an extra only if some branch has checked it in, with a date, by then. Its deadline
+counts from its earliest possible date, so one that comes months late gets neither a claim nor a note.
 
-Of the step that turns a publisher's part of the list into lines, it's proved that every number is on a
-line for its title and branch, that no line names any other number, and that no line is repeated. A line
-names the whole predicted issue if all of its numbers are on the list with the same endings, and
-otherwise just one number. It's also proved that `claim` changes no letter that's already recorded.
+The step that picks one branch's claims is also proved to keep these rules:
+- Nothing is claimed again within four weeks. A claim counts only if it was after the number's date.
+- Before the last week, no late printing is claimed, and nothing is until the grace days have passed
+  since its expected day.
+- In the last week, no promise stops a reminder.
 
-Sorting the list into letters, the lines' order and wording, the count of copies, the notes, recording
-the claims, and claiming before the last week or a second time are otherwise only tested. So is leaving
-out the notes for what's unavailable or not published, and that no other command alters a letter.
+The step that turns the list into a letter's lines is proved to keep these:
+- Every number is on a line for its title and branch. No line names any other number, or is repeated.
+- A predicted double has one line if both numbers are on the list with the same endings. Otherwise each
+  line names one number. That this step is told which double a number belongs to is only tested.
+
+It's also proved that `claim` changes no letter that's already recorded.
+
+These are only tested: sorting the list into letters, the lines' order and wording, the count of copies,
+printing the notes, and recording the claims. So is that a claim does go out before the last week, that
+other reminders do, that what's unavailable or not published gets no note, and that no other command
+alters a letter.
 
 **Holdings.** This is proved of each branch's statement:
 - It expands, in order, to every number on the covers of the branch's issues, and to nothing that they
   don't cover.
-- Exactly, it holds the title's known numbers that its issues cover. Those are the ones on any branch's
-  covers, the predicted ones, and any between two of those in a volume. A double across volumes doesn't
-  cover an extra at the end of the old one.
+- It holds exactly the *known* numbers that the branch's issues cover. A number is known if it's
+  predicted, is on any branch's cover, or lies between two such numbers in a volume.
+- A double across volumes covers every predicted number between its ends, but not an extra at the end of
+  the old volume.
 - An omitted number isn't known unless it's on some branch's cover, so it's neither held nor lacking.
   Working out which numbers are omitted is only tested.
 - After "lacks" comes a statement of all the other known numbers between its first and its last,
@@ -151,16 +162,17 @@ out the notes for what's unavailable or not published, and that no other command
 
 Printing it beside the right branch, and how compact it is, are only tested.
 
-**Credit.** The numbers that are worked out for each branch are proved to be exactly those that `owed`
-is described with above. Their order, and printing them, are only tested.
+**Credit.** A branch is proved to be owed exactly the predicted numbers, up to two years ahead, that it
+paid for and doesn't have, and that are unavailable or not published. Their order, and printing them,
+are only tested.
 
 **Also proved:**
-- No number is predicted twice, through any changes of pattern, and no pattern predicts an issue that's
-  dated in a month that it omits. That the predicted numbers and dates are the right ones is only
-  tested, and the proofs above take them as they are.
-- A subscription gains exactly the numbers that a check-in covers. Each is on record under its own label,
-  and taking one back removes no other. Subscribing and unsubscribing change exactly the days given. The
-  commands that pass these on from the command line or a CSV are only tested.
+- No two of a title's predicted issues share a number. But a new pattern can give an old number a new
+  date. Refusing one that reuses the numbers of old check-ins is only tested, and ignores undated ones.
+- No pattern predicts an issue that's dated in a month that it omits.
+- A branch gains exactly the numbers that a check-in covers. Each check-in is on record under its own
+  label, and taking one back removes no other. Subscribing and unsubscribing change exactly the days
+  given. The commands that pass these on from the command line or a CSV are only tested.
 - A command saves at most once, and a dry run never does. Only `pattern` calls the step that adopts a
   pattern. That no other command alters one in some other way is only tested.
 - The data reads back the same from its encoding. The checksum around that is only tested.
