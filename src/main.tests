@@ -1420,6 +1420,50 @@ test "a letter that asked for a double twice keeps its text and its count" with 
   })
 }
 
+// Birds has this pattern, and both branches have paid for all of it.
+fn with_birds(pattern: Str, scene: fn()) {
+  scenarios.run(main, autostart: false, () => {
+    _ = ok("init --name L --address A")
+    _ = ok("branch central --name Central --address A")
+    _ = ok("branch east --name East --address A")
+    _ = ok("publisher acme --name Acme --address A --claim-days 90")
+    _ = ok("title birds --name Birds --publisher acme")
+    _ = ok("pattern birds {pattern}")
+    _ = ok("subscribe birds central east --from 2023-01-01 --to 2027-12-31")
+    scene()
+  })
+}
+
+const running_on =
+  "--first 12:144 --dated 2025-12-01 --frequency monthly --per-volume 12 --continuous"
+
+table Entered | issue: Str      | note: Str                      | statement: Str {
+  in_old      | "12:144/145"    | "was predicted as v.12:no.144" | "v.12:no.144-145; v.13:no.146"
+  across      | "12:144/13:145" | "was predicted as v.12:no.144" | "v.12:no.144; v.13:no.145-146"
+  alone       | "12:145"        | "wasn't predicted"             | "v.12:no.144-145; v.13:no.146"
+}
+
+test "continuous numbering has one no.145, whichever volume it's entered in" with scenarios {
+  entered = each(Entered.all)
+  with_birds(running_on, () => {
+    _ = ok("receive birds 12:144 central east --on 2025-12-05")
+    expect ok("receive birds {entered.issue} central --on 2025-12-05")
+      .ends_with("{entered.note}.\n")
+    _ = ok("receive birds 13:146 central east --on 2026-02-05")
+    expect claim_lines("2026-02-06")
+      == ["  Birds v.13:no.145, dated 2026-01-01; another branch has it"]
+    expect ok("--today 2026-02-06 missing --all --branch central") == "Nothing is missing.\n"
+    expect ok("holdings") == """
+      Birds
+        central: {entered.statement}
+        east: v.12:no.144; v.13:no.146 (lacks v.13:no.145)
+
+      """
+    _ = ok("reply birds 13:145 --unavailable")
+    expect ok("owed") == "Birds\n  east: v.13:no.145\n"
+  })
+}
+
 table Writer | arguments: Str {
   branch     | "branch west --name West --address Here"
   publisher  | "publisher acme --name Acme --address There --claim-days 60"
