@@ -35,6 +35,7 @@ data World {
   grace: Grace,
   claim_days: Int,
   announced: List<Issue>,  // the issues, as far as staff have been told
+  numbered: List<Number>,  // their numbers, and those of omitted months
   unpaid: List<(Branch, Period)> = [],
   shelves: List<Parcel> = [],
   claimed: Map<(Branch, Number), Day> = Map(),
@@ -52,8 +53,30 @@ fn on_cover(label: Label) -> List<Number> {
   })
 }
 
+// While numbers run on, one that's past the end of its volume is the number of a later volume.
+fn World.real(self, number: Number) -> Number {
+  if @announced.any(issue => issue.label.first == number) { return number }
+  later = @numbered.first_where(each => {
+    each.volume > number.volume and (each.number == 1 or each.number == number.number)
+  })
+
+  if later is some(same) and same.number > 1 { same } else { number }
+}
+
+fn numbers_of(plan: Plan, first: Number, start: Int) -> List<Number> {
+  summer = if plan.summer is :omitted { :published } else { plan.summer }
+  Plan { ..plan, summer }.issues(first, start).flat_map(issue => on_cover(issue.label))
+}
+
+// A double across volumes has the new one from its start, even a number that's omitted.
 fn World.has(self, branch: Branch, number: Number) -> Bool {
-  @shelves.any(each => each.branch == branch and each.numbers.has(number))
+  @shelves.any(parcel => {
+    Label { first, last } = parcel.label
+    is_in_new_volume = first.volume < number.volume == last.volume and number <= last
+    parcel.branch == branch
+      and (is_in_new_volume
+        or parcel.numbers.any(each => each.number == number.number and @real(each) == number))
+  })
 }
 
 fn World.is_anywhere(self, number: Number) -> Bool {
@@ -85,7 +108,7 @@ fn World.dated_numbers(self) -> List<Dated> {
   // The shelves are in order of arrival, so an extra number's first copy is met first.
   var seen = Set.of(all.map(each => each.0))
   for parcel in @shelves.filter(each => each.is_dated) {
-    for number in on_cover(parcel.label) {
+    for number in on_cover(parcel.label).map(each => @real(each)) {
       if not seen.add(number) { continue }
       next = @announced.find_where(issue => issue.label.first > number) else panic("one follows")
       all.push(
@@ -181,21 +204,24 @@ fn World.check_claims(edit self, printed: Str, today: Day) {
 
 fn World.check_holdings(self, library: Library, today: Day) {
   labels = @announced.map(issue => issue.label) + @shelves.map(parcel => parcel.label)
-  all = Set.of(labels.flat_map(each => on_cover(each))).keys().sorted()
+  all = Set.of(labels.flat_map(each => on_cover(each)).map(each => @real(each))).keys().sorted()
   for branch in Branch.all {
-    var held = "", gaps = "", pending = ""
+    entered = @shelves.filter(each => each.branch == branch).flat_map(each => on_cover(each.label))
+    var held = Set.of(entered), has_begun = false, gaps = "", pending = ""
+    on_covers = entered.map(number => @real(number))
     for number in all {
       if @has(branch, number) {
-        held.add("{number}\n")
+        if not on_covers.has(number) { _ = held.add(number) }
+        has_begun = true
         gaps.add(replace(edit pending, ""))
-      } else if not held.is_empty() and @exists(number) {
+      } else if has_begun and @exists(number) {
         pending.add("{number}\n")
       }
     }
 
     printed = reports.holdings(library, "birds", branch.name, today)
     statement = printed.lines()[1].trim_prefix("  {branch.name}: ")
-    expect reports.expand(statement) == held
+    expect reports.expand(statement) == held.keys().sorted().map(each => "{each}\n").join("")
     expect reports.expand((statement.cut_text(" (lacks ").1 else "none").trim_suffix(")")) == gaps
   }
 }
@@ -379,7 +405,14 @@ test "through any two patterns, all that's owed is claimed in time, and what cam
   first = later.following(kept[kept.size - 1].label.last, turns)
   new_issues = later.issues(first, change)
 
-  var world = World { grace, claim_days: grace + slack, announced: old_issues }
+  old_numbers = numbers_of(before, before.first_number(), 0)
+  var world = World {
+    grace,
+    claim_days: grace + slack,
+    announced: old_issues,
+    numbered: old_numbers,
+  }
+
   var library = world.new_library(edit rng, before)
   post = (
     posted(kept, first_day(24), edit rng) + posted(new_issues, first_day(24), edit rng)
@@ -391,6 +424,8 @@ test "through any two patterns, all that's owed is claimed in time, and what cam
     if today - 7 < told <= today {
       _ = catalog.set_pattern(edit library, "birds", later.pattern(first, change))
       world.announced = kept + new_issues
+      world.numbered = old_numbers.filter(number => number <= kept[kept.size - 1].label.last)
+        + numbers_of(later, first, change)
     }
 
     schedule = copy library.titles["birds"].schedule
@@ -401,7 +436,10 @@ test "through any two patterns, all that's owed is claimed in time, and what cam
       }
 
       printed = checkin.receive(edit library, "birds", [parcel.branch.name], arrival, today)
-      revived = Set.of(parcel.numbers).filter(number => not world.exists(number)).keys().sorted()
+      revived = Set.of(parcel.numbers)
+        .filter(number => not world.exists(world.real(number)))
+        .keys()
+        .sorted()
       expect printed.lines()
           .filter(line => line.ends_with(" not published."))
           .map(line => copy line)
