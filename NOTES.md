@@ -1,8 +1,9 @@
 # Notes
 
 ## Open questions
-- If a double's two numbers keep a line each, because their endings differ, is that one copy or two in
-  `letters`? It's taken to be two, as before, since the letter asks for "a copy of each" line.
+- How is a restart told from a slip in the volume, if the pattern is continuous? A volume is taken to
+  start over if it has a no.1, or a number that's at most half of the highest that came before it. So
+  2:1 or 2:6 after 1:12 is a restart, and so is the rest of that volume. But a 2:7 by itself is 1:7.
 
 ## What must always hold
 1. A combined issue satisfies every number it covers: nothing that a branch has is claimed for it.
@@ -21,6 +22,7 @@
 12. A predicted double issue is asked for as one copy, unless its numbers' lines would end differently.
 13. Nothing that's due to be claimed is left out of the letters.
 14. Letters that are already recorded keep their text and their count of copies.
+15. No branch claims or lacks a number that it has, whichever volume a continuous number was entered in.
 
 ## Other rules
 **Subscriptions and check-in**
@@ -38,6 +40,13 @@
 - Dates are in the years 1600 to 2999, typed numbers have up to six digits, and grace and claim days
   go up to 3,650. No check-in or claim is recorded with a date in the future. Predictions end two
   years after 2999. These limits hold even for the issue that's next.
+
+**Continuous numbering**
+- A number is the same in every volume that the numbering runs on through, even across a change of
+  pattern. That goes for claims, replies, ceasing, `next`, and telling a first copy from a later one.
+- It's claimed, lacking or owed in the volume that's predicted for it, by the later pattern if two predict
+  it. If it's not predicted within two years, that's the first volume that any branch entered it in.
+- A wrong volume is still a wrong label. It gets its note, fails its prediction and teaches no delay.
 
 **Patterns**
 - A new pattern replaces what was predicted from its first issue, or its date, on. Earlier ones stay.
@@ -97,7 +106,7 @@
 **Letters**
 - A predicted double has one line for a branch, labelled as in `next`, if both of its numbers are due
   that day with the same endings. The line stands where its first number's would, so an extra 1:13
-  comes after 1:12/2:1. Each line counts as one copy in `letters`.
+  comes after 1:12/2:1. Each line counts as one copy in `letters`, so a double on two lines is two.
 - If only one of its numbers is due, the line names just that one. The branch may have the other, or a
   reply or a recent claim may stop it.
 - Numbers that are predicted as separate issues, or not predicted, have a line each, even if another

@@ -59,6 +59,8 @@ Bird Life
   restart at 1 unless they're `--continuous`. `--skip jul,aug` is a summer gap after which no.7 follows
   no.6. With `--omit jul,aug` the gap uses up its numbers, so no.9 does, and a statement says
   `v.1:no.6,9` and lacks nothing.
+- **Continuous numbering** has only one no.145, whether it's entered as `12:145` or `13:145`. It's held in
+  the volume that was entered, and claimed, lacking or owed in the one that's predicted.
 - **An issue that comes early** is accepted if it's dated within two years, or is one of the next three.
   So a title that speeds up can still be checked in, until `review` proposes its new pace.
 - **`import FILE`** checks in a CSV with the header `title,issue,branch,date`, all of it or none. An
@@ -110,6 +112,12 @@ The proofs take each title's predicted issues, check-ins and replies as they sta
 numbers and dates are the right ones is only tested, so a wrong pattern can still give wrong claims,
 statements and credit.
 
+**Continuous numbering.** Each number is first *resolved* to one volume, and the rules below are proved
+of the resolved numbers. It's proved that resolving changes only a number's volume, that each branch keeps
+its paid periods and its issues and gains no others, and that a title with no continuous pattern is left
+as it is. No branch claims, lacks or is owed a number that resolves to the same as one on its covers.
+Which volume a number resolves to is only tested, and so is resolving claims, replies and the last issue.
+
 **Claims.** An *extra* is a number that wasn't predicted, and a number's *last week* is the 7 days that
 end on its deadline. This is proved of the list that the letters are written from:
 - No title is left out, and each goes by its own grace days and its own publisher's deadline.
@@ -149,8 +157,8 @@ other reminders do, that what's unavailable or not published gets no note, and t
 alters a letter.
 
 **Holdings.** This is proved of each branch's statement:
-- It expands, in order, to every number on the covers of the branch's issues, and to nothing that they
-  don't cover.
+- It expands, in order, to every number on the covers of the branch's issues, in the volume that was
+  entered, and to nothing that they don't cover.
 - It holds exactly the *known* numbers that the branch's issues cover. A number is known if it's
   predicted, is on any branch's cover, or lies between two such numbers in a volume.
 - A double across volumes covers every predicted number between its ends, but not an extra at the end of
@@ -184,7 +192,7 @@ crashes and with several people at once. Predictions for monthly, bimonthly and 
 compared with a plain model of a publisher. So are the claims, statements and credit of two generated
 years with doubles, both kinds of summer gap, new volumes, continuous numbering, extra issues, replies,
 ceasing and a change of pattern. The other frequencies' predictions are compared with a walk through the
-calendar.
+calendar. A continuous title that's entered in the wrong volumes is compared with one that has no volumes.
 
 No rule rests on a check at run time. The proofs are about commands that finish, so they don't rule out
 a crash. With 500 titles, 40 branches and 940,000 check-ins, no command took more than about a second.

@@ -1,5 +1,6 @@
 // The commands that record what arrived. Each returns what to print.
 import csv
+import ./aliases { Aliases }
 import ./days { Day, TypedDate }
 import ./library { Library, Refusal }
 import ./names { Code }
@@ -21,7 +22,7 @@ pub fn receive(
   edit title = library.title(code)
   calendar = title.calendar(today)
   check_plausible(title, calendar, arrival, today)
-  revivals = revival_notes(title, calendar, arrival.label).join("")
+  revivals = revival_notes(title, calendar, arrival.label, today).join("")
   var output = ""
   for branch in branches {
     is_new = title.subscription(branch).receive(arrival)
@@ -52,7 +53,7 @@ pub fn receive_rows(edit library: Library, text: Str, today: Day) -> Text {
 
     arrival = Arrival { label: row.issue, on: row.date?.day_number() }
     check_plausible(title, calendar, arrival, today)
-    revivals = revival_notes(title, calendar, row.issue)
+    revivals = revival_notes(title, calendar, row.issue, today)
     if title.subscription(row.branch).receive(arrival) { received += 1 } else { repeated += 1 }
     _ = notes.add(surprise(title, calendar, row.issue))
     notes.extend(revivals)
@@ -161,20 +162,37 @@ fn surprise(title: Title, calendar: [Issue], label: Label) -> Text {
 
 // Returns a line for each number in an issue that's not published. Checking it in changes that, so
 // this has to be called first.
-fn revival_notes(title: Title, calendar: [Issue], label: Label) -> List<Text> {
+fn revival_notes(title: Title, calendar: [Issue], label: Label, today: Day) -> List<Text> {
+  if not may_revive(title, label) { return [] }
+  aliases = Aliases.of(title, today)
+  resolved = aliases.resolve_title(title)
   var numbers = label.printed_numbers()
 
   // An issue that spans two volumes has more numbers than its cover shows.
   if label.first.volume < label.last.volume {
-    inside =
-      calendar.filter(each => label.covers(each.label.first) or label.covers(each.label.last))
-    numbers += inside.flat_map(each => each.label.printed_numbers()) + title.not_published.keys()
-    numbers.retain(number => label.includes(number, is_extra(calendar, number)))
-    numbers.sort()
-    numbers.dedup()
+    span = aliases.resolve_ends(label)
+    inside = calendar.filter(each => span.covers(each.label.first) or span.covers(each.label.last))
+    numbers += (
+      inside.flat_map(each => each.label.printed_numbers()) + resolved.not_published.keys()
+    ).filter(number => span.includes(number, is_extra(calendar, number)))
+    numbers.sort_by(number => aliases.resolve(number))
+    numbers.dedup_by(number => aliases.resolve(number))
   }
 
   numbers
-    .filter(number => title.is_unpublished(number, is_extra(calendar, number)))
+    .filter(entered => {
+      number = aliases.resolve(entered)
+      resolved.is_unpublished(number, is_extra(calendar, number))
+    })
     .map(number => "Note: {title.name} {number} was recorded as not published.\n")
+}
+
+// Rules out most check-ins, since resolving the title for each row of an import would be slow.
+fn may_revive(title: Title, label: Label) -> Bool {
+  runs_on = title.schedule.is_ever_continuous()
+  is_past_end = title.last_issue is some(final)
+    and (label.last > final.last or (runs_on and label.last.number > final.last.number))
+  is_past_end or title.not_published.any(number => {
+    label.covers(number) or (runs_on and label.first.number <= number.number <= label.last.number)
+  })
 }

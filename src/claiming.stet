@@ -222,24 +222,30 @@ pub fn Agenda.of(code: Code, title: Title, terms: Terms, today: Day) -> Agenda {
   // and replies.
   claim every request in result.due {
     request.title == code
-      and request.item.awaited.dating().is_awaited(title, past)
-      and title.subscriptions.get(request.branch) is some(subscription)
+      and request.item.awaited.dating().is_awaited(past)
+      and past.title.subscriptions.get(request.branch) is some(subscription)
       and may_claim(subscription, request.item.awaited.dating(), terms, today)
   }
 
+  // No branch claims a number that it has, whichever volume it entered it in.
+  claim every request in result.due {
+    title.subscriptions.get(request.branch) is some(entered)
+      and past.aliases.is_none_of(entered, request.item.awaited.number)
+  }
+
   // No branch's paid copy gets through its last week unclaimed, if its grace has ended.
-  claim every branch, subscription in title.subscriptions {
+  claim every branch, subscription in past.title.subscriptions {
     every wanted: Dating {
-      if wanted.is_awaited(title, past) and is_last_chance(subscription, wanted, terms, today) {
+      if wanted.is_awaited(past) and is_last_chance(subscription, wanted, terms, today) {
         lists(result.due, branch, wanted)
       }
     }
   }
 
   // And none does so unnoticed, whatever its grace, even if it only may have been paid for.
-  claim every branch, subscription in title.subscriptions {
+  claim every branch, subscription in past.title.subscriptions {
     every wanted: Dating {
-      if wanted.is_awaited(title, past) and is_last_week(subscription, wanted, terms, today) {
+      if wanted.is_awaited(past) and is_last_week(subscription, wanted, terms, today) {
         lists(result.due, branch, wanted) or lists(result.held_back, branch, wanted)
       }
     }
@@ -247,18 +253,19 @@ pub fn Agenda.of(code: Code, title: Title, terms: Terms, today: Day) -> Agenda {
 
   // If a publisher allows under a week, an issue's last week begins before its date.
   (since, until) = (today - terms.claim_days, today + last_call_days)
-  awaited = comparison.awaited(title, History.of(title, today), since, until)
+  history = History.of(title, today)
+  awaited = comparison.awaited(history, since, until)
   var agenda = Agenda {}
-  for branch, subscription in title.subscriptions {
+  for branch, subscription in history.title.subscriptions {
     // The three claims hold of the branches that are done.
     invariant every request in agenda.due {
       request.title == code
         and awaited.has(request.item.awaited)
-        and title.subscriptions.get(request.branch) is some(its)
+        and history.title.subscriptions.get(request.branch) is some(its)
         and may_claim(its, request.item.awaited.dating(), terms, today)
     }
 
-    invariant every done, its in title.subscriptions {
+    invariant every done, its in history.title.subscriptions {
       _rest.has(done) or every wanted in awaited {
         if is_last_chance(its, wanted.dating(), terms, today) {
           lists(agenda.due, done, wanted.dating())
@@ -266,7 +273,7 @@ pub fn Agenda.of(code: Code, title: Title, terms: Terms, today: Day) -> Agenda {
       }
     }
 
-    invariant every done, its in title.subscriptions {
+    invariant every done, its in history.title.subscriptions {
       _rest.has(done) or every wanted in awaited {
         if is_last_week(its, wanted.dating(), terms, today) {
           lists(agenda.due, done, wanted.dating()) or lists(agenda.held_back, done, wanted.dating())

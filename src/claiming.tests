@@ -6,7 +6,7 @@ fn claim_days(take title: Title, wanted: Str, claim_days: Days = 90) -> List<Tex
   terms = Terms { grace_days: 14, claim_days }
   var dates = List<Text>()
   for today in day("2025-01-01")..=day("2026-12-31") {
-    awaited = comparison.awaited(title, History.of(title, today), day("2025-01-01"), today)
+    awaited = comparison.awaited(History.of(title, today), day("2025-01-01"), today)
     if due(title.subscription("west"), awaited, terms, today)
         .any(item => item.awaited.number == number(wanted)) {
       title.subscription("west").claimed[number(wanted)] = today

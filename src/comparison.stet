@@ -3,7 +3,6 @@ import ./days { Day }
 import ./history { History }
 import ./numbering { Label, Number }
 import ./patterns { Issue, is_in_order, is_predicted }
-import ./titles { Title }
 
 pub table Cause | text: Str {
   lost_copy     | "lost copy"      // Another branch has it.
@@ -63,22 +62,24 @@ pub spec fn Dating.is_right(self, history: History) -> Bool {
   }
 }
 
-// Whether the number has these dates, and exists as far as anyone knows.
-pub spec fn Dating.is_awaited(self, title: Title, history: History) -> Bool {
-  @is_right(history) and not title.is_unpublished(@number, @is_extra)
+// Whether the number has these dates, is in its resolved form, and exists as far as anyone knows.
+pub spec fn Dating.is_awaited(self, history: History) -> Bool {
+  @is_right(history)
+    and history.aliases.is_resolved(@number)
+    and not history.title.is_unpublished(@number, @is_extra)
 }
 
 // Returns the published numbers that were predicted, or that some branch has, dated from `since` to
 // `until`.
-pub fn awaited(title: Title, history: History, since: Day, until: Day) -> List<Awaited> {
+pub fn awaited(history: History, since: Day, until: Day) -> List<Awaited> {
   // Each is published, and has the right dates.
   claim every item in result {
-    item.dating().is_awaited(title, history) and since <= item.dated <= until
+    item.dating().is_awaited(history) and since <= item.dated <= until
   }
 
   // No other number is left out, whether it's predicted or extra.
   claim every dating: Dating {
-    if dating.is_awaited(title, history) and since <= dating.dated <= until {
+    if dating.is_awaited(history) and since <= dating.dated <= until {
       any item in result { item.dating() == dating }
     }
   }
@@ -87,12 +88,15 @@ pub fn awaited(title: Title, history: History, since: Day, until: Day) -> List<A
   datings = predicted_numbers(history.calendar, since, until)
     + extra_numbers(history).filter(extra => since <= extra.dated <= until)
   datings
-    .filter(dating => not title.is_unpublished(dating.number, dating.is_extra))
+    .filter(
+      dating => history.aliases.is_resolved(dating.number)
+        and not history.title.is_unpublished(dating.number, dating.is_extra)
+    )
     .sorted_by(dating => dating.number)
-    .map(dating => explained(dating, title, history, latest))
+    .map(dating => explained(dating, history, latest))
 }
 
-fn explained(dating: Dating, title: Title, history: History, latest: Number?) -> Awaited {
+fn explained(dating: Dating, history: History, latest: Number?) -> Awaited {
   claim result.dating() == dating
 
   // A copy is called lost exactly if some branch has it.
@@ -116,7 +120,7 @@ fn explained(dating: Dating, title: Title, history: History, latest: Number?) ->
     :lost_copy
   } else if latest is some(later) and later > number {
     :skipped
-  } else if title.copies_paid_for(dated) > 1 {
+  } else if history.title.copies_paid_for(dated) > 1 {
     :late_printing
   } else {
     :overdue

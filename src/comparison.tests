@@ -1,7 +1,8 @@
 import ./samples { day, deliver, title_at }
+import ./titles { Title }
 
 fn described(title: Title, since: Str, until: Str) -> List<Text> {
-  awaited(title, History.of(title, day(until)), day(since), day(until)).map(each => {
+  awaited(History.of(title, day(until)), day(since), day(until)).map(each => {
     "{each.number} {days.date(each.dated)} {days.date(each.expected)} {each.cause.text}"
   })
 }
@@ -33,7 +34,7 @@ fn dates_of_extra(east: Str, west: Str) -> List<Text> {
   var title = title_at(["east", "west"])
   deliver(edit title, "east", east)
   deliver(edit title, "west", west)
-  awaited(title, History.of(title, day("2026-06-01")), days.earliest, days.latest)
+  awaited(History.of(title, day("2026-06-01")), days.earliest, days.latest)
     .filter(each => each.number.number > 12)
     .map(each => "{each.number} {days.date(each.dated)} {days.date(each.dated_by)}")
 }

@@ -1,4 +1,5 @@
 // What a title's arrivals at all of its branches say about it.
+import ./aliases { Aliases }
 import ./days { Day }
 import ./numbering { Label, Number }
 import ./patterns { Issue, is_in_order }
@@ -9,9 +10,12 @@ import ./titles { Title }
 pub const delay_samples = 7
 
 pub data History {
+  aliases: Aliases,
+  title: Title,  // with its numbers resolved, as they are in `sightings`
   calendar: List<Issue>,
   horizon: Day,  // two years on, which the calendar passes only to stay ahead of what has come
   sightings: List<Arrival>,  // each issue's first arrival at any branch, in order of number
+  entered: List<Arrival>,  // the same, by the labels that staff entered
   usual_delay: Int,  // days from an issue's date to its arrival, and negative if it comes early
 }
 
@@ -20,33 +24,40 @@ pub data FirstCopy { label: Label, on: Day }
 
 pub fn History.of(title: Title, today: Day) -> History {
   claim is_in_order(result.calendar)
-  claim are_first_arrivals(result.sightings, title)
+  claim identical(result.aliases, Aliases.of(title, today))
+  claim identical(result.title, result.aliases.resolve_title(title))
+  claim are_first_arrivals(result.entered, title)
+  claim are_first_arrivals(result.sightings, result.title)
 
   // The calendar is the title's own, for at least two years from today.
-  claim result.calendar == title.calendar(today) or any sighting in result.sightings {
+  claim result.calendar == title.calendar(today) or any sighting in result.entered {
     sighting.on is some(day) and day > today and result.calendar == title.calendar(day)
   }
 
-  sightings = first_arrivals(title)
+  aliases = Aliases.of(title, today)
+  resolved = aliases.resolve_title(title)
+  entered = first_arrivals(title)
+  sightings = if resolved == title { entered } else { first_arrivals(resolved) }
 
   // With --today in the past, there can be arrivals after it, and the calendar has to reach them.
-  newest = sightings.filter_map(sighting => sighting.on).max() else today
+  newest = entered.filter_map(sighting => sighting.on).max() else today
   calendar = title.calendar(max(today, newest))
-  usual_delay = usual(delays(calendar, first_copies(sightings))) else 0
-  History { calendar, horizon: titles.horizon(max(today, newest)), sightings, usual_delay }
+  usual_delay = usual(delays(calendar, first_copies(entered, aliases))) else 0
+  horizon = titles.horizon(max(today, newest))
+  History { aliases, title: resolved, calendar, horizon, sightings, entered, usual_delay }
 }
 
 // Returns the dated arrivals that were the first to bring their first number, in order of number.
 // Branches may enter one issue under different labels, and it should count only once.
-pub fn first_copies(sightings: [Arrival]) -> List<FirstCopy> {
+pub fn first_copies(sightings: [Arrival], aliases: Aliases) -> List<FirstCopy> {
   // Of two that came on one day and start alike, the longer goes first.
   by_day = sightings
     .filter_map(sighting => (try sighting.on, sighting.label))
     .sorted_by(((on, label)) => (on, label.first, -label.last.volume, -label.last.number))
   var firsts = List<FirstCopy>(), seen = Set<Number>()
   for (on, label) in by_day {
-    if not seen.has(label.first) { firsts.push(FirstCopy { label, on }) }
-    seen.extend(label.printed_numbers())
+    if not seen.has(aliases.resolve(label.first)) { firsts.push(FirstCopy { label, on }) }
+    seen.extend(label.printed_numbers().map(number => aliases.resolve(number)))
   }
 
   firsts.sorted_by(first => first.label.first)

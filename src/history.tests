@@ -54,5 +54,7 @@ test "so does one that's entered both ways on the day that it came" {
   var title = title_at(["east", "west"])
   deliver(edit title, "east", "1:7 2025-07-03, 1:8 2025-07-03")
   deliver(edit title, "west", "1:7/8 2025-07-03")
-  expect first_copies(history(title).sightings).map(first => first.label) == [label("1:7/8")]
+  expect first_copies(history(title).entered, Aliases.of(title, day("2026-01-01")))
+      .map(first => first.label)
+    == [label("1:7/8")]
 }

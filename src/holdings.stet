@@ -1,4 +1,5 @@
 // Which numbers of a title a branch holds, and which it lacks.
+import ./aliases { Aliases }
 import ./days { Day }
 import ./names { Code }
 import ./numbering { Label, Number, is_ascending }
@@ -255,50 +256,118 @@ proof fn cuts_after(held: Str, text: Str) {
   claim text.cut_text(lacks).0 == held
 }
 
-// Whether a text expands, in order, to every number on the covers of a branch's issues, and to
-// nothing that they don't cover.
-spec fn states(text: Str, subscription: Subscription) -> Bool {
-  expand(text, Size.max_items()) is some(stated)
-    and is_ascending(stated)
+// Whether these are, in order, every number on the covers of a branch's issues, and nothing that
+// they don't cover.
+spec fn states(stated: [Number], subscription: Subscription, aliases: Aliases) -> Bool {
+  is_ascending(stated)
     and (every number: Number {
       if subscription.has_printed(number) { stated.has(number) }
     })
     and every number in stated {
-      subscription.arrivals.any(arrival => arrival.label.covers(number))
+      any arrival in subscription.arrivals {
+        arrival.label.covers(number) or aliases.resolve_ends(arrival.label).covers(number)
+      }
     }
 }
 
 // Returns the statement of each of these branches, which have to subscribe.
 pub fn statements_at(title: Title, branches: [Code], today: Day) -> List<Text> {
+  spec forms = Aliases.of(title, today)
+  spec whole = forms.resolve_title(title)
   claim result.size == branches.size
   claim every at, branch in branches {
-    title.subscriptions.get(branch) is some(subscription) and states(result[at], subscription)
+    if expand(result[at], Size.max_items()) returns expanded {
+      title.subscriptions.get(branch) is some(subscription)
+        and expanded is some(stated)
+        and states(stated, subscription, forms)
+    }
   }
 
   // It's the whole text of the branch's holdings, which says exactly what's held and lacking.
   claim every at, branch in branches {
-    result[at] == statement_at(title.subscriptions[branch], known_numbers(title, today))
+    result[at] == statement_at(
+      title.subscriptions[branch],
+      whole.subscriptions[branch],
+      forms,
+      known_numbers(whole, today),
+    )
   }
 
-  known = known_numbers(title, today)
+  aliases = Aliases.of(title, today)
+  resolved = aliases.resolve_title(title)
+  known = known_numbers(resolved, today)
   var texts = List<Text>()
   for at, branch in branches {
     invariant texts.size == at
+    invariant every done, its in branches[..at] {
+      title.subscriptions.has(its)
+        and texts[done]
+          == statement_at(title.subscriptions[its], resolved.subscriptions[its], aliases, known)
+    }
 
-    texts.push(statement_at(title.subscriptions[branch], known))
+    texts.push(
+      statement_at(title.subscriptions[branch], resolved.subscriptions[branch], aliases, known)
+    )
   }
 
   texts
 }
 
-fn statement_at(subscription: Subscription, known: Known) -> Text {
-  proved require is_ascending(known.numbers)
-  proved require every number: Number {
-    if subscription.has_printed(number) { known.numbers.has(number) }
+fn statement_at(
+  entered: Subscription,
+  resolved: Subscription,
+  aliases: Aliases,
+  known: Known,
+) -> Text {
+  proved require aliases.is_same_subscription(resolved, entered)
+  claim expand(result, Size.max_items()) is some(stated) and states(stated, entered, aliases)
+  claim result == Holdings.of(resolved, known).as_entered(entered, aliases).text()
+
+  // No branch lacks a number that it has, whichever volume it entered it in.
+  claim every gap in Holdings.of(resolved, known).as_entered(entered, aliases).gaps {
+    aliases.is_none_of(entered, gap)
   }
 
-  claim states(result, subscription)
-  claim result == Holdings.of(subscription, known).text()
+  Holdings.of(resolved, known).as_entered(entered, aliases).text()
+}
 
-  Holdings.of(subscription, known).text()
+// Puts each resolved number that's held back in the volume, or volumes, that the branch entered.
+fn Holdings.as_entered(self, entered: Subscription, aliases: Aliases) -> Holdings {
+  claim every number: Number {
+    result.held.has(number)
+      == (entered.has_printed(number)
+        or (@held.has(number)
+          and aliases.is_resolved(number)
+          and aliases.is_none_of(entered, number)))
+  }
+
+  claim every number: Number {
+    result.gaps.has(number) == (@gaps.has(number) and aliases.is_resolved(number))
+  }
+
+  claim is_ascending(result.held)
+  claim if is_ascending(@gaps) { is_ascending(result.gaps) }
+
+  var printed = Set<Number>()
+  add_printed(edit printed, entered)
+  on_covers = aliases.resolve_all(printed.keys())
+  prove every number: Number {
+    on_covers.has(aliases.resolve(number)) == not aliases.is_none_of(entered, number)
+  }
+
+  inside = @held.filter(number => aliases.is_resolved(number) and not on_covers.has(number))
+  Holdings {
+    held: in_order(printed, inside),
+    gaps: @gaps.filter(number => aliases.is_resolved(number)),
+  }
+}
+
+fn in_order(numbers: Set<Number>, more: [Number]) -> List<Number> {
+  claim every number: Number {
+    result.has(number) == (numbers.has(number) or more.has(number))
+  }
+
+  claim is_ascending(result)
+
+  numbers.union(Set.of(more)).keys().sorted()
 }

@@ -210,6 +210,8 @@ pub fn Schedule.issues(self, until: Day) -> List<Issue> {
   issues
 }
 
+pub fn Schedule.is_ever_continuous(self) -> Bool { @patterns.any(pattern => pattern.is_continuous) }
+
 pub fn Schedule.without_omits(self) -> Schedule {
   Schedule { patterns: @patterns.map(pattern => Pattern { ..pattern, omits: Months {} }) }
 }

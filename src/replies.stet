@@ -1,4 +1,5 @@
 // The commands that record what a publisher has said. Each returns what to print.
+import ./aliases { Aliases }
 import ./checkin { check_issue }
 import ./days { Day }
 import ./library { Library, Refusal }
@@ -6,7 +7,7 @@ import ./names { Code }
 import ./numbering { Label, Number }
 import ./options { Answer }
 import ./patterns { Issue, is_extra }
-import ./subscriptions { Reply }
+import ./subscriptions { Reply, Subscription }
 import ./titles { Title }
 
 // If no branch is named, the answer is for all that subscribe.
@@ -21,18 +22,19 @@ pub fn reply(
   edit title = library.title(code)
   calendar = title.calendar(today)
   check_issue(title, calendar, label, today)
+  aliases = Aliases.of(title, today)
   recorded: Text = match answer {
     :about_copies(given) => {
-      check_published(title, calendar, label)
-      record(edit title, label, named, given, today)
+      check_published(title, aliases, calendar, label)
+      record(edit title, aliases, label, named, given, today)
       "{given}"
     }
     :not_published => {
-      record_not_published(edit title, calendar, label)
+      record_not_published(edit title, aliases, calendar, label)
       "not published"
     }
     :withdrawn => {
-      withdraw(edit title, label, named)
+      withdraw(edit title, aliases, label, named)
       "withdrawn"
     }
   }
@@ -44,54 +46,72 @@ fn named_or_all(title: Title, named: [Code]) -> List<Code> {
   if named.is_empty() { title.subscriptions.keys() } else { named }
 }
 
-fn check_published(title: Title, calendar: [Issue], label: Label) {
-  for number in label.printed_numbers() {
-    if title.is_unpublished(number, is_extra(calendar, number)) {
-      fail Refusal { message: "{title.name} {number} is recorded as not published" }
+fn check_published(title: Title, aliases: Aliases, calendar: [Issue], label: Label) {
+  resolved = aliases.resolve_title(title)
+  for entered in label.printed_numbers() {
+    number = aliases.resolve(entered)
+    if resolved.is_unpublished(number, is_extra(calendar, number)) {
+      fail Refusal { message: "{title.name} {entered} is recorded as not published" }
     }
   }
 }
 
-fn record(edit title: Title, label: Label, named: [Code], given: Reply, today: Day) {
+// Removes the replies about these numbers, in any form. Returns false if there were none.
+fn forget(edit subscription: Subscription, aliases: Aliases, numbers: Set<Number>) -> Bool {
+  before = subscription.replies.size
+  subscription.replies.retain((number, _) => not numbers.has(aliases.resolve(number)))
+  subscription.replies.size < before
+}
+
+fn record(
+  edit title: Title,
+  aliases: Aliases,
+  label: Label,
+  named: [Code],
+  given: Reply,
+  today: Day,
+) {
   if given is :promised(day) and day < today {
     fail Refusal { message: "{days.date(day)} has already passed" }
   }
 
   for branch in named_or_all(title, named) {
     edit subscription = title.subscription(branch)
+    _ = forget(edit subscription, aliases, aliases.resolve_all(label.printed_numbers()))
     for number in label.printed_numbers() { subscription.replies[number] = given }
   }
 }
 
-fn record_not_published(edit title: Title, calendar: [Issue], label: Label) {
-  for number in label.printed_numbers() {
-    for branch, edit subscription in title.subscriptions {
+fn record_not_published(edit title: Title, aliases: Aliases, calendar: [Issue], label: Label) {
+  resolved = aliases.resolve_title(title)
+  for entered in label.printed_numbers() {
+    number = aliases.resolve(entered)
+    for branch, subscription in resolved.subscriptions {
       if subscription.has(number, is_extra(calendar, number)) {
-        fail Refusal { message: "{branch} has {title.name} {number}" }
+        fail Refusal { message: "{branch} has {title.name} {entered}" }
       }
-
-      _ = subscription.replies.swap_remove(number)
     }
 
-    _ = title.not_published.add(number)
+    _ = title.not_published.add(entered)
+  }
+
+  for _, edit subscription in title.subscriptions {
+    _ = forget(edit subscription, aliases, aliases.resolve_all(label.printed_numbers()))
   }
 }
 
-fn withdraw(edit title: Title, label: Label, named: [Code]) {
-  var has_removed = false
+fn withdraw(edit title: Title, aliases: Aliases, label: Label, named: [Code]) {
+  numbers = aliases.resolve_all(label.printed_numbers())
+  before = title.not_published.size
 
   // That a number isn't published can't be withdrawn for only some branches.
   if named.is_empty() {
-    for number in label.printed_numbers() {
-      if title.not_published.swap_remove(number) { has_removed = true }
-    }
+    title.not_published.retain(number => not numbers.has(aliases.resolve(number)))
   }
 
+  var has_removed = title.not_published.size < before
   for branch in named_or_all(title, named) {
-    edit subscription = title.subscription(branch)
-    for number in label.printed_numbers() {
-      if subscription.replies.swap_remove(number) is not none { has_removed = true }
-    }
+    if forget(edit title.subscription(branch), aliases, numbers) { has_removed = true }
   }
 
   if not has_removed {
@@ -104,8 +124,10 @@ pub fn cease(edit library: Library, code: Code, label: Label, today: Day) -> Tex
   edit title = library.title(code)
   calendar = title.calendar(today)
   check_issue(title, calendar, label, today)
+  aliases = Aliases.of(title, today)
+  resolved = aliases.resolve_title(title)
   for number in calendar.flat_map(issue => issue.label.printed_numbers()) {
-    if number > label.last and title.has(number, is_extra: false) {
+    if number > aliases.resolve(label.last) and resolved.has(number, is_extra: false) {
       fail Refusal { message: "a branch has {title.name} {number}, which is after {label}" }
     }
   }

@@ -39,7 +39,7 @@ pub fn next(library: Library, only: Code?, count: Size, today: Day) -> Text {
     history = History.of(title, today)
     claim_days = library.publisher_of(title).claim_days
     upcoming = history.upcoming()
-      .filter(issue => today <= issue.dated + claim_days and is_published(title, issue))
+      .filter(issue => today <= issue.dated + claim_days and is_published(history.title, issue))
     for issue in upcoming.first_items(count) {
       rows.push([
         code,
@@ -72,9 +72,10 @@ pub fn missing(
     title = library.title(code)
     terms = library.terms(title)
     since = if lists_expired { days.earliest } else { today - terms.claim_days }
-    awaited = comparison.awaited(title, History.of(title, today), since, today)
+    history = History.of(title, today)
+    awaited = comparison.awaited(history, since, today)
     for branch in chosen_branches(library, title, only_branch) {
-      for item in claiming.missing(title.subscription(branch), awaited, terms) {
+      for item in claiming.missing(history.title.subscription(branch), awaited, terms) {
         if not is_noticed(item, today) { continue }
         rows.push([
           code,

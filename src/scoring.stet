@@ -33,7 +33,7 @@ pub fn Outcome.is_miss(self) -> Bool {
 // The latest arrivals under a title's current pattern, against which any calendar can be tried.
 pub data Trial {
   firsts: List<FirstCopy>,
-  received: List<Label>,  // all that any branch has, dated or not
+  received: List<Label>,  // all that any branch has, dated or not, as entered and as resolved
   paid: List<Period>,     // by any branch
   since: Number,          // the current pattern's first
   earlier_delays: List<Int>,
@@ -41,7 +41,7 @@ pub data Trial {
 }
 
 pub fn Trial.of(title: Title, history: History, current: Pattern) -> Trial {
-  firsts = first_copies(history.sightings)
+  firsts = first_copies(history.entered, history.aliases)
   newest = firsts.map(first => first.on).max() else days.earliest
 
   // If a title has outrun its dates, a later start would take its lead for the usual delay.
@@ -53,7 +53,7 @@ pub fn Trial.of(title: Title, history: History, current: Pattern) -> Trial {
 
   Trial {
     firsts: firsts[start..],
-    received: history.sightings.map(sighting => sighting.label),
+    received: Set.of((history.entered + history.sightings).map(sighting => sighting.label)).keys(),
     paid: title.subscriptions.map((_, subscription) => subscription.paid).flatten(),
     since: current.first,
     earlier_delays: delays(history.calendar, firsts[..start]).last_items(delay_samples),

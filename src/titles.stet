@@ -51,7 +51,7 @@ fn Title.has_reached(self, number: Number) -> Bool {
   })
 }
 
-fn Title.labels(self) -> List<Label> {
+pub fn Title.labels(self) -> List<Label> {
   @subscriptions.map((_, subscription) => subscription.arrivals.map(each => each.label)).flatten()
 }
 

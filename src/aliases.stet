@@ -1,0 +1,205 @@
+// Continuous numbering has only one no.145, whichever volume it's entered in. So the numbers that
+// staff enter are resolved to one form before any is looked for. What's saved stays as entered.
+import ./days { Day }
+import ./names { Code }
+import ./numbering { Label, Number }
+import ./subscriptions { Arrival, Subscription }
+import ./titles { Title }
+
+// Volumes are in one series if the numbers run on through them.
+data Volume {
+  series: Size,  // its first volume
+  lowest: Size,  // Numbers below this have started over, and belong to this volume alone.
+}
+
+pub type Aliases {
+  volumes: Map<Size, Volume> = Map(),
+  homes: Map<(Size, Size), Size> = Map(),  // by series and number, the volume that it resolves to
+}
+
+pub fn Aliases.of(title: Title, today: Day) -> Aliases {
+  // Without continuous numbering, everything stays as it was entered.
+  claim if not title.schedule.is_ever_continuous() {
+    identical(result.resolve_title(title), title)
+      and every number: Number { result.is_resolved(number) }
+  }
+
+  if not title.schedule.is_ever_continuous() { return Aliases {} }
+  until = title.calendar(today).last()?.dated else days.earliest
+  planned =
+    title.schedule.without_omits().issues(until).flat_map(issue => issue.label.printed_numbers())
+  labels = Set.of(title.labels()).keys()
+  received = Set.of(labels.flat_map(label => label.printed_numbers())).keys().sorted()
+
+  // A number resolves to its latest prediction, or else to the first volume that it came in.
+  var aliases = Aliases { volumes: volumes_of(title, planned, received) }
+  for number in received.reversed() + planned {
+    if aliases.key(number) is some(key) { aliases.homes[key] = number.volume }
+  }
+
+  aliases
+}
+
+// Both lists are in order.
+fn volumes_of(title: Title, planned: [Number], received: [Number]) -> Map<Size, Volume> {
+  planned_in = planned.group_by(number => number.volume)
+  received_in = received.filter(number => number.number > 0).group_by(number => number.volume)
+  var volumes = Map<Size, Volume>(), series: Size = 0, last_planned: Size = 0, highest: Size = 0
+  for volume in Set.of(planned_in.keys() + received_in.keys()).keys().sorted() {
+    first_received = received_in.get(volume)?.first()
+    opening = planned_in.get(volume)?.first() else first_received else panic("it has a number")
+    pattern = title.schedule.patterns.last_where(each => each.first <= opening)
+
+    // After 1:12, a 2:1 or a 2:2 has started over. But 13:143 after 12:144 is in the wrong volume.
+    too_low = max(1, min(highest, last_planned) / 2)
+    runs_on = (pattern?.is_continuous else false) or opening.number == last_planned + 1
+    volumes[volume] = if not runs_on or opening.number <= too_low {
+      series = volume
+      Volume { series, lowest: 1 }
+    } else if first_received is some(first) and first.number <= too_low {
+      Volume { series, lowest: opening.number }  // The publisher did, though the pattern doesn't.
+    } else {
+      Volume { series, lowest: too_low + 1 }
+    }
+
+    last_planned = planned_in.get(volume)?.last()?.number else last_planned
+    highest = max(highest, received_in.get(volume)?.last()?.number else 0)
+  }
+
+  volumes
+}
+
+fn Aliases.key(self, number: Number) -> (Size, Size)? {
+  volume = try @volumes.get(number.volume)
+  if number.number < volume.lowest { none } else { (volume.series, number.number) }
+}
+
+pub fn Aliases.resolve(self, number: Number) -> Number {
+  claim result.number == number.number
+
+  key = @key(number) else return number
+  Number { ..number, volume: @homes.get(key) else number.volume }
+}
+
+// Whether this is the one form in which its number is claimed, lacking or owed.
+pub fn Aliases.is_resolved(self, number: Number) -> Bool { @resolve(number) == number }
+
+// Whether a number is on none of a branch's covers, in any form.
+pub spec fn Aliases.is_none_of(self, entered: Subscription, wanted: Number) -> Bool {
+  every number: Number {
+    if entered.has_printed(number) { @resolve(number) != @resolve(wanted) }
+  }
+}
+
+pub fn Aliases.resolve_all(self, numbers: [Number]) -> Set<Number> {
+  claim every resolved: Number {
+    result.has(resolved) == any number in numbers { @resolve(number) == resolved }
+  }
+
+  Set.of(numbers.map(number => @resolve(number)))
+}
+
+pub fn Aliases.resolve_ends(self, label: Label) -> Label {
+  Label { first: @resolve(label.first), last: @resolve(label.last) }
+}
+
+// Whether `resolved` is paid for like `entered`, and has the same issues and no others.
+pub spec fn Aliases.is_same_subscription(
+  self,
+  resolved: Subscription,
+  entered: Subscription,
+) -> Bool {
+  resolved.paid == entered.paid
+    and (every number: Number {
+      if entered.has_printed(number) { resolved.has_printed(@resolve(number)) }
+    })
+    and (every arrival in entered.arrivals {
+      if arrival.label.first.volume < arrival.label.last.volume {
+        any each in resolved.arrivals { each.label == @resolve_ends(arrival.label) }
+      }
+    })
+    and every each in resolved.arrivals {
+      any arrival in entered.arrivals { @is_part_of(each, arrival) }
+    }
+}
+
+spec fn Aliases.is_part_of(self, part: Arrival, arrival: Arrival) -> Bool {
+  part.on == arrival.on
+    and (part.label == arrival.label
+      or part.label == @resolve_ends(arrival.label)
+      or any number: Number {
+        arrival.label.prints(number) and part.label == Label.single(@resolve(number))
+      })
+}
+
+// Returns the title as if all of its numbers had been entered in their resolved forms.
+pub fn Aliases.resolve_title(self, title: Title) -> Title {
+  claim if @volumes.is_empty() { identical(result, title) }
+  claim result.schedule == title.schedule
+  claim every branch: Code {
+    result.subscriptions.has(branch) == title.subscriptions.has(branch)
+  }
+
+  claim every branch, entered in title.subscriptions {
+    result.subscriptions.get(branch) is some(resolved) and @is_same_subscription(resolved, entered)
+  }
+
+  if @volumes.is_empty() { return title }
+  var subscriptions = Map<Code, Subscription>()
+  for branch, subscription in title.subscriptions {
+    subscriptions[branch] = @resolve_subscription(subscription)
+  }
+
+  Title {
+    ..title,
+    subscriptions,
+    not_published: @resolve_all(title.not_published.keys()),
+    last_issue: title.last_issue.map(label => @resolve_ends(label)),
+  }
+}
+
+fn Aliases.resolve_subscription(self, entered: Subscription) -> Subscription {
+  claim @is_same_subscription(result, entered)
+
+  var resolved = Subscription {
+    paid: entered.paid,
+    arrivals: entered.arrivals.flat_map(arrival => @resolve_arrival(arrival)),
+  }
+
+  // If a number is on record in two forms, its last claim counts, and the resolved form's reply.
+  for number, day in entered.claimed {
+    edit last = resolved.claimed.get_or_insert(@resolve(number), day)
+    last = max(last, day)
+  }
+
+  for number, reply in entered.replies {
+    resolved.replies[@resolve(number)] = entered.replies.get(@resolve(number)) else reply
+  }
+
+  resolved
+}
+
+// The numbers on one cover can resolve to several volumes, so each becomes a check-in of its own.
+fn Aliases.resolve_arrival(self, arrival: Arrival) -> List<Arrival> {
+  claim every each in result { @is_part_of(each, arrival) }
+  claim every number: Number {
+    if arrival.label.prints(number) {
+      any each in result { each.label.prints(@resolve(number)) }
+    }
+  }
+
+  claim if arrival.label.first.volume < arrival.label.last.volume {
+    any each in result { each.label == @resolve_ends(arrival.label) }
+  }
+
+  numbers = arrival.label.printed_numbers()
+  if numbers.all(number => @is_resolved(number)) { return [arrival] }
+  var labels = numbers.map(number => Label.single(@resolve(number)))
+
+  // An issue that spans two volumes has more numbers than its cover shows.
+  if arrival.label.first.volume < arrival.label.last.volume {
+    labels.push(@resolve_ends(arrival.label))
+  }
+
+  labels.map(label => Arrival { ..arrival, label })
+}
