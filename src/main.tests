@@ -1522,6 +1522,24 @@ test "a restart is claimed and lacking, though the pattern is continuous" with s
   )
 }
 
+test "a parcel of replacements doesn't make a monthly a weekly" with scenarios {
+  with_birds("--first 1 --dated 2025-01-01 --frequency monthly", () => {
+    for number in 1..=9 {
+      _ = ok("receive birds {number} central --on 2025-0{number}-05")
+    }
+
+    _ = ok("receive birds 13 central --on 2026-01-05")
+    for number in 10..=12 {
+      expect ok("receive birds {number} central --on 2026-01-15")
+        == "central received Birds no.{number}.\n"
+    }
+
+    _ = ok("receive birds 14 central --on 2026-02-05")
+    expect ok("--today 2026-02-10 review") == "No pattern keeps failing.\n"
+    expect ok("--today 2026-02-10 next").contains("no.15  2026-03-01  2026-03-05  4 days")
+  })
+}
+
 table Writer | arguments: Str {
   branch     | "branch west --name West --address Here"
   publisher  | "publisher acme --name Acme --address There --claim-days 60"
