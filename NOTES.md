@@ -4,6 +4,9 @@
 - How is a restart told from a slip in the volume, if the pattern is continuous? A volume is taken to
   start over if it has a no.1, or a number that's at most half of the highest that came before it. So
   2:1 or 2:6 after 1:12 is a restart, and so is the rest of that volume. But a 2:7 by itself is 1:7.
+- Is an extra a "later issue", when telling what's a replacement? It has no date of its own, so it goes by
+  that of the predicted issue before it. And it only counts against issues that were due when it came, or
+  other extras. So a no.13 that comes in October makes a replacement of a late no.9, but not of no.11.
 
 ## What must always hold
 1. A combined issue satisfies every number it covers: nothing that a branch has is claimed for it.
@@ -23,6 +26,7 @@
 13. Nothing that's due to be claimed is left out of the letters.
 14. Letters that are already recorded keep their text and their count of copies.
 15. No branch claims or lacks a number that it has, whichever volume a continuous number was entered in.
+16. A replacement's lateness never makes a pattern fail.
 
 ## Other rules
 **Subscriptions and check-in**
@@ -65,6 +69,10 @@
   it's over two years ahead, or none of its numbers is published.
 - The usual delay is the median of the last 7 dated issues, each by its first copy at any branch.
   A check-in whose first number had already come, under any label, is a later copy.
+- An issue is a replacement if its first copy came on a later day than a later issue's, unless that one
+  came over 182 days before its date. Its timing never fails a prediction, supports a proposal or counts
+  in the usual delay. It's still one of the predictions that are counted, and a wrong label still fails,
+  as of the day that it should have come.
 - A prediction fails if the label is wrong, or the issue is further from its expected day than half the
   time between issues (or 5 days, if that's more). They keep failing if 3 of the last 8 did, or if one of
   those had a wrong label and so did an issue about a year earlier.

@@ -102,6 +102,9 @@ Bird Life
   `pattern` command that adopts it. If a month's issues were paid for and came to no branch two years
   running, it proposes `--omit`, or `--skip` if that fits as well. Lost post can look the same, above
   all with one branch, so ask the publisher first: an omitted issue is no longer claimed.
+- **A replacement** is an issue whose first copy comes after a later issue's. How late it is doesn't count
+  in `review` or in the usual delay. Replacements which come before any later issue can't be told from
+  late printing, so those do count.
 
 It exits with 1 if it refuses a command, with 2 for a mistake on the command line, and with 3 if a file
 can't be read or written. NOTES.md has the finer rules.
@@ -187,7 +190,7 @@ are only tested.
 
 **Also only tested:** what `reply` and `cease` record and refuse, how that shows in `missing`, `next`,
 `list` and the notes on a check-in, that the next three issues can always be checked in, learning the
-delay, telling the causes apart, noticing that predictions fail, proposing patterns, and saving through
+delay, telling replacements and the causes apart, noticing that predictions fail, proposing patterns, and saving through
 crashes and with several people at once. Predictions for monthly, bimonthly and quarterly titles are
 compared with a plain model of a publisher. So are the claims, statements and credit of two generated
 years with doubles, both kinds of summer gap, new volumes, continuous numbering, extra issues, replies,

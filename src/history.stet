@@ -19,8 +19,9 @@ pub data History {
   usual_delay: Int,  // days from an issue's date to its arrival, and negative if it comes early
 }
 
-// An issue, and the day on which any branch first got it.
-pub data FirstCopy { label: Label, on: Day }
+// An issue, and the day on which any branch first got it. A replacement's real day says nothing
+// about the title, so it has the day on which it would have come, and is never timed.
+pub data FirstCopy { label: Label, on: Day, is_replacement: Bool = false }
 
 pub fn History.of(title: Title, today: Day) -> History {
   claim is_in_order(result.calendar)
@@ -42,14 +43,14 @@ pub fn History.of(title: Title, today: Day) -> History {
   // With --today in the past, there can be arrivals after it, and the calendar has to reach them.
   newest = entered.filter_map(sighting => sighting.on).max() else today
   calendar = title.calendar(max(today, newest))
-  usual_delay = usual(delays(calendar, first_copies(entered, aliases))) else 0
+  usual_delay = usual(delays(calendar, first_copies(entered, aliases, calendar))) else 0
   horizon = titles.horizon(max(today, newest))
   History { aliases, title: resolved, calendar, horizon, sightings, entered, usual_delay }
 }
 
 // Returns the dated arrivals that were the first to bring their first number, in order of number.
 // Branches may enter one issue under different labels, and it should count only once.
-pub fn first_copies(sightings: [Arrival], aliases: Aliases) -> List<FirstCopy> {
+pub fn first_copies(sightings: [Arrival], aliases: Aliases, calendar: [Issue]) -> List<FirstCopy> {
   // Of two that came on one day and start alike, the longer goes first.
   by_day = sightings
     .filter_map(sighting => (try sighting.on, sighting.label))
@@ -60,13 +61,56 @@ pub fn first_copies(sightings: [Arrival], aliases: Aliases) -> List<FirstCopy> {
     seen.extend(label.printed_numbers().map(number => aliases.resolve(number)))
   }
 
-  firsts.sorted_by(first => first.label.first)
+  placed =
+    firsts.sorted_by(first => first.label.first).map(first => Placed.of(first, aliases, calendar))
+  placed.map(each => each.replacing(placed) else each.first)
+}
+
+// A first copy's place among the predicted issues.
+data Placed {
+  first: FirstCopy,
+  numbers: Label,  // resolved
+  dated: Day,      // its issue's date, or for an extra, that of the issue before it
+  is_extra: Bool,
+}
+
+fn Placed.of(first: FirstCopy, aliases: Aliases, calendar: [Issue]) -> Placed {
+  numbers = aliases.resolve_ends(first.label)
+  before = calendar.get(calendar.partition_point(issue => issue.label.first <= numbers.first) - 1)
+  Placed {
+    first,
+    numbers,
+    dated: before?.dated else first.on,
+    is_extra: patterns.is_extra(calendar, numbers.first),
+  }
+}
+
+// Whether this is a later issue that came on an earlier day, and so shows that `other` was lost.
+fn Placed.overtakes(self, other: Placed) -> Bool {
+  if @first.on >= other.first.on or @numbers.first <= other.numbers.last { return false }
+
+  // A no.13 may come at any time of year, so it says nothing of the issues that weren't due yet.
+  if @is_extra and not other.is_extra and @first.on < other.dated { return false }
+  not patterns.is_far_too_early(@dated, @first.on)
+}
+
+// Returns it as a replacement, if any issue overtook it, with the delay of the first that did.
+fn Placed.replacing(self, all: [Placed]) -> FirstCopy? {
+  leader = try all.filter(each => each.overtakes(self)).min_by(each => each.first.on)
+  FirstCopy {
+    label: @first.label,
+    on: @dated + leader.first.on - leader.dated,
+    is_replacement: true,
+  }
+}
+
+// Returns the days from its date to its arrival, unless it's a replacement.
+pub fn FirstCopy.delay(self, predicted: Issue?) -> Int? {
+  if @is_replacement { none } else { @on - (try predicted).dated }
 }
 
 pub fn delays(calendar: [Issue], firsts: [FirstCopy]) -> List<Int> {
-  firsts.filter_map(
-    first => first.on - (try patterns.issue_with(calendar, first.label.first)).dated
-  )
+  firsts.filter_map(first => first.delay(patterns.issue_with(calendar, first.label.first)))
 }
 
 // Whether `first` is the same issue as `arrival`, and came no later.

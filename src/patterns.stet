@@ -39,6 +39,9 @@ pub data Issue { label: Label, dated: Day }
 
 pub fn Issue.month(self) -> Month { days.month_of(days.date(@dated)) }
 
+// Whether an issue came so long before its date that either the entry or the pattern is wrong.
+pub fn is_far_too_early(dated: Day, came: Day) -> Bool { dated - came > 182 }
+
 // Whether numbers only go up, so that none belongs to two issues.
 pub spec fn is_in_order(issues: [Issue]) -> Bool {
   (every issue in issues { issue.label.first <= issue.label.last })

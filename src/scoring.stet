@@ -19,7 +19,7 @@ pub data Outcome {
   on: Day,
   predicted: Issue?,
   usual_delay: Int,  // as it had been learned by then
-  days_off: Int,     // from the expected day, and 0 if it wasn't predicted
+  days_off: Int,     // from the expected day, and 0 if it wasn't predicted or is a replacement
   is_on_time: Bool,
   never_came: Label?,  // the volume before's last issue, if it's left out for a second year
 }
@@ -41,7 +41,7 @@ pub data Trial {
 }
 
 pub fn Trial.of(title: Title, history: History, current: Pattern) -> Trial {
-  firsts = first_copies(history.entered, history.aliases)
+  firsts = first_copies(history.entered, history.aliases, history.calendar)
   newest = firsts.map(first => first.on).max() else days.earliest
 
   // If a title has outrun its dates, a later start would take its lead for the usual delay.
@@ -65,9 +65,9 @@ pub fn Trial.of(title: Title, history: History, current: Pattern) -> Trial {
 pub fn Trial.outcomes(self, calendar: [Issue]) -> List<Outcome> {
   var outcomes = List<Outcome>(), learned = copy @earlier_delays, early_turns = List<Day>()
   for first in @firsts {
-    FirstCopy { label, on } = first
+    FirstCopy { label, on, .. } = first
     predicted = patterns.issue_with(calendar, label.first)
-    delay = predicted.map(issue => on - issue.dated)
+    delay = first.delay(predicted)
     usual_delay = usual(learned) else delay else 0
     days_off = (delay else usual_delay) - usual_delay
     is_on_time = days_off.abs() <= @tolerance

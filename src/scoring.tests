@@ -126,3 +126,9 @@ test "empty months stop counting once a later pattern takes over" {
 
   expect not is_failing(title, day("2026-11-01"))
 }
+
+test "a replacement's wrong label still counts, in the month that it should have come" {
+  expect fails_with("1:1/2 2025-08-01, 1:3/4 2025-08-01, 1:5/6 2025-08-01, 1:7 2025-07-05")
+  expect fails_with("1:7/8 2025-07-05, 2:9 2026-09-05, 2:7/8 2026-11-05")
+  expect not fails_with("1:11/12 2025-11-05, 2:9 2026-09-05, 2:7/8 2026-11-05")
+}
