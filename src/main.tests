@@ -4,6 +4,8 @@ import server/scenarios {
   CommandResult, check_all_or_nothing, check_concurrent, read_file, read_file_bytes, run_command,
   write_file,
 }
+import ./days
+import ./samples { day }
 
 // Runs a command that has to succeed, and returns what it printed.
 fn ok(arguments: Str) -> Text {
@@ -1537,6 +1539,46 @@ test "a parcel of replacements doesn't make a monthly a weekly" with scenarios {
     _ = ok("receive birds 14 central --on 2026-02-05")
     expect ok("--today 2026-02-10 review") == "No pattern keeps failing.\n"
     expect ok("--today 2026-02-10 next").contains("no.15  2026-03-01  2026-03-05  4 days")
+  })
+}
+
+// Volume 11 came on its dates, as a monthly with 12 numbers.
+fn with_volume_11(scene: fn()) {
+  with_birds(
+    "--first 11:121 --dated 2023-01-01 --frequency monthly --per-volume 12 --continuous",
+    () => {
+      for month in 1..=12 {
+        _ = ok("receive birds 11:{120 + month} central --on 2023-{month.zero_pad(2)}-01")
+      }
+
+      scene()
+    },
+  )
+}
+
+test "a continuous title that goes weekly keeps its volume size" with scenarios {
+  proposal = "pattern birds --first v.12:no.133 --dated 2024-01-01 --frequency weekly --per-volume 12 --continuous"
+  with_volume_11(() => {
+    for week in 0..each(8, 15) {
+      on = days.date(day("2024-01-01") + 7 * week)
+      _ = ok("receive birds {12 + week / 12}:{133 + week} central --on {on}")
+    }
+
+    expect ok("--today 2024-04-08 review").ends_with("  serials {proposal}\n")
+    _ = ok(proposal)
+    expect ok("--today 2024-06-17 receive birds 14:157 central")
+      == "central received Birds v.14:no.157.\n"
+  })
+}
+
+test "one that goes to four numbers a volume is proposed that" with scenarios {
+  with_volume_11(() => {
+    for month in 0..14 {
+      on = "{2024 + month / 12}-{(1 + month % 12).zero_pad(2)}-01"
+      _ = ok("--today {on} receive birds {12 + month / 4}:{133 + month} central")
+    }
+
+    expect ok("--today 2025-02-01 review").ends_with(" monthly --per-volume 4 --continuous\n")
   })
 }
 
