@@ -198,3 +198,41 @@ test "an omitted month whose issues come back is predicted again" {
   until = day("2028-12-31")
   expect Schedule { patterns: [resting()] }.changed_to(proposed).issues(until) == real.issues(until)
 }
+
+test "a continuous title is only ever proposed a volume size that it has had, and ends up right" {
+  (frequency, size) = (
+    each<Frequency>(:weekly, :semimonthly, :monthly, :quarterly),
+    each<VolumeSize>(2, 3, 4, 6, 11, 12),
+  )
+  before = Pattern {
+    ..monthly(),
+    first: number("11:121"),
+    volumes: each(Volumes.after_count(12), monthly().volumes),
+    is_continuous: true,
+  }
+
+  var title = Title { ..title_at(["east"]), schedule: Schedule { patterns: [before] } }
+  real = title.schedule.changed_to(Pattern {
+    ..before,
+    first: number("12:133"),
+    date: date("2026-01-01"),
+    frequency,
+    volumes: :after_count(size),
+  }).issues(day("2050-01-01"))
+
+  // The issue on one side of the first new turn may be lost.
+  lost = each(0, 132 + size, 133 + size)
+  for issue in real.first_items(84).filter(each => each.label.first.number != lost) {
+    today = issue.dated + 3
+    _ = title.subscription("east").receive(Arrival { label: issue.label, on: today })
+    pattern = proposal_for(title, today) else continue
+    if pattern.volumes is :after_count(count) {
+      expect count == size or count == 12 or (lost > 0 and (count - size).abs() == 1)
+    }
+
+    title.schedule = title.schedule.changed_to(pattern)
+  }
+
+  predicted = title.schedule.issues(day("2050-01-01"))
+  expect predicted[84..100].map(issue => issue.label) == real[84..100].map(issue => issue.label)
+}
