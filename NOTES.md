@@ -7,6 +7,8 @@
 - Is an extra a "later issue", when telling what's a replacement? It has no date of its own, so it goes by
   that of the predicted issue before it. And it only counts against issues that were due when it came, or
   other extras. So a no.13 that comes in October makes a replacement of a late no.9, but not of no.11.
+- Does "keep the title's volume size where it still fits" also go for numbers that restart? It's taken not
+  to. As before, such a monthly with `--per-volume 12` is proposed `--new-volume jan` where both fit.
 
 ## What must always hold
 1. A combined issue satisfies every number it covers: nothing that a branch has is claimed for it.
@@ -84,6 +86,8 @@
   the latest issue that came.
 - A pattern is proposed only if it would end the failing. Unless it only drops such empty months, it
   also has to at least halve the last two years' failures.
+- A continuous title keeps its `--per-volume` in a proposal if that fits what has come just as well.
+  Another size is proposed only if a volume had that many numbers, counting any that were lost at its ends.
 - If the latest issue came over two years early, all that came under the current pattern is judged.
 - Empty months are omitted from just after the last issue that came in one of them. A month is skipped
   instead where that fits equally, as at the end of a volume.

@@ -30,6 +30,20 @@ data Search {
 
 // Returns a pattern under which predictions wouldn't be failing.
 pub fn propose(current: Pattern, calendar: [Issue], trial: Trial) -> Proposal? {
+  best = try best_fit(current, calendar, trial)
+  if not (current.is_continuous and best.pattern.is_continuous) { return best }
+  if current.volumes is not :after_count(_) { return best }
+
+  // A continuous title keeps its volume size, unless what has come says otherwise.
+  kept = Pattern { ..best.pattern, volumes: current.volumes }
+  if trial.score(changed_to(calendar, kept)) == best.score {
+    Proposal { ..best, pattern: kept }
+  } else {
+    best
+  }
+}
+
+fn best_fit(current: Pattern, calendar: [Issue], trial: Trial) -> Proposal? {
   found = searched(current, calendar, trial)
   resting = without_empty_months(current, calendar, trial) else return found
   score = trial.score(changed_to(calendar, resting))
@@ -92,7 +106,7 @@ fn searched(current: Pattern, calendar: [Issue], trial: Trial) -> Proposal? {
     trial,
     calendar: calendar.filter(issue => issue.label.last >= oldest.label.first),
     until: (try outcomes.map(outcome => outcome.on).max()) + 366,
-    volume_rules: volume_rules(outcomes),
+    volume_rules: volume_rules(trial),
   }
 
   base = with_yearly_volumes(current)
@@ -182,12 +196,29 @@ fn calendar_rules() -> List<Volumes> {
   rules
 }
 
-fn volume_rules(outcomes: [Outcome]) -> List<Volumes> {
+// Adds the size of each volume that ended in the trial. If numbers run on, that isn't its last
+// number.
+fn volume_rules(trial: Trial) -> List<Volumes> {
   var rules = calendar_rules()
-  for index in 1..outcomes.size {
-    last = outcomes[index - 1].label.last
-    if last.volume < outcomes[index].label.first.volume
-        and VolumeSize.of(last.number) is some(count) {
+  labels = trial.earlier + trial.firsts.map(first => first.label)
+
+  // The numbers after which this volume may have begun. If an issue was lost at a turn, it could
+  // have been in either volume.
+  var origins: List<Int> = [(labels.first() else return rules).first.number - 1]
+  for index in 1..labels.size {
+    (last, next) = (labels[index - 1].last, labels[index].first)
+    if last.volume >= next.volume { continue }
+    runs_on = next.number > last.number
+    ends: List<Int> = [last.number, next.number - 1]
+    sizes: List<Int> = if runs_on {
+      ends.flat_map(end => origins.map(origin => end - origin))
+    } else {
+      [last.number]
+    }
+
+    origins = if runs_on { ends } else { [0] }
+    if index <= trial.earlier.size { continue }
+    for count in sizes.filter_map(size => VolumeSize.of(size)) {
       rules.push_unique(:after_count(count))
     }
   }

@@ -33,6 +33,7 @@ pub fn Outcome.is_miss(self) -> Bool {
 // The latest arrivals under a title's current pattern, against which any calendar can be tried.
 pub data Trial {
   firsts: List<FirstCopy>,
+  earlier: List<Label>,   // the first copies before those
   received: List<Label>,  // all that any branch has, dated or not, as entered and as resolved
   paid: List<Period>,     // by any branch
   since: Number,          // the current pattern's first
@@ -53,6 +54,7 @@ pub fn Trial.of(title: Title, history: History, current: Pattern) -> Trial {
 
   Trial {
     firsts: firsts[start..],
+    earlier: firsts[..start].map(first => first.label),
     received: Set.of((history.entered + history.sightings).map(sighting => sighting.label)).keys(),
     paid: title.subscriptions.map((_, subscription) => subscription.paid).flatten(),
     since: current.first,
