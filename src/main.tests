@@ -1582,6 +1582,35 @@ test "one that goes to four numbers a volume is proposed that" with scenarios {
   })
 }
 
+const yearly_volumes = "--first 12:1 --dated 2025-01-01 --frequency monthly --new-volume jan"
+
+// Only central got 12:13, whose deadline is 2026-03-31. Both have all else.
+fn with_late_extra(came: Str, scene: fn()) {
+  with_birds(yearly_volumes, () => {
+    _ = ok("receive birds 12:1/13:8 central east --undated")
+    _ = ok("receive birds 12:13 central --on {came}")
+    scene()
+  })
+}
+
+const ask_now = "No claims are due.\nNote: Birds v.12:no.13 for east can't be claimed, since its date is unclear. Ask the publisher now.\n"
+
+test "staff are told of a lost extra for 28 days after its late first copy" with scenarios {
+  with_late_extra("2026-04-10", () => {
+    today = each("2026-04-10", "2026-05-08")
+    expect ok("--today {today} missing {each("", "--all")}") == """
+      Title  Issue       Branch  Dated       Cause      Deadline    Status
+      birds  v.12:no.13  east    2025-12-31  lost copy  2026-03-31  date unclear, ask the publisher
+
+      """
+    expect ok("--today {today} claim") == ask_now
+    expect ok("--today {today} claim --dry-run") == ask_now
+    expect ok("--today 2026-05-09 claim") == "No claims are due.\n"
+    expect ok("--today 2026-05-09 missing") == "Nothing is missing.\n"
+    expect statuses("2026-05-09") == ["too late"]
+  })
+}
+
 table Writer | arguments: Str {
   branch     | "branch west --name West --address Here"
   publisher  | "publisher acme --name Acme --address There --claim-days 60"
