@@ -150,15 +150,17 @@ pub fn due(
   missing(subscription, awaited, terms).filter(item => item.is_due(today))
 }
 
-// Whether a number that may have been paid for is missing in its last week, and has been neither
-// claimed since its date nor called unavailable. A promise is no excuse.
-spec fn is_last_week(subscription: Subscription, wanted: Dating, terms: Terms, today: Day) -> Bool {
-  days_left = wanted.dated + terms.claim_days - today
-  0 <= days_left < 7
-    and subscription.is_paid_at_all(wanted.dated, wanted.dated_by)
+// Whether a number that may have been paid for is missing, and has been neither claimed since its
+// date nor called unavailable. A promise is no excuse.
+spec fn is_outstanding(subscription: Subscription, wanted: Dating) -> Bool {
+  subscription.is_paid_at_all(wanted.dated, wanted.dated_by)
     and not subscription.has(wanted.number, wanted.is_extra)
     and not (subscription.claimed.get(wanted.number) is some(day) and day > wanted.dated)
     and subscription.replies.get(wanted.number) is not some(:unavailable)
+}
+
+spec fn is_last_week(subscription: Subscription, wanted: Dating, terms: Terms, today: Day) -> Bool {
+  0 <= wanted.dated + terms.claim_days - today < 7 and is_outstanding(subscription, wanted)
 }
 
 spec fn is_last_chance(
@@ -247,6 +249,22 @@ pub fn Agenda.of(code: Code, title: Title, terms: Terms, today: Day) -> Agenda {
     every wanted: Dating {
       if wanted.is_awaited(past) and is_last_week(subscription, wanted, terms, today) {
         lists(result.due, branch, wanted) or lists(result.held_back, branch, wanted)
+      }
+    }
+  }
+
+  // However late an extra's first copy is, there are seven days running after it on which each
+  // branch's lost copy is claimed or pointed out. So weekly runs can't miss it.
+  claim every branch, subscription in past.title.subscriptions {
+    every wanted: Dating {
+      every came: Day {
+        if wanted.is_awaited(past)
+            and wanted.is_extra
+            and past.first_came(wanted.number, came)
+            and 0 <= max(wanted.dated + terms.claim_days, came + 7) - today < 7
+            and is_outstanding(subscription, wanted) {
+          lists(result.due, branch, wanted) or lists(result.held_back, branch, wanted)
+        }
       }
     }
   }
