@@ -29,6 +29,8 @@
 14. Letters that are already recorded keep their text and their count of copies.
 15. No branch claims or lacks a number that it has, whichever volume a continuous number was entered in.
 16. A replacement's lateness never makes a pattern fail.
+17. Weekly runs of `claim` claim or mention every lost, paid extra that another branch checked in on
+    arrival, unless it's unavailable.
 
 ## Other rules
 **Subscriptions and check-in**
@@ -112,6 +114,9 @@
   If only some of those days are paid for, staff are told to ask the publisher.
 - If its grace can't end by its deadline, as for a no.13 that comes in June, it isn't claimed, and
   staff are told to ask the publisher.
+- If its first copy comes in its last week or later, `missing` and `claim` go on telling staff after its
+  deadline, through the 28th day after that copy came. That's for each branch that lacks it, paid for any
+  date it could have and hasn't claimed it, whatever was promised, unless it's unavailable.
 - A number that no branch has seen, and no pattern predicts, has no date and isn't claimed. If 1:15
   follows 1:12, statements still lack 1:13 and 1:14. Nor is an extra claimed that only came undated.
 
@@ -144,7 +149,7 @@
   replies about later numbers. `cease --withdraw` is refused if no last issue is recorded.
 - A number is published only while some branch has it, if a reply or ceasing says otherwise. So only its
   first check-in gets the note, and taking back the last one makes it not published again.
-- A reply doesn't put a number in `missing` before it's expected, or keep it there after its deadline.
+- A reply doesn't put a number in `missing` before it's expected, or keep it there any longer.
 - `owed` has no extra issues, since only predicted numbers count. Replies and ceasing don't affect the
   usual delay or `review`.
 

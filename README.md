@@ -77,7 +77,8 @@ Bird Life
 
   If an issue is still in its grace in that last week, a note after the letters says on which days it
   can be claimed, or that its date is unclear and you should ask the publisher. It says that too of an
-  extra issue that may or may not have been paid for.
+  extra issue that may or may not have been paid for. If an extra's first copy comes in its last week or
+  later, the note goes on past the deadline, until 28 days after that copy came, and `missing` shows it too.
 
   A predicted double is asked for on one line, such as `v.12:no.7/8`, and `letters` counts it as one
   copy. Its numbers keep a line each if those would end differently, as when only one was promised. If
@@ -137,9 +138,11 @@ end on its deadline. This is proved of the list that the letters are written fro
 - If `claim` is run in a number's last week, a paid, missing copy that hasn't been claimed since its date
   is claimed, whatever was promised, unless it's unavailable or not published. If it's still in its
   grace, or is paid for on only some of its possible dates, it's listed for a note to staff instead.
+- If an extra's first copy came in its last week or later, such a copy is listed for a note after its
+  deadline too, through the 28th day after that first copy came. So however late that is, there are seven
+  days running after it on which the copy is claimed or listed.
 
-That last rule covers an extra only if some branch has checked it in, with a date, by then. Its deadline
-counts from its earliest possible date, so one that comes months late gets neither a claim nor a note.
+Those last two rules cover an extra only if some branch has checked it in, with a date, by then.
 
 The step that picks one branch's claims is also proved to keep these rules:
 - Nothing is claimed again within four weeks. A claim counts only if it was after the number's date.

@@ -12,7 +12,13 @@ const last_call_days = 7
 
 const reminder_days = 28
 
+// Staff are told of an extra that came too late for a claim for this long after it did.
+const notice_days = 28
+
 pub data Terms { grace_days: Days, claim_days: Days }
+
+// Nothing that's dated before this can be claimed today, or pointed out to staff.
+pub fn Terms.oldest_date(self, today: Day) -> Day { today - max(@claim_days, notice_days) }
 
 // A number that a branch doesn't have, and has paid for or may have.
 pub data Missing {
@@ -35,6 +41,16 @@ pub fn Missing.is_stopped_by_reply(self, today: Day) -> Bool {
     some(:unavailable) => true
     none => false
   }
+}
+
+// Whether it's past its deadline, and is an extra that came in its last week or later. A weekly run
+// may not have heard of it in time, so staff are still told.
+pub fn Missing.is_late_news(self, today: Day) -> Bool {
+  came = @awaited.came else return false
+  came + last_call_days > @deadline
+    and @deadline < today <= came + notice_days
+    and @claimed is none
+    and not @is_stopped_by_reply(today)
 }
 
 // Returns the first day on which a number may be claimed.
@@ -163,6 +179,21 @@ spec fn is_last_week(subscription: Subscription, wanted: Dating, terms: Terms, t
   0 <= wanted.dated + terms.claim_days - today < 7 and is_outstanding(subscription, wanted)
 }
 
+// Whether it's an extra whose first copy came in its last week or later, at most 28 days ago, and
+// whose deadline has passed.
+spec fn is_late_extra(
+  subscription: Subscription,
+  wanted: Dating,
+  terms: Terms,
+  today: Day,
+) -> Bool {
+  deadline = wanted.dated + terms.claim_days
+  wanted.came is some(came)
+    and deadline - came < 7
+    and deadline < today <= came + 28
+    and is_outstanding(subscription, wanted)
+}
+
 spec fn is_last_chance(
   subscription: Subscription,
   wanted: Dating,
@@ -172,8 +203,8 @@ spec fn is_last_chance(
   is_last_week(subscription, wanted, terms, today) and may_claim(subscription, wanted, terms, today)
 }
 
-// Returns the numbers that can't be claimed today, though it's their last week. Next week would be
-// too late for them, so staff have to be told.
+// Returns the numbers that can't be claimed today, though next week would be too late for them or
+// it already is. Staff have to be told.
 fn held_back(
   subscription: Subscription,
   awaited: [Awaited],
@@ -181,15 +212,28 @@ fn held_back(
   today: Day,
 ) -> List<Missing> {
   claim every wanted in awaited {
-    (any item in result { item.awaited == wanted })
-      == (is_last_week(subscription, wanted.dating(), terms, today)
-        and not may_claim(subscription, wanted.dating(), terms, today))
+    if today <= wanted.dated + terms.claim_days {
+      (any item in result { item.awaited == wanted })
+        == (is_last_week(subscription, wanted.dating(), terms, today)
+          and not may_claim(subscription, wanted.dating(), terms, today))
+    }
   }
 
-  closing = awaited.filter(each => 0 <= each.dated + terms.claim_days - today < last_call_days)
-  missing(subscription, closing, terms)
-    .filter(item => item.claimed is none and not item.is_due(today))
-    .filter(item => not item.is_stopped_by_reply(today))
+  claim every wanted in awaited {
+    if today > wanted.dated + terms.claim_days {
+      (any item in result { item.awaited == wanted })
+        == is_late_extra(subscription, wanted.dating(), terms, today)
+    }
+  }
+
+  closing = awaited.filter(each => each.dated + terms.claim_days - today < last_call_days)
+  missing(subscription, closing, terms).filter(item => {
+    if today > item.deadline {
+      item.is_late_news(today)
+    } else {
+      item.claimed is none and not item.is_due(today) and not item.is_stopped_by_reply(today)
+    }
+  })
 }
 
 // The spec's rules, on every date that a number could have.
@@ -253,6 +297,15 @@ pub fn Agenda.of(code: Code, title: Title, terms: Terms, today: Day) -> Agenda {
     }
   }
 
+  // An extra that came in its last week or later is still pointed out, for 28 days after it came.
+  claim every branch, subscription in past.title.subscriptions {
+    every wanted: Dating {
+      if wanted.is_awaited(past) and is_late_extra(subscription, wanted, terms, today) {
+        lists(result.held_back, branch, wanted)
+      }
+    }
+  }
+
   // However late an extra's first copy is, there are seven days running after it on which each
   // branch's lost copy is claimed or pointed out. So weekly runs can't miss it.
   claim every branch, subscription in past.title.subscriptions {
@@ -270,12 +323,12 @@ pub fn Agenda.of(code: Code, title: Title, terms: Terms, today: Day) -> Agenda {
   }
 
   // If a publisher allows under a week, an issue's last week begins before its date.
-  (since, until) = (today - terms.claim_days, today + last_call_days)
+  (since, until) = (terms.oldest_date(today), today + last_call_days)
   history = History.of(title, today)
   awaited = comparison.awaited(history, since, until)
   var agenda = Agenda {}
   for branch, subscription in history.title.subscriptions {
-    // The three claims hold of the branches that are done.
+    // The claims hold of the branches that are done.
     invariant every request in agenda.due {
       request.title == code
         and awaited.has(request.item.awaited)
@@ -295,6 +348,14 @@ pub fn Agenda.of(code: Code, title: Title, terms: Terms, today: Day) -> Agenda {
       _rest.has(done) or every wanted in awaited {
         if is_last_week(its, wanted.dating(), terms, today) {
           lists(agenda.due, done, wanted.dating()) or lists(agenda.held_back, done, wanted.dating())
+        }
+      }
+    }
+
+    invariant every done, its in history.title.subscriptions {
+      _rest.has(done) or every wanted in awaited {
+        if is_late_extra(its, wanted.dating(), terms, today) {
+          lists(agenda.held_back, done, wanted.dating())
         }
       }
     }

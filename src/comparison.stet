@@ -18,16 +18,17 @@ pub data Awaited {
   is_extra: Bool,  // It wasn't predicted.
   dated: Day,
   dated_by: Day,  // the latest that its real date could be, which is later only for an extra issue
+  came: Day?,     // when its first copy came, if it's an extra
   expected: Day,  // its date plus the usual delay, or the day its first copy came if that's later
   cause: Cause,   // the reason, for any branch that doesn't have it
 } where dated <= dated_by and issue.prints(number)
 
 // A number, with the earliest and the latest date that it could have.
-pub data Dating { number: Number, is_extra: Bool, dated: Day, dated_by: Day }
+pub data Dating { number: Number, is_extra: Bool, dated: Day, dated_by: Day, came: Day? }
   where dated <= dated_by
 
 pub spec fn Awaited.dating(self) -> Dating {
-  Dating { number: @number, is_extra: @is_extra, dated: @dated, dated_by: @dated_by }
+  Dating { number: @number, is_extra: @is_extra, dated: @dated, dated_by: @dated_by, came: @came }
 }
 
 // A predicted number has its issue's date.
@@ -36,6 +37,7 @@ pub spec fn Dating.is_of_issue(self, issue: Issue) -> Bool {
     and issue.label.prints(@number)
     and @dated == issue.dated
     and @dated_by == issue.dated
+    and @came is none
 }
 
 // An extra one's dates run from the day that it came, just far enough to reach the place where its
@@ -43,6 +45,7 @@ pub spec fn Dating.is_of_issue(self, issue: Issue) -> Bool {
 pub spec fn Dating.is_of_extra(self, calendar: [Issue], came: Day) -> Bool {
   @is_extra
     and not is_predicted(calendar, @number)
+    and @came == came
     and @dated <= came <= @dated_by
     and (every issue in calendar {
       if issue.label.first < @number { issue.dated <= @dated_by }
@@ -69,24 +72,24 @@ pub spec fn Dating.is_awaited(self, history: History) -> Bool {
     and not history.title.is_unpublished(@number, @is_extra)
 }
 
-// Returns the published numbers that were predicted, or that some branch has, dated from `since` to
-// `until`.
+// Returns the published numbers that were predicted, or that some branch has, which could be dated
+// from `since` to `until`.
 pub fn awaited(history: History, since: Day, until: Day) -> List<Awaited> {
   // Each is published, and has the right dates.
   claim every item in result {
-    item.dating().is_awaited(history) and since <= item.dated <= until
+    item.dating().is_awaited(history) and since <= item.dated_by and item.dated <= until
   }
 
   // No other number is left out, whether it's predicted or extra.
   claim every dating: Dating {
-    if dating.is_awaited(history) and since <= dating.dated <= until {
+    if dating.is_awaited(history) and since <= dating.dated_by and dating.dated <= until {
       any item in result { item.dating() == dating }
     }
   }
 
   latest = history.latest()
   datings = predicted_numbers(history.calendar, since, until)
-    + extra_numbers(history).filter(extra => since <= extra.dated <= until)
+    + extra_numbers(history).filter(extra => since <= extra.dated_by and extra.dated <= until)
   datings
     .filter(
       dating => history.aliases.is_resolved(dating.number)
@@ -114,7 +117,7 @@ fn explained(dating: Dating, history: History, latest: Number?) -> Awaited {
     result.issue == Label.single(dating.number)
   }
 
-  Dating { number, is_extra, dated, dated_by } = dating
+  Dating { number, is_extra, dated, dated_by, came } = dating
   copies = history.sightings.filter(sighting => sighting.label.includes(number, is_extra))
   cause: Cause = if not copies.is_empty() {
     :lost_copy
@@ -131,7 +134,7 @@ fn explained(dating: Dating, history: History, latest: Number?) -> Awaited {
   expected = max(usually, first_copy else usually)
   issue = patterns.issue_with(history.calendar, number)?.label else Label.single(number)
   prove issue.prints(number)  // So the letters don't rest on Awaited's check at run time.
-  Awaited { number, issue, is_extra, dated, dated_by, expected, cause }
+  Awaited { number, issue, is_extra, dated, dated_by, came, expected, cause }
 }
 
 fn predicted_numbers(calendar: [Issue], since: Day, until: Day) -> List<Dating> {
@@ -146,8 +149,13 @@ fn predicted_numbers(calendar: [Issue], since: Day, until: Day) -> List<Dating> 
 fn datings_of(issue: Issue) -> List<Dating> {
   claim every dating: Dating { result.has(dating) == dating.is_of_issue(issue) }
 
-  issue.label.printed_numbers()
-    .map(number => Dating { number, is_extra: false, dated: issue.dated, dated_by: issue.dated })
+  issue.label.printed_numbers().map(number => Dating {
+    number,
+    is_extra: false,
+    dated: issue.dated,
+    dated_by: issue.dated,
+    came: none,
+  })
 }
 
 fn extra_numbers(history: History) -> List<Dating> {
@@ -180,5 +188,6 @@ fn extra_dating(calendar: [Issue], number: Number, came: Day) -> Dating {
     is_extra: true,
     dated: if after is some(day) { min(came, day - 1) } else { came },
     dated_by: max(came, before else came),
+    came,
   }
 }

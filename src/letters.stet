@@ -43,16 +43,19 @@ pub fn issue(edit library: Library, today: Day) -> Text {
 
 fn printout(library: Library, agenda: Agenda, letters: [Letter], today: Day) -> Text {
   claims: Text = if letters.is_empty() { "No claims are due.\n" } else { joined(letters) }
-  notes =
-    agenda.held_back.map(request => held_back_note(library.titles[request.title].name, request))
+  notes = agenda.held_back.map(
+    request => held_back_note(library.titles[request.title].name, request, today)
+  )
   claims + warnings(library, agenda.due, today) + notes.join("")
 }
 
-fn held_back_note(title: Str, request: Request) -> Text {
+fn held_back_note(title: Str, request: Request, today: Day) -> Text {
   item = request.item
   (what, deadline) =
     ("{title} {item.awaited.number} for {request.branch}", days.date(item.deadline))
-  if item.is_unclear {
+  if today > item.deadline {
+    "Note: {what} can't be claimed, since its date is unclear. Ask the publisher now.\n"
+  } else if item.is_unclear {
     "Note: {what} can't be claimed, since its date is unclear. Ask the publisher by {deadline}.\n"
   } else {
     "Note: {what} can only be claimed from {days.date(item.claim_from)} to {deadline}.\n"

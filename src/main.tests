@@ -1611,6 +1611,32 @@ test "staff are told of a lost extra for 28 days after its late first copy" with
   })
 }
 
+test "so they are if it came in its last week, but not if it came before" with scenarios {
+  (came, printed) = each(("2026-03-25", ask_now), ("2026-03-24", "No claims are due.\n"))
+  with_late_extra(came, () => {
+    expect ok("--today 2026-03-31 claim").ends_with(" Ask the publisher by 2026-03-31.\n")
+    expect ok("--today 2026-04-01 claim") == printed
+  })
+}
+
+test "a late extra is mentioned unless it's unpaid, unavailable or claimed" with scenarios {
+  (command, is_mentioned) = each(
+    ("unsubscribe birds east --from 2025-12-01 --to 2026-03-25", true),
+    ("unsubscribe birds east --from 2025-12-01 --to 2026-03-26", false),
+    ("--today 2026-03-27 reply birds 12:13 --promised 2026-06-01", true),
+    ("reply birds 12:13 --unavailable", false),
+    ("--today 2026-03-31 claim", false),
+  )
+  with_late_extra("2026-03-26", () => {
+    _ = ok("title birds --name Birds --publisher acme --grace-days 0")
+    _ = ok(command)
+    expect ok("--today 2026-04-02 claim")
+      == if is_mentioned { ask_now } else { "No claims are due.\n" }
+    expect ok("--today 2026-04-02 missing").contains("date unclear, ask the publisher")
+      == is_mentioned
+  })
+}
+
 table Writer | arguments: Str {
   branch     | "branch west --name West --address Here"
   publisher  | "publisher acme --name Acme --address There --claim-days 60"

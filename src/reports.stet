@@ -71,12 +71,13 @@ pub fn missing(
   for code in chosen_titles(library, only) {
     title = library.title(code)
     terms = library.terms(title)
-    since = if lists_expired { days.earliest } else { today - terms.claim_days }
+    since = if lists_expired { days.earliest } else { terms.oldest_date(today) }
     history = History.of(title, today)
     awaited = comparison.awaited(history, since, today)
     for branch in chosen_branches(library, title, only_branch) {
       for item in claiming.missing(history.title.subscription(branch), awaited, terms) {
-        if not is_noticed(item, today) { continue }
+        is_expired = today > item.deadline and not item.is_late_news(today)
+        if not is_noticed(item, today) or (is_expired and not lists_expired) { continue }
         rows.push([
           code,
           "{item.awaited.number}",
@@ -106,8 +107,9 @@ fn status(item: Missing, today: Day) -> Text {
   }
 
   if item.is_due(today) { return "claim now" }
+  is_unclear = if today > item.deadline { item.is_late_news(today) } else { item.is_unclear }
+  if is_unclear { return "date unclear, ask the publisher" }
   if today > item.deadline { return "too late" }
-  if item.is_unclear { return "date unclear, ask the publisher" }
   "claim from {days.date(item.claim_from)}"
 }
 

@@ -28,8 +28,9 @@ type Talk = Int where 0 <= it <= 3
 // `numbers` are those that the publisher put in it, whatever its label sorts around.
 data Parcel { branch: Branch, label: Label, numbers: List<Number>, arrives: Day, is_dated: Bool }
 
-// A number, and the earliest and latest dates that it could have.
-type Dated = (Number, Day, Day)
+// A number, and the earliest and latest dates that it could have. An extra also has its first
+// copy's day.
+type Dated = (Number, Day, Day, Day?)
 
 data World {
   grace: Grace,
@@ -102,7 +103,7 @@ fn World.is_all_unpaid(self, branch: Branch, from: Day, to: Day) -> Bool {
 fn World.dated_numbers(self) -> List<Dated> {
   var all = List<Dated>()
   for issue in @announced {
-    for number in on_cover(issue.label) { all.push((number, issue.dated, issue.dated)) }
+    for number in on_cover(issue.label) { all.push((number, issue.dated, issue.dated, none)) }
   }
 
   // The shelves are in order of arrival, so an extra number's first copy is met first.
@@ -116,6 +117,7 @@ fn World.dated_numbers(self) -> List<Dated> {
           number,
           min(parcel.arrives, @announced[next].dated - 1),
           max(parcel.arrives, @announced[next - 1].dated),
+          parcel.arrives,
         )
       )
     }
@@ -173,9 +175,13 @@ fn World.check_claims(edit self, printed: Str, today: Day) {
   expect lines == @lines_for(claims)
 
   var allowed_claims = 0, expected_notes = 0
-  for (number, earliest, latest) in @dated_numbers() {
+  for (number, earliest, latest, came) in @dated_numbers() {
     days_left = earliest + @claim_days - today
-    if days_left < 0 or earliest > today + 7 or not @exists(number) { continue }
+    is_late_extra = came is some(on) and on > earliest + @claim_days - 7 and today <= on + 28
+    if (days_left < 0 and not is_late_extra) or earliest > today + 7 or not @exists(number) {
+      continue
+    }
+
     for branch in Branch.all {
       if @has(branch, number) or @is_all_unpaid(branch, earliest, latest) { continue }
       if @is_unavailable(branch, number) { continue }
@@ -184,6 +190,7 @@ fn World.check_claims(edit self, printed: Str, today: Day) {
       is_promised = @replies.get((branch, number)) is some(:promised(by)) and today <= by
       is_allowed = @is_all_paid(branch, earliest, latest)
         and today > latest + @grace
+        and days_left >= 0
         and today >= (last else days.earliest) + 28
         and (days_left < 7 or not is_promised)
       if claims.has((branch, number)) {
