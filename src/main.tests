@@ -1637,6 +1637,20 @@ test "a late extra is mentioned unless it's unpaid, unavailable or claimed" with
   })
 }
 
+test "a slip in the volume or the year is recorded, with a note" with scenarios {
+  (issue, dated, came) =
+    each(("v.13:no.1", "2026-01-01", "2025-01-05"), ("v.12:no.1", "2025-01-01", "2015-01-05"))
+  with_birds(yearly_volumes, () => {
+    expect ok("receive birds {issue} central east --on {came}") == """
+      central received Birds {issue}.
+      east received Birds {issue}.
+      Note: Birds {issue} is dated {dated}, but came on {came}. Check the entry.
+
+      """
+    expect ok("holdings --branch east") == "Birds\n  east: {issue}\n"
+  })
+}
+
 table Writer | arguments: Str {
   branch     | "branch west --name West --address Here"
   publisher  | "publisher acme --name Acme --address There --claim-days 60"
