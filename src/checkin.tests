@@ -116,3 +116,53 @@ test "a title can outrun its pattern for as long as there are dates" {
   expect not reports.missing(library, none, none, true, today).contains("v.2:")
   expect reports.review(library, none, today).contains("predictions failed")
 }
+
+type MonthNumber = Int where 1 <= it <= 13
+type Earliness = far_late | on_time | just_allowed | just_too_early | years_early | undated
+
+table days_early(earliness: Earliness) -> Int? {
+  :far_late       => -300
+  :on_time        => 0
+  :just_allowed   => 182
+  :just_too_early => 183
+  :years_early    => 3650
+  :undated        => none
+}
+
+fn entries_to_check(printed: Str) -> List<Text> {
+  printed.lines().filter(line => line.ends_with(" Check the entry.")).map(line => copy line)
+}
+
+test "no predicted issue comes over 182 days early without a note, and nothing else gets one" (
+  post: List<(Branch, MonthNumber, Earliness)>,
+) {
+  today = day("2027-01-01")
+  var library = library_with(monthly()), rows = "title,issue,branch,date\n", notes = Set<Text>()
+  for (branch, month, earliness) in post {
+    dated = day("2025-{min(month, 12).zero_pad(2)}-01")
+    arrival = Arrival {
+      label: label("1:{month}"),
+      on: days_early(earliness).map(early => dated - early),
+    }
+
+    came = arrival.on.map(on => "{days.date(on)}") else ""
+    var expected = List<Text>()
+    if month <= 12 and earliness is :just_too_early | :years_early {
+      expected.push(
+        "Note: Bird Life v.1:no.{month} is dated {days.date(dated)}, but came on {came}. Check the entry."
+      )
+    }
+
+    expect entries_to_check(receive(edit library, "birds", [branch.name], arrival, today))
+      == expected
+    rows.add("birds,1:{month},{branch.name},{came}\n")
+    notes.extend(expected)
+  }
+
+  // An import records the same, and gives each note once, in order.
+  var at_once = library_with(monthly())
+  printed = receive_rows(edit at_once, rows, today)
+  expect at_once == library
+  expect entries_to_check(printed) == notes.keys()
+  expect not (printed.cut_text("keep failing").1 else "").contains("Note:")
+}
