@@ -45,6 +45,9 @@
   title's first pattern, over two years ahead of the pattern, or covers over 12 unpredicted numbers.
 - A predicted issue is never too far ahead if it's at most three past the latest one that any branch
   has. It counts as that issue, come early. `import` follows this row by row.
+- A predicted issue that comes over 182 days before its date is recorded with a note, which follows that
+  check-in's other notes. Like those, it's given for a repeat too. `import` gives it once for each label
+  and date, in row order, before any note that predictions keep failing.
 - Dates are in the years 1600 to 2999, typed numbers have up to six digits, and grace and claim days
   go up to 3,650. No check-in or claim is recorded with a date in the future. Predictions end two
   years after 2999. These limits hold even for the issue that's next.

@@ -62,7 +62,8 @@ Bird Life
 - **Continuous numbering** has only one no.145, whether it's entered as `12:145` or `13:145`. It's held in
   the volume that was entered, and claimed, lacking or owed in the one that's predicted.
 - **An issue that comes early** is accepted if it's dated within two years, or is one of the next three.
-  So a title that speeds up can still be checked in, until `review` proposes its new pace.
+  So a title that speeds up can still be checked in, until `review` proposes its new pace. If it
+  comes over 182 days before its date, a note asks you to check the entry.
 - **`import FILE`** checks in a CSV with the header `title,issue,branch,date`, all of it or none. An
   empty date, like `receive --undated`, is for a back issue that was already on the shelf.
 - **Run `claim` at least once a week.** It prints a letter for each publisher and records it.

@@ -31,7 +31,8 @@ pub fn receive(
     )
   }
 
-  output + surprise(title, calendar, arrival.label) + revivals + pattern_warning(code, title, today)
+  notes = surprise(title, calendar, arrival.label) + revivals + early_note(title, calendar, arrival)
+  output + notes + pattern_warning(code, title, today)
 }
 
 // A row with no date is for an issue that was already on the shelf.
@@ -57,6 +58,7 @@ pub fn receive_rows(edit library: Library, text: Str, today: Day) -> Text {
     if title.subscription(row.branch).receive(arrival) { received += 1 } else { repeated += 1 }
     _ = notes.add(surprise(title, calendar, row.issue))
     notes.extend(revivals)
+    _ = notes.add(early_note(title, calendar, arrival))
   })
 
   for code, _ in calendars {
@@ -158,6 +160,15 @@ fn surprise(title: Title, calendar: [Issue], label: Label) -> Text {
   } else {
     "Note: {title.name} {label} was predicted as {predicted.label}.\n"
   }
+}
+
+// Returns a line if a predicted issue came so early that its volume or its day may be mistyped.
+fn early_note(title: Title, calendar: [Issue], arrival: Arrival) -> Text {
+  came = arrival.on else return ""
+  issue = patterns.issue_with(calendar, arrival.label.first) else return ""
+  if not patterns.is_far_too_early(issue.dated, came) { return "" }
+  "Note: {title.name} {arrival.label} is dated {days.date(issue.dated)}, "
+    + "but came on {days.date(came)}. Check the entry.\n"
 }
 
 // Returns a line for each number in an issue that's not published. Checking it in changes that, so

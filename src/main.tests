@@ -550,6 +550,7 @@ test "an annual that goes quarterly is still checked in, and a quarterly is prop
 
     expect ok("--today 2024-10-06 receive cats 14 east") == """
       east received Cats no.14.
+      Note: Cats no.14 is dated 2027-01-01, but came on 2024-10-06. Check the entry.
       Note: predictions for Cats keep failing. See: serials review cats
 
       """
