@@ -1258,7 +1258,8 @@ fn letter_to_acme(number: Int, today: Str, lines: [Str]) -> Text {
     """
 }
 
-test "a double issue is claimed on one line, and counts as one copy" with scenarios {
+// Bird Life has doubles, and has had three letters, which are checked on the way.
+fn with_claimed_doubles(scene: fn()) {
   with_garden(() => {
     _ = ok("title birds --name 'Bird Life' --publisher acme")
     _ = ok(
@@ -1288,7 +1289,12 @@ test "a double issue is claimed on one line, and counts as one copy" with scenar
       4       2026-12-16  acme       3
 
       """
+    scene()
   })
+}
+
+test "a double issue is claimed on one line, and counts as one copy" with scenarios {
+  with_claimed_doubles(() => {})
 }
 
 // East has paid for July's 12:7/8, and nothing else in 2026 is paid for. December's is a double
@@ -1649,6 +1655,119 @@ test "a slip in the volume or the year is recorded, with a note" with scenarios 
 
       """
     expect ok("holdings --branch east") == "Birds\n  east: {issue}\n"
+  })
+}
+
+test "a title that goes weekly is noted, reviewed and held, beside one with replacements"
+    with scenarios {
+  with_claimed_doubles(() => {
+    expect ok("title law --name 'Law Notes' --publisher acme") == "Added title law.\n"
+    expect ok(
+      "pattern law --first 11:121 --dated 2023-01-01 --frequency monthly --per-volume 12 --continuous"
+    ) == "Set the pattern of Law Notes, from v.11:no.121 on.\n"
+    expect ok("subscribe law central --from 2023-01-01 --to 2024-06-30")
+      == "central: paid 2023-01-01 to 2024-06-30\n"
+    write_file(
+      "post.csv",
+      """
+        title,issue,branch,date
+        law,11:121,central,2023-01-01
+        law,11:122,central,2023-02-01
+        law,11:123,central,2023-03-01
+        law,11:124,central,2023-04-01
+        law,11:125,central,2023-05-01
+        law,11:126,central,2023-06-01
+        law,11:127,central,2023-07-01
+        law,11:128,central,2023-08-01
+        law,11:129,central,2023-09-01
+        law,11:130,central,2023-10-01
+        law,11:131,central,2023-11-01
+        law,11:132,central,2023-12-01
+        law,12:133,central,2024-01-01
+        law,12:134,central,2024-01-08
+        law,12:135,central,2024-01-15
+        law,12:136,central,2024-01-22
+        law,12:137,central,2024-01-29
+        law,12:138,central,2024-02-05
+        law,12:139,central,2024-02-12
+        law,12:140,central,2024-02-19
+        law,12:141,central,2024-02-26
+        law,12:142,central,2024-03-04
+        law,12:143,central,2024-03-11
+        law,12:144,central,2024-03-18
+        law,13:145,central,2024-03-25
+        law,13:146,central,2024-04-01
+        law,13:147,central,2024-04-08
+        birds,12:10,central,2026-10-05
+        birds,12:6,central,2026-10-15
+        birds,12:7/8,central,2026-10-15
+        birds,12:9,central,2026-10-15
+        birds,12:11,central,2026-11-05
+
+        """,
+    )
+    expect ok("--today 2026-12-16 import post.csv") == """
+      Checked in: 32. Already there: 0.
+      Note: Law Notes v.12:no.141 is dated 2024-09-01, but came on 2024-02-26. Check the entry.
+      Note: Law Notes v.12:no.142 is dated 2024-10-01, but came on 2024-03-04. Check the entry.
+      Note: Law Notes v.12:no.143 is dated 2024-11-01, but came on 2024-03-11. Check the entry.
+      Note: Law Notes v.12:no.144 is dated 2024-12-01, but came on 2024-03-18. Check the entry.
+      Note: Law Notes v.13:no.145 is dated 2025-01-01, but came on 2024-03-25. Check the entry.
+      Note: Law Notes v.13:no.146 is dated 2025-02-01, but came on 2024-04-01. Check the entry.
+      Note: Law Notes v.13:no.147 is dated 2025-03-01, but came on 2024-04-08. Check the entry.
+      Note: predictions for Law Notes keep failing. See: serials review law
+
+      """
+    expect ok("--today 2024-04-08 review law") == """
+      Law Notes: 14 of the last 27 predictions failed.
+        v.12:no.134 came 24 days earlier than expected
+        v.12:no.135 came 46 days earlier than expected
+        v.12:no.136 came 70 days earlier than expected
+        v.12:no.137 came 93 days earlier than expected
+        v.12:no.138 came 93 days earlier than expected
+        v.12:no.139 came 94 days earlier than expected
+        v.12:no.140 came 94 days earlier than expected
+        v.12:no.141 came 95 days earlier than expected
+        v.12:no.142 came 94 days earlier than expected
+        v.12:no.143 came 95 days earlier than expected
+        v.12:no.144 came 94 days earlier than expected
+        v.13:no.145 came 94 days earlier than expected
+        v.13:no.146 came 95 days earlier than expected
+        v.13:no.147 came 92 days earlier than expected
+      This pattern gets 27 of them right. To adopt it:
+        serials pattern law --first v.12:no.133 --dated 2024-01-01 --frequency weekly --per-volume 12 --continuous
+
+      """
+    expect ok(
+      "pattern law --first v.12:no.133 --dated 2024-01-01 --frequency weekly --per-volume 12 --continuous"
+    ) == "Set the pattern of Law Notes, from v.12:no.133 on.\n"
+    write_file(
+      "post.csv",
+      """
+        title,issue,branch,date
+        law,13:148,central,2024-04-15
+        law,13:149,central,2024-04-22
+        law,13:150,central,2024-04-29
+        law,13:151,central,2024-05-06
+        law,13:152,central,2024-05-13
+        law,13:153,central,2024-05-20
+        law,13:154,central,2024-05-27
+        law,13:155,central,2024-06-03
+        law,13:156/157,central,2024-06-10
+        law,14:158,central,2024-06-24
+
+        """,
+    )
+    expect ok("--today 2026-12-16 import post.csv") == """
+      Checked in: 10. Already there: 0.
+      Note: Law Notes v.13:no.156/157 was predicted as v.13:no.156.
+
+      """
+    expect ok("--today 2026-12-16 holdings law") == """
+      Law Notes
+        central: v.11:no.121-132; v.12:no.133-144; v.13:no.145-157; v.14:no.158
+
+      """
   })
 }
 
