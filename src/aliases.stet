@@ -81,6 +81,14 @@ pub fn Aliases.resolve(self, number: Number) -> Number {
   Number { ..number, volume: @homes.get(key) else number.volume }
 }
 
+pub fn Aliases.is_empty(self) -> Bool {
+  claim if result {
+    every number: Number { @resolve(number) == number }
+  }
+
+  @volumes.is_empty()
+}
+
 // Whether this is the one form in which its number is claimed, lacking or owed.
 pub fn Aliases.is_resolved(self, number: Number) -> Bool { @resolve(number) == number }
 
@@ -134,7 +142,7 @@ spec fn Aliases.is_part_of(self, part: Arrival, arrival: Arrival) -> Bool {
 
 // Returns the title as if all of its numbers had been entered in their resolved forms.
 pub fn Aliases.resolve_title(self, title: Title) -> Title {
-  claim if @volumes.is_empty() { identical(result, title) }
+  claim if @is_empty() { identical(result, title) }
   claim result.schedule == title.schedule
   claim every branch: Code {
     result.subscriptions.has(branch) == title.subscriptions.has(branch)
@@ -144,7 +152,7 @@ pub fn Aliases.resolve_title(self, title: Title) -> Title {
     result.subscriptions.get(branch) is some(resolved) and @is_same_subscription(resolved, entered)
   }
 
-  if @volumes.is_empty() { return title }
+  if @is_empty() { return title }
   var subscriptions = Map<Code, Subscription>()
   for branch, subscription in title.subscriptions {
     subscriptions[branch] = @resolve_subscription(subscription)

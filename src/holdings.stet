@@ -320,6 +320,11 @@ fn statement_at(
   known: Known,
 ) -> Text {
   proved require aliases.is_same_subscription(resolved, entered)
+  proved require is_ascending(known.numbers)
+  proved require every number: Number {
+    if resolved.has_printed(number) { known.numbers.has(number) }
+  }
+
   claim expand(result, Size.max_items()) is some(stated) and states(stated, entered, aliases)
   claim result == Holdings.of(resolved, known).as_entered(entered, aliases).text()
 
@@ -333,6 +338,11 @@ fn statement_at(
 
 // Puts each resolved number that's held back in the volume, or volumes, that the branch entered.
 fn Holdings.as_entered(self, entered: Subscription, aliases: Aliases) -> Holdings {
+  proved require is_ascending(@held)
+  proved require every number: Number {
+    if entered.has_printed(number) { @held.has(aliases.resolve(number)) }
+  }
+
   claim every number: Number {
     result.held.has(number)
       == (entered.has_printed(number)
@@ -348,6 +358,7 @@ fn Holdings.as_entered(self, entered: Subscription, aliases: Aliases) -> Holding
   claim is_ascending(result.held)
   claim if is_ascending(@gaps) { is_ascending(result.gaps) }
 
+  if aliases.is_empty() { return self }
   var printed = Set<Number>()
   add_printed(edit printed, entered)
   on_covers = aliases.resolve_all(printed.keys())
