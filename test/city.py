@@ -123,3 +123,24 @@ numbers = [int(number) for label in labels for number in label.split("/")]
 assert numbers == list(range(1, 518)) * len(BRANCHES)
 assert len(numbers) - len(labels) == 119 * len(BRANCHES)
 assert run("letters").split()[-2:] == ["slow", str(len(labels))]
+
+# A century of a continuous weekly at every branch. Half of them enter each volume's first issue in
+# the volume before, and three issues a year are replacements.
+run("title", "old", "--name", "old", "--publisher", "p0")
+start = TODAY - datetime.timedelta(weeks=5200)
+run("pattern", "old", "--first", "1:1", "--dated", str(start), "--frequency", "weekly",
+    "--per-volume", "52", "--continuous")
+run("subscribe", "old", *BRANCHES, "--from", str(start), "--to", str(TODAY - datetime.timedelta(1)))
+rows = ["title,issue,branch,date"]
+for n in range(5200):
+    is_replaced = n % 52 in (20, 21, 22)
+    arrived = start + datetime.timedelta(weeks=n + (9 if is_replaced else 0), days=3)
+    for at, branch in enumerate(BRANCHES):
+        volume = 1 + n // 52 - (n > 0 and n % 52 == 0 and at % 2)
+        rows.append(f"old,{volume}:{n + 1},{branch},{arrived + datetime.timedelta(at % 2)}")
+with open("post.csv", "w") as file:
+    file.write("\n".join(rows))
+assert timed("import", "post.csv").startswith(f"Checked in: {len(rows) - 1}.")
+assert timed("missing", "old", "--all") == "Nothing is missing.\n"
+assert timed("review", "old") == "No pattern keeps failing.\n"
+assert "lacks" not in timed("holdings", "old")
