@@ -8,7 +8,7 @@ import ./titles { Title }
 
 // Volumes are in one series if the numbers run on through them.
 data Volume {
-  series: Size,  // its first volume
+  series: Size,  // the same for all of them, and for no others
   lowest: Size,  // Numbers below this have started over, and belong to this volume alone.
 }
 

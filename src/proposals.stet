@@ -106,7 +106,7 @@ fn searched(current: Pattern, calendar: [Issue], trial: Trial) -> Proposal? {
     trial,
     calendar: calendar.filter(issue => issue.label.last >= oldest.label.first),
     until: (try outcomes.map(outcome => outcome.on).max()) + 366,
-    volume_rules: volume_rules(trial),
+    volume_rules: volume_rules(current, trial),
   }
 
   base = with_yearly_volumes(current)
@@ -196,10 +196,11 @@ fn calendar_rules() -> List<Volumes> {
   rules
 }
 
-// Adds the size of each volume that ended in the trial. If numbers run on, that isn't its last
-// number.
-fn volume_rules(trial: Trial) -> List<Volumes> {
+// Adds the title's own volume size, and that of each volume that ended in the trial. If numbers run
+// on, that isn't its last number.
+fn volume_rules(current: Pattern, trial: Trial) -> List<Volumes> {
   var rules = calendar_rules()
+  if current.volumes is :after_count(_) { rules.push(current.volumes) }
   labels = trial.earlier + trial.firsts.map(first => first.label)
 
   // The numbers after which this volume may have begun. If an issue was lost at a turn, it could

@@ -236,3 +236,27 @@ test "a continuous title is only ever proposed a volume size that it has had, an
   predicted = title.schedule.issues(day("2050-01-01"))
   expect predicted[84..100].map(issue => issue.label) == real[84..100].map(issue => issue.label)
 }
+
+test "a continuous title keeps its volume size, though the issues around a turn were lost" {
+  before = Pattern {
+    ..monthly(),
+    first: number("21:241"),
+    volumes: :after_count(12),
+    is_continuous: true,
+  }
+
+  weekly = Pattern {
+    ..before,
+    first: number("22:253"),
+    date: date("2026-01-01"),
+    frequency: :weekly,
+  }
+
+  var title = Title { ..title_at(["east"]), schedule: Schedule { patterns: [before] } }
+  for issue in title.schedule.changed_to(weekly).issues(day("2026-07-31")) {
+    if issue.label.first.number is 241..=252 | 264 | 265 { continue }
+    _ = title.subscription("east").receive(Arrival { label: issue.label, on: issue.dated })
+  }
+
+  expect proposal_for(title, day("2026-07-31")) == weekly
+}
