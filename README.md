@@ -121,7 +121,8 @@ statements and credit.
 of the resolved numbers. It's proved that resolving changes only a number's volume, that each branch keeps
 its paid periods and its issues and gains no others, and that a title with no continuous pattern is left
 as it is. No branch claims, lacks or is owed a number that resolves to the same as one on its covers.
-Which volume a number resolves to is only tested, and so is resolving claims, replies and the last issue.
+If two patterns predict one number, the rules hold only for the prediction that it resolves to. Which
+volume a number resolves to is only tested, and so is resolving claims, replies and the last issue.
 
 **Claims.** An *extra* is a number that wasn't predicted, and a number's *last week* is the 7 days that
 end on its deadline. This is proved of the list that the letters are written from:
