@@ -122,15 +122,7 @@ fn received_numbers(title: Title) -> Set<Number> {
   claim every number: Number { result.has(number) == was_received(title, number) }
 
   var received = Set<Number>()
-  for _, subscription in title.subscriptions {
-    invariant every number: Number {
-      received.has(number) == any branch, done in title.subscriptions {
-        not _rest.has(branch) and done.has_printed(number)
-      }
-    }
-
-    add_printed(edit received, subscription)
-  }
+  for _, subscription in title.subscriptions { add_printed(edit received, subscription) }
 
   received
 }
