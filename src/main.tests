@@ -4,31 +4,22 @@ import server/scenarios {
   CommandResult, check_all_or_nothing, check_concurrent, read_file, read_file_bytes, run_command,
   write_file,
 }
+import ./commands/setups { add_title, with_birds, with_branches, with_library, with_two_titles }
 import ./days
 import ./samples { day }
 
+// The machine has no data yet.
+pub fn with_machine(scene: fn()) { scenarios.run(main, autostart: false, scene) }
+
 // Runs a command that has to succeed, and returns what it printed.
-fn ok(arguments: Str) -> Text {
+pub fn ok(arguments: Str) -> Text {
   result = run_command(arguments)
   expect (result.exit_code, result.stderr) == (0, "")
   result.stdout
 }
 
-fn refused(message: Str) -> CommandResult {
+pub fn refused(message: Str) -> CommandResult {
   CommandResult { exit_code: 1, stderr: "serials: {message}\n" }
-}
-
-fn with_library(scene: fn()) {
-  scenarios.run(main, autostart: false, () => {
-    _ = ok("init --name 'City Library' --address '1 Main St'")
-    _ = ok("branch central --name Central --address '1 Main St'")
-    _ = ok("branch east --name 'East Branch' --address '9 Dock Rd' --address Eastside")
-    _ = ok("publisher acme --name 'Acme Press' --address 'PO Box 4' --claim-days 90")
-    _ = ok("title birds --name 'Bird Life' --publisher acme")
-    _ = ok("pattern birds --first 12:1 --dated 2026-01-01 --frequency monthly --new-volume jan")
-    _ = ok("subscribe birds central east --from 2026-01-01 --to 2026-12-31")
-    scene()
-  })
 }
 
 test "what's set up is remembered, and can be changed" with scenarios {
@@ -55,7 +46,7 @@ const first_layout =
     + "oQLkTmrhGX1OZAEBAQFgoQJhCrgVGeVPGXlOgjkF3zBhQUFBTA=="
 
 test "data in the first layout still opens" with scenarios {
-  scenarios.run(main, autostart: false, () => {
+  with_machine(() => {
     write_file("serials.dat", codec.from_base64(first_layout) else panic("it's base64"))
     expect ok("list").contains(" monthly --new-volume jan --skip aug --double nov\n")
     _ = ok("receive t 1:3 a")
@@ -70,7 +61,7 @@ const second_layout =
     + "GepPZAEBAQEZRFBkAQQBBGChAmEKuBUZUlEZ5k+COQXfMGFBQUFM"
 
 test "data in the second layout still opens, and takes a reply" with scenarios {
-  scenarios.run(main, autostart: false, () => {
+  with_machine(() => {
     write_file("serials.dat", codec.from_base64(second_layout) else panic("it's base64"))
     expect ok("holdings") == "T\n  a: v.1:no.1,4 (lacks v.1:no.2-3)\n"
     _ = ok("reply t 1:2 --unavailable")
@@ -396,31 +387,14 @@ test "each publisher gets its own letter" with scenarios {
   })
 }
 
-// Titles t and u are monthlies from no.1, and branches a and b have paid for January 2025. Each
-// title has a publisher of its own, with these claim days.
-fn with_two_titles(t_days: Int, u_days: Int, grace_days: Int, scene: fn()) {
-  scenarios.run(main, autostart: false, () => {
-    _ = ok("init --name Library --address Here")
-    for branch in ["a", "b"] { _ = ok("branch {branch} --name {branch} --address Here") }
-    for (code, claim_days) in [("t", t_days), ("u", u_days)] {
-      _ = ok("publisher {code}-press --name Press --address There --claim-days {claim_days}")
-      _ = ok("title {code} --name {code} --publisher {code}-press --grace-days {grace_days}")
-      _ = ok("pattern {code} --first 1 --dated 2025-01-01 --frequency monthly")
-      _ = ok("subscribe {code} a b --from 2025-01-01 --to 2025-01-31")
-    }
-
-    scene()
-  })
-}
-
 test "a title goes by its own publisher's deadline" with scenarios {
   (t_days, u_days, due) = each((90, 30, "u"), (30, 90, "t"))
   with_two_titles(t_days, u_days, 14, () => {
     printed = ok("--today 2025-01-28 claim")
     expect printed.lines().filter(line => line.starts_with("Send to") or line.contains("no.1")) == [
-      "Send to a, Here:",
+      "Send to Central, 1 Main St:",
       "  {due} no.1, dated 2025-01-01",
-      "Send to b, Here:",
+      "Send to East Branch, 9 Dock Rd, Eastside:",
       "  {due} no.1, dated 2025-01-01",
     ]
   })
@@ -430,10 +404,10 @@ test "staff are told of every title's claims that next week would be too late fo
   with_two_titles(30, 30, 28, () => {
     expect ok("--today 2025-01-26 claim {each("", "--dry-run")}") == """
       No claims are due.
-      Note: t no.1 for a can only be claimed from 2025-01-30 to 2025-01-31.
-      Note: t no.1 for b can only be claimed from 2025-01-30 to 2025-01-31.
-      Note: u no.1 for a can only be claimed from 2025-01-30 to 2025-01-31.
-      Note: u no.1 for b can only be claimed from 2025-01-30 to 2025-01-31.
+      Note: t no.1 for central can only be claimed from 2025-01-30 to 2025-01-31.
+      Note: t no.1 for east can only be claimed from 2025-01-30 to 2025-01-31.
+      Note: u no.1 for central can only be claimed from 2025-01-30 to 2025-01-31.
+      Note: u no.1 for east can only be claimed from 2025-01-30 to 2025-01-31.
 
       """
   })
@@ -443,24 +417,25 @@ test "staff are told of every title's claims that next week would be too late fo
 fn state_of_t() -> List<Text> {
   paid = ok("list")
     .lines()
-    .filter(line => line.starts_with("  a: ") or line.starts_with("  b: "))
+    .filter(line => line.starts_with("  central: ") or line.starts_with("  east: "))
     .map(line => copy line)
   paid.first_items(2) + ok("holdings t").lines()[1..].map(line => copy line)
 }
 
 test "a command acts on every branch that it names, and on no other" with scenarios {
-  named = each("a b", "b a", "a", "b")
+  named = each("central east", "east central", "central", "east")
   with_two_titles(90, 30, 14, () => {
     january = "--from 2025-01-01 --to 2025-01-31"
-    _ = ok("receive t 1 a b")
+    _ = ok("receive t 1 central east")
     before = state_of_t()
     _ = ok("unreceive t 1 {named}")
     _ = ok("unsubscribe t {named} {january}")
+    paid = "paid 2025-01-01 to 2025-01-31"
     expect state_of_t() == [
-      if named.has('a') { "  a: nothing paid" } else { "  a: paid 2025-01-01 to 2025-01-31" },
-      if named.has('b') { "  b: nothing paid" } else { "  b: paid 2025-01-01 to 2025-01-31" },
-      if named.has('a') { "  a: none" } else { "  a: no.1" },
-      if named.has('b') { "  b: none" } else { "  b: no.1" },
+      if named.contains("central") { "  central: nothing paid" } else { "  central: {paid}" },
+      if named.contains("east") { "  east: nothing paid" } else { "  east: {paid}" },
+      if named.contains("central") { "  central: none" } else { "  central: no.1" },
+      if named.contains("east") { "  east: none" } else { "  east: no.1" },
     ]
 
     _ = ok("subscribe t {named} {january}")
@@ -1154,29 +1129,23 @@ test "a branch is owed what it paid for and will never get, whatever the deadlin
 test "what's owed runs two years ahead, and is stated for each title that has any" with scenarios {
   with_two_titles(90, 90, 14, () => {
     for title in ["t", "u"] {
-      _ = ok("subscribe {title} b --from 2025-01-01 --to 2035-12-31")
+      _ = ok("subscribe {title} east --from 2025-01-01 --to 2035-12-31")
     }
 
     _ = ok("cease u 20")
-    expect ok("--today 2025-02-28 owed") == "u\n  b: no.21-27\n"
-    expect ok("--today 2025-02-27 owed") == "u\n  b: no.21-26\n"
-    _ = ok("reply t 1 a --unavailable")
-    expect ok("--today 2025-02-27 owed") == "t\n  a: no.1\nu\n  b: no.21-26\n"
-    expect ok("owed t") == "t\n  a: no.1\n"
+    expect ok("--today 2025-02-28 owed") == "u\n  east: no.21-27\n"
+    expect ok("--today 2025-02-27 owed") == "u\n  east: no.21-26\n"
+    _ = ok("reply t 1 central --unavailable")
+    expect ok("--today 2025-02-27 owed") == "t\n  central: no.1\nu\n  east: no.21-26\n"
+    expect ok("owed t") == "t\n  central: no.1\n"
   })
 }
 
 // Garden Month has replies, has ceased and has had one letter, all of which is checked on the way.
 fn with_garden(scene: fn()) {
-  scenarios.run(main, autostart: false, () => {
-    _ = ok("init --name 'City Library' --address '1 Main St'")
-    _ = ok("branch central --name Central --address '1 Main St'")
-    _ = ok("publisher acme --name 'Acme Press' --address 'PO Box 4' --claim-days 90")
-    _ = ok("title garden --name 'Garden Month' --publisher acme")
-    _ = ok(
-      "pattern garden --first 1:5 --dated 2025-05-01 --frequency monthly --per-volume 12 --omit jul,aug"
-    )
-    _ = ok("subscribe garden central --from 2025-05-01 --to 2026-04-30")
+  with_branches([:central], () => {
+    pattern = "--first 1:5 --dated 2025-05-01 --frequency monthly --per-volume 12 --omit jul,aug"
+    add_title("garden", "Garden Month", pattern, "central --from 2025-05-01 --to 2026-04-30")
     for month in [5, 6, 10, 11, 12] {
       _ = ok("receive garden 1:{month} central --on 2025-{month.zero_pad(2)}-06")
     }
@@ -1379,9 +1348,9 @@ test "a double is never made up from two titles or two branches" with scenarios 
       _ = ok("pattern {code} --first 345 --dated 2025-01-01 --frequency monthly --double jan")
     }
 
-    _ = ok("reply t 345 a --unavailable")
-    _ = ok("reply t 346 b --unavailable")
-    _ = ok("reply u 346 a --unavailable")
+    _ = ok("reply t 345 central --unavailable")
+    _ = ok("reply t 346 east --unavailable")
+    _ = ok("reply u 346 central --unavailable")
     expect claim_lines("2025-01-28")
       == ["346", "345", "345", "345/346"].map(issue => "  t no.{issue}, dated 2025-01-01")
   })
@@ -1413,7 +1382,7 @@ const two_line_letter =
     + "cGBiQWGEdSOVt5a8Q/lgYGSCb0d2awAHGapQgm9HdmsACBmqUKECYQq4FRm5UBmbUII5Bd8wYUFBQUw="
 
 test "a letter that asked for a double twice keeps its text and its count" with scenarios {
-  scenarios.run(main, autostart: false, () => {
+  with_machine(() => {
     write_file("serials.dat", codec.from_base64(two_line_letter) else panic("it's base64"))
     first = ok("letters 1")
     expect first.contains(":\n  T no.7, dated 2026-07-01\n  T no.8, dated 2026-07-01\n\n")
@@ -1426,20 +1395,6 @@ test "a letter that asked for a double twice keeps its text and its count" with 
       2       2026-08-13  p          1
 
       """
-  })
-}
-
-// Birds has this pattern, and both branches have paid for all of it.
-fn with_birds(pattern: Str, scene: fn()) {
-  scenarios.run(main, autostart: false, () => {
-    _ = ok("init --name L --address A")
-    _ = ok("branch central --name Central --address A")
-    _ = ok("branch east --name East --address A")
-    _ = ok("publisher acme --name Acme --address A --claim-days 90")
-    _ = ok("title birds --name Birds --publisher acme")
-    _ = ok("pattern birds {pattern}")
-    _ = ok("subscribe birds central east --from 2023-01-01 --to 2027-12-31")
-    scene()
   })
 }
 
@@ -1459,17 +1414,16 @@ test "continuous numbering has one no.145, whichever volume it's entered in" wit
     expect ok("receive birds {entered.issue} central --on 2025-12-05")
       .ends_with("{entered.note}.\n")
     _ = ok("receive birds 13:146 central east --on 2026-02-05")
-    expect claim_lines("2026-02-06")
-      == ["  Birds v.13:no.145, dated 2026-01-01; another branch has it"]
+    expect claim_lines("2026-02-06") == ["v.13:no.145, dated 2026-01-01; another branch has it"]
     expect ok("--today 2026-02-06 missing --all --branch central") == "Nothing is missing.\n"
     expect ok("holdings") == """
-      Birds
+      Bird Life
         central: {entered.statement}
         east: v.12:no.144; v.13:no.146 (lacks v.13:no.145)
 
       """
     _ = ok("reply birds 13:145 --unavailable")
-    expect ok("owed") == "Birds\n  east: v.13:no.145\n"
+    expect ok("owed") == "Bird Life\n  east: v.13:no.145\n"
   })
 }
 
@@ -1478,7 +1432,7 @@ test "a double in the wrong volumes holds only its own numbers" with scenarios {
     _ = ok("receive birds 12:144 central --on 2025-12-05")
     _ = ok("receive birds 12:146/13:148 central --on 2026-02-05")
     expect ok("holdings --branch central")
-      == "Birds\n  central: v.12:no.144,146; v.13:no.147-148 (lacks v.13:no.145)\n"
+      == "Bird Life\n  central: v.12:no.144,146; v.13:no.147-148 (lacks v.13:no.145)\n"
   })
 }
 
@@ -1492,10 +1446,9 @@ test "a continuous number that two patterns predict is awaited as the later does
       )
       _ = ok("receive birds 13:143 central --on 2026-01-05")
       _ = ok("receive birds 13:144 central east --on 2026-02-05")
-      expect claim_lines("2026-02-06")
-        == ["  Birds v.13:no.143, dated 2026-01-01; another branch has it"]
+      expect claim_lines("2026-02-06") == ["v.13:no.143, dated 2026-01-01; another branch has it"]
       expect ok("holdings") == """
-        Birds
+        Bird Life
           central: v.12:no.142; v.13:no.143-144
           east: v.12:no.142; v.13:no.144 (lacks v.13:no.143)
 
@@ -1508,7 +1461,7 @@ test "a claim stays with a continuous number that a new pattern moves" with scen
   with_birds(running_on, () => {
     _ = ok("receive birds 12:144 central east --on 2025-12-05")
     _ = ok("receive birds 12:145 central --on 2026-01-05")
-    expect ok("--today 2026-01-25 claim").contains("  Birds v.13:no.145, dated 2026-01-01")
+    expect ok("--today 2026-01-25 claim").contains("  Bird Life v.13:no.145, dated 2026-01-01")
     _ = ok(
       "pattern birds --first 12:144 --dated 2025-12-01 --frequency monthly --new-volume mar --continuous"
     )
@@ -1523,10 +1476,9 @@ test "a restart is claimed and lacking, though the pattern is continuous" with s
       _ = ok("receive birds 1:1/12 central east --undated")
       _ = ok("receive birds 2:1 central --on 2026-01-05")
       _ = ok("receive birds 2:2 central east --on 2026-02-05")
-      expect claim_lines("2026-02-06")
-        == ["  Birds v.2:no.1, dated 2025-12-31; another branch has it"]
+      expect claim_lines("2026-02-06") == ["v.2:no.1, dated 2025-12-31; another branch has it"]
       expect ok("holdings --branch east")
-        == "Birds\n  east: v.1:no.1-12; v.2:no.2 (lacks v.2:no.1)\n"
+        == "Bird Life\n  east: v.1:no.1-12; v.2:no.2 (lacks v.2:no.1)\n"
     },
   )
 }
@@ -1540,7 +1492,7 @@ test "a parcel of replacements doesn't make a monthly a weekly" with scenarios {
     _ = ok("receive birds 13 central --on 2026-01-05")
     for number in 10..=12 {
       expect ok("receive birds {number} central --on 2026-01-15")
-        == "central received Birds no.{number}.\n"
+        == "central received Bird Life no.{number}.\n"
     }
 
     _ = ok("receive birds 14 central --on 2026-02-05")
@@ -1574,7 +1526,7 @@ test "a continuous title that goes weekly keeps its volume size" with scenarios 
     expect ok("--today 2024-04-08 review").ends_with("  serials {proposal}\n")
     _ = ok(proposal)
     expect ok("--today 2024-06-17 receive birds 14:157 central")
-      == "central received Birds v.14:no.157.\n"
+      == "central received Bird Life v.14:no.157.\n"
   })
 }
 
@@ -1600,7 +1552,7 @@ fn with_late_extra(came: Str, scene: fn()) {
   })
 }
 
-const ask_now = "No claims are due.\nNote: Birds v.12:no.13 for east can't be claimed, since its date is unclear. Ask the publisher now.\n"
+const ask_now = "No claims are due.\nNote: Bird Life v.12:no.13 for east can't be claimed, since its date is unclear. Ask the publisher now.\n"
 
 test "staff are told of a lost extra for 28 days after its late first copy" with scenarios {
   with_late_extra("2026-04-10", () => {
@@ -1635,7 +1587,7 @@ test "a late extra is mentioned unless it's unpaid, unavailable or claimed" with
     ("--today 2026-03-31 claim", false),
   )
   with_late_extra("2026-03-26", () => {
-    _ = ok("title birds --name Birds --publisher acme --grace-days 0")
+    _ = ok("title birds --name 'Bird Life' --publisher acme --grace-days 0")
     _ = ok(command)
     expect ok("--today 2026-04-02 claim")
       == if is_mentioned { ask_now } else { "No claims are due.\n" }
@@ -1649,12 +1601,12 @@ test "a slip in the volume or the year is recorded, with a note" with scenarios 
     each(("v.13:no.1", "2026-01-01", "2025-01-05"), ("v.12:no.1", "2025-01-01", "2015-01-05"))
   with_birds(yearly_volumes, () => {
     expect ok("receive birds {issue} central east --on {came}") == """
-      central received Birds {issue}.
-      east received Birds {issue}.
-      Note: Birds {issue} is dated {dated}, but came on {came}. Check the entry.
+      central received Bird Life {issue}.
+      east received Bird Life {issue}.
+      Note: Bird Life {issue} is dated {dated}, but came on {came}. Check the entry.
 
       """
-    expect ok("holdings --branch east") == "Birds\n  east: {issue}\n"
+    expect ok("holdings --branch east") == "Bird Life\n  east: {issue}\n"
   })
 }
 
