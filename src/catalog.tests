@@ -1,22 +1,17 @@
 import ./checkin
 import ./days { Day }
 import ./library { Library }
-import ./names { Contact }
 import ./patterns { Issue, Schedule }
 import ./publishers { Plan, first_day }
-import ./samples { title_at }
+import ./samples { library_of, title_at }
 import ./subscriptions { Arrival }
 
 type Delay = Int where -90 <= it <= 90
 
 // A title whose issues have all come, from January 2025 to December 2026.
 fn after_two_years(plan: Plan, issues: [Issue], delay: Delay) -> Library {
-  var library = Library { contact: Contact { name: "Someone", address: ["Somewhere"] } }
-  library.titles["birds"] = Title {
-    ..title_at(["east"]),
-    schedule: Schedule { patterns: [plan.pattern(plan.first_number(), 0)] },
-  }
-
+  schedule = Schedule { patterns: [plan.pattern(plan.first_number(), 0)] }
+  var library = library_of(Title { ..title_at(["east"]), schedule })
   for issue in issues.filter(each => each.dated < first_day(24)) {
     on: Day = issue.dated + delay
     _ = checkin.receive(edit library, "birds", ["east"], Arrival { label: issue.label, on }, on)

@@ -11,7 +11,7 @@ import ./patterns { Issue, Schedule }
 import ./publishers { Plan, first_day }
 import ./replies
 import ./reports
-import ./samples { label, library_of, number, title_at }
+import ./samples { held_and_lacking, label, library_of, number, statement_in, title_at }
 import ./subscriptions { Arrival }
 import ./titles { Title }
 
@@ -79,11 +79,12 @@ fn expanded(statement: Str) -> List<Number> {
 // Returns what a branch is stated to hold, to lack and to be owed.
 fn stated(library: Library, branch: Branch, today: Day) -> List<List<Number>> {
   holdings = reports.holdings(library, "birds", branch.name, today)
-  (held, gaps) = holdings.lines()[1].trim_prefix("  {branch.name}: ").cut_text(" (lacks ")
+  statement = statement_in(holdings, branch.name)
+  (held, gaps) = held_and_lacking(statement)
   owed = reports.owed(library, "birds", branch.name, today)
   [
     expanded(held),
-    expanded((gaps else "none").trim_suffix(")")),
+    expanded(gaps),
     expanded((owed.lines().get(1) else "none").trim_prefix("  {branch.name}: ")),
   ]
 }

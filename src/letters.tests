@@ -1,9 +1,8 @@
 // Plays out a year of post, and holds what's printed to the rules. The model knows only that number
 // N is dated the first of month N, and calls nothing that decides a claim or a statement.
 import ./checkin
-import ./library { Publisher }
 import ./reports
-import ./samples { day, label, title_at }
+import ./samples { day, held_and_lacking, label, library_of, statement_in, title_at }
 import ./subscriptions { Arrival, Period }
 
 type MonthNumber = Int where 1 <= it <= 12
@@ -44,22 +43,15 @@ fn library_with(
   grace_days: Grace,
   claim_days: Int,
 ) -> Library {
-  contact = Contact { name: "Someone", address: ["Somewhere"] }
-  var library = Library { contact }, title = title_at(Branch.all.map(branch => branch.name))
+  var title = title_at(Branch.all.map(branch => branch.name))
   title.grace_days = grace_days
-  for branch in Branch.all {
-    library.branches[branch.name] = Contact { ..contact, name: branch.name }
-    title.subscription(branch.name).paid = []
-  }
-
+  for branch in Branch.all { title.subscription(branch.name).paid = [] }
   for (branch, first, width) in paid {
     title.subscription(branch.name)
       .pay(Period { from: dated(first), to: dated(min(first + 5 * width, 12)) })
   }
 
-  library.publishers["acme"] = Publisher { contact, claim_days }
-  library.titles["birds"] = title
-  library
+  library_of(title, claim_days)
 }
 
 test "over a year of weekly runs, all that's owed is claimed in time, and nothing else" (
@@ -94,8 +86,8 @@ test "over a year of weekly runs, all that's owed is claimed in time, and nothin
   }
 
   for branch in Branch.all {
-    printed = reports.holdings(library, "birds", branch.name, end)
-    (held, lacking) = printed.lines()[1].trim_prefix("  {branch.name}: ").cut_text(" (lacks ")
+    statement = statement_in(reports.holdings(library, "birds", branch.name, end), branch.name)
+    (held, lacking) = held_and_lacking(statement)
     var expected = "", gaps = "", pending = ""
     for number in 1..=12 {
       if has_by(post, branch, number, end) {
@@ -107,6 +99,6 @@ test "over a year of weekly runs, all that's owed is claimed in time, and nothin
     }
 
     expect reports.expand(held) == expected
-    expect reports.expand((lacking else "none").trim_suffix(")")) == gaps
+    expect reports.expand(lacking) == gaps
   }
 }

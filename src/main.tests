@@ -6,7 +6,7 @@ import server/scenarios {
 }
 import ./commands/setups { add_title, with_birds, with_branches, with_library, with_two_titles }
 import ./days
-import ./samples { day }
+import ./samples { day, held_and_lacking, statement_in }
 
 // The machine has no data yet.
 pub fn with_machine(scene: fn()) { scenarios.run(main, autostart: false, scene) }
@@ -695,8 +695,8 @@ test "whichever months are omitted, a number is awaited only if it's published" 
     _ = ok("import post.csv")
     expect numbers_in(ok("missing cats")) == missing
     expect numbers_in(ok("claim")) == missing
-    statement = ok("holdings cats --branch east").lines()[1].trim_prefix("  east: ")
-    gaps = (statement.cut_text(" (lacks ").1 else "none").trim_suffix(")")
+    statement = statement_in(ok("holdings cats --branch east"), "east")
+    (_, gaps) = held_and_lacking(statement)
     expect numbers_in(ok("expand '{statement}'")) == held
     expect numbers_in(ok("expand '{gaps}'")) == lacking
   })

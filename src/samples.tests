@@ -1,6 +1,6 @@
-// Short ways to write the values that tests need.
+// Short ways to write the values that tests need, and to read a statement back.
 import time
-import ./days { Day, Months, TypedDate }
+import ./days { Day, Days, Months, TypedDate }
 import ./library { Library, Publisher }
 import ./names { Contact }
 import ./numbering { Label, Number }
@@ -40,11 +40,11 @@ pub fn title_at(branches: [Str]) -> Title {
   title
 }
 
-// A library with this title as "birds", its branches, and a publisher that allows 90 days.
-pub fn library_of(title: Title) -> Library {
+// A library with this title as "birds", its branches, and its publisher.
+pub fn library_of(title: Title, claim_days: Days = 90) -> Library {
   contact = Contact { name: "Someone", address: ["Somewhere"] }
   var library = Library { contact }
-  library.publishers["acme"] = Publisher { contact, claim_days: 90 }
+  library.publishers["acme"] = Publisher { contact, claim_days }
   for code, _ in title.subscriptions { library.branches[code] = Contact { ..contact, name: code } }
   library.titles["birds"] = title
   library
@@ -57,4 +57,15 @@ pub fn deliver(edit title: Title, branch: Str, arrivals: Str) {
     _ = title.subscription(branch)
       .receive(Arrival { label: label(issue), on: on.map(text => day(text)) })
   }
+}
+
+// Returns a branch's statement, from what `holdings` or `owed` printed for it and one title.
+pub fn statement_in(printed: Str, branch: Str) -> Text {
+  copy printed.lines()[1].trim_prefix("  {branch}: ")
+}
+
+// Splits a holdings statement into one of what's held and one of what's lacking.
+pub fn held_and_lacking(statement: Str) -> (Str, Str) {
+  (held, lacking) = statement.cut_text(" (lacks ")
+  (held, (lacking else "none").trim_suffix(")"))
 }

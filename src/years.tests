@@ -6,7 +6,7 @@ import ./catalog
 import ./checkin
 import ./days { Day }
 import ./letters
-import ./library { Library, Publisher, Refusal }
+import ./library { Library, Refusal }
 import ./names { Code, Contact }
 import ./numbering { Label, Number }
 import ./options { Answer }
@@ -14,7 +14,7 @@ import ./patterns { Issue }
 import ./publishers { Plan, first_day, is_summer }
 import ./replies
 import ./reports
-import ./samples { day, label }
+import ./samples { day, held_and_lacking, label, library_of, statement_in }
 import ./subscriptions { Arrival, Period, Reply }
 import ./titles { Title }
 
@@ -227,9 +227,9 @@ fn World.check_holdings(self, library: Library, today: Day) {
     }
 
     printed = reports.holdings(library, "birds", branch.name, today)
-    statement = printed.lines()[1].trim_prefix("  {branch.name}: ")
+    statement = statement_in(printed, branch.name)
     expect reports.expand(statement) == held.keys().sorted().map(each => "{each}\n").join("")
-    expect reports.expand((statement.cut_text(" (lacks ").1 else "none").trim_suffix(")")) == gaps
+    expect reports.expand(held_and_lacking(statement).1) == gaps
   }
 }
 
@@ -252,7 +252,7 @@ fn World.check_credit(self, library: Library, today: Day) {
     if owed.is_empty() {
       expect printed == "Nothing is owed.\n"
     } else {
-      expect reports.expand(printed.lines()[1].trim_prefix("  {branch.name}: ")) == owed
+      expect reports.expand(statement_in(printed, branch.name)) == owed
     }
   }
 }
@@ -373,13 +373,12 @@ fn posted(issues: [Issue], until: Day, edit rng: random.Rng) -> List<Parcel> {
 
 // Each branch pays for all but one stretch, which begins on or beside the date of an issue.
 fn World.new_library(edit self, edit rng: random.Rng, plan: Plan) -> Library {
-  contact = Contact { name: "Someone", address: ["Somewhere"] }
-  var library = Library { contact }
-  library.publishers["acme"] = Publisher { contact, claim_days: @claim_days }
-  library.titles["birds"] = Title { name: "Birds", publisher: "acme", grace_days: @grace }
+  title = Title { name: "Birds", publisher: "acme", grace_days: @grace }
+  var library = library_of(title, @claim_days)
   _ = catalog.set_pattern(edit library, "birds", plan.pattern(plan.first_number(), 0))
   for branch in Branch.all {
-    _ = catalog.set_branch(edit library, branch.name, Contact { ..contact, name: branch.name })
+    contact = Contact { ..library.contact, name: branch.name }
+    _ = catalog.set_branch(edit library, branch.name, contact)
     always = Period { from: day("2024-01-01"), to: day("2030-01-01") }
     _ = catalog.subscribe(edit library, "birds", [branch.name], always)
     from = first_day(rng.below(24)) + rng.below(3) - 1
