@@ -1,7 +1,7 @@
 // The owner's examples, which tell one story about one library. Each test starts where the one
 // before it ended, from a setup that repeats its commands.
-import server/scenarios { write_file }
-import ../main { ok }
+import server/scenarios { run_command, write_file }
+import ../main { ok, refused }
 import ./setups { add_title, with_branches }
 
 // Garden Month omits the summer, and has come through January 2026, except for 1:9.
@@ -101,6 +101,19 @@ const second_post = """
   law,14:158,central,2024-06-24
 
   """
+
+// Law Notes has gone weekly, and the replacements of Bird Life have come.
+fn with_law_weekly(scene: fn()) {
+  with_birds_claimed(() => {
+    add_title("law", "Law Notes", law_monthly, "central --from 2023-01-01 --to 2024-06-30")
+    write_file("post.csv", first_post)
+    _ = ok("--today 2026-12-16 import post.csv")
+    _ = ok("pattern law {law_weekly}")
+    write_file("post.csv", second_post)
+    _ = ok("--today 2026-12-16 import post.csv")
+    scene()
+  })
+}
 
 // What `claim` prints for one letter to Acme, with these lines for Central.
 fn letter_to_acme(number: Int, today: Str, lines: [Str]) -> Text {
@@ -232,6 +245,40 @@ test "a title that goes weekly is noted, reviewed and held, beside one with repl
     expect ok("--today 2026-12-16 holdings law") == """
       Law Notes
         central: v.11:no.121-132; v.12:no.133-144; v.13:no.145-157; v.14:no.158
+
+      """
+  })
+}
+
+test "a late extra is noted, a slip is refused, and a double that's taken back is lacking"
+    with scenarios {
+  with_law_weekly(() => {
+    expect ok("branch east --name 'East Branch' --address '9 Dock Rd'") == "Added branch east.\n"
+    expect ok("subscribe garden east --from 2025-12-01 --to 2025-12-31")
+      == "east: paid 2025-12-01 to 2025-12-31\n"
+    expect ok("--today 2026-04-21 receive garden 1:13 central --on 2026-04-10") == """
+      central received Garden Month v.1:no.13.
+      Note: Garden Month v.1:no.13 wasn't predicted.
+
+      """
+    expect ok("--today 2026-05-08 claim --dry-run") == """
+      No claims are due.
+      Note: Garden Month v.1:no.13 for east can't be claimed, since its date is unclear. Ask the publisher now.
+
+      """
+    expect ok("--today 2026-12-16 next birds --count 2") == """
+      Title  Issue                 Dated       Expected    Usual delay  Paid copies
+      birds  v.12:no.12/v.13:no.1  2026-12-01  2026-12-05  4 days       1
+      birds  v.13:no.2             2027-02-01  2027-02-05  4 days       1
+
+      """
+    expect run_command("--today 2026-12-16 receive birds 120:7 central")
+      == refused("the pattern of Bird Life doesn't reach v.120:no.7 in the next two years")
+    expect ok("unreceive law 13:156/157 central")
+      == "Took back the check-in of Law Notes v.13:no.156/157 at central.\n"
+    expect ok("--today 2026-12-16 holdings law") == """
+      Law Notes
+        central: v.11:no.121-132; v.12:no.133-144; v.13:no.145-155; v.14:no.158 (lacks v.13:no.156; v.14:no.157)
 
       """
   })
