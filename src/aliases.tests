@@ -28,7 +28,7 @@ test "a continuous number resolves to the volume that it's predicted in" {
   expect resolved(unbroken, "1:13, 1:999, 2:1", "1:13") == "v.2:no.13"
 }
 
-test "one that isn't predicted resolves to the first volume that it came in" {
+test "a continuous number that isn't predicted resolves to the first volume that it came in" {
   expect resolved(unbroken, "2:99, 1:99", "2:99") == "v.1:no.99"
   expect resolved("{unbroken}, 4:20 2026-01-01 continuous", "2:15, 3:15", "3:15") == "v.2:no.15"
 }

@@ -50,7 +50,7 @@ test "a double counts once, even if a later copy is entered as two issues" {
   expect not scoring.is_failing(title, day("2026-01-01"))
 }
 
-test "so does one that's entered both ways on the day that it came" {
+test "a double counts once, even if it's entered both ways on the day that it came" {
   var title = title_at(["east", "west"])
   deliver(edit title, "east", "1:7 2025-07-03, 1:8 2025-07-03")
   deliver(edit title, "west", "1:7/8 2025-07-03")

@@ -264,7 +264,7 @@ test "an extra issue with no safe day for a claim is left to staff" with scenari
   })
 }
 
-test "so is one that may or may not have been paid for" with scenarios {
+test "an extra issue that may or may not have been paid for is left to staff" with scenarios {
   with_library(() => {
     _ = ok("unsubscribe birds east --from 2026-12-01 --to 2026-12-31")
     _ = ok("receive birds 12:13 central --on 2026-11-01")
@@ -536,7 +536,8 @@ test "an annual that goes quarterly is still checked in, and a quarterly is prop
   })
 }
 
-test "so it is if three years of its issues are imported at once" with scenarios {
+test "an annual that went quarterly is proposed that, if three years are imported at once"
+    with scenarios {
   with_library(() => {
     _ = ok("title cats --name Cats --publisher acme")
     _ = ok("pattern cats --first 10 --dated 2023-01-01 --frequency annual")
@@ -942,7 +943,7 @@ test "a number that's not published is neither missing, claimed nor lacking" wit
   })
 }
 
-test "so is one that no pattern predicts" with scenarios {
+test "an unpredicted number that's not published isn't lacking" with scenarios {
   with_library(() => {
     for issue in ["12:12", "12:15"] { _ = ok("receive birds {issue} east") }
     _ = ok("reply birds 12:13 --not-published")
@@ -1405,7 +1406,7 @@ test "a continuous title that goes weekly keeps its volume size" with scenarios 
   })
 }
 
-test "one that goes to four numbers a volume is proposed that" with scenarios {
+test "a continuous title that goes to four numbers a volume is proposed that size" with scenarios {
   with_volume_11(() => {
     for month in 0..14 {
       on = "{2024 + month / 12}-{(1 + month % 12).zero_pad(2)}-01"
@@ -1445,7 +1446,8 @@ test "staff are told of a lost extra for 28 days after its late first copy" with
   })
 }
 
-test "so they are if it came in its last week, but not if it came before" with scenarios {
+test "an extra is mentioned past its deadline if it came in its last week, and not earlier"
+    with scenarios {
   (came, printed) = each(("2026-03-25", ask_now), ("2026-03-24", "No claims are due.\n"))
   with_late_extra(came, () => {
     expect ok("--today 2026-03-31 claim").ends_with(" Ask the publisher by 2026-03-31.\n")
@@ -1532,7 +1534,8 @@ test "two commands at once act as if one ran after the other" with scenarios {
   with_post(() => check_concurrent(first.arguments, second.arguments, reads: reads))
 }
 
-test "so do a reply and another command about the same number" with scenarios {
+test "a reply and another command about its number act as if one ran after the other"
+    with scenarios {
   first = each("reply birds 12:1 --not-published", "cease birds 12:1")
   second =
     each("import post.csv", "--today 2026-04-01 claim", "reply birds 12:1/2 --promised 2027-04-01")

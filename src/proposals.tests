@@ -96,7 +96,7 @@ test "a new gap is learned wherever it falls in the volume" {
     == truth.issues(until).filter(issue => issue.dated >= since).map(issue => issue.label)
 }
 
-test "so is one that keeps its numbers, and it's skipped if that comes to the same" {
+test "a new gap that keeps its numbers is learned, and is skipped if that comes to the same" {
   (start, length) = (each(0..12), each(1, 2))
   (frequency, is_continuous) =
     each<(Frequency, Bool)>((:monthly, false), (:monthly, true), (:weekly, false))

@@ -16,18 +16,18 @@ test "a steady delay, a lost copy and two late printings aren't a failing patter
   )
 }
 
-test "three wrong predictions are" {
+test "three wrong predictions are a failing pattern" {
   expect not fails_with("1:1 2025-01-05, 1:2 2025-03-05, 1:3 2025-05-05")
   expect fails_with("1:1 2025-01-05, 1:2 2025-03-05, 1:3 2025-05-05, 1:4 2025-07-05")
   expect fails_with("1:12 2025-12-05, 1:13 2026-01-05, 1:14 2026-02-05, 1:15 2026-03-05")
 }
 
-test "so is the same surprise two years running" {
+test "the same surprise two years running is a failing pattern" {
   expect not fails_with("1:7/8 2025-07-05, 2:1/2 2026-01-05")
   expect fails_with("1:7/8 2025-07-05, 2:7/8 2026-07-05")
 }
 
-test "and a volume that ends early two years running, but not one lost copy at its end" {
+test "a volume that ends early two years running is a failure, but one lost copy at its end isn't" {
   expect not fails_with("1:11 2025-11-05, 2:1 2026-01-05, 2:12 2026-12-05, 3:1 2027-01-01")
   expect not fails_with("1:11 2025-11-05, 2:1 2026-01-05, 2:12, 3:1 2027-01-01")
   expect fails_with("1:11 2025-11-05, 2:1 2026-01-05, 2:11 2026-11-05, 3:1 2027-01-01")
