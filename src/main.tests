@@ -1,9 +1,6 @@
 // These tests run the real main on a simulated machine, where the date is 2027-03-01.
-import codec
-import server/scenarios {
-  CommandResult, check_all_or_nothing, check_concurrent, read_file, read_file_bytes, run_command,
-  write_file,
-}
+import server/scenarios { CommandResult, read_file_bytes, run_command, write_file }
+import ./commands/printouts { claim_lines, listed_replies, numbers_in, statuses }
 import ./commands/setups { with_birds, with_library, with_two_titles }
 import ./days
 import ./samples { day, held_and_lacking, statement_in }
@@ -36,60 +33,6 @@ test "what's set up is remembered, and can be changed" with scenarios {
         east: paid 2026-01-01 to 2026-12-31
 
       """
-  })
-}
-
-// Written by the command before a pattern could omit months.
-const first_layout =
-  "/adycoUGB+2d/ssSzSD6YkFhgjkF3zBhQUFBQWJBcIKIYCD6GFqCOQXfMGFBQUFQYGJBdIXfMOplk2Y33x38"
-    + "QVSBpx+hBysI8hCQGrIzKY/AkKiTGXlOwdpZYcDjL2HAV8bAWisAgm9HdmsBAWHA1b4OQXBiQWGDlbeWvEP5"
-    + "oQLkTmrhGX1OZAEBAQFgoQJhCrgVGeVPGXlOgjkF3zBhQUFBTA=="
-
-test "data in the first layout still opens" with scenarios {
-  with_machine(() => {
-    write_file("serials.dat", codec.from_base64(first_layout) else panic("it's base64"))
-    expect ok("list").contains(" monthly --new-volume jan --skip aug --double nov\n")
-    _ = ok("receive t 1:3 a")
-    expect ok("holdings") == "T\n  a: v.1:no.1,3 (lacks v.1:no.2)\n"
-  })
-}
-
-// Written by the command before it kept replies.
-const second_layout =
-  "sRvBzYUGB+2d/ssSzSD6YkFhgjkF3zBhQUFBQWJBcIKIYCD6GFqCOQXfMGFBQUFQYGJBdIXfMOplk2Y33x38QVSB"
-    + "px+hCCsI8hCQGrIz2HEpj8CQqJMZ5k/B2llhwOMvYMBaK2HAV8YAgm9HdmsBAWAOQXBiQWGDlbeWvEP5ogLkTmrh"
-    + "GepPZAEBAQEZRFBkAQQBBGChAmEKuBUZUlEZ5k+COQXfMGFBQUFM"
-
-test "data in the second layout still opens, and takes a reply" with scenarios {
-  with_machine(() => {
-    write_file("serials.dat", codec.from_base64(second_layout) else panic("it's base64"))
-    expect ok("holdings") == "T\n  a: v.1:no.1,4 (lacks v.1:no.2-3)\n"
-    _ = ok("reply t 1:2 --unavailable")
-    expect ok("list")
-      .ends_with(" --omit aug\n  a: paid 2026-01-01 to 2026-12-31\n  v.1:no.2: unavailable at a\n")
-  })
-}
-
-test "a file that's missing, in use or damaged is never overwritten" with scenarios {
-  with_library(() => {
-    expect run_command("init --name Other --address Here") == refused("the file already exists")
-    expect run_command("--file other list").exit_code == 3
-    write_file("serials.dat", "junk")
-    expect run_command("branch west --name West --address Here") == CommandResult {
-      exit_code: 3,
-      stderr: "serials: the file is damaged, or isn't a library's data\n",
-    }
-
-    expect read_file("serials.dat") == "junk"
-  })
-}
-
-test "a damaged byte is noticed, even where the data would still read" with scenarios {
-  with_library(() => {
-    var saved = read_file_bytes("serials.dat") else panic("it was saved")
-    saved[saved.find_bytes("acme") else panic("it has the publisher")] = 'e'
-    write_file("serials.dat", saved)
-    expect run_command("claim --dry-run").exit_code == 3
   })
 }
 
@@ -649,10 +592,6 @@ type MonthNumber = Int where 1 <= it <= 12
 type Volume = Int where 1 <= it <= 2
 type Omitted = List<MonthNumber> where 1 <= it.size <= 6
 
-fn numbers_in(printed: Str) -> List<Text> {
-  printed.words().filter(word => word.starts_with("v.")).map(word => copy word.trim_suffix(","))
-}
-
 // The model knows only that V:N is dated the first of month N, and that volume 1 is 2025.
 test "whichever months are omitted, a number is awaited only if it's published" (
   omitted: Omitted,
@@ -759,28 +698,6 @@ fn with_lost_copy(scene: fn()) {
     _ = ok("receive birds 12:1 central --on 2026-01-06")
     scene()
   })
-}
-
-// Returns the last column of `missing --all`.
-fn statuses(today: Str) -> List<Text> {
-  lines = ok("--today {today} missing --all").lines().map(line => copy line)
-  column = lines[0].find_bytes("Status") else return []
-  lines[1..].map(line => copy line[column..])
-}
-
-// Returns the lines of today's letters that name a copy, and records nothing.
-fn claim_lines(today: Str) -> List<Text> {
-  ok("--today {today} claim --dry-run")
-    .lines()
-    .filter(line => line.contains(", dated "))
-    .map(line => copy line.trim_prefix("  Bird Life "))
-}
-
-// Returns what `list` shows after the subscriptions.
-fn listed_replies() -> List<Text> {
-  lines = ok("list").lines().map(line => copy line.trim())
-  last = lines.find_last_where(line => line.contains(": paid ")) else panic("something is paid")
-  lines[last + 1..]
 }
 
 const lost = "v.12:no.1, dated 2026-01-01; another branch has it"
@@ -1246,34 +1163,6 @@ test "missing and the notes after the letters name each number of a double" with
   })
 }
 
-// Written by the command when it claimed the double no.7/8 on two lines, on 2026-07-16.
-const two_line_letter =
-  "mgmCKoUGB+2d/ssSzSD6YkFhgjkF3zBhQUFBQWJBcIKIYCD6GFqCOQXfMGFBQUFQoQX/CXZrJHA339jzGapQAQJB"
-    + "cFlFAUwKQQoKUApBCgoyMDI2LTA3LTE2CgpDbGFpbSAxOiBpc3N1ZXMgbm90IHJlY2VpdmVkCgpPdXIgcGFpZCBz"
-    + "dWJzY3JpcHRpb25zIGNvdmVyIHRoZSBpc3N1ZXMgYmVsb3csIHdoaWNoIGhhdmUgbm90IHJlYWNoZWQgdXMuClBs"
-    + "ZWFzZSBzZW5kIGEgY29weSBvZiBlYWNoIHRvIHRoZSBicmFuY2ggc2hvd24uIElmIG9uZSBpcyBkZWxheWVkLCBv"
-    + "ciB3aWxsCm5vdCBiZSBwdWJsaXNoZWQsIHBsZWFzZSB0ZWxsIHVzLgoKU2VuZCB0byBBLCBBOgogIFQgbm8uNywg"
-    + "ZGF0ZWQgMjAyNi0wNy0wMQogIFQgbm8uOCwgZGF0ZWQgMjAyNi0wNy0wMQoKWW91cnMgZmFpdGhmdWxseSwKTApi"
-    + "QXSH3zDqZZNmZMo33z32HfxBVIGnH6EIKwjyEJAasjPYcSmPwJCokxmbUMBPD2DAWitgAIJvR3ZrAAdhwKDxDuBB"
-    + "cGBiQWGEdSOVt5a8Q/lgYGSCb0d2awAHGapQgm9HdmsACBmqUKECYQq4FRm5UBmbUII5Bd8wYUFBQUw="
-
-test "a letter that asked for a double twice keeps its text and its count" with scenarios {
-  with_machine(() => {
-    write_file("serials.dat", codec.from_base64(two_line_letter) else panic("it's base64"))
-    first = ok("letters 1")
-    expect first.contains(":\n  T no.7, dated 2026-07-01\n  T no.8, dated 2026-07-01\n\n")
-    expect ok("--today 2026-08-13 claim")
-      .contains(":\n  T no.7/8, dated 2026-07-01; already claimed on 2026-07-16\n\n")
-    expect ok("letters 1") == first
-    expect ok("letters") == """
-      Letter  Written     Publisher  Copies
-      1       2026-07-16  p          2
-      2       2026-08-13  p          1
-
-      """
-  })
-}
-
 const running_on =
   "--first 12:144 --dated 2025-12-01 --frequency monthly --per-volume 12 --continuous"
 
@@ -1487,23 +1376,6 @@ test "a slip in the volume or the year is recorded, with a note" with scenarios 
   })
 }
 
-table Writer | arguments: Str {
-  branch     | "branch west --name West --address Here"
-  publisher  | "publisher acme --name Acme --address There --claim-days 60"
-  receive    | "receive birds 12:1 east --on 2026-01-09"
-  claims     | "--today 2026-04-01 claim"
-  post       | "import post.csv"
-}
-
-fn with_post(scene: fn()) {
-  with_library(() => {
-    write_file("post.csv", "title,issue,branch,date\nbirds,12:1,east,\nbirds,12:2/3,central,\n")
-    scene()
-  })
-}
-
-const reads: List<Text> = ["list", "letters", "holdings", "--today 2026-04-01 missing"]
-
 test "no other command changes a pattern, even one that keeps failing" with scenarios {
   command = each(
     "title birds --name Birds --publisher acme --grace-days 10",
@@ -1515,7 +1387,8 @@ test "no other command changes a pattern, even one that keeps failing" with scen
     "--today 2026-07-30 claim",
     "review",
   )
-  with_post(() => {
+  with_library(() => {
+    write_file("post.csv", "title,issue,branch,date\nbirds,12:1,east,\nbirds,12:2/3,central,\n")
     for number in 1..=4 {
       _ = ok("receive birds 12:{number} east --on 2026-0{2 * number - 1}-05")
     }
@@ -1526,30 +1399,4 @@ test "no other command changes a pattern, even one that keeps failing" with scen
       "  pattern birds --first v.12:no.1 --dated 2026-01-01 --frequency monthly --new-volume jan",
     ]
   })
-}
-
-test "two commands at once act as if one ran after the other" with scenarios {
-  first = each(Writer.all)
-  second = each(Writer.all)
-  with_post(() => check_concurrent(first.arguments, second.arguments, reads: reads))
-}
-
-test "a reply and another command about its number act as if one ran after the other"
-    with scenarios {
-  first = each("reply birds 12:1 --not-published", "cease birds 12:1")
-  second =
-    each("import post.csv", "--today 2026-04-01 claim", "reply birds 12:1/2 --promised 2027-04-01")
-  with_post(() => check_concurrent(first, second, reads: reads))
-}
-
-test "whatever fails, a reply is saved for all of its numbers and branches, or none"
-    with scenarios {
-  set_time_limit(120s)
-  with_post(() => check_all_or_nothing("reply birds 12:1/2 --unavailable", reads: reads))
-}
-
-test "whatever fails, a change is saved whole or not at all" with scenarios {
-  set_time_limit(120s)
-  writer = each(Writer.all)
-  with_post(() => check_all_or_nothing(writer.arguments, reads: reads))
 }
