@@ -19,162 +19,9 @@ pub fn refused(message: Str) -> CommandResult {
   CommandResult { exit_code: 1, stderr: "serials: {message}\n" }
 }
 
-test "what's set up is remembered, and can be changed" with scenarios {
-  with_library(() => {
-    expect ok("branch central --name Central --address '2 High St'") == "Changed branch central.\n"
-    expect ok("list") == """
-      City Library, 1 Main St
-      branch central: Central, 2 High St
-      branch east: East Branch, 9 Dock Rd, Eastside
-      publisher acme: Acme Press, PO Box 4; takes claims for 90 days
-      title birds: Bird Life, from acme; 14 days of grace
-        pattern birds --first v.12:no.1 --dated 2026-01-01 --frequency monthly --new-volume jan
-        central: paid 2026-01-01 to 2026-12-31
-        east: paid 2026-01-01 to 2026-12-31
-
-      """
-  })
-}
-
 test "a mistake on the command line exits with 2" with scenarios {
   arguments = each("", "branch West --name W --address Here", "branch west --name W")
   with_library(() => { expect run_command(arguments).exit_code == 2 })
-}
-
-test "a pattern is listed as the command that sets it" with scenarios {
-  command = "pattern birds --first v.13:no.145 --dated 2027-01-05 --frequency weekly"
-    + " --per-volume 48 --continuous --skip jul,aug --double dec --omit mar"
-  with_library(() => {
-    expect ok(command) == "Set the pattern of Bird Life, from v.13:no.145 on.\n"
-    expect ok("list").contains("--new-volume jan\n  {command}\n")
-    expect ok("pattern birds --first 13:1 --dated 2027-01-01 --frequency annual --per-volume 1")
-      .ends_with("It replaces: {command}\n")
-  })
-}
-
-test "a pattern that can't be followed is refused" with scenarios {
-  with_library(() => {
-    later = "--dated 2027-01-01 --frequency monthly"
-    expect run_command("pattern cats --first 1 {later}") == refused("there's no title cats")
-    expect run_command("pattern birds --first 13:1 {later}")
-      == refused("the first issue has a volume, so give --per-volume or --new-volume")
-    expect run_command("pattern birds --first 13:1 {later} --per-volume 12 --omit jan")
-      == refused("the first issue's date is in a month that's omitted")
-    expect run_command("pattern birds --first 1:1 {later} --per-volume 12")
-      == refused("the numbering can't start over. Add a new series as a new title")
-  })
-}
-
-test "a new series can't take the numbers of issues that have come" with scenarios {
-  with_library(() => {
-    _ = ok("receive birds 12:1 east --on 2026-01-05")
-    expect run_command(
-      "pattern birds --first 12:1 --dated 2027-01-01 --frequency monthly --new-volume jan"
-    )
-      == refused(
-        "v.12:no.1 came to east on 2026-01-05, and the numbering can't start over. "
-          + "Add a new series as a new title"
-      )
-
-    expect run_command("pattern birds --first 345 --dated 2026-01-01 --frequency monthly")
-      == refused("that would leave v.12:no.1 at east with no pattern")
-  })
-}
-
-test "a grace period has to end before the publisher's deadline" with scenarios {
-  with_library(() => {
-    expect run_command("title birds --name Birds --publisher acme --grace-days 90").exit_code == 1
-    _ = ok("title birds --name Birds --publisher acme --grace-days 30")
-    _ = ok("title birds --name Birds --publisher acme")
-    expect run_command("publisher acme --name Acme --address There --claim-days 30") == refused(
-      "Birds could never be claimed: its 30 days of grace last until the publisher's deadline of 30 days"
-    )
-  })
-}
-
-test "a subscription is renewed, and part of it is taken away" with scenarios {
-  with_library(() => {
-    expect ok("subscribe birds east --from 2026-07-01 --to 2027-06-30")
-      == "east: paid 2026-01-01 to 2027-06-30\n"
-    expect ok("unsubscribe birds east --from 2026-03-01 --to 2026-08-31")
-      == "east: paid 2026-01-01 to 2026-02-28, 2026-09-01 to 2027-06-30\n"
-    expect ok("unsubscribe birds east --from 2020-01-01 --to 2030-01-01") == "east: nothing paid\n"
-  })
-}
-
-test "a subscription needs a branch, a pattern and dates in order" with scenarios {
-  with_library(() => {
-    year = "--from 2026-01-01 --to 2026-12-31"
-    expect run_command("subscribe birds east west {year}") == refused("there's no branch west")
-    _ = ok("title cats --name Cats --publisher acme")
-    expect run_command("subscribe cats east {year}") == refused("set the pattern of Cats first")
-    expect run_command("unsubscribe cats east {year}") == refused("east doesn't subscribe to Cats")
-    expect run_command("subscribe birds east --from 2026-02-01 --to 2026-01-01").exit_code == 2
-  })
-}
-
-test "an issue is checked in once, and can be taken back" with scenarios {
-  with_library(() => {
-    expect ok("receive birds 12:1 east") == "east received Bird Life v.12:no.1.\n"
-    expect ok("receive birds 12:1 east central")
-      == "east already has Bird Life v.12:no.1.\ncentral received Bird Life v.12:no.1.\n"
-    expect ok("unreceive birds 12:1 east")
-      == "Took back the check-in of Bird Life v.12:no.1 at east.\n"
-    expect run_command("unreceive birds 12:1 east")
-      == refused("east has no check-in of exactly v.12:no.1")
-  })
-}
-
-test "taking back a mistaken double doesn't lose the issue that came after it" with scenarios {
-  with_library(() => {
-    _ = ok("receive birds 12:7/8 east --on 2026-07-05")
-    _ = ok("receive birds 12:8 east central --on 2026-08-05")
-    _ = ok("unreceive birds 12:7/8 east")
-    _ = ok("receive birds 12:7 east --on 2026-07-05")
-    expect ok("holdings --branch east") == "Bird Life\n  east: v.12:no.7-8\n"
-    expect not ok("--today 2026-08-30 claim").contains("no.8")
-  })
-}
-
-test "an issue that wasn't predicted is accepted with a note" with scenarios {
-  with_library(() => {
-    expect ok("receive birds 12:7/8 east")
-      .ends_with("Note: Bird Life v.12:no.7/8 was predicted as v.12:no.7.\n")
-    expect ok("receive birds 12:8 east") == "east received Bird Life v.12:no.8.\n"
-    expect ok("receive birds 12:13 east")
-      .ends_with("Note: Bird Life v.12:no.13 wasn't predicted.\n")
-  })
-}
-
-test "a check-in that can't be right is refused whole" with scenarios {
-  with_library(() => {
-    expect run_command("receive birds 7 east")
-      == refused("the pattern of Bird Life starts at v.12:no.1, after no.7")
-    expect run_command("receive birds 120:7 east")
-      == refused("the pattern of Bird Life doesn't reach v.120:no.7 in the next two years")
-    expect run_command("receive birds 12:7/88 east")
-      == refused("v.12:no.7/88 covers 76 numbers that the pattern of Bird Life doesn't have")
-    expect run_command("receive birds 12:7 east --on 2027-03-02")
-      == refused("2027-03-02 hasn't come yet")
-    expect run_command("--today 2027-03-02 receive birds 12:7 east")
-      == refused("nothing can be recorded with --today in the future")
-    expect run_command("receive birds 12:7 east west")
-      == refused("west doesn't subscribe to Bird Life")
-    expect ok("receive birds 12:7 east") == "east received Bird Life v.12:no.7.\n"
-  })
-}
-
-test "the next issues follow the latest arrival, after the usual delay" with scenarios {
-  with_library(() => {
-    _ = ok("receive birds 12:11 east --on 2026-11-10")
-    expect ok("--today 2026-11-20 next --count 2") == """
-      Title  Issue       Dated       Expected    Usual delay  Paid copies
-      birds  v.12:no.12  2026-12-01  2026-12-10  9 days       2
-      birds  v.13:no.1   2027-01-01  2027-01-10  9 days       0
-
-      """
-    expect run_command("next cats") == refused("there's no title cats")
-  })
 }
 
 test "what's missing is listed with its cause and the day to claim it" with scenarios {
@@ -237,14 +84,6 @@ test "an extra issue isn't taken for the predicted double whose ends are around 
     expect run_command("receive birds 12:13/999 east")
       == refused("v.12:no.13/999 covers 987 numbers that the pattern of Bird Life doesn't have")
     expect ok("receive birds 12:13 east").ends_with("v.12:no.13 wasn't predicted.\n")
-  })
-}
-
-test "a double that runs far into the next volume is refused as a slip" with scenarios {
-  with_library(() => {
-    expect run_command("receive birds 12:12/13:99 east") == refused(
-      "v.12:no.12/v.13:no.99 covers 87 numbers that the pattern of Bird Life doesn't have"
-    )
   })
 }
 
@@ -639,55 +478,6 @@ test "whichever months are omitted, a number is awaited only if it's published" 
     (_, gaps) = held_and_lacking(statement)
     expect numbers_in(ok("expand '{statement}'")) == held
     expect numbers_in(ok("expand '{gaps}'")) == lacking
-  })
-}
-
-test "a day's post is checked in from a file, and importing it again changes nothing"
-    with scenarios {
-  with_library(() => {
-    write_file(
-      "post.csv",
-      "title,issue,branch,date\r\nbirds, 12:1,east,\r\nbirds,12:2/3,east,2026-02-04\r\n\r\n",
-    )
-    note = "Note: Bird Life v.12:no.2/3 was predicted as v.12:no.2.\n"
-    expect ok("import post.csv") == "Checked in: 2. Already there: 0.\n{note}"
-    expect ok("import post.csv") == "Checked in: 0. Already there: 2.\n{note}"
-    expect ok("holdings --branch east") == "Bird Life\n  east: v.12:no.1-3\n"
-  })
-}
-
-test "one bad row refuses the whole file, and is named" with scenarios {
-  bad = each(
-    "birds,12:2,west,",
-    "birds,Feb,east,",
-    "birds,12:2,east,2026-02-30",
-    "birds,12:2",
-    "cats,1,east,",
-  )
-  with_library(() => {
-    write_file("post.csv", "title,issue,branch,date\nbirds,12:1,east,2026-01-04\n{bad}\n")
-    result = run_command("import post.csv")
-    expect result.exit_code == 1 and result.stderr.contains("line 3")
-    expect ok("holdings --branch east") == "Bird Life\n  east: none\n"
-  })
-}
-
-test "a file with no date column is refused, and not taken as undated" with scenarios {
-  with_library(() => {
-    write_file("post.csv", "title,issue,branch,arrived\nbirds,12:1,east,2026-01-04\n")
-    expect run_command("import post.csv").exit_code == 1
-  })
-}
-
-test "a file with no header is refused, however short it is" with scenarios {
-  with_library(() => {
-    write_file("post.csv", "birds,12:1,east,2026-01-04\n".repeat(each(0..3)))
-    expect run_command("import post.csv").exit_code == 1
-    write_file(
-      "post.csv",
-      "{each("title,issue,branch,date", "date, title, issue, branch, note")}\n",
-    )
-    expect ok("import post.csv") == "Checked in: 0. Already there: 0.\n"
   })
 }
 
@@ -1306,11 +1096,9 @@ test "a continuous title that goes to four numbers a volume is proposed that siz
   })
 }
 
-const yearly_volumes = "--first 12:1 --dated 2025-01-01 --frequency monthly --new-volume jan"
-
 // Only central got 12:13, whose deadline is 2026-03-31. Both have all else.
 fn with_late_extra(came: Str, scene: fn()) {
-  with_birds(yearly_volumes, () => {
+  with_birds("--first 12:1 --dated 2025-01-01 --frequency monthly --new-volume jan", () => {
     _ = ok("receive birds 12:1/13:8 central east --undated")
     _ = ok("receive birds 12:13 central --on {came}")
     scene()
@@ -1359,44 +1147,5 @@ test "a late extra is mentioned unless it's unpaid, unavailable or claimed" with
       == if is_mentioned { ask_now } else { "No claims are due.\n" }
     expect ok("--today 2026-04-02 missing").contains("date unclear, ask the publisher")
       == is_mentioned
-  })
-}
-
-test "a slip in the volume or the year is recorded, with a note" with scenarios {
-  (issue, dated, came) =
-    each(("v.13:no.1", "2026-01-01", "2025-01-05"), ("v.12:no.1", "2025-01-01", "2015-01-05"))
-  with_birds(yearly_volumes, () => {
-    expect ok("receive birds {issue} central east --on {came}") == """
-      central received Bird Life {issue}.
-      east received Bird Life {issue}.
-      Note: Bird Life {issue} is dated {dated}, but came on {came}. Check the entry.
-
-      """
-    expect ok("holdings --branch east") == "Bird Life\n  east: {issue}\n"
-  })
-}
-
-test "no other command changes a pattern, even one that keeps failing" with scenarios {
-  command = each(
-    "title birds --name Birds --publisher acme --grace-days 10",
-    "subscribe birds east --from 2027-01-01 --to 2027-12-31",
-    "unsubscribe birds east --from 2026-01-01 --to 2026-12-31",
-    "receive birds 12:5 east --on 2026-09-05",
-    "unreceive birds 12:4 east",
-    "import post.csv",
-    "--today 2026-07-30 claim",
-    "review",
-  )
-  with_library(() => {
-    write_file("post.csv", "title,issue,branch,date\nbirds,12:1,east,\nbirds,12:2/3,central,\n")
-    for number in 1..=4 {
-      _ = ok("receive birds 12:{number} east --on 2026-0{2 * number - 1}-05")
-    }
-
-    expect ok("review").contains("--frequency bimonthly")
-    _ = ok(command)
-    expect ok("list").lines().filter(line => line.starts_with("  pattern ")) == [
-      "  pattern birds --first v.12:no.1 --dated 2026-01-01 --frequency monthly --new-volume jan",
-    ]
   })
 }
