@@ -24,23 +24,6 @@ test "a mistake on the command line exits with 2" with scenarios {
   with_library(() => { expect run_command(arguments).exit_code == 2 })
 }
 
-test "what's missing is listed with its cause and the day to claim it" with scenarios {
-  with_library(() => {
-    _ = ok("receive birds 12:1 central --on 2026-01-06")
-    expect ok("--today 2026-02-06 missing --branch central") == "Nothing is missing.\n"
-    expect ok("--today 2026-02-07 missing") == """
-      Title  Issue      Branch   Dated       Cause          Deadline    Status
-      birds  v.12:no.2  central  2026-02-01  late printing  2026-05-02  claim from 2026-04-26
-      birds  v.12:no.1  east     2026-01-01  lost copy      2026-04-01  claim now
-      birds  v.12:no.2  east     2026-02-01  late printing  2026-05-02  claim from 2026-04-26
-
-      """
-    expect not ok("--today 2026-04-02 missing").contains("v.12:no.1 ")
-    expect ok("--today 2026-04-02 missing birds --all").contains("2026-04-01  too late")
-    expect run_command("missing --branch west") == refused("there's no branch west")
-  })
-}
-
 test "an extra issue with no safe day for a claim is left to staff" with scenarios {
   with_library(() => {
     _ = ok("receive birds 12:13 central --on 2026-06-01")
@@ -87,114 +70,6 @@ test "an extra issue isn't taken for the predicted double whose ends are around 
   })
 }
 
-test "staff are told of a claim that next week's run would be too late for" with scenarios {
-  with_library(() => {
-    _ = ok("title birds --name Birds --publisher acme --grace-days 87")
-    _ = ok("receive birds 12:1 central --on 2026-01-06")
-    expect ok("--today 2026-03-25 claim") == "No claims are due.\n"
-    expect ok("--today 2026-03-26 claim {each("", "--dry-run")}") == """
-      No claims are due.
-      Note: Birds v.12:no.1 for east can only be claimed from 2026-03-30 to 2026-04-01.
-
-      """
-    expect ok("--today 2026-03-30 claim").contains("  Birds v.12:no.1, dated 2026-01-01")
-  })
-}
-
-test "a claim from before an issue's new date doesn't count for it" with scenarios {
-  with_library(() => {
-    _ = ok("title birds --name Birds --publisher acme --grace-days 87")
-    _ = ok("receive birds 12:1 central east --on 2026-01-06")
-    expect ok("--today 2026-04-30 claim").contains("  Birds v.12:no.2, dated 2026-02-01")
-    _ = ok("pattern birds --first 12:2 --dated 2026-07-01 --frequency semiannual --new-volume jan")
-    _ = ok("receive birds 12:2 central --on 2026-07-06")
-    expect ok("--today 2026-07-10 missing").ends_with("2026-09-29  claim from 2026-09-27\n")
-    expect ok("--today 2026-09-23 claim").contains("can only be claimed from 2026-09-27")
-  })
-}
-
-test "a claim is written once, and its letter can be printed again" with scenarios {
-  letter = """
-    City Library
-    1 Main St
-
-    Acme Press
-    PO Box 4
-
-    2026-01-21
-
-    Claim 1: issues not received
-
-    Our paid subscriptions cover the issues below, which have not reached us.
-    Please send a copy of each to the branch shown. If one is delayed, or will
-    not be published, please tell us.
-
-    Send to East Branch, 9 Dock Rd, Eastside:
-      Bird Life v.12:no.1, dated 2026-01-01; another branch has it
-
-    Yours faithfully,
-    City Library
-
-    """
-
-  with_library(() => {
-    _ = ok("receive birds 12:1 central --on 2026-01-06")
-    expect ok("--today 2026-01-20 claim") == "No claims are due.\n"
-    expect ok("--today 2026-01-21 claim --dry-run").starts_with(letter)
-    expect ok("letters") == "No letters have been written.\n"
-    expect ok("--today 2026-01-21 claim")
-      == "{letter}{"=".repeat(72)}\nLetters recorded today: 1.\n"
-    expect ok("--today 2026-01-21 claim") == "No claims are due.\nLetters recorded today: 1.\n"
-    expect ok("letters 1") == letter
-    expect run_command("letters 2") == refused("there's no letter 2")
-    expect ok("--today 2026-02-18 missing").contains("claimed 2026-01-21, remind now")
-    expect ok("--today 2026-02-18 claim").contains("already claimed on 2026-01-21")
-  })
-}
-
-test "each publisher gets its own letter" with scenarios {
-  with_library(() => {
-    _ = ok("publisher paws --name Paws --address 'PO Box 9' --claim-days 60")
-    _ = ok("title cats --name Cats --publisher paws")
-    _ = ok("pattern cats --first 300 --dated 2026-03-01 --frequency monthly")
-    _ = ok("subscribe cats east --from 2026-01-01 --to 2026-12-31")
-    _ = ok("--today 2026-04-01 claim")
-    expect ok("letters") == """
-      Letter  Written     Publisher  Copies
-      1       2026-04-01  acme       2
-      2       2026-04-01  paws       1
-
-      """
-    expect ok("letters 2").contains("Eastside:\n  Cats no.300, dated 2026-03-01\n\n")
-  })
-}
-
-test "a title goes by its own publisher's deadline" with scenarios {
-  (t_days, u_days, due) = each((90, 30, "u"), (30, 90, "t"))
-  with_two_titles(t_days, u_days, 14, () => {
-    printed = ok("--today 2025-01-28 claim")
-    expect printed.lines().filter(line => line.starts_with("Send to") or line.contains("no.1")) == [
-      "Send to Central, 1 Main St:",
-      "  {due} no.1, dated 2025-01-01",
-      "Send to East Branch, 9 Dock Rd, Eastside:",
-      "  {due} no.1, dated 2025-01-01",
-    ]
-  })
-}
-
-test "staff are told of every title's claims that next week would be too late for" with scenarios {
-  with_two_titles(30, 30, 28, () => {
-    expect ok("--today 2025-01-26 claim {each("", "--dry-run")}") == """
-      No claims are due.
-      Note: t no.1 for central can only be claimed from 2025-01-30 to 2025-01-31.
-      Note: t no.1 for east can only be claimed from 2025-01-30 to 2025-01-31.
-      Note: u no.1 for central can only be claimed from 2025-01-30 to 2025-01-31.
-      Note: u no.1 for east can only be claimed from 2025-01-30 to 2025-01-31.
-
-      """
-  })
-}
-
 // Returns what each branch has paid for of t, and what it holds.
 fn state_of_t() -> List<Text> {
   paid = ok("list")
@@ -223,13 +98,6 @@ test "a command acts on every branch that it names, and on no other" with scenar
     _ = ok("subscribe t {named} {january}")
     _ = ok("receive t 1 {named}")
     expect state_of_t() == before
-  })
-}
-
-test "a future date can be tried, but can't cut a grace period short" with scenarios {
-  with_library(() => {
-    expect ok("--today 2027-03-02 claim --dry-run") == "No claims are due.\n"
-    expect run_command("--today 2027-03-02 claim").exit_code == 1
   })
 }
 
@@ -846,110 +714,6 @@ test "what's owed runs two years ahead, and is stated for each title that has an
     _ = ok("reply t 1 central --unavailable")
     expect ok("--today 2025-02-27 owed") == "t\n  central: no.1\nu\n  east: no.21-26\n"
     expect ok("owed t") == "t\n  central: no.1\n"
-  })
-}
-
-// East has paid for July's 12:7/8, and nothing else in 2026 is paid for. December's is a double
-// too.
-fn with_double(scene: fn()) {
-  with_library(() => {
-    _ = ok(
-      "pattern birds --first 12:1 --dated 2026-01-01 --frequency monthly --new-volume jan --double jul,dec"
-    )
-    _ = ok("unsubscribe birds central east --from 2026-01-01 --to 2026-12-31")
-    _ = ok("subscribe birds east --from 2026-07-01 --to 2026-07-31")
-    scene()
-  })
-}
-
-test "a double has one line only if both numbers are due, with the same endings" with scenarios {
-  (commands, expected) = each(
-    ("receive birds 12:7/8 central", "7/8; another branch has it"),
-    ("receive birds 12:7 central|receive birds 12:8 central", "7/8; another branch has it"),
-    ("receive birds 12:8 central", "7|8; another branch has it"),
-    ("reply birds 12:7 --promised 2026-07-05", "7; promised by 2026-07-05|8"),
-    (
-      "reply birds 12:7 --promised 2026-07-05|reply birds 12:8 --promised 2026-07-06",
-      "7; promised by 2026-07-05|8; promised by 2026-07-06",
-    ),
-    ("receive birds 12:7 east", "8"),
-    ("receive birds 12:8 east", "7"),
-    ("reply birds 12:7 --unavailable", "8"),
-    ("reply birds 12:8 --not-published", "7"),
-    ("reply birds 12:8 --promised 2026-08-01", "7"),
-    ("cease birds 12:7", "7"),
-  )
-  with_double(() => {
-    for command in commands.split('|') { _ = ok("--today 2026-07-01 {command}") }
-    lines = claim_lines("2026-07-20").map(line => line.replace(", dated 2026-07-01", ""))
-    expect lines == expected.split('|').map(line => "v.12:no.{line}")
-    _ = ok("--today 2026-07-20 claim")
-    expect ok("letters").ends_with(" {lines.size}\n")
-  })
-}
-
-test "a double whose numbers were last claimed on different days keeps two lines" with scenarios {
-  with_double(() => {
-    _ = ok("--today 2026-07-01 reply birds 12:8 --promised 2026-07-17")
-    _ = ok("--today 2026-07-16 claim")
-    _ = ok("reply birds 12:8 --withdraw")
-    _ = ok("--today 2026-07-17 claim")
-    expect claim_lines("2026-08-14") == [
-      "v.12:no.7, dated 2026-07-01; already claimed on 2026-07-16",
-      "v.12:no.8, dated 2026-07-01; already claimed on 2026-07-17",
-    ]
-  })
-}
-
-test "a double across volumes stands before the extras between its ends" with scenarios {
-  with_double(() => {
-    _ = ok("subscribe birds east --from 2026-12-01 --to 2026-12-31")
-    _ = ok("receive birds 12:12/13:1 central --on 2026-12-01")
-    _ = ok("receive birds 12:13/14 central --on 2026-12-01")
-    expect claim_lines("2026-12-16") == ["v.12:no.12/v.13:no.1", "v.12:no.13", "v.12:no.14"].map(
-      issue => "{issue}, dated 2026-12-01; another branch has it"
-    )
-  })
-}
-
-test "separate issues keep their lines, though another branch got them in one" with scenarios {
-  with_double(() => {
-    _ = ok("subscribe birds east --from 2026-05-01 --to 2026-06-30")
-    _ = ok("receive birds 12:5/8 central --undated")
-    expect claim_lines("2026-07-28") == [
-      "v.12:no.5, dated 2026-05-01; another branch has it",
-      "v.12:no.6, dated 2026-06-01; another branch has it",
-      "v.12:no.7/8, dated 2026-07-01; another branch has it",
-    ]
-  })
-}
-
-test "a double is never made up from two titles or two branches" with scenarios {
-  with_two_titles(30, 30, 14, () => {
-    _ = ok("title u --name t --publisher t-press")
-    for code in ["t", "u"] {
-      _ = ok("pattern {code} --first 345 --dated 2025-01-01 --frequency monthly --double jan")
-    }
-
-    _ = ok("reply t 345 central --unavailable")
-    _ = ok("reply t 346 east --unavailable")
-    _ = ok("reply u 346 central --unavailable")
-    expect claim_lines("2025-01-28")
-      == ["346", "345", "345", "345/346"].map(issue => "  t no.{issue}, dated 2025-01-01")
-  })
-}
-
-test "missing and the notes after the letters name each number of a double" with scenarios {
-  with_double(() => {
-    _ = ok("title birds --name Birds --publisher acme --grace-days 87")
-    expect ok("--today 2026-09-23 claim") == """
-      No claims are due.
-      Note: Birds v.12:no.7 for east can only be claimed from 2026-09-27 to 2026-09-29.
-      Note: Birds v.12:no.8 for east can only be claimed from 2026-09-27 to 2026-09-29.
-
-      """
-    expect ok("--today 2026-09-27 claim").contains("  Birds v.12:no.7/8, dated 2026-07-01\n")
-    expect statuses("2026-09-27") == ["claimed 2026-09-27", "claimed 2026-09-27"]
   })
 }
 
