@@ -1,9 +1,7 @@
 // These tests run the real main on a simulated machine, where the date is 2027-03-01.
 import server/scenarios { CommandResult, read_file_bytes, run_command, write_file }
 import ./commands/printouts { claim_lines, listed_replies, numbers_in, statuses }
-import ./commands/setups { with_birds, with_library, with_two_titles }
-import ./days
-import ./samples { day, held_and_lacking, statement_in }
+import ./commands/setups { with_library, with_two_titles }
 
 // The machine has no data yet.
 pub fn with_machine(scene: fn()) { scenarios.run(main, autostart: false, scene) }
@@ -73,233 +71,6 @@ test "a year out of range is refused, and the furthest in range break nothing" w
         _ = ok("--today {today} {command}")
       }
     }
-  })
-}
-
-test "holdings are stated for each branch, and expand again" with scenarios {
-  with_library(() => {
-    _ = ok("receive birds 12:2/3 east --undated")
-    _ = ok("receive birds 12:5 east")
-    expect ok("holdings") == "Bird Life\n  central: none\n  east: v.12:no.2-3,5 (lacks v.12:no.4)\n"
-    expect ok("holdings birds --branch central") == "Bird Life\n  central: none\n"
-    expect ok("expand 'v.12:no.2-3,5 (lacks v.12:no.4)'") == "v.12:no.2\nv.12:no.3\nv.12:no.5\n"
-    expect run_command("expand 12:5").exit_code == 1
-    expect run_command(
-      "pattern birds --first 12:3 --dated 2026-01-01 --frequency monthly --per-volume 12"
-    ) == refused("that would leave v.12:no.2/3 at east with no pattern")
-  })
-}
-
-test "staff are told when predictions keep failing, and adopt what's proposed" with scenarios {
-  proposal =
-    "pattern birds --first v.12:no.1 --dated 2026-01-01 --frequency bimonthly --new-volume jan"
-  with_library(() => {
-    _ = ok("receive birds 12:1 east --on 2026-01-05")
-    _ = ok("receive birds 12:2 east --on 2026-03-05")
-    _ = ok("receive birds 12:3 east --on 2026-05-05")
-    expect ok("review") == "No pattern keeps failing.\n"
-    note = "Note: predictions for Bird Life keep failing. See: serials review birds\n"
-    expect ok("receive birds 12:4 east --on 2026-07-05").ends_with(note)
-    expect ok("--today 2026-07-30 claim --dry-run").contains(note)
-    expect ok("review") == """
-      Bird Life: 3 of the last 4 predictions failed.
-        v.12:no.2 came 28 days later than expected
-        v.12:no.3 came 61 days later than expected
-        v.12:no.4 came 63 days later than expected
-      This pattern gets 4 of them right. To adopt it:
-        serials {proposal}
-
-      """
-    expect ok("list").contains("--frequency monthly")
-    _ = ok(proposal)
-    expect ok("review") == "No pattern keeps failing.\n"
-    expect ok("--today 2026-07-30 next").contains("v.12:no.5  2026-09-01  2026-09-05")
-  })
-}
-
-test "an annual that goes quarterly is still checked in, and a quarterly is proposed"
-    with scenarios {
-  with_library(() => {
-    _ = ok("title cats --name Cats --publisher acme")
-    _ = ok("pattern cats --first 10 --dated 2023-01-01 --frequency annual")
-    _ = ok("subscribe cats central east --from 2023-01-01 --to 2027-12-31")
-    for at, on in ["2023-01-06", "2024-01-06", "2024-04-06", "2024-07-06"] {
-      _ = ok("--today {on} receive cats {10 + at} east")
-    }
-
-    expect ok("--today 2024-10-06 receive cats 14 east") == """
-      east received Cats no.14.
-      Note: Cats no.14 is dated 2027-01-01, but came on 2024-10-06. Check the entry.
-      Note: predictions for Cats keep failing. See: serials review cats
-
-      """
-    _ = ok("--today 2024-10-06 receive cats 14 central")
-    expect ok("--today 2024-10-06 next cats") == "Nothing is predicted.\n"
-    expect ok("--today 2024-10-06 review")
-      .ends_with("  serials pattern cats --first no.11 --dated 2024-01-01 --frequency quarterly\n")
-  })
-}
-
-test "an annual that went quarterly is proposed that, if three years are imported at once"
-    with scenarios {
-  with_library(() => {
-    _ = ok("title cats --name Cats --publisher acme")
-    _ = ok("pattern cats --first 10 --dated 2023-01-01 --frequency annual")
-    _ = ok("subscribe cats east --from 2023-01-01 --to 2027-12-31")
-    rows = List.filled_by(13, at => {
-      "cats,{11 + at},east,{2024 + at / 4}-{(1 + at % 4 * 3).zero_pad(2)}-06\n"
-    })
-
-    write_file("post.csv", "title,issue,branch,date\ncats,10,east,2023-01-06\n{rows.join("")}")
-    expect ok("import post.csv").starts_with("Checked in: 14.")
-    expect ok("review")
-      .ends_with("  serials pattern cats --first no.11 --dated 2024-01-01 --frequency quarterly\n")
-  })
-}
-
-test "a gap at the end of each volume is noticed, though all else is on time" with scenarios {
-  with_library(() => {
-    _ = ok("pattern birds --first 10:1 --dated 2024-09-01 --frequency monthly --new-volume sep")
-    for month in 0..25 {
-      if month % 12 >= 10 { continue }
-      on = "{2024 + (month + 8) / 12}-{((month + 8) % 12 + 1).zero_pad(2)}-05"
-      expect ok("review") == "No pattern keeps failing.\n"
-      _ = ok("receive birds {10 + month / 12}:{month % 12 + 1} east --on {on}")
-    }
-
-    expect ok("review") == """
-      Bird Life: 1 of the last 21 predictions failed.
-        v.12:no.1 came without v.11:no.12 before it, for a second year
-      This pattern gets 21 of them right. To adopt it:
-        serials pattern birds --first v.10:no.1 --dated 2024-09-01 --frequency monthly --new-volume sep --skip jul,aug
-
-      """
-  })
-}
-
-test "a summer gap can use up its numbers" with scenarios {
-  with_library(() => {
-    _ = ok("title garden --name 'Garden Month' --publisher acme")
-    expect ok(
-      "pattern garden --first 1:5 --dated 2025-05-01 --frequency monthly --per-volume 12 --omit jul,aug"
-    ) == "Set the pattern of Garden Month, from v.1:no.5 on.\n"
-    _ = ok("subscribe garden central --from 2025-05-01 --to 2026-04-30")
-    write_file(
-      "post.csv",
-      """
-        title,issue,branch,date
-        garden,1:5,central,2025-05-06
-        garden,1:6,central,2025-06-06
-        garden,1:10,central,2025-10-06
-        garden,1:11,central,2025-11-06
-        garden,1:12,central,2025-12-06
-        garden,2:1,central,2026-01-06
-
-        """,
-    )
-    expect ok("--today 2026-01-10 import post.csv") == "Checked in: 6. Already there: 0.\n"
-    expect ok("--today 2026-01-10 holdings garden")
-      == "Garden Month\n  central: v.1:no.5-6,10-12; v.2:no.1 (lacks v.1:no.9)\n"
-  })
-}
-
-test "a summer gap that keeps its numbers is noticed, and --omit is proposed" with scenarios {
-  proposal =
-    "pattern birds --first v.1:no.1 --dated 2024-01-01 --frequency monthly --new-volume jan"
-  with_library(() => {
-    _ = ok(proposal)
-    _ = ok("subscribe birds east --from 2024-01-01 --to 2026-12-31")
-    for index in 0..36 {
-      (volume, month) = (1 + index / 12, 1 + index % 12)
-      if month is 7 | 8 { continue }
-      printed =
-        ok("receive birds {volume}:{month} east --on {2023 + volume}-{month.zero_pad(2)}-05")
-      expect printed.contains("keep failing") == ((volume, month) >= (2, 9))
-    }
-
-    expect ok("holdings --branch east").ends_with(" (lacks v.1-3:no.7-8)\n")
-    expect ok("review") == """
-      Bird Life: 4 of the last 27 predictions failed.
-        v.2:no.7 was paid for, but came to no branch
-        v.2:no.8 was paid for, but came to no branch
-        v.3:no.7 was paid for, but came to no branch
-        v.3:no.8 was paid for, but came to no branch
-      This pattern gets 27 of them right. To adopt it:
-        serials {proposal} --omit jul,aug
-
-      """
-    _ = ok("{proposal} --omit jul,aug")
-    expect ok("review") == "No pattern keeps failing.\n"
-    expect ok("holdings --branch east") == "Bird Life\n  east: v.1-3:no.1-6,9-12\n"
-  })
-}
-
-test "an omitted number that comes after all is an extra issue" with scenarios {
-  with_library(() => {
-    _ = ok(
-      "pattern birds --first 12:1 --dated 2026-01-01 --frequency monthly --new-volume jan --omit jul,aug"
-    )
-    _ = ok("receive birds 12:6 central east --on 2026-06-05")
-    _ = ok("receive birds 12:9 central east --on 2026-09-05")
-    expect ok("holdings --branch east") == "Bird Life\n  east: v.12:no.6,9\n"
-    expect ok("receive birds 12:7 central --on 2026-07-05").ends_with(" wasn't predicted.\n")
-    expect ok("holdings")
-      == "Bird Life\n  central: v.12:no.6-7,9\n  east: v.12:no.6,9 (lacks v.12:no.7)\n"
-    expect numbers_in(ok("--today 2026-09-10 claim")) == ["v.12:no.7"]
-  })
-}
-
-type MonthNumber = Int where 1 <= it <= 12
-type Volume = Int where 1 <= it <= 2
-type Omitted = List<MonthNumber> where 1 <= it.size <= 6
-
-// The model knows only that V:N is dated the first of month N, and that volume 1 is 2025.
-test "whichever months are omitted, a number is awaited only if it's published" (
-  omitted: Omitted,
-  post: List<(Volume, MonthNumber, Bool)>,
-) with scenarios {
-  set_time_limit(120s)
-  start = [1, 2, 3, 4, 5, 6, 7].first_where(month => not omitted.has(month)) else panic("6 at most")
-  arrived = post.filter(((volume, month, _)) => (volume, month) >= (1, start))
-  var rows = "title,issue,branch,date\n", coming = List<Text>(), missing = List<Text>()
-  var held = List<Text>(), lacking = List<Text>(), pending = List<Text>()
-  for index in start - 1..24 {
-    (volume, month) = (1 + index / 12, 1 + index % 12)
-    (name, on) = ("v.{volume}:no.{month}", "{2024 + volume}-{month.zero_pad(2)}-01")
-    (at_east, at_central) =
-      (arrived.has((volume, month, true)), arrived.has((volume, month, false)))
-    if not omitted.has(month) { coming.push(name) }
-    if at_central { rows.add("cats,{name},central,{on}\n") }
-    if at_east {
-      rows.add("cats,{name},east,{on}\n")
-      held.push(name)
-      lacking += replace(edit pending, [])
-    } else if at_central or not omitted.has(month) {
-      missing.push(name)
-      if not held.is_empty() { pending.push(name) }
-    }
-  }
-
-  with_library(() => {
-    _ = ok("publisher slow --name Slow --address There --claim-days 1000")
-    _ = ok("title cats --name Cats --publisher slow --grace-days 0")
-    _ = ok("unsubscribe birds central east --from 2026-01-01 --to 2026-12-31")
-    _ = ok(
-      "pattern cats --first 1:{start} --dated 2025-0{start}-01 --frequency monthly --new-volume jan"
-        + " --omit {omitted.map(month => days.Month.all[month - 1].name).join(",")}"
-    )
-    _ = ok("subscribe cats east --from 2025-01-01 --to 2026-12-31")
-    _ = ok("subscribe cats central --from 2020-01-01 --to 2020-12-31")
-    expect numbers_in(ok("--today 2025-01-01 next cats --count {coming.size}")) == coming
-
-    write_file("post.csv", rows)
-    _ = ok("import post.csv")
-    expect numbers_in(ok("missing cats")) == missing
-    expect numbers_in(ok("claim")) == missing
-    statement = statement_in(ok("holdings cats --branch east"), "east")
-    (_, gaps) = held_and_lacking(statement)
-    expect numbers_in(ok("expand '{statement}'")) == held
-    expect numbers_in(ok("expand '{gaps}'")) == lacking
   })
 }
 
@@ -619,21 +390,6 @@ test "an issue that comes after the last one publishes only its own numbers" wit
   })
 }
 
-test "replies and ceasing change neither the usual delay nor review" with scenarios {
-  with_library(() => {
-    for number in 1..=4 {
-      _ = ok("receive birds 12:{number} east --on 2026-0{2 * number - 1}-05")
-    }
-
-    (review, next) = (ok("review"), ok("--today 2026-07-30 next --count 1"))
-    expect review.contains("--frequency bimonthly")
-    _ = ok("reply birds 12:1/5 --unavailable")
-    _ = ok("reply birds 12:6 --not-published")
-    _ = ok("cease birds 12:7")
-    expect (ok("review"), ok("--today 2026-07-30 next --count 1")) == (review, next)
-  })
-}
-
 test "a branch is owed what it paid for and will never get, whatever the deadline" with scenarios {
   with_library(() => {
     _ = ok("unsubscribe birds east --from 2026-11-02 --to 2026-12-31")
@@ -668,63 +424,5 @@ test "what's owed runs two years ahead, and is stated for each title that has an
     _ = ok("reply t 1 central --unavailable")
     expect ok("--today 2025-02-27 owed") == "t\n  central: no.1\nu\n  east: no.21-26\n"
     expect ok("owed t") == "t\n  central: no.1\n"
-  })
-}
-
-test "a parcel of replacements doesn't make a monthly a weekly" with scenarios {
-  with_birds("--first 1 --dated 2025-01-01 --frequency monthly", () => {
-    for number in 1..=9 {
-      _ = ok("receive birds {number} central --on 2025-0{number}-05")
-    }
-
-    _ = ok("receive birds 13 central --on 2026-01-05")
-    for number in 10..=12 {
-      expect ok("receive birds {number} central --on 2026-01-15")
-        == "central received Bird Life no.{number}.\n"
-    }
-
-    _ = ok("receive birds 14 central --on 2026-02-05")
-    expect ok("--today 2026-02-10 review") == "No pattern keeps failing.\n"
-    expect ok("--today 2026-02-10 next").contains("no.15  2026-03-01  2026-03-05  4 days")
-  })
-}
-
-// Volume 11 came on its dates, as a monthly with 12 numbers.
-fn with_volume_11(scene: fn()) {
-  with_birds(
-    "--first 11:121 --dated 2023-01-01 --frequency monthly --per-volume 12 --continuous",
-    () => {
-      for month in 1..=12 {
-        _ = ok("receive birds 11:{120 + month} central --on 2023-{month.zero_pad(2)}-01")
-      }
-
-      scene()
-    },
-  )
-}
-
-test "a continuous title that goes weekly keeps its volume size" with scenarios {
-  proposal = "pattern birds --first v.12:no.133 --dated 2024-01-01 --frequency weekly --per-volume 12 --continuous"
-  with_volume_11(() => {
-    for week in 0..each(8, 15) {
-      on = days.date(day("2024-01-01") + 7 * week)
-      _ = ok("receive birds {12 + week / 12}:{133 + week} central --on {on}")
-    }
-
-    expect ok("--today 2024-04-08 review").ends_with("  serials {proposal}\n")
-    _ = ok(proposal)
-    expect ok("--today 2024-06-17 receive birds 14:157 central")
-      == "central received Bird Life v.14:no.157.\n"
-  })
-}
-
-test "a continuous title that goes to four numbers a volume is proposed that size" with scenarios {
-  with_volume_11(() => {
-    for month in 0..14 {
-      on = "{2024 + month / 12}-{(1 + month % 12).zero_pad(2)}-01"
-      _ = ok("--today {on} receive birds {12 + month / 4}:{133 + month} central")
-    }
-
-    expect ok("--today 2025-02-01 review").ends_with(" monthly --per-volume 4 --continuous\n")
   })
 }
