@@ -1,7 +1,6 @@
 // Continuous numbering has only one no.145, whichever volume it's entered in. So the numbers that
 // staff enter are resolved to one form before any is looked for. What's saved stays as entered.
 import ./days { Day }
-import ./names { Code }
 import ./numbering { Label, Number }
 import ./subscriptions { Arrival, Subscription }
 import ./titles { Title }
@@ -18,17 +17,16 @@ pub type Aliases {
 }
 
 pub fn Aliases.of(title: Title, today: Day) -> Aliases {
-  // Without continuous numbering, everything stays as it was entered.
+  // Without continuous numbering, every number has only one form.
   claim if not title.schedule.is_ever_continuous() {
-    identical(result.resolve_title(title), title)
-      and every number: Number { result.is_resolved(number) }
+    result.is_empty() and every number: Number { result.is_resolved(number) }
   }
 
   if not title.schedule.is_ever_continuous() { return Aliases {} }
   until = title.calendar(today).last()?.dated else days.earliest
   planned =
     title.schedule.without_omits().issues(until).flat_map(issue => issue.label.printed_numbers())
-  labels = Set.of(title.labels()).keys()
+  labels = Set.of(titles.labels_in(title.subscriptions)).keys()
   received = Set.of(labels.flat_map(label => label.printed_numbers())).keys().sorted()
 
   // A number resolves to its latest prediction, or else to the first volume that it came in.
@@ -140,33 +138,7 @@ spec fn Aliases.is_part_of(self, part: Arrival, arrival: Arrival) -> Bool {
       })
 }
 
-// Returns the title as if all of its numbers had been entered in their resolved forms.
-pub fn Aliases.resolve_title(self, title: Title) -> Title {
-  claim if @is_empty() { identical(result, title) }
-  claim result.schedule == title.schedule
-  claim every branch: Code {
-    result.subscriptions.has(branch) == title.subscriptions.has(branch)
-  }
-
-  claim every branch, entered in title.subscriptions {
-    result.subscriptions.get(branch) is some(resolved) and @is_same_subscription(resolved, entered)
-  }
-
-  if @is_empty() { return title }
-  var subscriptions = Map<Code, Subscription>()
-  for branch, subscription in title.subscriptions {
-    subscriptions[branch] = @resolve_subscription(subscription)
-  }
-
-  Title {
-    ..title,
-    subscriptions,
-    not_published: @resolve_all(title.not_published.keys()),
-    last_issue: title.last_issue.map(label => @resolve_ends(label)),
-  }
-}
-
-fn Aliases.resolve_subscription(self, entered: Subscription) -> Subscription {
+pub fn Aliases.resolve_subscription(self, entered: Subscription) -> Subscription {
   claim @is_same_subscription(result, entered)
 
   var resolved = Subscription {

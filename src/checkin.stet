@@ -1,12 +1,12 @@
 // The commands that record what arrived. Each returns what to print.
 import csv
-import ./aliases { Aliases }
 import ./days { Day, TypedDate }
 import ./library { Library, Refusal }
 import ./names { Code }
 import ./numbering { Label, Number }
 import ./patterns { Issue, is_extra }
 import ./reports { pattern_warning }
+import ./resolved { ResolvedTitle }
 import ./subscriptions { Arrival }
 import ./titles { Title }
 
@@ -175,8 +175,8 @@ fn early_note(title: Title, calendar: [Issue], arrival: Arrival) -> Text {
 // this has to be called first.
 fn revival_notes(title: Title, calendar: [Issue], label: Label, today: Day) -> List<Text> {
   if not may_revive(title, label) { return [] }
-  aliases = Aliases.of(title, today)
-  resolved = aliases.resolve_title(title)
+  resolved = ResolvedTitle.of(title, today)
+  aliases = resolved.aliases
   var numbers = label.printed_numbers()
 
   // An issue that spans two volumes has more numbers than its cover shows.

@@ -1,4 +1,4 @@
-// Decides when a missing number is claimed.
+// Decides when a missing number is claimed. Each subscription here is one of a `ResolvedTitle`.
 import ./comparison { Awaited, Dating }
 import ./days { Day, Days }
 import ./history { History }
@@ -276,7 +276,7 @@ pub fn Agenda.of(code: Code, title: Title, terms: Terms, today: Day) -> Agenda {
   // No branch claims a number that it has, whichever volume it entered it in.
   claim every request in result.due {
     title.subscriptions.get(request.branch) is some(entered)
-      and past.aliases.is_none_of(entered, request.item.awaited.number)
+      and past.title.aliases.is_none_of(entered, request.item.awaited.number)
   }
 
   // No branch's paid copy gets through its last week unclaimed, if its grace has ended.

@@ -68,7 +68,7 @@ pub spec fn Dating.is_right(self, history: History) -> Bool {
 // Whether the number has these dates, is in its resolved form, and exists as far as anyone knows.
 pub spec fn Dating.is_awaited(self, history: History) -> Bool {
   @is_right(history)
-    and history.aliases.is_resolved(@number)
+    and history.title.aliases.is_resolved(@number)
     and not history.title.is_unpublished(@number, @is_extra)
 }
 
@@ -92,7 +92,7 @@ pub fn awaited(history: History, since: Day, until: Day) -> List<Awaited> {
     + extra_numbers(history).filter(extra => since <= extra.dated_by and extra.dated <= until)
   datings
     .filter(
-      dating => history.aliases.is_resolved(dating.number)
+      dating => history.title.aliases.is_resolved(dating.number)
         and not history.title.is_unpublished(dating.number, dating.is_extra)
     )
     .sorted_by(dating => dating.number)
@@ -123,7 +123,7 @@ fn explained(dating: Dating, history: History, latest: Number?) -> Awaited {
     :lost_copy
   } else if latest is some(later) and later > number {
     :skipped
-  } else if history.title.copies_paid_for(dated) > 1 {
+  } else if history.title.entered.copies_paid_for(dated) > 1 {
     :late_printing
   } else {
     :overdue

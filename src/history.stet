@@ -1,17 +1,18 @@
 // What a title's arrivals at all of its branches say about it.
 import ./aliases { Aliases }
 import ./days { Day }
+import ./names { Code }
 import ./numbering { Label, Number }
 import ./patterns { Issue, is_in_order }
-import ./subscriptions { Arrival }
+import ./resolved { ResolvedTitle }
+import ./subscriptions { Arrival, Subscription }
 import ./titles { Title }
 
 // The usual delay is learned from this many of the latest issues.
 pub const delay_samples = 7
 
 pub data History {
-  aliases: Aliases,
-  title: Title,  // with its numbers resolved, as they are in `sightings`
+  title: ResolvedTitle,
   calendar: List<Issue>,
   horizon: Day,  // two years on, which the calendar passes only to stay ahead of what has come
   sightings: List<Arrival>,  // each issue's first arrival at any branch, in order of number
@@ -25,27 +26,26 @@ pub data FirstCopy { label: Label, on: Day, is_replacement: Bool = false }
 
 pub fn History.of(title: Title, today: Day) -> History {
   claim is_in_order(result.calendar)
-  claim identical(result.aliases, Aliases.of(title, today))
-  claim identical(result.title, result.aliases.resolve_title(title))
-  claim are_first_arrivals(result.entered, title)
-  claim are_first_arrivals(result.sightings, result.title)
+  claim identical(result.title, ResolvedTitle.of(title, today))
+  claim are_first_arrivals(result.entered, title.subscriptions)
+  claim are_first_arrivals(result.sightings, result.title.subscriptions)
 
   // The calendar is the title's own, for at least two years from today.
   claim result.calendar == title.calendar(today) or any sighting in result.entered {
     sighting.on is some(day) and day > today and result.calendar == title.calendar(day)
   }
 
-  aliases = Aliases.of(title, today)
-  resolved = aliases.resolve_title(title)
-  entered = first_arrivals(title)
-  sightings = if resolved == title { entered } else { first_arrivals(resolved) }
+  resolved = ResolvedTitle.of(title, today)
+  entered = first_arrivals(title.subscriptions)
+  is_as_entered = resolved.subscriptions == title.subscriptions
+  sightings = if is_as_entered { entered } else { first_arrivals(resolved.subscriptions) }
 
   // With --today in the past, there can be arrivals after it, and the calendar has to reach them.
   newest = entered.filter_map(sighting => sighting.on).max() else today
   calendar = title.calendar(max(today, newest))
-  usual_delay = usual(delays(calendar, first_copies(entered, aliases, calendar))) else 0
+  usual_delay = usual(delays(calendar, first_copies(entered, resolved.aliases, calendar))) else 0
   horizon = titles.horizon(max(today, newest))
-  History { aliases, title: resolved, calendar, horizon, sightings, entered, usual_delay }
+  History { title: resolved, calendar, horizon, sightings, entered, usual_delay }
 }
 
 // Returns the dated arrivals that were the first to bring their first number, in order of number.
@@ -119,11 +119,11 @@ spec fn stands_for(first: Arrival, arrival: Arrival) -> Bool {
 }
 
 // Each is some branch's check-in, and every other check-in is a later copy of one of them.
-spec fn are_first_arrivals(sightings: [Arrival], title: Title) -> Bool {
+spec fn are_first_arrivals(sightings: [Arrival], subscriptions: Map<Code, Subscription>) -> Bool {
   (every sighting in sightings {
-    any _, subscription in title.subscriptions { subscription.arrivals.has(sighting) }
+    any _, subscription in subscriptions { subscription.arrivals.has(sighting) }
   })
-    and every _, subscription in title.subscriptions {
+    and every _, subscription in subscriptions {
       every arrival in subscription.arrivals {
         any sighting in sightings { stands_for(sighting, arrival) }
       }
@@ -134,16 +134,16 @@ spec fn has_first_of(firsts: Map<Label, Arrival>, arrival: Arrival) -> Bool {
   firsts.get(arrival.label) is some(first) and stands_for(first, arrival)
 }
 
-fn first_arrivals(title: Title) -> List<Arrival> {
-  claim are_first_arrivals(result, title)
+fn first_arrivals(subscriptions: Map<Code, Subscription>) -> List<Arrival> {
+  claim are_first_arrivals(result, subscriptions)
 
   var firsts = Map<Label, Arrival>()
-  for _, subscription in title.subscriptions {
+  for _, subscription in subscriptions {
     invariant every label, first in firsts {
-      first.label == label and any _, each in title.subscriptions { each.arrivals.has(first) }
+      first.label == label and any _, each in subscriptions { each.arrivals.has(first) }
     }
 
-    invariant every branch, done in title.subscriptions {
+    invariant every branch, done in subscriptions {
       _rest.has(branch) or every arrival in done.arrivals { has_first_of(firsts, arrival) }
     }
 

@@ -4,6 +4,7 @@ import ./days { Day }
 import ./names { Code }
 import ./numbering { Label, Number, is_ascending }
 import ./patterns { Issue, is_predicted }
+import ./resolved { ResolvedTitle }
 import ./statements { statement }
 import ./subscriptions { Subscription }
 import ./titles { Title }
@@ -22,11 +23,11 @@ pub data Known {
 
 fn Known.is_extra(self, number: Number) -> Bool { not @predicted.has(number) }
 
-spec fn was_received(title: Title, number: Number) -> Bool {
+spec fn was_received(title: ResolvedTitle, number: Number) -> Bool {
   any _, subscription in title.subscriptions { subscription.has_printed(number) }
 }
 
-spec fn reaches_arrivals(calendar: [Issue], title: Title) -> Bool {
+spec fn reaches_arrivals(calendar: [Issue], title: ResolvedTitle) -> Bool {
   every number: Number {
     if was_received(title, number) {
       any issue in calendar { issue.label.last >= number }
@@ -39,7 +40,7 @@ spec fn is_between(low: Number, number: Number, high: Number) -> Bool {
 }
 
 // Whether a pattern uses up this number without an issue, and no branch has received it.
-spec fn is_omitted(title: Title, today: Day, number: Number) -> Bool {
+spec fn is_omitted(title: ResolvedTitle, today: Day, number: Number) -> Bool {
   calendar = long_calendar(title, today)
   is_predicted(numbered_issues(title, calendar), number)
     and not is_predicted(calendar, number)
@@ -48,7 +49,7 @@ spec fn is_omitted(title: Title, today: Day, number: Number) -> Bool {
 
 // Returns, in order, the numbers that were predicted or received, and any that lie between two of
 // those in a volume and aren't omitted.
-pub fn known_numbers(title: Title, today: Day) -> Known {
+pub fn known_numbers(title: ResolvedTitle, today: Day) -> Known {
   // Every number on the cover of any branch's issue is known.
   claim every number: Number {
     if was_received(title, number) { result.numbers.has(number) }
@@ -114,11 +115,11 @@ pub fn known_numbers(title: Title, today: Day) -> Known {
 }
 
 // Returns the calendar as it would be if no month were omitted.
-fn numbered_issues(title: Title, calendar: [Issue]) -> List<Issue> {
-  title.schedule.without_omits().issues(calendar.last()?.dated else days.earliest)
+fn numbered_issues(title: ResolvedTitle, calendar: [Issue]) -> List<Issue> {
+  title.entered.schedule.without_omits().issues(calendar.last()?.dated else days.earliest)
 }
 
-fn received_numbers(title: Title) -> Set<Number> {
+fn received_numbers(title: ResolvedTitle) -> Set<Number> {
   claim every number: Number { result.has(number) == was_received(title, number) }
 
   var received = Set<Number>()
@@ -136,7 +137,7 @@ fn add_printed(edit numbers: Set<Number>, subscription: Subscription) {
 }
 
 // After a change to a slower pattern, an extra issue can be past the end of the calendar.
-fn long_calendar(title: Title, today: Day) -> List<Issue> {
+fn long_calendar(title: ResolvedTitle, today: Day) -> List<Issue> {
   // It reaches the last number that came, or else runs for as long as dates do.
   claim (result == title.calendar(today) and reaches_arrivals(result, title))
     or result == title.calendar(days.latest)
@@ -264,68 +265,55 @@ spec fn states(stated: [Number], subscription: Subscription, aliases: Aliases) -
 
 // Returns the statement of each of these branches, which have to subscribe.
 pub fn statements_at(title: Title, branches: [Code], today: Day) -> List<Text> {
-  spec forms = Aliases.of(title, today)
-  spec whole = forms.resolve_title(title)
+  spec resolved_title = ResolvedTitle.of(title, today)
   claim result.size == branches.size
   claim every at, branch in branches {
     if expand(result[at], Size.max_items()) returns expanded {
       title.subscriptions.get(branch) is some(subscription)
         and expanded is some(stated)
-        and states(stated, subscription, forms)
+        and states(stated, subscription, resolved_title.aliases)
     }
   }
 
   // It's the whole text of the branch's holdings, which says exactly what's held and lacking.
   claim every at, branch in branches {
-    result[at] == statement_at(
-      title.subscriptions[branch],
-      whole.subscriptions[branch],
-      forms,
-      known_numbers(whole, today),
-    )
+    result[at] == statement_at(resolved_title, branch, known_numbers(resolved_title, today))
   }
 
-  aliases = Aliases.of(title, today)
-  resolved = aliases.resolve_title(title)
+  resolved = ResolvedTitle.of(title, today)
   known = known_numbers(resolved, today)
   var texts = List<Text>()
   for at, branch in branches {
     invariant texts.size == at
     invariant every done, its in branches[..at] {
-      title.subscriptions.has(its)
-        and texts[done]
-          == statement_at(title.subscriptions[its], resolved.subscriptions[its], aliases, known)
+      title.subscriptions.has(its) and texts[done] == statement_at(resolved, its, known)
     }
 
-    texts.push(
-      statement_at(title.subscriptions[branch], resolved.subscriptions[branch], aliases, known)
-    )
+    texts.push(statement_at(resolved, branch, known))
   }
 
   texts
 }
 
-fn statement_at(
-  entered: Subscription,
-  resolved: Subscription,
-  aliases: Aliases,
-  known: Known,
-) -> Text {
-  proved require aliases.is_same_subscription(resolved, entered)
+fn statement_at(title: ResolvedTitle, branch: Code, known: Known) -> Text {
+  require title.subscriptions.has(branch)
   proved require is_ascending(known.numbers)
   proved require every number: Number {
-    if resolved.has_printed(number) { known.numbers.has(number) }
+    if was_received(title, number) { known.numbers.has(number) }
   }
 
-  claim expand(result, Size.max_items()) is some(stated) and states(stated, entered, aliases)
-  claim result == Holdings.of(resolved, known).as_entered(entered, aliases).text()
+  spec original = title.entered.subscriptions[branch]
+  spec holdings =
+    Holdings.of(title.subscriptions[branch], known).as_entered(original, title.aliases)
+  claim expand(result, Size.max_items()) is some(stated) and states(stated, original, title.aliases)
+  claim result == holdings.text()
 
   // No branch lacks a number that it has, whichever volume it entered it in.
-  claim every gap in Holdings.of(resolved, known).as_entered(entered, aliases).gaps {
-    aliases.is_none_of(entered, gap)
-  }
+  claim every gap in holdings.gaps { title.aliases.is_none_of(original, gap) }
 
-  Holdings.of(resolved, known).as_entered(entered, aliases).text()
+  Holdings.of(title.subscriptions[branch], known)
+    .as_entered(title.entered.subscriptions[branch], title.aliases)
+    .text()
 }
 
 // Puts each resolved number that's held back in the volume, or volumes, that the branch entered.

@@ -7,6 +7,7 @@ import ./names { Code }
 import ./numbering { Label, Number }
 import ./options { Answer }
 import ./patterns { Issue, is_extra }
+import ./resolved { ResolvedTitle }
 import ./subscriptions { Reply, Subscription }
 import ./titles { Title }
 
@@ -22,19 +23,21 @@ pub fn reply(
   edit title = library.title(code)
   calendar = title.calendar(today)
   check_issue(title, calendar, label, today)
-  aliases = Aliases.of(title, today)
   recorded: Text = match answer {
     :about_copies(given) => {
-      check_published(title, aliases, calendar, label)
-      record(edit title, aliases, label, named, given, today)
+      resolved = ResolvedTitle.of(title, today)
+      check_published(resolved, calendar, label)
+      record(edit title, resolved.aliases, label, named, given, today)
       "{given}"
     }
     :not_published => {
-      record_not_published(edit title, aliases, calendar, label)
+      resolved = ResolvedTitle.of(title, today)
+      check_nobody_has(resolved, calendar, label)
+      record_not_published(edit title, resolved.aliases, label)
       "not published"
     }
     :withdrawn => {
-      withdraw(edit title, aliases, label, named)
+      withdraw(edit title, Aliases.of(title, today), label, named)
       "withdrawn"
     }
   }
@@ -46,12 +49,22 @@ fn named_or_all(title: Title, named: [Code]) -> List<Code> {
   if named.is_empty() { title.subscriptions.keys() } else { named }
 }
 
-fn check_published(title: Title, aliases: Aliases, calendar: [Issue], label: Label) {
-  resolved = aliases.resolve_title(title)
+fn check_published(title: ResolvedTitle, calendar: [Issue], label: Label) {
   for entered in label.printed_numbers() {
-    number = aliases.resolve(entered)
-    if resolved.is_unpublished(number, is_extra(calendar, number)) {
-      fail Refusal { message: "{title.name} {entered} is recorded as not published" }
+    number = title.aliases.resolve(entered)
+    if title.is_unpublished(number, is_extra(calendar, number)) {
+      fail Refusal { message: "{title.entered.name} {entered} is recorded as not published" }
+    }
+  }
+}
+
+fn check_nobody_has(title: ResolvedTitle, calendar: [Issue], label: Label) {
+  for entered in label.printed_numbers() {
+    number = title.aliases.resolve(entered)
+    for branch, subscription in title.subscriptions {
+      if subscription.has(number, is_extra(calendar, number)) {
+        fail Refusal { message: "{branch} has {title.entered.name} {entered}" }
+      }
     }
   }
 }
@@ -82,19 +95,8 @@ fn record(
   }
 }
 
-fn record_not_published(edit title: Title, aliases: Aliases, calendar: [Issue], label: Label) {
-  resolved = aliases.resolve_title(title)
-  for entered in label.printed_numbers() {
-    number = aliases.resolve(entered)
-    for branch, subscription in resolved.subscriptions {
-      if subscription.has(number, is_extra(calendar, number)) {
-        fail Refusal { message: "{branch} has {title.name} {entered}" }
-      }
-    }
-
-    _ = title.not_published.add(entered)
-  }
-
+fn record_not_published(edit title: Title, aliases: Aliases, label: Label) {
+  title.not_published.extend(label.printed_numbers())
   for _, edit subscription in title.subscriptions {
     _ = forget(edit subscription, aliases, aliases.resolve_all(label.printed_numbers()))
   }
@@ -124,10 +126,9 @@ pub fn cease(edit library: Library, code: Code, label: Label, today: Day) -> Tex
   edit title = library.title(code)
   calendar = title.calendar(today)
   check_issue(title, calendar, label, today)
-  aliases = Aliases.of(title, today)
-  resolved = aliases.resolve_title(title)
+  resolved = ResolvedTitle.of(title, today)
   for number in calendar.flat_map(issue => issue.label.printed_numbers()) {
-    if number > aliases.resolve(label.last) and resolved.has(number, is_extra: false) {
+    if number > resolved.aliases.resolve(label.last) and resolved.has(number, is_extra: false) {
       fail Refusal { message: "a branch has {title.name} {number}, which is after {label}" }
     }
   }

@@ -11,6 +11,7 @@ import ./names { Code }
 import ./options { pattern_command }
 import ./patterns { Issue }
 import ./proposals
+import ./resolved { ResolvedTitle }
 import ./scoring { Outcome, Score, Trial }
 import ./statements
 import ./titles { Title }
@@ -56,7 +57,7 @@ pub fn next(library: Library, only: Code?, count: Size, today: Day) -> Text {
   tabulated(headings, rows, "Nothing is predicted.")
 }
 
-fn is_published(title: Title, issue: Issue) -> Bool {
+fn is_published(title: ResolvedTitle, issue: Issue) -> Bool {
   issue.label.printed_numbers().any(number => not title.is_unpublished(number, is_extra: false))
 }
 
@@ -75,7 +76,7 @@ pub fn missing(
     history = History.of(title, today)
     awaited = comparison.awaited(history, since, today)
     for branch in chosen_branches(library, title, only_branch) {
-      for item in claiming.missing(history.title.subscription(branch), awaited, terms) {
+      for item in claiming.missing(history.title.subscriptions[branch], awaited, terms) {
         is_expired = today > item.deadline and not item.is_late_news(today)
         if not is_noticed(item, today) or (is_expired and not lists_expired) { continue }
         rows.push([

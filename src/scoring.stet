@@ -42,7 +42,7 @@ pub data Trial {
 }
 
 pub fn Trial.of(title: Title, history: History, current: Pattern) -> Trial {
-  firsts = first_copies(history.entered, history.aliases, history.calendar)
+  firsts = first_copies(history.entered, history.title.aliases, history.calendar)
   newest = firsts.map(first => first.on).max() else days.earliest
 
   // If a title has outrun its dates, a later start would take its lead for the usual delay.
