@@ -2,6 +2,7 @@
 // staff enter are resolved to one form before any is looked for. What's saved stays as entered.
 import ./days { Day }
 import ./numbering { Label, Number }
+import ./patterns { Schedule }
 import ./subscriptions { Arrival, Subscription }
 import ./titles { Title }
 
@@ -30,7 +31,7 @@ pub fn Aliases.of(title: Title, today: Day) -> Aliases {
   received = Set.of(labels.flat_map(label => label.printed_numbers())).keys().sorted()
 
   // A number resolves to its latest prediction, or else to the first volume that it came in.
-  var aliases = Aliases { volumes: volumes_of(title, planned, received) }
+  var aliases = Aliases { volumes: volumes_of(title.schedule, planned, received) }
   for number in received.reversed() + planned {
     if aliases.key(number) is some(key) { aliases.homes[key] = number.volume }
   }
@@ -39,32 +40,61 @@ pub fn Aliases.of(title: Title, today: Day) -> Aliases {
 }
 
 // Both lists are in order.
-fn volumes_of(title: Title, planned: [Number], received: [Number]) -> Map<Size, Volume> {
+fn volumes_of(schedule: Schedule, planned: [Number], received: [Number]) -> Map<Size, Volume> {
   planned_in = planned.group_by(number => number.volume)
   received_in = received.filter(number => number.number > 0).group_by(number => number.volume)
-  var volumes = Map<Size, Volume>(), series: Size = 0, last_planned: Size = 0, highest: Size = 0
+  var volumes = Map<Size, Volume>(), so_far = Progress {}
   for volume in Set.of(planned_in.keys() + received_in.keys()).keys().sorted() {
-    first_received = received_in.get(volume)?.first()
-    opening = planned_in.get(volume)?.first() else first_received else panic("it has a number")
-    pattern = title.schedule.patterns.last_where(each => each.first <= opening)
-
-    // After 1:12, a 2:1 or a 2:2 has started over. But 13:143 after 12:144 is in the wrong volume.
-    too_low = max(1, min(highest, last_planned) / 2)
-    runs_on = (pattern?.is_continuous else false) or opening.number == last_planned + 1
-    volumes[volume] = if not runs_on or opening.number <= too_low {
-      series = volume
-      Volume { series, lowest: 1 }
-    } else if first_received is some(first) and first.number <= too_low {
-      Volume { series, lowest: opening.number }  // The publisher did, though the pattern doesn't.
-    } else {
-      Volume { series, lowest: too_low + 1 }
+    contents = Contents {
+      planned: span_of(planned_in.get(volume) else []),
+      received: span_of(received_in.get(volume) else []),
     }
 
-    last_planned = planned_in.get(volume)?.last()?.number else last_planned
-    highest = max(highest, received_in.get(volume)?.last()?.number else 0)
+    next = so_far.next_volume(contents, schedule)
+    volumes[volume] = next
+    so_far = so_far.after(next, contents)
   }
 
   volumes
+}
+
+// One volume's lowest and highest numbers, in the patterns and on covers. It has one or both.
+data Contents { planned: Label?, received: Label? }
+
+fn span_of(numbers: [Number]) -> Label? {
+  Label { first: try numbers.first(), last: try numbers.last() }
+}
+
+// How far the numbering had got in the earlier volumes.
+data Progress { series: Size = 0, last_planned: Size = 0, highest_received: Size = 0 }
+
+// Returns the highest number that shows that the next volume has started over. After 1:12, a 2:2
+// has, but 13:143 after 12:144 is only in the wrong volume. A restart is near 1, and a slip is near
+// where the numbering had got to, so the line is drawn halfway between them.
+fn Progress.restart_limit(self) -> Size {
+  // What was received may be mistyped, and what was planned may not have come yet.
+  reached = min(@highest_received, @last_planned)
+  max(1, reached / 2)
+}
+
+fn Progress.next_volume(self, contents: Contents, schedule: Schedule) -> Volume {
+  opening = (contents.planned else contents.received)?.first else panic("it has a number")
+  pattern = schedule.patterns.last_where(each => each.first <= opening)
+  runs_on = (pattern?.is_continuous else false) or opening.number == @last_planned + 1
+  limit = @restart_limit()
+  if not runs_on or opening.number <= limit { return Volume { series: opening.volume, lowest: 1 } }
+
+  // The publisher may have started over, though the pattern doesn't.
+  has_restarted = contents.received is some(span) and span.first.number <= limit
+  Volume { series: @series, lowest: if has_restarted { opening.number } else { limit + 1 } }
+}
+
+fn Progress.after(self, volume: Volume, contents: Contents) -> Progress {
+  Progress {
+    series: volume.series,
+    last_planned: contents.planned?.last.number else @last_planned,
+    highest_received: max(@highest_received, contents.received?.last.number else 0),
+  }
 }
 
 fn Aliases.key(self, number: Number) -> (Size, Size)? {
