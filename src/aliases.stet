@@ -109,6 +109,17 @@ pub fn Aliases.resolve(self, number: Number) -> Number {
   Number { ..number, volume: @homes.get(key) else number.volume }
 }
 
+// `resolve` changes only a volume, and only under a continuous pattern. So `may_cover` and
+// `may_follow` can rule a number out without the cost of working out the aliases.
+pub fn may_cover(label: Label, number: Number, schedule: Schedule) -> Bool {
+  label.covers(number)
+    or (label.first.number <= number.number <= label.last.number and schedule.is_ever_continuous())
+}
+
+pub fn may_follow(later: Number, earlier: Number, schedule: Schedule) -> Bool {
+  later > earlier or (later.number > earlier.number and schedule.is_ever_continuous())
+}
+
 pub fn Aliases.is_empty(self) -> Bool {
   claim if result {
     every number: Number { @resolve(number) == number }

@@ -1,5 +1,6 @@
 // The commands that record what arrived. Each returns what to print.
 import csv
+import ./aliases { may_cover, may_follow }
 import ./days { Day, TypedDate }
 import ./library { Library, Refusal }
 import ./names { Code }
@@ -200,10 +201,6 @@ fn revival_notes(title: Title, calendar: [Issue], label: Label, today: Day) -> L
 
 // Rules out most check-ins, since resolving the title for each row of an import would be slow.
 fn may_revive(title: Title, label: Label) -> Bool {
-  runs_on = title.schedule.is_ever_continuous()
-  is_past_end = title.last_issue is some(final)
-    and (label.last > final.last or (runs_on and label.last.number > final.last.number))
-  is_past_end or title.not_published.any(number => {
-    label.covers(number) or (runs_on and label.first.number <= number.number <= label.last.number)
-  })
+  (title.last_issue is some(final) and may_follow(label.last, final.last, title.schedule))
+    or title.not_published.any(number => may_cover(label, number, title.schedule))
 }
