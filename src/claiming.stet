@@ -46,7 +46,7 @@ pub fn Missing.is_stopped_by_reply(self, today: Day) -> Bool {
 // Whether it's past its deadline, and is an extra that came in its last week or later. A weekly run
 // may not have heard of it in time, so staff are still told.
 pub fn Missing.is_late_news(self, today: Day) -> Bool {
-  came = @awaited.came else return false
+  came = @awaited.dating.came else return false
   came + last_call_days > @deadline
     and @deadline < today <= came + notice_days
     and @claimed is none
@@ -55,7 +55,7 @@ pub fn Missing.is_late_news(self, today: Day) -> Bool {
 
 // Returns the first day on which a number may be claimed.
 fn first_claim_day(awaited: Awaited, terms: Terms) -> Int {
-  last_call = awaited.dated + terms.claim_days - last_call_days + 1
+  last_call = awaited.dating.dated + terms.claim_days - last_call_days + 1
 
   // A publisher can't replace what it hasn't printed, so that claim waits as long as it safely can.
   wanted = if awaited.cause is :late_printing {
@@ -64,28 +64,29 @@ fn first_claim_day(awaited: Awaited, terms: Terms) -> Int {
     min(awaited.expected + terms.grace_days + 1, last_call)
   }
 
-  max(wanted, awaited.dated_by + terms.grace_days + 1)
+  max(wanted, awaited.dating.dated_by + terms.grace_days + 1)
 }
 
 // A change of pattern can give a number a later date. A claim from before that was for an issue
 // that didn't exist yet, so it doesn't count.
-fn last_claim(subscription: Subscription, awaited: Awaited) -> Day? {
-  day = try subscription.claimed.get(awaited.number)
-  if day > awaited.dated { day } else { none }
+fn last_claim(subscription: Subscription, dating: Dating) -> Day? {
+  day = try subscription.claimed.get(dating.number)
+  if day > dating.dated { day } else { none }
 }
 
 fn assess(subscription: Subscription, awaited: Awaited, terms: Terms) -> Missing? {
-  if subscription.has(awaited.number, awaited.is_extra) { return none }
-  if not subscription.is_paid_at_all(awaited.dated, awaited.dated_by) { return none }
-  claimed = last_claim(subscription, awaited)
+  Dating { number, is_extra, dated, dated_by, .. } = awaited.dating
+  if subscription.has(number, is_extra) { return none }
+  if not subscription.is_paid_at_all(dated, dated_by) { return none }
+  claimed = last_claim(subscription, awaited.dating)
   first_day = first_claim_day(awaited, terms)
   claim_from = if claimed is some(day) { max(first_day, day + reminder_days) } else { first_day }
-  deadline = awaited.dated + terms.claim_days
-  is_paid = subscription.is_paid_throughout(awaited.dated, awaited.dated_by)
+  deadline = dated + terms.claim_days
+  is_paid = subscription.is_paid_throughout(dated, dated_by)
   Missing {
     awaited,
     claimed,
-    reply: subscription.replies.get(awaited.number),
+    reply: subscription.replies.get(number),
     claim_from,
     deadline,
     is_unclear: not is_paid or first_day > deadline,
@@ -104,40 +105,41 @@ pub fn due(
   today: Day,
 ) -> List<Missing> {
   claim every item in result {
-    awaited.has(item.awaited) and may_claim(subscription, item.awaited.dating(), terms, today)
+    awaited.has(item.awaited) and may_claim(subscription, item.awaited.dating, terms, today)
   }
 
   // Nothing is claimed that came, by itself or in a combined issue.
   claim every item in result {
     every arrival in subscription.arrivals {
-      not arrival.label.includes(item.awaited.number, item.awaited.is_extra)
+      not arrival.label.includes(item.awaited.dating.number, item.awaited.dating.is_extra)
     }
   }
 
   // Nothing is claimed outside the paid subscription, on any date that it could have.
   claim every item in result {
-    every dated in item.awaited.dated..=item.awaited.dated_by {
+    every dated in item.awaited.dating.dated..=item.awaited.dating.dated_by {
       any period in subscription.paid { period.from <= dated <= period.to }
     }
   }
 
   // Nothing is claimed in its grace period, or after the deadline, on any date that it could have.
   claim every item in result {
-    every dated in item.awaited.dated..=item.awaited.dated_by {
+    every dated in item.awaited.dating.dated..=item.awaited.dating.dated_by {
       dated + terms.grace_days < today <= dated + terms.claim_days
     }
   }
 
   // Until the last week, the grace runs from the expected day, and a late printing isn't claimed.
   claim every item in result {
-    if today + 7 <= item.awaited.dated + terms.claim_days {
+    if today + 7 <= item.awaited.dating.dated + terms.claim_days {
       today > item.awaited.expected + terms.grace_days and item.awaited.cause is not :late_printing
     }
   }
 
   // From its date on, a publisher isn't asked for the same copy twice in four weeks.
   claim every item in result {
-    if subscription.claimed.get(item.awaited.number) is some(day) and day > item.awaited.dated {
+    if subscription.claimed.get(item.awaited.dating.number) is some(day)
+        and day > item.awaited.dating.dated {
       today >= day + 28
     }
   }
@@ -145,7 +147,7 @@ pub fn due(
   // Whatever the cause, the delay or the promise, no paid copy gets through its last week
   // unclaimed.
   claim every wanted in awaited {
-    if is_last_chance(subscription, wanted.dating(), terms, today) {
+    if is_last_chance(subscription, wanted.dating, terms, today) {
       any item in result { item.awaited == wanted }
     }
   }
@@ -153,12 +155,12 @@ pub fn due(
   // No promise costs a claim or a reminder: in the last 7 days, a promised copy is asked for if
   // it's paid for, missing, out of its grace and not claimed in the last four weeks.
   claim every wanted in awaited {
-    if subscription.replies.get(wanted.number) is some(:promised(_))
-        and 0 <= wanted.dated + terms.claim_days - today < 7
-        and today > wanted.dated_by + terms.grace_days
-        and subscription.is_paid_throughout(wanted.dated, wanted.dated_by)
-        and not subscription.has(wanted.number, wanted.is_extra)
-        and not (subscription.claimed.get(wanted.number) is some(day) and today < day + 28) {
+    if subscription.replies.get(wanted.dating.number) is some(:promised(_))
+        and 0 <= wanted.dating.dated + terms.claim_days - today < 7
+        and today > wanted.dating.dated_by + terms.grace_days
+        and subscription.is_paid_throughout(wanted.dating.dated, wanted.dating.dated_by)
+        and not subscription.has(wanted.dating.number, wanted.dating.is_extra)
+        and not (subscription.claimed.get(wanted.dating.number) is some(day) and today < day + 28) {
       any item in result { item.awaited == wanted }
     }
   }
@@ -212,21 +214,21 @@ fn held_back(
   today: Day,
 ) -> List<Missing> {
   claim every wanted in awaited {
-    if today <= wanted.dated + terms.claim_days {
+    if today <= wanted.dating.dated + terms.claim_days {
       (any item in result { item.awaited == wanted })
-        == (is_last_week(subscription, wanted.dating(), terms, today)
-          and not may_claim(subscription, wanted.dating(), terms, today))
+        == (is_last_week(subscription, wanted.dating, terms, today)
+          and not may_claim(subscription, wanted.dating, terms, today))
     }
   }
 
   claim every wanted in awaited {
-    if today > wanted.dated + terms.claim_days {
+    if today > wanted.dating.dated + terms.claim_days {
       (any item in result { item.awaited == wanted })
-        == is_late_extra(subscription, wanted.dating(), terms, today)
+        == is_late_extra(subscription, wanted.dating, terms, today)
     }
   }
 
-  closing = awaited.filter(each => each.dated + terms.claim_days - today < last_call_days)
+  closing = awaited.filter(each => each.dating.dated + terms.claim_days - today < last_call_days)
   missing(subscription, closing, terms).filter(item => {
     if today > item.deadline {
       item.is_late_news(today)
@@ -256,7 +258,7 @@ pub data Agenda {
 
 spec fn lists(requests: [Request], branch: Str, wanted: Dating) -> Bool {
   any request in requests {
-    request.branch == branch and request.item.awaited.dating() == wanted
+    request.branch == branch and request.item.awaited.dating == wanted
   }
 }
 
@@ -268,15 +270,15 @@ pub fn Agenda.of(code: Code, title: Title, terms: Terms, today: Day) -> Agenda {
   // and replies.
   claim every request in result.due {
     request.title == code
-      and request.item.awaited.dating().is_awaited(past)
+      and request.item.awaited.dating.is_awaited(past)
       and past.title.subscriptions.get(request.branch) is some(subscription)
-      and may_claim(subscription, request.item.awaited.dating(), terms, today)
+      and may_claim(subscription, request.item.awaited.dating, terms, today)
   }
 
   // No branch claims a number that it has, whichever volume it entered it in.
   claim every request in result.due {
     title.subscriptions.get(request.branch) is some(entered)
-      and past.title.aliases.is_none_of(entered, request.item.awaited.number)
+      and past.title.aliases.is_none_of(entered, request.item.awaited.dating.number)
   }
 
   // No branch's paid copy gets through its last week unclaimed, if its grace has ended.
@@ -333,29 +335,29 @@ pub fn Agenda.of(code: Code, title: Title, terms: Terms, today: Day) -> Agenda {
       request.title == code
         and awaited.has(request.item.awaited)
         and history.title.subscriptions.get(request.branch) is some(its)
-        and may_claim(its, request.item.awaited.dating(), terms, today)
+        and may_claim(its, request.item.awaited.dating, terms, today)
     }
 
     invariant every done, its in history.title.subscriptions {
       _rest.has(done) or every wanted in awaited {
-        if is_last_chance(its, wanted.dating(), terms, today) {
-          lists(agenda.due, done, wanted.dating())
+        if is_last_chance(its, wanted.dating, terms, today) {
+          lists(agenda.due, done, wanted.dating)
         }
       }
     }
 
     invariant every done, its in history.title.subscriptions {
       _rest.has(done) or every wanted in awaited {
-        if is_last_week(its, wanted.dating(), terms, today) {
-          lists(agenda.due, done, wanted.dating()) or lists(agenda.held_back, done, wanted.dating())
+        if is_last_week(its, wanted.dating, terms, today) {
+          lists(agenda.due, done, wanted.dating) or lists(agenda.held_back, done, wanted.dating)
         }
       }
     }
 
     invariant every done, its in history.title.subscriptions {
       _rest.has(done) or every wanted in awaited {
-        if is_late_extra(its, wanted.dating(), terms, today) {
-          lists(agenda.held_back, done, wanted.dating())
+        if is_late_extra(its, wanted.dating, terms, today) {
+          lists(agenda.held_back, done, wanted.dating)
         }
       }
     }

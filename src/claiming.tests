@@ -8,7 +8,7 @@ fn claim_days(take title: Title, wanted: Str, claim_days: Days = 90) -> List<Tex
   for today in day("2025-01-01")..=day("2026-12-31") {
     awaited = comparison.awaited(History.of(title, today), day("2025-01-01"), today)
     if due(title.subscription("west"), awaited, terms, today)
-        .any(item => item.awaited.number == number(wanted)) {
+        .any(item => item.awaited.dating.number == number(wanted)) {
       title.subscription("west").claimed[number(wanted)] = today
       dates.push("{days.date(today)}")
     }

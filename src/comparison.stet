@@ -11,25 +11,22 @@ pub table Cause | text: Str {
   overdue       | "overdue"        // There's no other branch to compare with.
 }
 
-// A number that subscribers should get.
-pub data Awaited {
+// A number, with the earliest and the latest date that it could have.
+pub data Dating {
   number: Number,
-  issue: Label,    // the predicted issue that it's in, or just the number if it's an extra
   is_extra: Bool,  // It wasn't predicted.
   dated: Day,
   dated_by: Day,  // the latest that its real date could be, which is later only for an extra issue
   came: Day?,     // when its first copy came, if it's an extra
+} where dated <= dated_by
+
+// A number that subscribers should get.
+pub data Awaited {
+  dating: Dating,
+  issue: Label,   // the predicted issue that it's in, or just the number if it's an extra
   expected: Day,  // its date plus the usual delay, or the day its first copy came if that's later
   cause: Cause,   // the reason, for any branch that doesn't have it
-} where dated <= dated_by and issue.prints(number)
-
-// A number, with the earliest and the latest date that it could have.
-pub data Dating { number: Number, is_extra: Bool, dated: Day, dated_by: Day, came: Day? }
-  where dated <= dated_by
-
-pub spec fn Awaited.dating(self) -> Dating {
-  Dating { number: @number, is_extra: @is_extra, dated: @dated, dated_by: @dated_by, came: @came }
-}
+} where issue.prints(dating.number)
 
 // A predicted number has its issue's date.
 pub spec fn Dating.is_of_issue(self, issue: Issue) -> Bool {
@@ -77,13 +74,13 @@ pub spec fn Dating.is_awaited(self, history: History) -> Bool {
 pub fn awaited(history: History, since: Day, until: Day) -> List<Awaited> {
   // Each is published, and has the right dates.
   claim every item in result {
-    item.dating().is_awaited(history) and since <= item.dated_by and item.dated <= until
+    item.dating.is_awaited(history) and since <= item.dating.dated_by and item.dating.dated <= until
   }
 
   // No other number is left out, whether it's predicted or extra.
   claim every dating: Dating {
     if dating.is_awaited(history) and since <= dating.dated_by and dating.dated <= until {
-      any item in result { item.dating() == dating }
+      any item in result { item.dating == dating }
     }
   }
 
@@ -100,7 +97,7 @@ pub fn awaited(history: History, since: Day, until: Day) -> List<Awaited> {
 }
 
 fn explained(dating: Dating, history: History, latest: Number?) -> Awaited {
-  claim result.dating() == dating
+  claim result.dating == dating
 
   // A copy is called lost exactly if some branch has it.
   claim (result.cause is :lost_copy)
@@ -117,7 +114,7 @@ fn explained(dating: Dating, history: History, latest: Number?) -> Awaited {
     result.issue == Label.single(dating.number)
   }
 
-  Dating { number, is_extra, dated, dated_by, came } = dating
+  Dating { number, is_extra, dated, .. } = dating
   copies = history.sightings.filter(sighting => sighting.label.includes(number, is_extra))
   cause: Cause = if not copies.is_empty() {
     :lost_copy
@@ -134,7 +131,7 @@ fn explained(dating: Dating, history: History, latest: Number?) -> Awaited {
   expected = max(usually, first_copy else usually)
   issue = patterns.issue_with(history.calendar, number)?.label else Label.single(number)
   prove issue.prints(number)  // So the letters don't rest on Awaited's check at run time.
-  Awaited { number, issue, is_extra, dated, dated_by, came, expected, cause }
+  Awaited { dating, issue, expected, cause }
 }
 
 fn predicted_numbers(calendar: [Issue], since: Day, until: Day) -> List<Dating> {

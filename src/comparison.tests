@@ -3,7 +3,7 @@ import ./titles { Title }
 
 fn described(title: Title, since: Str, until: Str) -> List<Text> {
   awaited(History.of(title, day(until)), day(since), day(until)).map(each => {
-    "{each.number} {days.date(each.dated)} {days.date(each.expected)} {each.cause.text}"
+    "{each.dating.number} {days.date(each.dating.dated)} {days.date(each.expected)} {each.cause.text}"
   })
 }
 
@@ -35,8 +35,10 @@ fn dates_of_extra(east: Str, west: Str) -> List<Text> {
   deliver(edit title, "east", east)
   deliver(edit title, "west", west)
   awaited(History.of(title, day("2026-06-01")), days.earliest, days.latest)
-    .filter(each => each.number.number > 12)
-    .map(each => "{each.number} {days.date(each.dated)} {days.date(each.dated_by)}")
+    .filter(each => each.dating.number.number > 12)
+    .map(
+      each => "{each.dating.number} {days.date(each.dating.dated)} {days.date(each.dating.dated_by)}"
+    )
 }
 
 test dates_of_extra {

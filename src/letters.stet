@@ -31,7 +31,7 @@ pub fn issue(edit library: Library, today: Day) -> Text {
   letters = compose(library, agenda.due, today)
   for request in agenda.due {
     edit subscription = library.title(request.title).subscription(request.branch)
-    subscription.claimed[request.item.awaited.number] = today
+    subscription.claimed[request.item.awaited.dating.number] = today
   }
 
   library.letters.extend(letters)
@@ -52,7 +52,7 @@ fn printout(library: Library, agenda: Agenda, letters: [Letter], today: Day) -> 
 fn held_back_note(title: Str, request: Request, today: Day) -> Text {
   item = request.item
   (what, deadline) =
-    ("{title} {item.awaited.number} for {request.branch}", days.date(item.deadline))
+    ("{title} {item.awaited.dating.number} for {request.branch}", days.date(item.deadline))
   if today > item.deadline {
     "Note: {what} can't be claimed, since its date is unclear. Ask the publisher now.\n"
   } else if item.is_unclear {
@@ -127,7 +127,7 @@ fn entries_for(requests: [Request]) -> List<Entry> {
   // No line is there twice, so a double is asked for once.
   claim result.all_distinct(entry => entry)
 
-  singles = Set.of(requests.map(request => entry_for(request, request.item.awaited.number)))
+  singles = Set.of(requests.map(request => entry_for(request, request.item.awaited.dating.number)))
   prove every request in requests {
     if widest_entry(request, singles) returns entry {
       entry.is_line_of(request, requests) and entry.is_all_due(requests)
@@ -143,7 +143,7 @@ proof fn widest_is_right(request: Request, requests: [Request], singles: Set<Ent
   require requests.has(request)
   require every entry: Entry {
     singles.has(entry)
-      == any each in requests { entry == entry_for(each, each.item.awaited.number) }
+      == any each in requests { entry == entry_for(each, each.item.awaited.dating.number) }
   }
 
   claim widest_entry(request, singles).is_line_of(request, requests)
@@ -152,8 +152,8 @@ proof fn widest_is_right(request: Request, requests: [Request], singles: Set<Ent
 
 // `singles` has the line that each number would have by itself.
 fn widest_entry(request: Request, singles: Set<Entry>) -> Entry {
-  Awaited { number, issue, .. } = request.item.awaited
-  own = entry_for(request, number)
+  Awaited { dating, issue, .. } = request.item.awaited
+  own = entry_for(request, dating.number)
   is_whole = issue.printed_numbers().all(each => singles.has(entry_for(request, each)))
   if is_whole { Entry { ..own, label: issue } } else { own }
 }
@@ -162,23 +162,25 @@ fn widest_entry(request: Request, singles: Set<Entry>) -> Entry {
 spec fn Entry.asks_for(self, request: Request) -> Bool {
   @branch == request.branch
     and @title == request.title
-    and @label.prints(request.item.awaited.number)
-    and @dated == request.item.awaited.dated
+    and @label.prints(request.item.awaited.dating.number)
+    and @dated == request.item.awaited.dating.dated
     and @ending == ending(request.item)
 }
 
 spec fn Entry.is_all_due(self, requests: [Request]) -> Bool {
   every number: Number {
     if @label.prints(number) {
-      any request in requests { request.item.awaited.number == number and @asks_for(request) }
+      any request in requests {
+        request.item.awaited.dating.number == number and @asks_for(request)
+      }
     }
   }
 }
 
 spec fn Entry.is_line_of(self, request: Request, requests: [Request]) -> Bool {
-  Awaited { number, issue, .. } = request.item.awaited
+  Awaited { dating, issue, .. } = request.item.awaited
   is_whole = Entry { ..self, label: issue }.is_all_due(requests)
-  @asks_for(request) and @label == if is_whole { issue } else { Label.single(number) }
+  @asks_for(request) and @label == if is_whole { issue } else { Label.single(dating.number) }
 }
 
 fn entry_for(request: Request, number: Number) -> Entry {
@@ -187,7 +189,7 @@ fn entry_for(request: Request, number: Number) -> Entry {
     branch,
     title,
     label: Label.single(number),
-    dated: item.awaited.dated,
+    dated: item.awaited.dating.dated,
     ending: ending(item),
   }
 }

@@ -81,9 +81,9 @@ pub fn missing(
         if not is_noticed(item, today) or (is_expired and not lists_expired) { continue }
         rows.push([
           code,
-          "{item.awaited.number}",
+          "{item.awaited.dating.number}",
           branch,
-          "{days.date(item.awaited.dated)}",
+          "{days.date(item.awaited.dating.dated)}",
           item.awaited.cause.text,
           "{days.date(item.deadline)}",
           status(item, today),
