@@ -30,12 +30,12 @@ pub data Missing {
   is_unclear: Bool,  // It's never claimed, since it may be unpaid, or in its grace until too late.
 }
 
-pub fn Missing.is_due(self, today: Day) -> Bool {
+fn Missing.is_due(self, today: Day) -> Bool {
   not @is_unclear and not @is_stopped_by_reply(today) and @claim_from <= today <= @deadline
 }
 
 // A promise gives way in the last week, so that it can't cost the claim.
-pub fn Missing.is_stopped_by_reply(self, today: Day) -> Bool {
+fn Missing.is_stopped_by_reply(self, today: Day) -> Bool {
   match @reply {
     some(:promised(day)) => today <= day and today + last_call_days <= @deadline
     some(:unavailable) => true
@@ -43,14 +43,40 @@ pub fn Missing.is_stopped_by_reply(self, today: Day) -> Bool {
   }
 }
 
-// Whether it's past its deadline, and is an extra that came in its last week or later. A weekly run
-// may not have heard of it in time, so staff are still told.
-pub fn Missing.is_late_news(self, today: Day) -> Bool {
+// Where a missing number stands on a given day.
+pub type Standing =
+  | answered(Reply)    // A reply stops its claim.
+  | claimed(Day)       // It was claimed on this day, and no reminder is due.
+  | reminder_due(Day)  // It was claimed on this day, and can be again.
+  | due                // It can be claimed for the first time.
+  | waiting            // It can be from `claim_from`.
+  | unclear            // It never can be, so staff have until the deadline to ask the publisher.
+  | late_extra         // Its deadline has passed, but staff may only now be hearing of it.
+  | too_late
+
+pub fn Missing.standing(self, today: Day) -> Standing {
+  if @reply is some(reply) and @is_stopped_by_reply(today) { return :answered(reply) }
+  if @claimed is some(day) {
+    return if @is_due(today) { :reminder_due(day) } else { :claimed(day) }
+  }
+
+  if today > @deadline {
+    return if @is_late_news(today) { :late_extra } else { :too_late }
+  }
+
+  if @is_due(today) { :due } else if @is_unclear { :unclear } else { :waiting }
+}
+
+// Whether it's an extra that came lately, and in its last week or after. A weekly run may not have
+// heard of it by the deadline.
+fn Missing.is_late_news(self, today: Day) -> Bool {
   came = @awaited.dating.came else return false
-  came + last_call_days > @deadline
-    and @deadline < today <= came + notice_days
-    and @claimed is none
-    and not @is_stopped_by_reply(today)
+  came + last_call_days > @deadline and today <= came + notice_days
+}
+
+// Whether there's nothing more for staff to do about it.
+pub fn Missing.is_expired(self, today: Day) -> Bool {
+  today > @deadline and @standing(today) is not :late_extra
 }
 
 // Returns the first day on which a number may be claimed.
@@ -229,13 +255,8 @@ fn held_back(
   }
 
   closing = awaited.filter(each => each.dating.dated + terms.claim_days - today < last_call_days)
-  missing(subscription, closing, terms).filter(item => {
-    if today > item.deadline {
-      item.is_late_news(today)
-    } else {
-      item.claimed is none and not item.is_due(today) and not item.is_stopped_by_reply(today)
-    }
-  })
+  missing(subscription, closing, terms)
+    .filter(item => item.standing(today) is :waiting | :unclear | :late_extra)
 }
 
 // The spec's rules, on every date that a number could have.

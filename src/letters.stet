@@ -51,15 +51,14 @@ fn printout(library: Library, agenda: Agenda, letters: [Letter], today: Day) -> 
 
 fn held_back_note(title: Str, request: Request, today: Day) -> Text {
   item = request.item
-  (what, deadline) =
-    ("{title} {item.awaited.dating.number} for {request.branch}", days.date(item.deadline))
-  if today > item.deadline {
-    "Note: {what} can't be claimed, since its date is unclear. Ask the publisher now.\n"
-  } else if item.is_unclear {
-    "Note: {what} can't be claimed, since its date is unclear. Ask the publisher by {deadline}.\n"
-  } else {
-    "Note: {what} can only be claimed from {days.date(item.claim_from)} to {deadline}.\n"
+  what = "{title} {item.awaited.dating.number} for {request.branch}"
+  (standing, deadline) = (item.standing(today), days.date(item.deadline))
+  if standing is :waiting {
+    return "Note: {what} can only be claimed from {days.date(item.claim_from)} to {deadline}.\n"
   }
+
+  when: Text = if standing is :late_extra { "now" } else { "by {deadline}" }
+  "Note: {what} can't be claimed, since its date is unclear. Ask the publisher {when}.\n"
 }
 
 fn joined(letters: [Letter]) -> Text { letters.map(letter => "{letter.text}{divider}\n").join("") }

@@ -77,8 +77,10 @@ pub fn missing(
     awaited = comparison.awaited(history, since, today)
     for branch in chosen_branches(library, title, only_branch) {
       for item in claiming.missing(history.title.subscriptions[branch], awaited, terms) {
-        is_expired = today > item.deadline and not item.is_late_news(today)
-        if not is_noticed(item, today) or (is_expired and not lists_expired) { continue }
+        if not is_noticed(item, today) or (not lists_expired and item.is_expired(today)) {
+          continue
+        }
+
         rows.push([
           code,
           "{item.awaited.dating.number}",
@@ -102,16 +104,15 @@ fn is_noticed(item: Missing, today: Day) -> Bool {
 }
 
 fn status(item: Missing, today: Day) -> Text {
-  if item.reply is some(reply) and item.is_stopped_by_reply(today) { return "{reply}" }
-  if item.claimed is some(day) {
-    return "claimed {days.date(day)}{if item.is_due(today) { ", remind now" } else { "" }}"
+  match item.standing(today) {
+    :answered(reply) => "{reply}"
+    :claimed(day) => "claimed {days.date(day)}"
+    :reminder_due(day) => "claimed {days.date(day)}, remind now"
+    :due => "claim now"
+    :waiting => "claim from {days.date(item.claim_from)}"
+    :unclear | :late_extra => "date unclear, ask the publisher"
+    :too_late => "too late"
   }
-
-  if item.is_due(today) { return "claim now" }
-  is_unclear = if today > item.deadline { item.is_late_news(today) } else { item.is_unclear }
-  if is_unclear { return "date unclear, ask the publisher" }
-  if today > item.deadline { return "too late" }
-  "claim from {days.date(item.claim_from)}"
 }
 
 pub fn holdings(library: Library, only: Code?, only_branch: Code?, today: Day) -> Text {
