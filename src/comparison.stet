@@ -3,6 +3,7 @@ import ./days { Day }
 import ./history { History }
 import ./numbering { Label, Number }
 import ./patterns { Issue, is_in_order, is_predicted }
+import ./sightings
 
 pub table Cause | text: Str {
   lost_copy     | "lost copy"      // Another branch has it.
@@ -163,7 +164,7 @@ fn extra_numbers(history: History) -> List<Dating> {
   }
 
   predicted = patterns.printed_numbers(history.calendar)
-  history.first_days()
+  sightings.days_by_number(history.sightings)
     .entry_list()
     .filter(entry => not predicted.has(entry.key))
     .map(entry => extra_dating(history.calendar, entry.key, entry.value))

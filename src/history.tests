@@ -55,7 +55,8 @@ test "a double counts once, even if it's entered both ways on the day that it ca
   deliver(edit title, "east", "1:7 2025-07-03, 1:8 2025-07-03")
   deliver(edit title, "west", "1:7/8 2025-07-03")
   past = history(title)
-  expect first_copies(past.entered, past.title.aliases, past.calendar).map(first => first.label)
+  expect first_copies(past.entered_sightings, past.title.aliases, past.calendar)
+      .map(first => first.label)
     == [label("1:7/8")]
 }
 
@@ -63,7 +64,7 @@ fn replacements(arrivals: Str) -> Text {
   var title = title_at(["east"])
   deliver(edit title, "east", arrivals)
   past = history(title)
-  firsts = first_copies(past.entered, past.title.aliases, past.calendar)
+  firsts = first_copies(past.entered_sightings, past.title.aliases, past.calendar)
   firsts.filter(first => first.is_replacement).map(first => "{first.label}").join(" ")
 }
 

@@ -42,7 +42,7 @@ pub data Trial {
 }
 
 pub fn Trial.of(title: Title, history: History, current: Pattern) -> Trial {
-  firsts = first_copies(history.entered, history.title.aliases, history.calendar)
+  firsts = first_copies(history.entered_sightings, history.title.aliases, history.calendar)
   newest = firsts.map(first => first.on).max() else days.earliest
 
   // If a title has outrun its dates, a later start would take its lead for the usual delay.
@@ -55,7 +55,9 @@ pub fn Trial.of(title: Title, history: History, current: Pattern) -> Trial {
   Trial {
     firsts: firsts[start..],
     earlier: firsts[..start].map(first => first.label),
-    received: Set.of((history.entered + history.sightings).map(sighting => sighting.label)).keys(),
+    received: Set.of(
+      (history.entered_sightings + history.sightings).map(sighting => sighting.label)
+    ).keys(),
     paid: title.subscriptions.map((_, subscription) => subscription.paid).flatten(),
     since: current.first,
     earlier_delays: delays(history.calendar, firsts[..start]).last_items(delay_samples),
