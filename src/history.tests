@@ -50,35 +50,6 @@ test "a double counts once, even if a later copy is entered as two issues" {
   expect not scoring.is_failing(title, day("2026-01-01"))
 }
 
-test "a double counts once, even if it's entered both ways on the day that it came" {
-  var title = title_at(["east", "west"])
-  deliver(edit title, "east", "1:7 2025-07-03, 1:8 2025-07-03")
-  deliver(edit title, "west", "1:7/8 2025-07-03")
-  past = history(title)
-  expect first_copies(past.entered_sightings, past.title.aliases, past.calendar)
-      .map(first => first.label)
-    == [label("1:7/8")]
-}
-
-fn replacements(arrivals: Str) -> Text {
-  var title = title_at(["east"])
-  deliver(edit title, "east", arrivals)
-  past = history(title)
-  firsts = first_copies(past.entered_sightings, past.title.aliases, past.calendar)
-  firsts.filter(first => first.is_replacement).map(first => "{first.label}").join(" ")
-}
-
-test replacements {
-  "1:1 2025-03-06, 1:2 2025-03-06, 1:3 2025-03-05"   => "v.1:no.1 v.1:no.2"
-  "1:1 2025-03-05, 1:2 2025-03-05, 1:3 2025-03-05"   => ""
-  "1:1 2025-03-06, 1:3"                              => ""
-  "1:2 2025-02-05, 1:8 2025-01-31"                   => "v.1:no.2"
-  "1:2 2025-02-05, 1:8 2025-01-30"                   => ""
-  "1:7/8 2025-07-05, 1:8 2025-07-03"                 => ""
-  "1:9 2025-10-20, 1:13 2025-10-05, 1:11 2025-11-05" => "v.1:no.9"
-  "1:13 2025-12-20, 1:14 2025-12-10"                 => "v.1:no.13"
-}
-
 test "an issue isn't a replacement if any branch had it in time" {
   var title = title_at(["east", "west"])
   deliver(edit title, "east", "1:1 2025-03-01, 1:2 2025-02-21")

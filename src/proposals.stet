@@ -105,7 +105,7 @@ fn searched(current: Pattern, calendar: [Issue], trial: Trial) -> Proposal? {
   search = Search {
     trial,
     calendar: calendar.filter(issue => issue.label.last >= oldest.label.first),
-    until: (try outcomes.map(outcome => outcome.on).max()) + 366,
+    until: (try outcomes.map(outcome => outcome.as_of).max()) + 366,
     volume_rules: volume_rules(current, trial),
   }
 
@@ -151,7 +151,7 @@ fn starts(outcomes: [Outcome], calendar: [Issue], snap_days: Int) -> List<Start>
     }
 
     // The post makes this date a few days out, so one of the old dates is better if it's near.
-    estimate = outcome.on - outcome.usual_delay
+    estimate = outcome.as_of - outcome.usual_delay
     near = calendar.first_where(issue => (issue.dated - estimate).abs() <= snap_days)
     found.push(Start {
       first: outcome.label.first,
@@ -201,7 +201,7 @@ fn calendar_rules() -> List<Volumes> {
 fn volume_rules(current: Pattern, trial: Trial) -> List<Volumes> {
   var rules = calendar_rules()
   if current.volumes is :after_count(_) { rules.push(current.volumes) }
-  labels = trial.earlier + trial.firsts.map(first => first.label)
+  labels = trial.earlier + trial.first_copies.map(first => first.label)
 
   // The numbers after which this volume may have begun. If an issue was lost at a turn, it could
   // have been in either volume.

@@ -10,7 +10,7 @@ fn proposal_for(title: Title, today: Day) -> Pattern? {
   if not scoring.is_failing(title, today) { return none }
   history = History.of(title, today)
   current = title.schedule.patterns.last() else panic("it has a pattern")
-  propose(current, history.calendar, Trial.of(title, history, current))?.pattern
+  propose(current, history.calendar, Trial.of(history, current))?.pattern
 }
 
 // How the publisher of a monthly with 12 numbers to a volume changes it, from 2026.

@@ -166,7 +166,7 @@ pub fn review(library: Library, only: Code?, today: Day) -> Text {
     title = library.title(code)
     current = title.schedule.patterns.last() else continue
     history = History.of(title, today)
-    trial = Trial.of(title, history, current)
+    trial = Trial.of(history, current)
     score = trial.score(history.calendar)
     if not score.is_failing() { continue }
     misses = score.misses()

@@ -1,6 +1,7 @@
 // Judges how well a pattern has predicted the issues that really came.
 import ./days { Day }
-import ./history { FirstCopy, History, delay_samples, delays, first_copies, usual }
+import ./first_copies { FirstCopy }
+import ./history { History, delay_samples, delays, usual }
 import ./numbering { Label, Number }
 import ./patterns { Issue, Pattern }
 import ./subscriptions { Period }
@@ -16,7 +17,7 @@ const window_days = 800
 // How one issue compared with what was predicted for it.
 pub data Outcome {
   label: Label,
-  on: Day,
+  as_of: Day,  // when it came, or would have if it's a replacement
   predicted: Issue?,
   usual_delay: Int,  // as it had been learned by then
   days_off: Int,     // from the expected day, and 0 if it wasn't predicted or is a replacement
@@ -32,7 +33,7 @@ pub fn Outcome.is_miss(self) -> Bool {
 
 // The latest arrivals under a title's current pattern, against which any calendar can be tried.
 pub data Trial {
-  firsts: List<FirstCopy>,
+  first_copies: List<FirstCopy>,
   earlier: List<Label>,   // the first copies before those
   received: List<Label>,  // all that any branch has, dated or not, as entered and as resolved
   paid: List<Period>,     // by any branch
@@ -41,24 +42,24 @@ pub data Trial {
   tolerance: Int,  // how many days an issue may be from its expected day
 }
 
-pub fn Trial.of(title: Title, history: History, current: Pattern) -> Trial {
-  firsts = first_copies(history.entered_sightings, history.title.aliases, history.calendar)
-  newest = firsts.map(first => first.on).max() else days.earliest
+pub fn Trial.of(history: History, current: Pattern) -> Trial {
+  firsts = history.first_copies
+  newest = firsts.map(first => first.as_of()).max() else days.earliest
 
   // If a title has outrun its dates, a later start would take its lead for the usual delay.
   lead = -(delays(history.calendar, firsts).last() else 0)
   has_outrun = newest + lead > titles.horizon(newest)
   start = firsts.find_where(first => {
-    first.label.first >= current.first and (has_outrun or first.on >= newest - window_days)
+    first.label.first >= current.first and (has_outrun or first.as_of() >= newest - window_days)
   }) else firsts.size
 
   Trial {
-    firsts: firsts[start..],
+    first_copies: firsts[start..],
     earlier: firsts[..start].map(first => first.label),
     received: Set.of(
       (history.entered_sightings + history.sightings).map(sighting => sighting.label)
     ).keys(),
-    paid: title.subscriptions.map((_, subscription) => subscription.paid).flatten(),
+    paid: history.title.subscriptions.map((_, subscription) => subscription.paid).flatten(),
     since: current.first,
     earlier_delays: delays(history.calendar, firsts[..start]).last_items(delay_samples),
     tolerance: max(current.frequency.spacing / 2, 5),
@@ -68,18 +69,18 @@ pub fn Trial.of(title: Title, history: History, current: Pattern) -> Trial {
 // Goes through the arrivals in order, learning the usual delay on the way as the command does.
 pub fn Trial.outcomes(self, calendar: [Issue]) -> List<Outcome> {
   var outcomes = List<Outcome>(), learned = copy @earlier_delays, early_turns = List<Day>()
-  for first in @firsts {
-    FirstCopy { label, on, .. } = first
+  for first in @first_copies {
+    (label, as_of) = (first.label, first.as_of())
     predicted = patterns.issue_with(calendar, label.first)
     delay = first.delay(predicted)
     usual_delay = usual(learned) else delay else 0
     days_off = (delay else usual_delay) - usual_delay
     is_on_time = days_off.abs() <= @tolerance
     left_out = @left_out(calendar, outcomes.last()?.label, label)
-    is_repeat = early_turns.any(earlier => is_a_year_apart(earlier, on))
+    is_repeat = early_turns.any(earlier => is_a_year_apart(earlier, as_of))
     outcomes.push(Outcome {
       label,
-      on,
+      as_of,
       predicted,
       usual_delay,
       days_off,
@@ -87,7 +88,7 @@ pub fn Trial.outcomes(self, calendar: [Issue]) -> List<Outcome> {
       never_came: if is_repeat { left_out } else { none },
     })
 
-    if left_out is not none { early_turns.push(on) }
+    if left_out is not none { early_turns.push(as_of) }
     if delay is some(known) { learned.push(known) }
   }
 
@@ -159,7 +160,9 @@ pub fn keeps_failing(outcomes: [Outcome]) -> Bool {
 }
 
 fn is_yearly_repeat(earlier: Outcome, later: Outcome) -> Bool {
-  earlier.has_wrong_label() and later.has_wrong_label() and is_a_year_apart(earlier.on, later.on)
+  earlier.has_wrong_label()
+    and later.has_wrong_label()
+    and is_a_year_apart(earlier.as_of, later.as_of)
 }
 
 fn is_a_year_apart(earlier: Day, later: Day) -> Bool { (later - earlier - 365).abs() <= 31 }
@@ -167,5 +170,5 @@ fn is_a_year_apart(earlier: Day, later: Day) -> Bool { (later - earlier - 365).a
 pub fn is_failing(title: Title, today: Day) -> Bool {
   current = title.schedule.patterns.last() else return false
   history = History.of(title, today)
-  Trial.of(title, history, current).score(history.calendar).is_failing()
+  Trial.of(history, current).score(history.calendar).is_failing()
 }

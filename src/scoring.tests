@@ -42,7 +42,7 @@ type Width = Int where 0 <= it <= 2
 
 fn learned(title: Title) -> (Int, List<Outcome>) {
   history = History.of(title, day("2027-01-01"))
-  outcomes = Trial.of(title, history, title.schedule.patterns[0]).outcomes(history.calendar)
+  outcomes = Trial.of(history, title.schedule.patterns[0]).outcomes(history.calendar)
   (history.usual_delay, outcomes)
 }
 
