@@ -1,5 +1,6 @@
 // What a title's arrivals at all of its branches say about it.
 import ./days { Day }
+import ./delays { delays_of, usual }
 import ./first_copies { FirstCopy, first_copies_among }
 import ./numbering { Number }
 import ./patterns { Issue, is_in_order }
@@ -7,9 +8,6 @@ import ./resolved { ResolvedTitle }
 import ./sightings { are_sightings, is_first_day, sightings_in }
 import ./subscriptions { Arrival }
 import ./titles { Title }
-
-// The usual delay is learned from this many of the latest issues.
-pub const delay_samples = 7
 
 pub data History {
   title: ResolvedTitle,
@@ -41,7 +39,7 @@ pub fn History.of(title: Title, today: Day) -> History {
   newest = entered.filter_map(sighting => sighting.on).max() else today
   calendar = title.calendar(max(today, newest))
   first_copies = first_copies_among(entered, resolved.aliases, calendar)
-  usual_delay = usual(delays(calendar, first_copies)) else 0
+  usual_delay = usual(delays_of(calendar, first_copies)) else 0
   horizon = titles.horizon(max(today, newest))
   History {
     title: resolved,
@@ -54,18 +52,8 @@ pub fn History.of(title: Title, today: Day) -> History {
   }
 }
 
-pub fn delays(calendar: [Issue], firsts: [FirstCopy]) -> List<Int> {
-  firsts.filter_map(first => first.delay(patterns.issue_with(calendar, first.label.first)))
-}
-
 pub spec fn History.first_came(self, number: Number, day: Day) -> Bool {
   is_first_day(@sightings, number, day)
-}
-
-// Returns the median of the latest delays, so that one late printing doesn't move it.
-pub fn usual(samples: [Int]) -> Int? {
-  latest = samples.last_items(delay_samples).sorted()
-  if latest.is_empty() { none } else { latest[(latest.size - 1) / 2] }
 }
 
 pub fn History.latest(self) -> Number? {

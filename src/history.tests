@@ -23,11 +23,6 @@ test "an issue that's undated or wasn't predicted teaches nothing" {
   expect history(title).usual_delay == 5
 }
 
-test "the usual delay follows a lasting change" {
-  expect usual([2, 2, 2, 2, 2, 2, 2, 2, 20, 20, 20]) == 2
-  expect usual([2, 2, 2, 2, 2, 2, 2, 2, 20, 20, 20, 20]) == 20
-}
-
 test "each arrival advances the pattern, past all that it covers" {
   var title = title_at(["east", "west"])
   expect history(title).upcoming()[0].label == label("1:1")

@@ -1,7 +1,8 @@
 // Judges how well a pattern has predicted the issues that really came.
 import ./days { Day }
+import ./delays { delay_samples, delays_of, usual }
 import ./first_copies { FirstCopy }
-import ./history { History, delay_samples, delays, usual }
+import ./history { History }
 import ./numbering { Label, Number }
 import ./patterns { Issue, Pattern }
 import ./subscriptions { Period }
@@ -47,7 +48,7 @@ pub fn Trial.of(history: History, current: Pattern) -> Trial {
   newest = firsts.map(first => first.as_of()).max() else days.earliest
 
   // If a title has outrun its dates, a later start would take its lead for the usual delay.
-  lead = -(delays(history.calendar, firsts).last() else 0)
+  lead = -(delays_of(history.calendar, firsts).last() else 0)
   has_outrun = newest + lead > titles.horizon(newest)
   start = firsts.find_where(first => {
     first.label.first >= current.first and (has_outrun or first.as_of() >= newest - window_days)
@@ -61,7 +62,7 @@ pub fn Trial.of(history: History, current: Pattern) -> Trial {
     ).keys(),
     paid: history.title.subscriptions.map((_, subscription) => subscription.paid).flatten(),
     since: current.first,
-    earlier_delays: delays(history.calendar, firsts[..start]).last_items(delay_samples),
+    earlier_delays: delays_of(history.calendar, firsts[..start]).last_items(delay_samples),
     tolerance: max(current.frequency.spacing / 2, 5),
   }
 }
