@@ -2,11 +2,11 @@
 import csv
 import ./aliases { may_cover, may_follow }
 import ./days { Day, TypedDate }
+import ./findings { pattern_warning }
 import ./library { Library, Refusal }
 import ./names { Code }
 import ./numbering { Label, Number }
 import ./patterns { Issue, is_extra }
-import ./reports { pattern_warning }
 import ./resolved { ResolvedTitle }
 import ./subscriptions { Arrival }
 import ./titles { Title }

@@ -3,10 +3,10 @@ import unicode
 import ./claiming { Agenda, Missing, Request }
 import ./comparison { Awaited }
 import ./days { Day }
+import ./findings { pattern_warning }
 import ./library { Letter, Library, Refusal }
 import ./names { Code, Contact }
 import ./numbering { Label, Number }
-import ./reports { pattern_warning }
 
 const divider = "=".repeat(72)
 

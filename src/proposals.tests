@@ -1,5 +1,5 @@
 import random
-import ./history { History }
+import ./findings { Finding }
 import ./options { pattern_command }
 import ./patterns { Schedule }
 import ./samples { date, day, deliver, monthly, months, number, title_at }
@@ -7,10 +7,7 @@ import ./subscriptions { Arrival, Period }
 import ./titles { Title }
 
 fn proposal_for(title: Title, today: Day) -> Pattern? {
-  if not scoring.is_failing(title, today) { return none }
-  history = History.of(title, today)
-  current = title.schedule.patterns.last() else panic("it has a pattern")
-  propose(current, history.calendar, Trial.of(history, current))?.pattern
+  Finding.of(title, today)?.proposal?.pattern
 }
 
 // How the publisher of a monthly with 12 numbers to a volume changes it, from 2026.

@@ -4,15 +4,13 @@ import ./claiming { Missing }
 import ./comparison
 import ./credit
 import ./days { Day }
+import ./findings { Finding }
 import ./history { History }
 import ./holdings { statements_at }
 import ./library { Library, Refusal }
 import ./names { Code }
-import ./options { pattern_command }
 import ./patterns { Issue }
-import ./proposals
 import ./resolved { ResolvedTitle }
-import ./scoring { Outcome, Score, Trial }
 import ./statements
 import ./titles { Title }
 
@@ -154,56 +152,12 @@ pub fn expand(statement: Str) -> Text {
   numbers.map(number => "{number}\n").join("")
 }
 
-// Returns a line for staff if the title's predictions keep failing, and otherwise nothing.
-pub fn pattern_warning(code: Str, title: Title, today: Day) -> Text {
-  if not scoring.is_failing(title, today) { return "" }
-  "Note: predictions for {title.name} keep failing. See: serials review {code}\n"
-}
-
 pub fn review(library: Library, only: Code?, today: Day) -> Text {
-  var findings = List<Text>()
+  var texts = List<Text>()
   for code in chosen_titles(library, only) {
     title = library.title(code)
-    current = title.schedule.patterns.last() else continue
-    history = History.of(title, today)
-    trial = Trial.of(history, current)
-    score = trial.score(history.calendar)
-    if not score.is_failing() { continue }
-    misses = score.misses()
-    absences = other_absences(score, history)
-    (failed, judged) = (misses.size + absences.size, score.outcomes.size + absences.size)
-    var text = "{title.name}: {failed} of the last {judged} predictions failed.\n"
-    for miss in misses { text.add("  {miss.label} {what_went_wrong(miss)}\n") }
-    for issue in absences {
-      text.add("  {issue.label} was paid for, but came to no branch\n")
-    }
-
-    if proposals.propose(current, history.calendar, trial) is some(proposal) {
-      wrong =
-        proposal.score.misses().size + absences.count(issue => proposal.score.absences.has(issue))
-      text.add("This pattern gets {judged - wrong} of them right. To adopt it:\n")
-      text.add("  serials {pattern_command(code, proposal.pattern)}\n")
-    } else {
-      text.add("No other pattern fits much better. Check the entries, or ask the publisher.\n")
-    }
-
-    findings.push(text)
+    if Finding.of(title, today) is some(finding) { texts.push(finding.text(code, title.name)) }
   }
 
-  if findings.is_empty() { "No pattern keeps failing.\n" } else { findings.join("\n") }
-}
-
-// Leaves out the absences at the end of a volume, if a miss already stands for those.
-fn other_absences(score: Score, history: History) -> List<Issue> {
-  if score.outcomes.all(outcome => outcome.never_came is none) { return score.absences }
-  score.absences.filter(issue => history.sightings.any(later => {
-    later.label.first.volume == issue.label.first.volume and later.label.first > issue.label.last
-  }))
-}
-
-fn what_went_wrong(miss: Outcome) -> Text {
-  predicted = miss.predicted else return "wasn't predicted"
-  if miss.has_wrong_label() { return "was predicted as {predicted.label}" }
-  if miss.never_came is some(last) { return "came without {last} before it, for a second year" }
-  "came {miss.days_off.abs()} days {if miss.days_off > 0 { "later" } else { "earlier" }} than expected"
+  if texts.is_empty() { "No pattern keeps failing.\n" } else { texts.join("\n") }
 }

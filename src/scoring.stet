@@ -43,7 +43,7 @@ pub data Trial {
   tolerance: Int,  // how many days an issue may be from its expected day
 }
 
-pub fn Trial.of(history: History, current: Pattern) -> Trial {
+fn Trial.of(history: History, current: Pattern) -> Trial {
   firsts = history.first_copies
   newest = firsts.map(first => first.as_of()).max() else days.earliest
 
@@ -168,8 +168,18 @@ fn is_yearly_repeat(earlier: Outcome, later: Outcome) -> Bool {
 
 fn is_a_year_apart(earlier: Day, later: Day) -> Bool { (later - earlier - 365).abs() <= 31 }
 
-pub fn is_failing(title: Title, today: Day) -> Bool {
-  current = title.schedule.patterns.last() else return false
+// A title's trial, and how its own predictions did in it.
+pub data Assessment { history: History, current: Pattern, trial: Trial, score: Score }
+
+// Returns none for a title that has no pattern.
+pub fn Assessment.of(title: Title, today: Day) -> Assessment? {
+  current = try title.schedule.patterns.last()
   history = History.of(title, today)
-  Trial.of(history, current).score(history.calendar).is_failing()
+  trial = Trial.of(history, current)
+  score = trial.score(history.calendar)
+  Assessment { history, current, trial, score }
+}
+
+pub fn is_failing(title: Title, today: Day) -> Bool {
+  Assessment.of(title, today) is some(assessment) and assessment.score.is_failing()
 }
