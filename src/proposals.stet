@@ -2,8 +2,9 @@
 // tried with each frequency, and is then improved one change at a time.
 import ./days { Day, Month, Months, TypedDate }
 import ./numbering { Number }
-import ./patterns { Frequency, Issue, Pattern, VolumeSize, Volumes }
+import ./patterns { Frequency, Issue, Pattern, Volumes }
 import ./scoring { Outcome, Score, Trial }
+import ./volume_rules { keeping_size, rules_to_try, with_yearly_volumes }
 
 // Costs are in days of error. A change to the pattern has to save more than it costs.
 const miss_cost = 60
@@ -28,19 +29,15 @@ data Search {
   volume_rules: List<Volumes>,
 }
 
-// Returns a pattern under which predictions wouldn't be failing.
+// Returns the pattern that does best in the trial, if any does well enough.
 pub fn propose(current: Pattern, calendar: [Issue], trial: Trial) -> Proposal? {
   best = try best_fit(current, calendar, trial)
-  if not (current.is_continuous and best.pattern.is_continuous) { return best }
-  if current.volumes is not :after_count(_) { return best }
-
-  // A continuous title keeps its volume size, unless what has come says otherwise.
-  kept = Pattern { ..best.pattern, volumes: current.volumes }
-  if trial.score(changed_to(calendar, kept)) == best.score {
-    Proposal { ..best, pattern: kept }
-  } else {
-    best
-  }
+  pattern = keeping_size(
+    current,
+    best.pattern,
+    kept => trial.score(changed_to(calendar, kept)) == best.score,
+  )
+  Proposal { ..best, pattern }
 }
 
 fn best_fit(current: Pattern, calendar: [Issue], trial: Trial) -> Proposal? {
@@ -106,7 +103,7 @@ fn searched(current: Pattern, calendar: [Issue], trial: Trial) -> Proposal? {
     trial,
     calendar: calendar.filter(issue => issue.label.last >= oldest.label.first),
     until: (try outcomes.map(outcome => outcome.as_of).max()) + 366,
-    volume_rules: volume_rules(current, trial),
+    volume_rules: rules_to_try(current, trial),
   }
 
   base = with_yearly_volumes(current)
@@ -166,65 +163,6 @@ fn starts(outcomes: [Outcome], calendar: [Issue], snap_days: Int) -> List<Start>
   }
 
   found
-}
-
-// A volume of 12 monthly numbers is really a year, and stays one if the title goes quarterly.
-fn with_yearly_volumes(pattern: Pattern) -> Pattern {
-  if pattern.volumes is not :after_count(_) { return pattern }
-  until = pattern.date.day_number() + 4 * 366
-  issues = pattern.issues(until)
-  for volumes in calendar_rules() {
-    yearly = Pattern { ..pattern, volumes }
-    if yearly.issues(until) == issues { return yearly }
-  }
-
-  pattern
-}
-
-// One or two volumes a year. A quarterly fits several of these equally, and the first wins, so
-// they're in an order that puts the month of an issue ahead of the months before it.
-fn calendar_rules() -> List<Volumes> {
-  var rules = List<Volumes>()
-  for index in reverse 1..13 {
-    rules.push(:in_months(Months { listed: [Month.all[index % 12]] }))
-  }
-
-  for index in reverse 1..7 {
-    rules.push(:in_months(Months { listed: [Month.all[index % 6], Month.all[index % 6 + 6]] }))
-  }
-
-  rules
-}
-
-// Adds the title's own volume size, and that of each volume that ended in the trial. If numbers run
-// on, that isn't its last number.
-fn volume_rules(current: Pattern, trial: Trial) -> List<Volumes> {
-  var rules = calendar_rules()
-  if current.volumes is :after_count(_) { rules.push(current.volumes) }
-  labels = trial.earlier + trial.first_copies.map(first => first.label)
-
-  // The numbers after which this volume may have begun. If an issue was lost at a turn, it could
-  // have been in either volume.
-  var origins: List<Int> = [(labels.first() else return rules).first.number - 1]
-  for index in 1..labels.size {
-    (last, next) = (labels[index - 1].last, labels[index].first)
-    if last.volume >= next.volume { continue }
-    runs_on = next.number > last.number
-    ends: List<Int> = [last.number, next.number - 1]
-    sizes: List<Int> = if runs_on {
-      ends.flat_map(end => origins.map(origin => end - origin))
-    } else {
-      [last.number]
-    }
-
-    origins = if runs_on { ends } else { [0] }
-    if index <= trial.earlier.size { continue }
-    for count in sizes.filter_map(size => VolumeSize.of(size)) {
-      rules.push_unique(:after_count(count))
-    }
-  }
-
-  rules
 }
 
 fn Search.predictions(self, pattern: Pattern) -> List<Issue> {

@@ -1,7 +1,7 @@
 import random
 import ./findings { Finding }
 import ./options { pattern_command }
-import ./patterns { Schedule }
+import ./patterns { Schedule, VolumeSize }
 import ./samples { date, day, deliver, monthly, months, number, title_at }
 import ./subscriptions { Arrival, Period }
 import ./titles { Title }
