@@ -1,7 +1,8 @@
 import random
+import ./days { Day, Months }
 import ./findings { Finding }
 import ./options { pattern_command }
-import ./patterns { Schedule, VolumeSize }
+import ./patterns { Frequency, Schedule, VolumeSize, Volumes }
 import ./samples { date, day, deliver, monthly, months, number, title_at }
 import ./subscriptions { Arrival, Period }
 import ./titles { Title }
@@ -103,7 +104,7 @@ test "a new gap that keeps its numbers is learned, and is skipped if that comes 
   title.schedule = Schedule { patterns: [whole] }
   title.subscription("east").pay(Period { from: day("2025-01-01"), to: day("2030-12-31") })
 
-  // The publisher begins to rest after a full year.
+  // The publisher begins to leave the gap after a full year.
   published = whole.issues(day("2030-12-31")).filter(issue => {
     issue.dated < day("2026-02-01") or not omits.has(days.month_of(days.date(issue.dated)))
   })
@@ -141,22 +142,22 @@ fn proposed_for(set: Pattern, real: Pattern, late: [Int] = [], is_dated: Bool = 
   proposal_for(title, day("2027-01-09"))
 }
 
-fn resting() -> Pattern { Pattern { ..monthly(), omits: months("jul,aug") } }
+fn summer_gap() -> Pattern { Pattern { ..monthly(), omits: months("jul,aug") } }
 
 test "empty months are omitted despite late printings, or with no dates to go by" {
-  expect proposed_for(monthly(), resting(), late: [1, 4, 8, 12, 17]) == resting()
-  expect proposed_for(monthly(), resting(), is_dated: false) == resting()
+  expect proposed_for(monthly(), summer_gap(), late: [1, 4, 8, 12, 17]) == summer_gap()
+  expect proposed_for(monthly(), summer_gap(), is_dated: false) == summer_gap()
 }
 
 test "a double that never comes is omitted as both of its months" {
-  expect proposed_for(Pattern { ..monthly(), doubles: months("jul") }, resting()) == resting()
+  expect proposed_for(Pattern { ..monthly(), doubles: months("jul") }, summer_gap()) == summer_gap()
 }
 
 test "empty months are omitted along with another change, or beside those that already are" {
-  doubling = Pattern { ..resting(), doubles: months("nov") }
+  doubling = Pattern { ..summer_gap(), doubles: months("nov") }
   expect proposed_for(monthly(), doubling) == doubling
   longer = Pattern { ..monthly(), omits: months("mar,jul,aug") }
-  expect proposed_for(resting(), longer) == longer
+  expect proposed_for(summer_gap(), longer) == longer
 }
 
 test "a gap that uses up no number is skipped, though it leaves the last months empty" {
@@ -167,7 +168,7 @@ test "a gap that uses up no number is skipped, though it leaves the last months 
 
 test "a title that omits months can change its frequency" {
   bimonthly = Pattern { ..monthly(), frequency: :bimonthly }
-  expect proposed_for(resting(), bimonthly) == bimonthly
+  expect proposed_for(summer_gap(), bimonthly) == bimonthly
 }
 
 test "paid years that were never checked in aren't omitted, and don't hide a later change" {
@@ -191,9 +192,10 @@ test "an omitted month whose issues come back is predicted again" {
     Pattern { ..monthly(), doubles: months("jul") },
     Pattern { ..monthly(), skips: months("jul,aug") },
   )
-  proposed = proposed_for(resting(), real) else panic("nothing is proposed")
+  proposed = proposed_for(summer_gap(), real) else panic("nothing is proposed")
   until = day("2028-12-31")
-  expect Schedule { patterns: [resting()] }.changed_to(proposed).issues(until) == real.issues(until)
+  expect Schedule { patterns: [summer_gap()] }.changed_to(proposed).issues(until)
+    == real.issues(until)
 }
 
 test "a continuous title is only ever proposed a volume size that it has had, and ends up right" {
