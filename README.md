@@ -1,115 +1,193 @@
 # serials
 
-A command for a library's magazines. It predicts each title's issues from its numbering pattern,
-checks in what arrives at each branch, and writes claim letters for what didn't, before the
-publisher's deadline. It records what publishers answer, states each branch's holdings and the credit
-that it's owed, and proposes a new pattern when predictions keep failing.
+`serials` is a command for library staff who look after magazines at several branches. It notices the
+issues that never came, and writes the letters that claim them from their publishers while there's still
+time. To do that, it predicts each title's issues from its numbering pattern and compares them with what
+staff check in. It also states which issues each branch holds and what credit it's owed, and it proposes
+a new pattern when predictions keep failing.
 
-Build it with `stet build -o serials`, and put it on your PATH. Its data is one file, serials.dat in
-the current folder, or the one that `--file` names. `serials COMMAND --help` lists a command's options.
+Build it with `stet build -o serials`, and put it on your PATH. It keeps its data in one file, which is
+serials.dat in the current folder unless `--file` names another. `serials COMMAND --help` lists a
+command's options.
 
-## An example
+## From check-in to claim letter
 
-Set up the library and a monthly with a July/August double issue:
+Run these commands in an empty folder. First, set up a library with two branches, and a monthly that has
+a July/August double issue. Its first issue, `12:6`, is volume 12, number 6.
 
-    serials init --name 'City Library' --address '1 Main St' --address Rivertown
-    serials branch central --name Central --address '1 Main St'
-    serials branch east --name 'East Branch' --address '9 Dock Rd'
-    serials publisher acme --name 'Acme Press' --address 'PO Box 4' --claim-days 90
-    serials title birds --name 'Bird Life' --publisher acme --grace-days 14
-    serials pattern birds --first 12:6 --dated 2025-06-01 --frequency monthly --new-volume jan --double jul
-    serials subscribe birds central east --from 2025-06-01 --to 2026-05-31
+```console
+$ serials init --name 'City Library' --address '1 Main St' --address Rivertown
+Started the data for City Library.
+$ serials branch central --name Central --address '1 Main St'
+Added branch central.
+$ serials branch east --name 'East Branch' --address '9 Dock Rd'
+Added branch east.
+$ serials publisher acme --name 'Acme Press' --address 'PO Box 4' --claim-days 90
+Added publisher acme.
+$ serials title birds --name 'Bird Life' --publisher acme --grace-days 14
+Added title birds.
+$ serials pattern birds --first 12:6 --dated 2025-06-01 --frequency monthly --new-volume jan --double jul
+Set the pattern of Bird Life, from v.12:no.6 on.
+$ serials subscribe birds central east --from 2025-06-01 --to 2026-05-31
+central: paid 2025-06-01 to 2026-05-31
+east: paid 2025-06-01 to 2026-05-31
+```
 
-Check in the post. Without `--on`, it arrived today:
+Check in the post as it arrives. Without `--on`, an issue is taken to have come today. Here the double
+issue never reaches East Branch.
 
-    serials receive birds 12:6 central east --on 2025-06-09
-    serials receive birds 12:7/8 central --on 2025-07-10
-    serials receive birds 12:9 central east --on 2025-09-08
+```console
+$ serials receive birds 12:6 central east --on 2025-06-09
+central received Bird Life v.12:no.6.
+east received Bird Life v.12:no.6.
+$ serials receive birds 12:7/8 central --on 2025-07-10
+central received Bird Life v.12:no.7/8.
+$ serials receive birds 12:9 central east --on 2025-09-08
+central received Bird Life v.12:no.9.
+east received Bird Life v.12:no.9.
+```
 
-See what's coming and what's missing, and claim it. `--today` is only here to fix the example's date:
+**Run `claim` at least once a week.** It prints a letter to each publisher for you to send, and records
+it. `missing` shows what's outstanding beforehand. `--today` is only here to fix the example's date.
 
-    serials --today 2025-09-10 next
-    serials --today 2025-09-10 missing
-    serials --today 2025-09-10 claim
-    serials letters 1
-    serials holdings
-    serials expand 'v.12:no.6,9'
-    serials review
+```console
+$ serials --today 2025-09-10 missing
+Title  Issue      Branch  Dated       Cause      Deadline    Status
+birds  v.12:no.7  east    2025-07-01  lost copy  2025-09-29  claim now
+birds  v.12:no.8  east    2025-07-01  lost copy  2025-09-29  claim now
+$ serials --today 2025-09-10 claim
+City Library
+1 Main St
+Rivertown
 
-Enter what the publisher answers, and see what it owes:
+Acme Press
+PO Box 4
 
-    serials --today 2025-09-20 reply birds 12:7/8 east --promised 2025-10-15
-    serials reply birds 12:11 --not-published
-    serials cease birds 13:2
-    serials owed
+2025-09-10
 
-`holdings` prints:
+Claim 1: issues not received
 
-```text
+Our paid subscriptions cover the issues below, which have not reached us.
+Please send a copy of each to the branch shown. If one is delayed, or will
+not be published, please tell us.
+
+Send to East Branch, 9 Dock Rd:
+  Bird Life v.12:no.7/8, dated 2025-07-01; another branch has it
+
+Yours faithfully,
+City Library
+========================================================================
+Letters recorded today: 1.
+```
+
+`letters 1` prints that letter again. You can also see what's coming and what each branch holds.
+
+```console
+$ serials --today 2025-09-10 next
+Title  Issue       Dated       Expected    Usual delay  Paid copies
+birds  v.12:no.10  2025-10-01  2025-10-09  8 days       2
+birds  v.12:no.11  2025-11-01  2025-11-09  8 days       2
+birds  v.12:no.12  2025-12-01  2025-12-09  8 days       2
+$ serials holdings
 Bird Life
   central: v.12:no.6-9
   east: v.12:no.6,9 (lacks v.12:no.7-8)
+$ serials expand 'v.12:no.6,9'
+v.12:no.6
+v.12:no.9
+$ serials review
+No pattern keeps failing.
 ```
+
+When the publisher answers, enter what it says, and see what it owes.
+
+```console
+$ serials --today 2025-09-20 reply birds 12:7/8 east --promised 2025-10-15
+Recorded for Bird Life v.12:no.7/8: promised by 2025-10-15.
+$ serials reply birds 12:11 --not-published
+Recorded for Bird Life v.12:no.11: not published.
+$ serials cease birds 13:2
+Bird Life ceases with v.13:no.2.
+$ serials owed
+Bird Life
+  central: v.12:no.11; v.13:no.3-5
+  east: v.12:no.11; v.13:no.3-5
+```
+
+## Words used here
+
+- An issue's **grace** is the time that it's given to arrive before it may be claimed. It lasts for at least
+  the title's `--grace-days` after the issue's date.
+- Its **deadline** is the last day on which it may be claimed, which is the publisher's `--claim-days` after
+  its date. Its **last week** is the 7 days that end on the deadline.
+- An **extra** is a number that the pattern didn't predict, such as a monthly's no.13. Its date is unknown.
+- An issue's **first copy** is the earliest to reach any branch. A title's **usual delay** is how long after
+  their dates its first copies have lately come.
+- A **replacement** is an issue whose first copy comes after a later issue's. How late it is doesn't count
+  in `review` or in the usual delay. One that's sent before any later issue comes can't be told from a late
+  printing, so that does count.
 
 ## Day to day
 
-- **Issues** are written `12:7` (volume 12, number 7), `12:7/8` for a double, `12:12/13:1` across
-  volumes, or `345` if there are no volumes. `unreceive` takes a check-in back.
-- **Patterns** run from weekly to annual. Volumes turn by `--per-volume 12` or `--new-volume jan`, and
-  restart at 1 unless they're `--continuous`. `--skip jul,aug` is a summer gap after which no.7 follows
-  no.6. With `--omit jul,aug` the gap uses up its numbers, so no.9 does, and a statement says
-  `v.1:no.6,9` and lacks nothing.
-- **Continuous numbering** has only one no.145, whether it's entered as `12:145` or `13:145`. It's held in
-  the volume that was entered, and claimed, lacking or owed in the one that's predicted.
-- **An issue that comes early** is accepted if it's dated within two years, or is one of the next three.
-  So a title that speeds up can still be checked in, until `review` proposes its new pace. If it
-  comes over 182 days before its date, a note asks you to check the entry.
-- **`import FILE`** checks in a CSV with the header `title,issue,branch,date`, all of it or none. An
-  empty date, like `receive --undated`, is for a back issue that was already on the shelf.
-- **Run `claim` at least once a week.** It prints a letter for each publisher and records it.
-  `--dry-run` only prints. What it does depends on the other branches:
+**Issues** are written `12:7`, or `12:7/8` for a double, `12:12/13:1` for one across volumes, and `345` if
+there are no volumes. `unreceive` takes a check-in back. `import FILE` checks in a CSV with the header
+`title,issue,branch,date`, and records all of it or none. An empty date, like `receive --undated`, is for a
+back issue that was already on the shelf.
 
-  | Cause | Meaning | Claimed |
-  |-|-|-|
-  | lost copy | another branch has it | when its grace ends |
-  | skipped | none has it, but a later issue came | when its grace ends |
-  | overdue | there's no other branch to compare with | when its grace ends |
-  | late printing | several paid for it, and none has it | in the last week before the deadline |
+An issue that comes early is accepted if it's dated within two years, or is one of the next three. So a title
+that speeds up can still be checked in. If a predicted issue comes over 182 days before its date, a note
+asks you to check the entry.
 
-  If an issue is still in its grace in that last week, a note after the letters says on which days it
-  can be claimed, or that its date is unclear and you should ask the publisher. It says that too of an
-  extra issue that may or may not have been paid for. If an extra's first copy comes in its last week or
-  later, the note goes on past the deadline, until 28 days after that copy came, and `missing` shows it too.
+**Patterns** run from weekly to annual. Volumes turn by `--per-volume 12` or `--new-volume jan`, and their
+numbers restart at 1 unless they're `--continuous`. A continuous title has only one no.145, whether it's
+entered as `12:145` or `13:145`. That number is held in the volume that was entered, and is claimed, lacking
+or owed in the one that's predicted. If a title starts its numbering over, add it as a new title.
 
-  A predicted double is asked for on one line, such as `v.12:no.7/8`, and `letters` counts it as one
-  copy. Its numbers keep a line each if those would end differently, as when only one was promised. If
-  only one is due, the letter names just that one.
+`--skip jul,aug` is a summer gap after which no.7 follows no.6. With `--omit jul,aug` the gap uses up its
+numbers, so no.9 follows no.6, and a statement says `v.1:no.6,9` and lacks nothing.
 
-- **`reply TITLE ISSUE [BRANCHES...]`** records a publisher's answer for each number on the cover, at the
-  branches named or else at all that subscribe. `list` shows the replies.
+**`claim`** compares the branches to decide how long to wait. With `--dry-run`, it records nothing.
 
-  | Option | Meaning | Effect |
-  |-|-|-|
-  | `--promised DATE` | it's delayed, or a replacement is coming | no claim or reminder through DATE, except in the deadline's last 7 days |
-  | `--unavailable` | it exists, but can't be supplied | no more claims or notes, but the branch still lacks it |
-  | `--not-published` | it doesn't exist, so name no branches | it's no longer next, missing, claimed or lacking |
-  | `--withdraw` | the reply was a mistake | it's removed |
+| Cause | What it means | When it's claimed |
+|-|-|-|
+| lost copy | Another branch has it. | When its grace ends |
+| skipped | No branch has it, but a later issue came. | When its grace ends |
+| overdue | There's no other branch to compare with. | When its grace ends |
+| late printing | Several branches paid for it, and none has it. | In its last week |
 
-- **`cease TITLE ISSUE`** names a title's last issue, so every later number is not published.
-  `cease TITLE --withdraw` undoes it. If a number that's not published comes after all, check it in as
-  usual. While any branch has it, the others lack it and claim it.
-- **`owed`** states the predicted numbers, up to two years ahead, that each branch paid for and doesn't
-  have, and that are unavailable or not published.
-- **`review`** lists the titles whose predictions keep failing. If another pattern fits, it prints the
-  `pattern` command that adopts it. If a month's issues were paid for and came to no branch two years
-  running, it proposes `--omit`, or `--skip` if that fits as well. Lost post can look the same, above
-  all with one branch, so ask the publisher first: an omitted issue is no longer claimed.
-- **A replacement** is an issue whose first copy comes after a later issue's. How late it is doesn't count
-  in `review` or in the usual delay. Replacements which come before any later issue can't be told from
-  late printing, so those do count.
+If an issue is still in its grace in its last week, a note after the letters says on which days it can be
+claimed, or that its date is unclear and you should ask the publisher. It says that too of an extra that may
+or may not have been paid for. If an extra's first copy comes in its last week or later, the note goes on
+past the deadline, through the 28th day after that copy came, and `missing` shows it too.
 
-It exits with 1 if it refuses a command, with 2 for a mistake on the command line, and with 3 if a file
-can't be read or written. NOTES.md has the finer rules.
+A predicted double is asked for on one line, and `letters` counts it as one copy. Its numbers keep a line
+each if those would end differently, as when only one was promised. If only one is due, the letter names
+just that one.
+
+**`reply TITLE ISSUE [BRANCHES...]`** records a publisher's answer for each number on the cover, at the
+branches named or else at all that subscribe. `list` shows the replies.
+
+| Option | What it means | What it does |
+|-|-|-|
+| `--promised DATE` | It's delayed, or another copy is coming. | It stops claims and reminders through DATE, except in the last week. |
+| `--unavailable` | It exists, but can't be supplied. | It stops claims and notes, but the branch still lacks it. |
+| `--not-published` | It doesn't exist, so name no branches. | The number is no longer next, missing, claimed or lacking. |
+| `--withdraw` | The reply was a mistake. | It removes the reply. |
+
+**`cease TITLE ISSUE`** names a title's last issue, so every later number is not published, and
+`cease TITLE --withdraw` undoes that. If a number that's not published comes after all, check it in as
+usual. While any branch has it, the others lack it and claim it.
+
+**`owed`** states the predicted numbers, up to two years ahead, that each branch paid for and doesn't have,
+and that are unavailable or not published.
+
+**`review`** lists the titles whose predictions keep failing. If another pattern fits, it prints the
+`pattern` command that adopts it. If a month's issues were paid for and came to no branch two years running,
+it proposes `--omit`, or `--skip` if that fits as well. Lost post can look the same, above all with one
+branch, so ask the publisher first.
+
+The command exits with 1 if it refuses to do something, with 2 for a mistake on the command line, and with 3
+if a file can't be read or written. NOTES.md has the finer rules.
 
 ## What's proved, and what's only tested
 

@@ -6,10 +6,13 @@ serials() { "$PROGRAM" "$@"; }
 
 # The example in README.md works as it's written, and prints what it shows.
 readme="$(dirname "$0")/../README.md"
-eval "$(grep '^    serials ' "$readme")" > example.out
-grep -qF 'Bird Life v.12:no.7/8, dated 2025-07-01; another branch has it' example.out
-serials holdings > holdings.out
-sed -n '/^```text/,/^```$/p' "$readme" | grep -v '^```' | diff - holdings.out
+sed -n '/^```console/,/^```$/p' "$readme" | grep -v '^```' > example.shown
+sed -n 's/^\$ //p' example.shown | while read -r command; do
+  printf '$ %s\n' "$command"
+  eval "$command"
+done > example.out
+diff example.shown example.out
+serials letters 1 | grep -qF 'Bird Life v.12:no.7/8, dated 2025-07-01; another branch has it'
 
 # Twenty people at once lose none of each other's changes.
 for n in $(seq 20); do
