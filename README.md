@@ -191,95 +191,41 @@ if a file can't be read or written. NOTES.md has the finer rules.
 
 ## What's proved, and what's only tested
 
-The proofs take each title's predicted issues, check-ins and replies as they stand. That the predicted
-numbers and dates are the right ones is only tested, so a wrong pattern can still give wrong claims,
-statements and credit.
+The three promises of SPEC.md are proved:
 
-**Continuous numbering.** Each number is first *resolved* to one volume, and the rules below are proved
-of the resolved numbers. It's proved that resolving changes only a number's volume, that each branch keeps
-its paid periods and its issues and gains no others, and that a title with no continuous pattern is left
-as it is. No branch claims, lacks or is owed a number that resolves to the same as one on its covers.
-If two patterns predict one number, the rules hold only for the prediction that it resolves to. Which
-volume a number resolves to is only tested, and so is resolving claims, replies and the last issue.
+1. **A combined issue satisfies every number it covers.** No branch claims, lacks or is owed a number that
+   it has, by itself or in a combined issue.
+2. **No issue is claimed before its grace ends or outside the paid subscription,** nor after its deadline,
+   on any date that it could have. Each title goes by its own grace and its own publisher's deadline.
+3. **Each holdings statement expands to exactly the issues received, with every gap shown.** It has every
+   number on the branch's covers, in order and as entered, and nothing that they don't cover. It lacks each
+   other known number between its first and last, unless that's not published and no branch has it.
 
-**Claims.** An *extra* is a number that wasn't predicted, and a number's *last week* is the 7 days that
-end on its deadline. This is proved of the list that the letters are written from:
-- No title is left out, and each goes by its own grace days and its own publisher's deadline.
-- A number is on it only if it's predicted, or some branch has it on a cover.
-- A predicted number goes by its issue's date. An extra could have any date from the day that its first
-  copy came to the nearest day where its number fits among the predicted issues.
-- Nothing is claimed that the branch has, by itself or in a combined issue.
-- Nothing is claimed outside the branch's paid periods, on any date that it could have.
-- Nothing is claimed within the title's grace days or after its deadline, on any date that it could have.
-- Nothing is claimed that's recorded as not published or is after the last issue, unless some branch
-  has it.
-- Nothing is claimed that's unavailable at the branch. Nor is a promised copy through its promised day,
-  except in its last week.
-- If `claim` is run in a number's last week, a paid, missing copy that hasn't been claimed since its date
-  is claimed, whatever was promised, unless it's unavailable or not published. If it's still in its
-  grace, or is paid for on only some of its possible dates, it's listed for a note to staff instead.
-- If an extra's first copy came in its last week or later, such a copy is listed for a note after its
-  deadline too, through the 28th day after that first copy came. So however late that is, there are seven
-  days running after it on which the copy is claimed or listed.
+The proofs take each title's predictions, check-ins and replies as they stand. **That the predicted numbers
+and dates are right is only tested,** so a wrong pattern can still give wrong claims, statements and credit.
+No rule rests on a check at run time, but the proofs are about commands that finish, and don't rule out a
+crash. What's proved about claiming is proved of the list that the letters are written from.
 
-Those last two rules cover an extra only if some branch has checked it in, with a date, by then.
+| Subject | Also proved | Only tested |
+|-|-|-|
+| What may be claimed | A number is claimed only if it's predicted or on some cover. It isn't if it's unavailable at the branch, or promised and not in its last week, or if it's not published and no branch has it. | It's only tested that what's unavailable or not published gets no note. |
+| Missing no deadline | In every title, a run in a number's last week claims each paid, missing copy that hasn't been claimed since its date, whatever was promised, unless it's unavailable or not published. One that's in its grace, or is paid for on only some of its possible dates, is listed for a note instead. | It's only tested that a claim goes out before the last week, and that the notes are printed. |
+| Extras | An extra could have any date from its first copy to the nearest day where its number fits. However late that copy is, a lost one is claimed or listed on seven days running, and a late one's note lasts through the 28th day. This and the row above cover only an extra that has a dated check-in by then. | |
+| Waiting and reminders | The step that picks one branch's claims repeats none within four weeks, counting those after the number's date. Before the last week, it claims no late printing, and waits out the grace from the expected day. In the last week, no promise stops a reminder. | It's only tested that other reminders go out, that the delay is learned, and that replacements and causes are told apart. |
+| Letters | The step that makes the lines puts each number on one for its title and branch, names no other and repeats none. A double shares a line exactly when both numbers are due with the same endings. `claim` changes no recorded letter. | Telling that step which double a number is in, sorting the list into letters, their order, wording and count of copies, and recording the claims are only tested. So is that no other command alters a letter. |
+| Holdings | A number is known if it's predicted, is on any cover, or lies between two such in a volume. An omitted one is known only if it's on a cover. A statement holds exactly the known numbers that the branch's issues cover. A double across volumes covers each predicted number between its ends, but no extra at the end of the old volume. | Which numbers are omitted, how compact a statement is, and printing it beside the right branch are only tested. |
+| Credit | A branch is owed exactly the numbers that `owed` is said above to state. | Their order, and printing them, are only tested. |
+| Continuous numbering | Each number is first *resolved* to one volume, and the rules here are proved of the resolved numbers. If two patterns predict a number, they hold only for the prediction that it resolves to. Resolving changes only a volume, keeps each branch's paid periods and issues, adds none, and leaves other titles alone. | Which volume a number resolves to is only tested, and so is resolving claims, replies and the last issue. |
+| Patterns | No two predicted issues share a number, though a new pattern can give an old number a new date. None is dated in a month that its pattern omits. Only `pattern` calls the step that adopts one. | Refusing a pattern that reuses old numbers is only tested, and ignores undated check-ins. It's only tested that no command alters a pattern some other way, that failing predictions are noticed, and that the right patterns are proposed. |
+| What staff enter | A branch gains exactly the numbers that a check-in covers. Each check-in is kept under its own label, and taking one back removes no other. Subscribing and unsubscribing change exactly the days given. | Passing these on from the command line or a CSV is only tested. So are what `reply` and `cease` record and refuse, how that shows in reports and notes, and that the next three issues can always be checked in. |
+| Saving | A command saves at most once, and a dry run never does. The data reads back the same from its encoding. | The checksum, and saving through crashes or with several people at once, are only tested. |
 
-The step that picks one branch's claims is also proved to keep these rules:
-- Nothing is claimed again within four weeks. A claim counts only if it was after the number's date.
-- Before the last week, no late printing is claimed, and nothing is until the grace days have passed
-  since its expected day.
-- In the last week, no promise stops a reminder.
+The tests compare monthly, bimonthly and quarterly predictions with a plain model of a publisher, and the
+other frequencies with a walk through the calendar. Another model checks the claims, statements and credit
+of two generated years, with doubles, gaps, new volumes, continuous numbering, extras, replies, ceasing and
+a change of pattern. A continuous title that's entered in the wrong volumes is compared with one that has
+none. The tests of each command are in src/commands, by subject. To run everything, use
+`stet prove --thorough` and then `stet test --thorough --scripts`.
 
-The step that turns the list into a letter's lines is proved to keep these:
-- Every number is on a line for its title and branch. No line names any other number, or is repeated.
-- A predicted double has one line if both numbers are on the list with the same endings. Otherwise each
-  line names one number. That this step is told which double a number belongs to is only tested.
-
-It's also proved that `claim` changes no letter that's already recorded.
-
-These are only tested: sorting the list into letters, the lines' order and wording, the count of copies,
-printing the notes, and recording the claims. So is that a claim does go out before the last week, that
-other reminders do, that what's unavailable or not published gets no note, and that no other command
-alters a letter.
-
-**Holdings.** This is proved of each branch's statement:
-- It expands, in order, to every number on the covers of the branch's issues, in the volume that was
-  entered, and to nothing that they don't cover.
-- It holds exactly the *known* numbers that the branch's issues cover. A number is known if it's
-  predicted, is on any branch's cover, or lies between two such numbers in a volume.
-- A double across volumes covers every predicted number between its ends, but not an extra at the end of
-  the old volume.
-- An omitted number isn't known unless it's on some branch's cover, so it's neither held nor lacking.
-  Working out which numbers are omitted is only tested.
-- After "lacks" comes a statement of all the other known numbers between its first and its last,
-  except those that are not published and that no branch has.
-
-Printing it beside the right branch, and how compact it is, are only tested.
-
-**Credit.** A branch is proved to be owed exactly the predicted numbers, up to two years ahead, that it
-paid for and doesn't have, and that are unavailable or not published. Their order, and printing them,
-are only tested.
-
-**Also proved:**
-- No two of a title's predicted issues share a number. But a new pattern can give an old number a new
-  date. Refusing one that reuses the numbers of old check-ins is only tested, and ignores undated ones.
-- No pattern predicts an issue that's dated in a month that it omits.
-- A branch gains exactly the numbers that a check-in covers. Each check-in is on record under its own
-  label, and taking one back removes no other. Subscribing and unsubscribing change exactly the days
-  given. The commands that pass these on from the command line or a CSV are only tested.
-- A command saves at most once, and a dry run never does. Only `pattern` calls the step that adopts a
-  pattern. That no other command alters one in some other way is only tested.
-- The data reads back the same from its encoding. The checksum around that is only tested.
-
-**Also only tested:** what `reply` and `cease` record and refuse, how that shows in `missing`, `next`,
-`list` and the notes on a check-in, that the next three issues can always be checked in, learning the
-delay, telling replacements and the causes apart, noticing that predictions fail, proposing patterns, and saving through
-crashes and with several people at once. Predictions for monthly, bimonthly and quarterly titles are
-compared with a plain model of a publisher. So are the claims, statements and credit of two generated
-years with doubles, both kinds of summer gap, new volumes, continuous numbering, extra issues, replies,
-ceasing and a change of pattern. The other frequencies' predictions are compared with a walk through the
-calendar. A continuous title that's entered in the wrong volumes is compared with one that has no volumes.
-
-No rule rests on a check at run time. The proofs are about commands that finish, so they don't rule out
-a crash. With 500 titles, 40 branches and 940,000 check-ins, no command took more than about a second.
+With 500 titles, 40 branches and 940,000 check-ins, no command took more than about a second.
 But `review` can take a second for each weekly whose dates are erratic.
