@@ -189,6 +189,50 @@ branch, so ask the publisher first.
 The command exits with 1 if it refuses to do something, with 2 for a mistake on the command line, and with 3
 if a file can't be read or written. NOTES.md has the finer rules.
 
+## Known limits
+
+**Slips at check-in.** Take a wrong check-in back with `unreceive`, and then enter it again. Receiving it a
+second time only says "already has", and keeps the first date.
+- A check-in that's noted as too early counts in the usual delay until it's taken back, and a wrong volume
+  moves `next` too. A date that's late, or at most 182 days early, gets no such note.
+- A mistyped continuous number, such as `12:160` for `12:140`, counts as no.160 and moves `next`. Look at the
+  cover again whenever a note says that an issue wasn't predicted.
+- If one branch enters the double `12:7/8` as `12:7`, another's letter can ask for it as two copies. Enter
+  both of its numbers.
+- An extra that was only checked in `--undated` is never claimed for other branches, or shown in `missing`.
+  Enter it with a date, or ask the publisher yourself.
+
+**Patterns and `review`**
+- A proposed pattern can be failing as soon as it's adopted. Run `review` again afterward, and if it still
+  fails, ask the publisher and set the pattern by hand.
+- A pattern that's set in advance turns off `review`, and its notes, until it starts. Set it only when its
+  first issue is near.
+- An annual that slows down is never found to be failing, so issues that don't exist are claimed. Check such
+  claims, and set the pattern again from each next issue's real date.
+- Correcting a mistyped pattern to a lower number and a later date is refused as a new series, even if nothing
+  has come. Set the right number with the old date first, and then set it again with the right date.
+- Adopting `--omit` erases the gaps and the credit for those months, even for issues that are recorded as
+  unavailable. Run `owed` first. Setting the old pattern again brings them back.
+- Undated check-ins don't stop a pattern from reusing their numbers, and the new issues are then never missing.
+  Add a new series as a new title.
+- If a volume ends early with a double such as `12:10/13:1`, the branch is said to hold no.11 and no.12. Set a
+  new pattern from `13:1`.
+
+**Publishers and credit**
+- A ceased title stays ceased when it's given a new pattern. If it's relaunched, run `cease TITLE --withdraw`,
+  and record the numbers that never came out as `--not-published`.
+- A claim to a title's old publisher counts for the new one, whose deadline may pass before a reminder is due.
+  After such a change, write to the new one yourself about what `missing` shows as claimed.
+- `owed` stops two years ahead without saying so. To see further, give `--today` a later date.
+
+**Speed.** With 500 titles, 40 branches and 940,000 check-ins, no command took more than about a second. These
+cases take longer, so name one title, or give `holdings` a `--branch`, when that's all you need.
+- `holdings` has taken over five seconds on a century of a continuous weekly at 40 branches, as in test/city.py.
+  `missing --all` takes a second or more on that title.
+- `holdings` can take 15 seconds after a slip such as `9:202612`, until it's taken back.
+- `review` can take a second for each weekly whose dates are erratic. It has taken half a minute on 20 years of
+  a weekly that had outrun a wrong pattern, so correct such a pattern early.
+
 ## What's proved, and what's only tested
 
 The three promises of SPEC.md are proved:
@@ -226,6 +270,3 @@ of two generated years, with doubles, gaps, new volumes, continuous numbering, e
 a change of pattern. A continuous title that's entered in the wrong volumes is compared with one that has
 none. The tests of each command are in src/commands, by subject. To run everything, use
 `stet prove --thorough` and then `stet test --thorough --scripts`.
-
-With 500 titles, 40 branches and 940,000 check-ins, no command took more than about a second.
-But `review` can take a second for each weekly whose dates are erratic.
