@@ -10,6 +10,19 @@ Build it with `stet build -o serials`, and put it on your PATH. It keeps its dat
 serials.dat in the current folder unless `--file` names another. `serials COMMAND --help` lists a
 command's options.
 
+## Words used here
+
+- An issue's **grace** is the time that it's given to arrive before it may be claimed. It lasts for at least
+  the title's `--grace-days` after the issue's date.
+- Its **deadline** is the last day on which it may be claimed, which is the publisher's `--claim-days` after
+  its date. Its **last week** is the 7 days that end on the deadline.
+- An **extra** is a number that the pattern didn't predict, such as a monthly's no.13. Its date is unknown.
+- An issue's **first copy** is the earliest to reach any branch. A title's **usual delay** is how long after
+  their dates its first copies have lately come.
+- A **replacement** is an issue whose first copy comes after a later issue's. How late it is doesn't count
+  in `review` or in the usual delay. One that's sent before any later issue comes can't be told from a late
+  printing, so that does count.
+
 ## From check-in to claim letter
 
 Run these commands in an empty folder. First, set up a library with two branches, and a monthly that has
@@ -114,19 +127,6 @@ Bird Life
   east: v.12:no.11; v.13:no.3-5
 ```
 
-## Words used here
-
-- An issue's **grace** is the time that it's given to arrive before it may be claimed. It lasts for at least
-  the title's `--grace-days` after the issue's date.
-- Its **deadline** is the last day on which it may be claimed, which is the publisher's `--claim-days` after
-  its date. Its **last week** is the 7 days that end on the deadline.
-- An **extra** is a number that the pattern didn't predict, such as a monthly's no.13. Its date is unknown.
-- An issue's **first copy** is the earliest to reach any branch. A title's **usual delay** is how long after
-  their dates its first copies have lately come.
-- A **replacement** is an issue whose first copy comes after a later issue's. How late it is doesn't count
-  in `review` or in the usual delay. One that's sent before any later issue comes can't be told from a late
-  printing, so that does count.
-
 ## Day to day
 
 **Issues** are written `12:7`, or `12:7/8` for a double, `12:12/13:1` for one across volumes, and `345` if
@@ -229,7 +229,7 @@ second time only says "already has", and keeps the first date.
 cases take longer, so name one title, or give `holdings` a `--branch`, when that's all you need.
 - `holdings` has taken over five seconds on a century of a continuous weekly at 40 branches, as in test/city.py.
   `missing --all` takes a second or more on that title.
-- `holdings` can take 15 seconds after a slip such as `9:202612`, until it's taken back.
+- `holdings` can take 15 seconds at 40 branches after a slip such as `9:202612`, until it's taken back.
 - `review` can take a second for each weekly whose dates are erratic. It has taken half a minute on 20 years of
   a weekly that had outrun a wrong pattern, so correct such a pattern early.
 
@@ -243,26 +243,58 @@ The three promises of SPEC.md are proved:
    on any date that it could have. Each title goes by its own grace and its own publisher's deadline.
 3. **Each holdings statement expands to exactly the issues received, with every gap shown.** It has every
    number on the branch's covers, in order and as entered, and nothing that they don't cover. It lacks each
-   other known number between its first and last, unless that's not published and no branch has it.
+   other known number between its first and last, unless that's not published and no branch has it. A
+   number is *known* if it's predicted, is on any branch's cover, or lies between two such in a volume.
 
 The proofs take each title's predictions, check-ins and replies as they stand. **That the predicted numbers
 and dates are right is only tested,** so a wrong pattern can still give wrong claims, statements and credit.
 No rule rests on a check at run time, but the proofs are about commands that finish, and don't rule out a
 crash. What's proved about claiming is proved of the list that the letters are written from.
 
-| Subject | Also proved | Only tested |
-|-|-|-|
-| What may be claimed | A number is claimed only if it's predicted or on some cover. It isn't if it's unavailable at the branch, or promised and not in its last week, or if it's not published and no branch has it. | It's only tested that what's unavailable or not published gets no note. |
-| Missing no deadline | In every title, a run in a number's last week claims each paid, missing copy that hasn't been claimed since its date, whatever was promised, unless it's unavailable or not published. One that's in its grace, or is paid for on only some of its possible dates, is listed for a note instead. | It's only tested that a claim goes out before the last week, and that the notes are printed. |
-| Extras | An extra could have any date from its first copy to the nearest day where its number fits. However late that copy is, a lost one is claimed or listed on seven days running, and a late one's note lasts through the 28th day. This and the row above cover only an extra that has a dated check-in by then. | |
-| Waiting and reminders | The step that picks one branch's claims repeats none within four weeks, counting those after the number's date. Before the last week, it claims no late printing, and waits out the grace from the expected day. In the last week, no promise stops a reminder. | It's only tested that other reminders go out, that the delay is learned, and that replacements and causes are told apart. |
-| Letters | The step that makes the lines puts each number on one for its title and branch, names no other and repeats none. A double shares a line exactly when both numbers are due with the same endings. `claim` changes no recorded letter. | Telling that step which double a number is in, sorting the list into letters, their order, wording and count of copies, and recording the claims are only tested. So is that no other command alters a letter. |
-| Holdings | A number is known if it's predicted, is on any cover, or lies between two such in a volume. An omitted one is known only if it's on a cover. A statement holds exactly the known numbers that the branch's issues cover. A double across volumes covers each predicted number between its ends, but no extra at the end of the old volume. | Which numbers are omitted, how compact a statement is, and printing it beside the right branch are only tested. |
-| Credit | A branch is owed exactly the numbers that `owed` is said above to state. | Their order, and printing them, are only tested. |
-| Continuous numbering | Each number is first *resolved* to one volume, and the rules here are proved of the resolved numbers. If two patterns predict a number, they hold only for the prediction that it resolves to. Resolving changes only a volume, keeps each branch's paid periods and issues, adds none, and leaves other titles alone. | Which volume a number resolves to is only tested, and so is resolving claims, replies and the last issue. |
-| Patterns | No two predicted issues share a number, though a new pattern can give an old number a new date. None is dated in a month that its pattern omits. Only `pattern` calls the step that adopts one. | Refusing a pattern that reuses old numbers is only tested, and ignores undated check-ins. It's only tested that no command alters a pattern some other way, that failing predictions are noticed, and that the right patterns are proposed. |
-| What staff enter | A branch gains exactly the numbers that a check-in covers. Each check-in is kept under its own label, and taking one back removes no other. Subscribing and unsubscribing change exactly the days given. | Passing these on from the command line or a CSV is only tested. So are what `reply` and `cease` record and refuse, how that shows in reports and notes, and that the next three issues can always be checked in. |
-| Saving | A command saves at most once, and a dry run never does. The data reads back the same from its encoding. | The checksum, and saving through crashes or with several people at once, are only tested. |
+Each item below says what else is proved, and then what isn't.
+
+- **What may be claimed.** A number is claimed only if it's predicted or on some cover. It isn't if it's
+  unavailable at the branch, or through a promised day before its last week, or if it's not published and no
+  branch has it. A predicted number goes by its issue's date, and an extra by every date from its first copy
+  to the nearest day where its number fits. The tests alone check that what's unavailable or not published
+  gets no note.
+- **Missing no deadline.** A run in a number's last week claims each title's paid, missing copies that
+  haven't been claimed since their date, whatever was promised, unless they're unavailable or not published.
+  One that's in its grace, or is paid for on only some of its possible dates, is listed for a note instead.
+  An extra whose first copy came in its last week or later stays listed for 28 days after that, so it's
+  claimed or listed on seven days running. All this covers an extra only if it has a dated check-in by then.
+  The tests alone check that a claim goes out before the last week, and that notes are printed.
+- **Waiting.** The step that picks one branch's claims repeats none within four weeks, counting only claims
+  after the number's date. Before the last week it claims no late printing, and lets the grace run from the
+  expected day. In the last week no promise stops a reminder. The tests alone check that other reminders go
+  out, learning the delay, and telling replacements and the causes apart.
+- **Letters.** The step that makes the lines puts each number on one for its title and branch, names no
+  other number and repeats no line. A double shares a line exactly when both numbers are due with the same
+  endings. `claim` changes no recorded letter. The tests alone check telling that step which double a number
+  is in, sorting the list into letters, their order, wording and count of copies, recording the claims, and
+  that no other command alters a letter.
+- **Holdings and credit.** A statement holds exactly the known numbers that the branch's issues cover. A
+  double across volumes covers each predicted number between its ends, but no extra at the end of the old
+  volume. An omitted number is known only if it's on a cover. A branch is owed exactly the numbers that are
+  described under `owed` above. The tests alone check which numbers are omitted, how compact a statement is,
+  the order of what's owed, and printing each beside the right branch.
+- **Continuous numbering.** Each number is first *resolved* to one volume, and the rules here are proved of
+  the resolved numbers. If two patterns predict a number, they hold only for the prediction that it resolves
+  to. Resolving changes only a volume, keeps each branch's paid periods and issues, adds none, and leaves a
+  title with no continuous pattern as it is. The tests alone check which volume a number resolves to, and
+  resolving claims, replies and the last issue.
+- **Patterns.** No two of a title's predicted issues share a number, though a new pattern can give an old
+  number a new date. None is dated in a month that its pattern omits. Only `pattern` calls the step that
+  adopts one. The tests alone check that no command alters a pattern in another way, noticing failures,
+  proposing patterns, and refusing one that reuses old numbers, which ignores undated check-ins.
+- **What staff enter.** A branch gains exactly the numbers that a check-in covers. Each check-in is kept
+  under its own label, and taking one back removes no other. Subscribing and unsubscribing change exactly
+  the days given. The tests alone check passing these on from the command line or a CSV, what `reply` and
+  `cease` record and refuse, how that shows in reports and notes, and that the next three issues can always
+  be checked in.
+- **Saving.** A command saves at most once, and a dry run never does. The data reads back the same from its
+  encoding. The tests alone check the checksum around that, and saving through crashes or with several
+  people at once.
 
 The tests compare monthly, bimonthly and quarterly predictions with a plain model of a publisher, and the
 other frequencies with a walk through the calendar. Another model checks the claims, statements and credit
