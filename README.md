@@ -256,45 +256,46 @@ Each item below says what else is proved, and then what isn't.
 - **What may be claimed.** A number is claimed only if it's predicted or on some cover. It isn't if it's
   unavailable at the branch, or through a promised day before its last week, or if it's not published and no
   branch has it. A predicted number goes by its issue's date, and an extra by every date from its first copy
-  to the nearest day where its number fits. The tests alone check that what's unavailable or not published
-  gets no note.
+  to the nearest day where its number fits. It's only tested that what's unavailable or not published gets
+  no note.
 - **Missing no deadline.** A run in a number's last week claims each title's paid, missing copies that
   haven't been claimed since their date, whatever was promised, unless they're unavailable or not published.
   One that's in its grace, or is paid for on only some of its possible dates, is listed for a note instead.
-  An extra whose first copy came in its last week or later stays listed for 28 days after that, so it's
-  claimed or listed on seven days running. All this covers an extra only if it has a dated check-in by then.
-  The tests alone check that a claim goes out before the last week, and that notes are printed.
+  If an extra's first copy came in its last week or later, such a copy is listed past its deadline too,
+  through the 28th day after that first copy. So it's claimed or listed on seven days running. All this
+  covers an extra only if it has a dated check-in by then. It's only tested that a claim goes out before the
+  last week, and that notes are printed.
 - **Waiting.** The step that picks one branch's claims repeats none within four weeks, counting only claims
   after the number's date. Before the last week it claims no late printing, and lets the grace run from the
-  expected day. In the last week no promise stops a reminder. The tests alone check that other reminders go
-  out, learning the delay, and telling replacements and the causes apart.
+  expected day. In the last week no promise stops a reminder. Other reminders are only tested, and so are
+  learning the delay and telling replacements and the causes apart.
 - **Letters.** The step that makes the lines puts each number on one for its title and branch, names no
   other number and repeats no line. A double shares a line exactly when both numbers are due with the same
-  endings. `claim` changes no recorded letter. The tests alone check telling that step which double a number
-  is in, sorting the list into letters, their order, wording and count of copies, recording the claims, and
-  that no other command alters a letter.
+  endings. `claim` changes no recorded letter. It's only tested that the step is told which double a number
+  is in, and that no other command alters a letter. So are sorting the list into letters, their order,
+  wording and count of copies, and recording the claims.
 - **Holdings and credit.** A statement holds exactly the known numbers that the branch's issues cover. A
   double across volumes covers each predicted number between its ends, but no extra at the end of the old
   volume. An omitted number is known only if it's on a cover. A branch is owed exactly the numbers that are
-  described under `owed` above. The tests alone check which numbers are omitted, how compact a statement is,
-  the order of what's owed, and printing each beside the right branch.
+  described under `owed` above. Which numbers are omitted, how compact a statement is, the order of what's
+  owed, and printing each beside the right branch are only tested.
 - **Continuous numbering.** Each number is first *resolved* to one volume, and the rules here are proved of
   the resolved numbers. If two patterns predict a number, they hold only for the prediction that it resolves
   to. Resolving changes only a volume, keeps each branch's paid periods and issues, adds none, and leaves a
-  title with no continuous pattern as it is. The tests alone check which volume a number resolves to, and
+  title with no continuous pattern as it is. Which volume a number resolves to is only tested, and so is
   resolving claims, replies and the last issue.
 - **Patterns.** No two of a title's predicted issues share a number, though a new pattern can give an old
   number a new date. None is dated in a month that its pattern omits. Only `pattern` calls the step that
-  adopts one. The tests alone check that no command alters a pattern in another way, noticing failures,
+  adopts one. It's only tested that no command alters one in another way. So are noticing failures,
   proposing patterns, and refusing one that reuses old numbers, which ignores undated check-ins.
 - **What staff enter.** A branch gains exactly the numbers that a check-in covers. Each check-in is kept
   under its own label, and taking one back removes no other. Subscribing and unsubscribing change exactly
-  the days given. The tests alone check passing these on from the command line or a CSV, what `reply` and
+  the days given. Passing these on from the command line or a CSV is only tested. So are what `reply` and
   `cease` record and refuse, how that shows in reports and notes, and that the next three issues can always
   be checked in.
 - **Saving.** A command saves at most once, and a dry run never does. The data reads back the same from its
-  encoding. The tests alone check the checksum around that, and saving through crashes or with several
-  people at once.
+  encoding. The checksum around that is only tested, and so is saving through crashes or with several people
+  at once.
 
 The tests compare monthly, bimonthly and quarterly predictions with a plain model of a publisher, and the
 other frequencies with a walk through the calendar. Another model checks the claims, statements and credit
