@@ -107,6 +107,14 @@ pub fn known_numbers(title: ResolvedTitle, today: Day) -> Known {
   calendar = long_calendar(title, today)
   predicted = patterns.printed_numbers(calendar)
   known.add_all(predicted)
+
+  // This step spares the prover a long search.
+  prove every number: Number {
+    if was_received(title, number) {
+      known.keys().sorted().has(number) and is_between(number, number, number)
+    }
+  }
+
   numbered = patterns.printed_numbers(numbered_issues(title, calendar))
   numbers =
     filled_in(known.keys().sorted()).filter(number => known.has(number) or not numbered.has(number))
