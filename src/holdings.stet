@@ -110,7 +110,7 @@ pub fn known_numbers(title: ResolvedTitle, today: Day) -> Known {
 
   // This step spares the prover a long search.
   prove every number: Number {
-    if was_received(title, number) {
+    if was_received(title, number) or is_predicted(calendar, number) {
       known.keys().sorted().has(number) and is_between(number, number, number)
     }
   }
